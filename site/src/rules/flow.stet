@@ -1,0 +1,138 @@
+// A flow is the map that a designer draws: screens, and the arrows that lead forward between them.
+import json { Json }
+
+// Screens and arrows draw their ids from one counter, and an id is never used twice.
+pub type Id = Int
+
+pub const max_coordinate = 100_000
+pub type Coordinate = Int where -max_coordinate <= it <= max_coordinate
+
+// What going forward does to the history.
+pub type Move = stack | replace | dialog | clear
+
+pub type SessionChange = keep | sign_in | sign_out
+
+// What the phone draws for a screen. It has no bearing on the check.
+pub type Look = plain | passcode | balance | list | form | summary | success | card | settings
+
+pub data Notification {
+  text: Text,
+  move: Move = :stack,
+  // While the customer is signed out, it opens the app afresh in place of its own screen.
+  needs_sign_in: Bool = false,
+  // It can't be tapped while its screen, a one-time confirmation, stands completed.
+  is_withdrawn_when_done: Bool = false,
+}
+
+// `x` and `y` are the middle of the screen's card on the map.
+pub data Screen {
+  name: Text,
+  x: Coordinate = 0,
+  y: Coordinate = 0,
+  look: Look = :plain,
+  is_private: Bool = false,
+  is_one_time: Bool = false,
+  notification: Notification? = none,
+}
+
+pub data Arrow {
+  from: Id,
+  to: Id,
+  label: Text,
+  move: Move = :stack,
+  session: SessionChange = :keep,
+  // The one-time confirmations that this tap finishes, as "Pay" does.
+  completes: List<Id> = [],
+  // The ones that it begins anew, as "New transfer" does, so that they may be opened again.
+  renews: List<Id> = [],
+}
+
+// What the app's icon opens, and whether the customer is signed in before their first tap.
+pub data Launch { screen: Id? = none, signed_in_screen: Id? = none, is_signed_in: Bool = false }
+
+pub type Flow {
+  pub readonly name: Text,
+  pub readonly screens: Map<Id, Screen>,
+  pub readonly arrows: Map<Id, Arrow>,
+  pub readonly launch: Launch,
+  next_id: Size,
+}
+  // Nothing points at a screen that isn't on the map.
+  claim every _, arrow in @arrows { @screens.has(arrow.from) and @screens.has(arrow.to) }
+  claim is_among(@launch.screen, @screens) and is_among(@launch.signed_in_screen, @screens)
+  claim every id, _ in @screens { id < @next_id }
+  claim every id, _ in @arrows { id < @next_id }
+
+pub Flow is Json
+
+fn is_among(choice: Id?, screens: Map<Id, Screen>) -> Bool { screens.has(choice else return true) }
+
+pub fn Flow.new(name: Str) -> Flow {
+  Flow { name, screens: Map(), arrows: Map(), launch: Launch {}, next_id: 1 }
+}
+
+pub fn Flow.is_private(self, id: Id) -> Bool { @screens.get(id)?.is_private else false }
+
+pub fn Flow.is_one_time(self, id: Id) -> Bool { @screens.get(id)?.is_one_time else false }
+
+pub fn Flow.rename(edit self, name: Str) { @name = name }
+
+pub fn Flow.set_launch(edit self, launch: Launch) {
+  if is_among(launch.screen, @screens) and is_among(launch.signed_in_screen, @screens) {
+    @launch = launch
+  }
+}
+
+// The first screen on a map becomes the one that the app opens at.
+pub fn Flow.add_screen(edit self, screen: Screen) -> ignorable Id {
+  claim not (old @screens).has(result) and @screens.get(result) == screen
+
+  id = @next_id
+  @next_id += 1
+  if @screens.is_empty() { @launch.screen = id }
+  @screens[id] = screen
+  id
+}
+
+pub fn Flow.set_screen(edit self, id: Id, screen: Screen) {
+  if not @screens.has(id) { return }
+  @screens[id] = screen
+  if not screen.is_one_time { @forget_confirmation(id) }
+}
+
+// The arrows to and from the screen go with it.
+pub fn Flow.remove_screen(edit self, id: Id) {
+  claim not @screens.has(id)
+
+  @forget_confirmation(id)
+  @arrows.retain((_, arrow) => arrow.from != id and arrow.to != id)
+  if @launch.screen == id { @launch.screen = none }
+  if @launch.signed_in_screen == id { @launch.signed_in_screen = none }
+  @screens.retain((other, _) => other != id)
+}
+
+fn Flow.forget_confirmation(edit self, id: Id) {
+  for _, edit arrow in @arrows {
+    arrow.completes.retain(other => other != id)
+    arrow.renews.retain(other => other != id)
+  }
+}
+
+// Returns none if either end isn't on the map.
+pub fn Flow.add_arrow(edit self, arrow: Arrow) -> ignorable Id? {
+  if not @has_ends_of(arrow) { return none }
+  id = @next_id
+  @next_id += 1
+  @arrows[id] = arrow
+  id
+}
+
+pub fn Flow.set_arrow(edit self, id: Id, arrow: Arrow) {
+  if @arrows.has(id) and @has_ends_of(arrow) { @arrows[id] = arrow }
+}
+
+pub fn Flow.remove_arrow(edit self, id: Id) { @arrows.retain((other, _) => other != id) }
+
+fn Flow.has_ends_of(self, arrow: Arrow) -> Bool {
+  @screens.has(arrow.from) and @screens.has(arrow.to)
+}
