@@ -1,0 +1,135 @@
+// The customer's phone: its history stack, what each tap does to it, and what must never show.
+import ./flow { Arrow, Flow, Id, Move }
+
+// `is_spent` marks a confirmation that has been completed. It stays on the entry, so an old
+// payment's confirmation is still known for what it is after a new payment has begun.
+pub data Entry { screen: Id, is_dialog: Bool = false, is_spent: Bool = false }
+
+pub data Phone {
+  // The last entry is the top. With none, the app is closed.
+  stack: List<Entry> = [],
+  is_signed_in: Bool,
+  // The confirmations that stand completed. They're sorted, so that equal phones compare equal.
+  completed: List<Id> = [],
+}
+
+pub type Tap = open_app | arrow(Id) | notification(screen: Id) | back
+
+pub type Fault = exposed(screen: Id) | reopened(screen: Id)
+
+pub fn Fault.screen(self) -> Id {
+  match self {
+    :exposed(screen) | :reopened(screen) => screen
+  }
+}
+
+// The phone before the first tap.
+pub fn Phone.new(flow: Flow) -> Phone { Phone { is_signed_in: flow.launch.is_signed_in } }
+
+pub fn Phone.top_screen(self) -> Id? { @stack.last()?.screen }
+
+// What's wrong with the screen that the customer is looking at.
+pub fn Phone.faults(self, flow: Flow) -> List<Fault> {
+  claim every id: Id {
+    result.has(:exposed(id)) == (@top_screen() == id and flow.is_private(id) and not @is_signed_in)
+  }
+
+  claim every id: Id {
+    result.has(:reopened(id))
+      == (@top_screen() == id and flow.is_one_time(id) and @stack.last()?.is_spent == true)
+  }
+
+  top = @stack.last() else return []
+  var faults = List<Fault>()
+  if not @is_signed_in and flow.is_private(top.screen) { faults.push(:exposed(top.screen)) }
+  if top.is_spent and flow.is_one_time(top.screen) { faults.push(:reopened(top.screen)) }
+  faults
+}
+
+// Returns none for a tap that the customer can't make from here.
+pub fn Phone.after(self, flow: Flow, tap: Tap) -> Phone? {
+  match tap {
+    :open_app => if @stack.is_empty() { @launched(flow) } else { none }
+    :arrow(id) => {
+      arrow = try flow.arrows.get(id)
+      if @top_screen() == arrow.from { @along(arrow) } else { none }
+    }
+    :notification(screen) => @notified(flow, screen)
+    :back => if @stack.is_empty() { none } else { Phone { ..copy self, stack: below_top(@stack) } }
+  }
+}
+
+// Every tap that the customer can make. Where two sequences tie, this order picks the one reported.
+pub fn Phone.taps(self, flow: Flow) -> List<Tap> {
+  claim every tap: Tap { result.has(tap) == (@after(flow, tap) is not none) }
+
+  @taps_to_try(flow).filter(tap => @after(flow, tap) is not none)
+}
+
+// A quick list that has every tap that can be made, and perhaps a few that can't.
+pub fn Phone.taps_to_try(self, flow: Flow) -> List<Tap> {
+  claim every tap: Tap { result.has(tap) or @after(flow, tap) is none }
+
+  top = @top_screen()
+  arrows = flow.arrows.keys().filter(id => flow.arrows.get(id)?.from == top)
+  notified = flow.screens.keys().filter(id => flow.screens.get(id)?.notification is not none)
+  var taps: List<Tap> = [:open_app, :back]
+  taps.append(arrows.map(id => Tap.arrow(id)))
+  taps.append(notified.map(id => Tap.notification(id)))
+  taps
+}
+
+// The phone after a sequence of taps from the very start, or none if one of them can't be made.
+pub fn replay(flow: Flow, taps: [Tap]) -> Phone? {
+  last = taps.last() else return Phone(flow)
+  before = try replay(flow, taps[..taps.size - 1])
+  before.after(flow, last)
+}
+
+fn Phone.launched(self, flow: Flow) -> Phone? {
+  preferred = if @is_signed_in { flow.launch.signed_in_screen } else { none }
+  @showing(preferred else try flow.launch.screen, :clear)
+}
+
+fn Phone.notified(self, flow: Flow, screen: Id) -> Phone? {
+  notification = try flow.screens.get(screen)?.notification
+  if notification.is_withdrawn_when_done and @completed.has(screen) { return none }
+  if notification.needs_sign_in and not @is_signed_in { return @launched(flow) }
+  @showing(screen, notification.move)
+}
+
+// The screen is shown before anything is completed, since a receipt that's opened by the very tap
+// that completes it is being seen for the first time.
+fn Phone.along(self, arrow: Arrow) -> Phone {
+  is_signed_in = match arrow.session {
+    :keep => @is_signed_in
+    :sign_in => true
+    :sign_out => false
+  }
+
+  leaving = Phone {
+    stack: spend(spend(@stack, @completed), arrow.completes),
+    is_signed_in,
+    completed: @completed.filter(id => not arrow.renews.has(id)),
+  }
+
+  completed = leaving.completed + arrow.completes.filter(id => not leaving.completed.has(id))
+  Phone { ..leaving.showing(arrow.to, arrow.move), completed: completed.sorted() }
+}
+
+fn Phone.showing(self, screen: Id, move: Move) -> Phone {
+  var stack = match move {
+    :stack | :dialog => spend(@stack, @completed)
+    :replace => spend(below_top(@stack), @completed)
+    :clear => []
+  }
+
+  stack.push(Entry { screen, is_dialog: move == :dialog, is_spent: @completed.has(screen) })
+  Phone { ..copy self, stack }
+}
+
+fn below_top(stack: [Entry]) -> [Entry] { stack[..max(stack.size - 1, 0)] }
+
+fn spend(stack: [Entry], screens: [Id]) -> List<Entry> {
+  stack.map(entry => Entry { ..entry, is_spent: entry.is_spent or screens.has(entry.screen) })
+}

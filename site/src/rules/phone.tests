@@ -1,0 +1,79 @@
+import ./fixtures {
+  bank, confirm, home, login, notifying, pay, pay_arrow, receipt, send, send_again, sign_in,
+  sign_out,
+}
+import ./flow { Launch, Notification, Screen }
+
+fn screens_after(flow: Flow, taps: [Tap]) -> List<Id>? {
+  replay(flow, taps).map(phone => phone.stack.map(entry => entry.screen))
+}
+
+fn faults_after(flow: Flow, taps: [Tap]) -> List<Fault>? { replay(flow, taps)?.faults(flow) }
+
+test "each kind of arrow leaves its own history" {
+  taps: List<Tap> = [:open_app, sign_in, send, pay]
+  expect screens_after(bank(paying: :stack), taps) == [home, confirm, receipt]
+  expect screens_after(bank(paying: :dialog), taps) == [home, confirm, receipt]
+  expect screens_after(bank(paying: :replace), taps) == [home, receipt]
+  expect screens_after(bank(paying: :clear), taps) == [receipt]
+}
+
+test "Back from the last entry closes the app, and then there is no Back" {
+  expect screens_after(bank(), [:open_app, :back]) == []
+  expect replay(bank(), [:open_app, :back, :back]) is none
+}
+
+test "only the top screen's arrows can be tapped" {
+  expect Phone(bank()).taps(bank()) == [:open_app]
+  expect replay(bank(), [:open_app, sign_in])?.taps(bank()) == [:back, send, sign_out]
+}
+
+test "a private screen is a fault only while signed out" {
+  expect faults_after(bank(), [:open_app, sign_in, sign_out]) == []
+  expect faults_after(bank(), [:open_app, sign_in, sign_out, :back]) == [:exposed(home)]
+  expect faults_after(bank(), [:open_app, sign_in, sign_out, sign_in, :back]) == []
+}
+
+test "a new payment is fine, but the old one is still spent beneath it" {
+  again: List<Tap> = [:open_app, sign_in, send, pay, send_again]
+  expect faults_after(bank(), again) == []
+  expect faults_after(bank(), again + [Tap.back, Tap.back]) == [:reopened(confirm)]
+}
+
+test "a one-time receipt may be seen once, by the tap that completes it" {
+  var flow = bank()
+  flow.set_screen(receipt, Screen { name: "Receipt", is_one_time: true })
+  flow.set_arrow(pay_arrow, Arrow {
+    from: confirm,
+    to: receipt,
+    label: "Pay",
+    completes: [receipt],
+  })
+
+  paid: List<Tap> = [:open_app, sign_in, send, pay]
+  expect faults_after(flow, paid) == []
+  expect faults_after(flow, paid + [send_again, Tap.back]) == [:reopened(receipt)]
+}
+
+test "a notification opens its screen from anywhere, unless it asks for a sign-in" {
+  open = notifying(bank(), home, Notification { text: "Hi" })
+  expect faults_after(open, [:notification(home)]) == [:exposed(home)]
+  guarded = notifying(bank(), home, Notification { text: "Hi", needs_sign_in: true })
+  expect screens_after(guarded, [:notification(home)]) == [login]
+  expect screens_after(guarded, [:open_app, sign_in, :notification(home)]) == [home, home]
+}
+
+test "a notification reopens a completed confirmation, unless it is withdrawn" {
+  taps: List<Tap> = [:notification(confirm), pay, :notification(confirm)]
+  kept = Notification { text: "Approve" }
+  expect faults_after(notifying(bank(), confirm, kept), taps) == [:reopened(confirm)]
+  withdrawn = Notification { ..kept, is_withdrawn_when_done: true }
+  expect replay(notifying(bank(), confirm, withdrawn), taps) is none
+}
+
+test "the session outlasts closing the app, and picks the screen that it opens at" {
+  var flow = bank()
+  flow.set_launch(Launch { screen: login, signed_in_screen: home })
+  expect screens_after(flow, [:open_app]) == [login]
+  expect screens_after(flow, [:open_app, sign_in, :back, :open_app]) == [home]
+}
