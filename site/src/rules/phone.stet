@@ -81,8 +81,22 @@ pub fn Phone.taps_to_try(self, flow: Flow) -> List<Tap> {
 
 // The phone after a sequence of taps from the very start, or none if one of them can't be made.
 pub fn replay(flow: Flow, taps: [Tap]) -> Phone? {
+  claim result == outcome(flow, taps)
+
+  var phone = Phone(flow)
+  for done, tap in taps {
+    invariant outcome(flow, taps[..done]) == phone
+
+    phone = try phone.after(flow, tap)
+  }
+
+  phone
+}
+
+// What `replay` works out, in the form that a proof by induction needs.
+pub spec fn outcome(flow: Flow, taps: [Tap]) -> Phone? {
   last = taps.last() else return Phone(flow)
-  before = try replay(flow, taps[..taps.size - 1])
+  before = try outcome(flow, taps[..taps.size - 1])
   before.after(flow, last)
 }
 
