@@ -1,0 +1,130 @@
+// Compares the search with a slow model on random maps. The model tries every sequence, merges
+// nothing, and keeps a log of when things happened where the real phone keeps marks.
+import random
+import ./flow { Arrow, Flow, Id, Launch, Move, Notification, Screen, SessionChange }
+import ./phone { Fault }
+import ./search { Search }
+
+const depth = 6
+
+data Event { screen: Id, time: Int }
+
+data Run {
+  time: Int = 0,
+  is_signed_in: Bool,
+  opened: List<Event> = [],
+  completions: List<Event> = [],
+  renewals: List<Event> = [],
+}
+
+// Whether it was completed at some tap before `until`, and not renewed after that by `since`.
+fn Run.was_done(self, screen: Id, since: Int, until: Int) -> Bool {
+  @completions.any(done => {
+    is_renewed = @renewals.any(fresh => fresh.screen == screen and done.time < fresh.time <= since)
+    done.screen == screen and done.time < until and not is_renewed
+  })
+}
+
+fn Run.faults(self, flow: Flow) -> List<Fault> {
+  top = @opened.last() else return []
+  until = if top.time == @time { @time } else { @time + 1 }
+  var faults = List<Fault>()
+  if flow.is_private(top.screen) and not @is_signed_in { faults.push(:exposed(top.screen)) }
+  if flow.is_one_time(top.screen) and @was_done(top.screen, top.time, until) {
+    faults.push(:reopened(top.screen))
+  }
+
+  faults
+}
+
+fn opening(take run: Run, screen: Id, move: Move) -> Run {
+  run.time += 1
+  if move == :replace { _ = run.opened.pop() }
+  if move == :clear { run.opened.clear() }
+  run.opened.push(Event { screen, time: run.time })
+  run
+}
+
+fn following(run: Run, arrow: Arrow) -> Run {
+  var next = opening(run, arrow.to, arrow.move)
+  if arrow.session != :keep { next.is_signed_in = arrow.session == :sign_in }
+  for screen in arrow.completes { next.completions.push(Event { screen, time: next.time }) }
+  for screen in arrow.renews { next.renewals.push(Event { screen, time: next.time }) }
+  next
+}
+
+fn Run.futures(self, flow: Flow) -> List<Run> {
+  var futures = List<Run>(), first = flow.launch.screen
+  if @is_signed_in and flow.launch.signed_in_screen is some(other) { first = other }
+  if @opened.last() is some(top) {
+    futures.push(Run { ..copy self, time: @time + 1, opened: @opened[..@opened.size - 1] })
+    for _, arrow in flow.arrows {
+      if arrow.from == top.screen { futures.push(following(self, arrow)) }
+    }
+  } else if first is some(screen) {
+    futures.push(opening(self, screen, :clear))
+  }
+
+  for id, screen in flow.screens {
+    push = screen.notification else continue
+    if push.is_withdrawn_when_done and @was_done(id, @time, @time + 1) { continue }
+    if @is_signed_in or not push.needs_sign_in {
+      futures.push(opening(self, id, push.move))
+    } else if first is some(start) {
+      futures.push(opening(self, start, :clear))
+    }
+  }
+
+  futures
+}
+
+fn try_everything(flow: Flow, run: Run, edit fewest: Map<Fault, Int>) {
+  for fault in run.faults(flow) { fewest[fault] = min(fewest.get(fault) else depth, run.time) }
+  if run.time == depth { return }
+  for next in run.futures(flow) { try_everything(flow, next, edit fewest) }
+}
+
+fn random_flow(seed: u32) -> Flow {
+  var dice = random.new(seed), flow = Flow("Random")
+  for _ in 0..4 {
+    push = Notification {
+      text: "",
+      move: Move.all[dice.below(4)],
+      needs_sign_in: dice.below(2) == 0,
+      is_withdrawn_when_done: dice.below(2) == 0,
+    }
+
+    flow.add_screen(Screen {
+      name: "",
+      is_private: dice.below(2) == 0,
+      is_one_time: dice.below(2) == 0,
+      notification: if dice.below(5) == 0 { push } else { none },
+    })
+  }
+
+  for _ in 0..7 {
+    flow.add_arrow(Arrow {
+      from: 1 + dice.below(4),
+      to: 1 + dice.below(4),
+      label: "",
+      move: Move.all[dice.below(4)],
+      session: SessionChange.all[dice.below(3)],
+      completes: flow.screens.keys().filter(_ => dice.below(4) == 0),
+      renews: flow.screens.keys().filter(_ => dice.below(3) == 0),
+    })
+  }
+
+  signed_in_screen: Id? = if dice.below(2) == 0 { 2 } else { none }
+  flow.set_launch(Launch { screen: 1, signed_in_screen, is_signed_in: dice.below(2) == 0 })
+  flow
+}
+
+test "the search finds the model's faults, in as few taps" (seed: u32) {
+  flow = random_flow(seed)
+  var expected = Map<Fault, Int>(), search = Search(flow)
+  try_everything(flow, Run { is_signed_in: flow.launch.is_signed_in }, edit expected)
+  for _ in 0..depth { search.deepen() }
+  found = search.faults()
+  expect found.size == expected.size
+  for fault, taps in found { expect expected.get(fault) == taps.size }
+}
