@@ -1,0 +1,57 @@
+// The page's words for screens, taps and faults.
+import ./findings { Finding }
+import ./flow { Flow, Id }
+import ./phone { Fault, Tap }
+
+pub fn screen_name(flow: Flow, id: Id) -> Text {
+  or_if_blank(flow.screens.get(id)?.name else "", "Untitled screen")
+}
+
+pub fn arrow_label(flow: Flow, id: Id) -> Text {
+  or_if_blank(flow.arrows.get(id)?.label else "", "Untitled tap")
+}
+
+pub fn notification_text(flow: Flow, screen: Id) -> Text {
+  or_if_blank(flow.screens.get(screen)?.notification?.text else "", screen_name(flow, screen))
+}
+
+pub fn flow_name(flow: Flow) -> Text { or_if_blank(flow.name, "Untitled map") }
+
+fn or_if_blank(text: Str, fallback: Str) -> Text {
+  if text.is_blank() { fallback } else { text.trim() }
+}
+
+pub fn tap_text(flow: Flow, tap: Tap) -> Text {
+  match tap {
+    :open_app => "Open the app"
+    :arrow(id) => "Tap “{arrow_label(flow, id)}”"
+    :notification(screen) => "Tap the notification “{notification_text(flow, screen)}”"
+    :back => "Press Back"
+  }
+}
+
+pub table fault_title(fault: Fault) -> Str {
+  :exposed(_)  => "Private screen while signed out"
+  :reopened(_) => "Completed confirmation reopened"
+}
+
+pub fn finding_text(flow: Flow, finding: Finding) -> Text {
+  cause: Text = match finding.taps.last() {
+    some(:back) => "Back"
+    some(:notification(_)) => "A notification"
+    some(:arrow(id)) => "“{arrow_label(flow, id)}”"
+    else => "Opening the app"
+  }
+
+  match finding.fault {
+    :exposed(screen) => "{cause} shows “{screen_name(flow, screen)}” while signed out"
+    :reopened(screen) => "{cause} reopens “{screen_name(flow, screen)}” after completion"
+  }
+}
+
+// A finding as it would be pasted into a ticket.
+pub fn bug_report(flow: Flow, finding: Finding) -> Text {
+  var text = "{flow_name(flow)}: {finding_text(flow, finding)}\n"
+  for i, tap in finding.taps { text.add("\n{i + 1}. {tap_text(flow, tap)}") }
+  text
+}
