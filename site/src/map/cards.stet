@@ -1,0 +1,54 @@
+// A screen as it's drawn on the map.
+import icons { Icon }
+import ../rules/flow { Id, Look, Screen }
+import ../rules/wording { screen_name }
+import ../state/workspace
+import ./geometry { Point, card_height, card_width }
+
+pub view Card(id: Id, screen: Screen, at: Point) {
+  live name = screen_name(workspace.flow, id)
+
+  <div
+    class="screen-card"
+    style.left="{at.x}px"
+    style.top="{at.y}px"
+    style.width="{card_width}px"
+    style.height="{card_height}px"
+  >
+    <button class="plain face" aria-label="Screen {@name}">
+      <svg class="sketch" viewBox="0 0 80 60" aria-hidden="true">
+        <path d={sketch(screen.look)}/>
+      </svg>
+      <span class="name">{@name}</span>
+    </button>
+    <Marks screen={screen}/>
+  </div>
+}
+
+view Marks(screen: Screen) {
+  <div class="marks">
+    if screen.is_private {
+      <span class="mark private" role="img" aria-label="Private"><Icon name={icons.lock}/></span>
+    }
+    if screen.is_one_time {
+      <span class="mark once" role="img" aria-label="One-time">"1×"</span>
+    }
+    if screen.notification is not none {
+      <span class="mark notified" role="img" aria-label="Entry point">
+        <Icon name={icons.bell}/>
+      </span>
+    }
+  </div>
+}
+
+table sketch(look: Look) -> Literal {
+  :plain    => "M14 18h34M14 30h52M14 42h44"
+  :passcode => "M28 12h1m11 0h1m11 0h1M24 28h4m10 0h4m10 0h4M24 39h4m10 0h4m10 0h4M24 50h4m10 0h4m10 0h4"
+  :balance  => "M12 10h56v24H12zM20 22h22M12 47h12m10 0h12m10 0h12"
+  :list     => "M13 15h1m9 0h26m10 0h8M13 30h1m9 0h20m16 0h8M13 45h1m9 0h24m12 0h8"
+  :form     => "M12 10h18M12 20h56v14H12zM12 48h56"
+  :summary  => "M26 12h28M12 28h16m22 0h18M12 38h20m24 0h12M12 50h56"
+  :success  => "M40 11a19 19 0 1 0 .1 0zM31 30l7 7 12-13"
+  :card     => "M12 12h56v36H12zM12 23h56M20 39h16"
+  :settings => "M20 9a7 7 0 1 0 .1 0zM36 16h26M13 36h54M13 48h54"
+}

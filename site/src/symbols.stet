@@ -1,0 +1,19 @@
+// The words and icons that stand for the same things all over the page.
+import icons { Icon }
+import ./rules/flow { Move }
+
+pub table move_title(move: Move) -> Str {
+  :stack   => "Stack"
+  :replace => "Replace"
+  :dialog  => "Dialog"
+  :clear   => "Clear history"
+}
+
+pub view MoveIcon(move: Move) {
+  match move {
+    :stack => <Icon name={icons.layers}/>
+    :replace => <Icon name={icons.replace}/>
+    :dialog => <Icon name={icons.message_square}/>
+    :clear => <Icon name={icons.eraser}/>
+  }
+}

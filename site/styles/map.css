@@ -1,0 +1,108 @@
+.map-pane {
+  display: flex;
+  flex-direction: column;
+  height: 100%;
+  background: var(--canvas);
+}
+
+.map-frame { position: relative; flex: 1; min-height: 0 }
+
+#map {
+  position: absolute;
+  inset: 0;
+  overflow: clip;
+  background: radial-gradient(light-dark(#cfd7e6, #252c3a) 1px, transparent 1.2px) 0 0 / 20px 20px;
+  cursor: grab;
+  touch-action: none;
+  user-select: none;
+}
+
+.world { position: absolute; transform-origin: 0 0 }
+
+.lines { position: absolute; width: 1px; max-width: none; height: 1px; overflow: visible; pointer-events: none }
+.lines .line { fill: none; stroke: var(--move); stroke-width: 1.75 }
+.lines .head { fill: var(--move); stroke: var(--move); stroke-width: 2; stroke-linejoin: round }
+.lines .move-replace .line { stroke-dasharray: 7 4 }
+.lines .move-dialog .line { stroke-dasharray: 2 3 }
+.lines .move-clear .line { stroke-width: 3 }
+
+.screen-card { position: absolute; translate: -50% -50% }
+
+.screen-card .face {
+  display: grid;
+  grid-template: 76px 1fr / minmax(0, 1fr);
+  gap: 0;
+  width: 100%;
+  height: 100%;
+  padding: 7px 7px 3px;
+  border: 1.5px solid light-dark(#c9d2e3, #384155);
+  border-radius: 14px;
+  background: var(--card);
+  box-shadow: var(--lift);
+  transition: border-color 0.2s, box-shadow 0.2s;
+}
+
+.screen-card .sketch {
+  width: 100%;
+  height: 100%;
+  border-radius: 8px;
+  background: var(--selected);
+  fill: none;
+  stroke: light-dark(#8eaae4, #5b7cc2);
+  stroke-width: 3.5;
+  stroke-linecap: round;
+  stroke-linejoin: round;
+}
+
+.screen-card .name {
+  align-self: center;
+  max-height: 2.3em;
+  overflow: hidden;
+  font-size: 14px;
+  font-weight: 600;
+  line-height: 1.15;
+  text-align: center;
+  white-space: normal;
+  overflow-wrap: anywhere;
+}
+
+.marks { position: absolute; top: -9px; left: -8px; display: flex; gap: 2px; pointer-events: none }
+
+.arrow-label {
+  z-index: 1;
+  position: absolute;
+  display: grid;
+  justify-items: center;
+  gap: 0;
+  width: max-content;
+  padding: 3px 7px;
+  border: 1px solid color-mix(in srgb, var(--move) 45%, transparent);
+  border-radius: 9px;
+  background: var(--card);
+  color: var(--move);
+  font-size: 13px;
+  font-weight: 600;
+  line-height: 1.15;
+  translate: -50% -50%;
+}
+
+.arrow-label .words { display: flex; align-items: center; gap: 4px }
+.arrow-label .words span { max-width: 110px; overflow: hidden; text-overflow: ellipsis; white-space: nowrap }
+.arrow-label svg { width: 13px; height: 13px }
+.arrow-label small { color: var(--muted-foreground); font-size: 11.5px; font-weight: 400 }
+
+.legend {
+  display: flex;
+  flex-wrap: wrap;
+  justify-content: center;
+  gap: 2px 14px;
+  margin: 0;
+  padding: 6px 12px;
+  border-top: 1px solid var(--border);
+  background: var(--background);
+  font-size: 12px;
+  list-style: none;
+}
+
+.legend li { display: flex; align-items: center; gap: 4px; margin: 0; color: var(--move, var(--muted-foreground)) }
+.legend .mark { scale: 0.82 }
