@@ -1,5 +1,6 @@
 @import "stet/look";
 @import "./styles/map.css";
+@import "./styles/panel.css";
 
 @palette { color: #1d5bd8 }
 

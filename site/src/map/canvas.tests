@@ -14,5 +14,5 @@ test "the map draws each screen, mark and arrow" {
     == ["signs in", "starts anew", "completes", "signs out"]
 
   // "Sign in" runs from the bottom of Passcode to the top of Home.
-  expect tab.attribute(css(".lines g:first-of-type .line"), "d") == "M260 69 Q260 105 260 141"
+  expect tab.attribute(css(".lines g:first-of-type .line"), "d") == "M280 69 Q280 105 280 141"
 }

@@ -20,23 +20,23 @@ fn private(take screen: Screen) -> Screen { Screen { ..screen, is_private: true 
 fn everyday_banking() -> Flow {
   var flow = Flow("Everyday banking")
   salary = Notification { text: "+₴18,500 salary received" }
-  passcode = flow.add_screen(Screen { name: "Passcode", x: 260, y: 0, look: :passcode })
-  home = flow.add_screen(private(Screen { name: "Home", x: 260, y: 210, look: :balance }))
-  amount = flow.add_screen(private(Screen { name: "Amount", x: 260, y: 420, look: :form }))
+  passcode = flow.add_screen(Screen { name: "Passcode", x: 280, y: 0, look: :passcode })
+  home = flow.add_screen(private(Screen { name: "Home", x: 280, y: 210, look: :balance }))
+  amount = flow.add_screen(private(Screen { name: "Amount", x: 280, y: 420, look: :form }))
   confirm = flow.add_screen(private(Screen {
     name: "Confirm transfer",
-    x: 260,
+    x: 280,
     y: 630,
     look: :summary,
     is_one_time: true,
   }))
 
-  code = flow.add_screen(Screen { name: "SMS code", x: 520, y: 630, look: :passcode })
-  sent = flow.add_screen(private(Screen { name: "Money sent", x: 520, y: 420, look: :success }))
-  history = flow.add_screen(private(Screen { name: "Payments", x: 520, y: 210, look: :list }))
+  code = flow.add_screen(Screen { name: "SMS code", x: 560, y: 630, look: :passcode })
+  sent = flow.add_screen(private(Screen { name: "Money sent", x: 560, y: 420, look: :success }))
+  history = flow.add_screen(private(Screen { name: "Payments", x: 560, y: 210, look: :list }))
   income = flow.add_screen(private(Screen {
     name: "Income",
-    x: 520,
+    x: 560,
     y: 0,
     look: :balance,
     notification: salary,

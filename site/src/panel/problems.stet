@@ -1,0 +1,102 @@
+// What the check found.
+import icons { Icon }
+import ../rules/findings { Finding }
+import ../rules/flow { Flow }
+import ../rules/report { Gap, Report }
+import ../rules/wording { fault_title, finding_text, screen_name }
+import ../state/checker
+import ../state/workspace
+
+pub view Problems() {
+  <div class="stack">
+    <label class="depth">
+      <span>"Explore up to " <b>{workspace.depth.with_noun("tap", "taps")}</b></span>
+      <input
+        type="range"
+        aria-label="Depth"
+        min="1"
+        max={workspace.max_depth}
+        value={workspace.depth}
+        on.input={workspace.set_depth(value)}
+      />
+    </label>
+    <Verdict/>
+    for problem in checker.problems { <Problem problem={problem}/> }
+    if checker.report.coverage != :unfinished and not checker.report.gaps.is_empty() {
+      <section class="gaps">
+        <h3><Icon name={icons.eye_off}/>"Blind spots"</h3>
+        <ul>
+          for gap in checker.report.gaps key gap { <li>{gap_text(workspace.flow, gap)}</li> }
+        </ul>
+      </section>
+    }
+  </div>
+}
+
+view Verdict() {
+  live count = checker.problems.size
+  live is_finished = checker.report.coverage is :to_depth | :every_depth
+  live is_clear = @count == 0 and @is_finished and checker.report.gaps.is_empty()
+
+  <div class="verdict" class.all-clear={@is_clear} role="status">
+    if @is_clear { <Icon name={icons.shield_check}/> }
+    <h2>
+      if @count > 0 {
+        {@count.with_noun("problem", "problems")}
+      } else if @is_finished {
+        "No problems found"
+      } else {
+        "No problems so far"
+      }
+    </h2>
+    <p class.warning={checker.report.coverage == :too_many_states}>
+      {coverage_text(checker.report)}
+    </p>
+  </div>
+}
+
+view Problem(problem: Finding) {
+  live knock_ons = checker.report.findings.filter(finding => finding.follows == problem.fault)
+
+  <article class="problem">
+    <FindingButton finding={problem}/>
+    if not @knock_ons.is_empty() {
+      <details>
+        <summary>"It leads to {@knock_ons.size} more"</summary>
+        for finding in @knock_ons { <FindingButton finding={finding}/> }
+      </details>
+    }
+  </article>
+}
+
+view FindingButton(finding: Finding) {
+  <button class="plain finding">
+    <span class="kind">{fault_title(finding.fault)}</span>
+    <strong>{finding_text(workspace.flow, finding)}</strong>
+    <span class="length">
+      <Icon name={icons.play}/>"Replay {finding.taps.size.with_noun("tap", "taps")}"
+    </span>
+  </button>
+}
+
+fn coverage_text(checked: Report) -> Text {
+  taps = checked.depth.with_noun("tap", "taps")
+  states = checked.states.with_noun("state", "states")
+  match checked.coverage {
+    :unfinished => "Still exploring, at {taps} and {states}…"
+    :to_depth => "Checked every sequence of up to {taps}, through {states} of the phone."
+    :every_depth => "Checked every sequence of any length: the phone has only {states}."
+    :too_many_states => "Checked only up to {taps}. The map branches too much to go deeper."
+  }
+}
+
+fn gap_text(flow: Flow, gap: Gap) -> Text {
+  match gap {
+    :no_first_screen => "The app has no screen to open at."
+    :nothing_marked => "No screen is marked private or one-time, so there is nothing to find."
+    :never_signs_out => "No arrow signs out, so the private screens are never put to the test."
+    :never_completed(id) =>
+      "No arrow completes “{screen_name(flow, id)}”, so it is never put to the test."
+    :unreached(id) => "“{screen_name(flow, id)}” was never reached."
+  }
+}

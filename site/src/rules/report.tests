@@ -1,0 +1,35 @@
+import ./fixtures { bank, confirm, home, pay_arrow, receipt, sign_out_arrow }
+import ./flow { Launch }
+
+fn checked(flow: Flow, depth: Int, max_states: Int = 10_000) -> Report {
+  var search = Search(flow)
+  while coverage(search, depth, max_states) == :unfinished { search.deepen() }
+  Report(search, coverage(search, depth, max_states))
+}
+
+test "a report says how far it looked" {
+  // The states are the closed app, Login and Home.
+  expect checked(bank(), 2) == Report {
+    coverage: :to_depth,
+    depth: 2,
+    states: 3,
+    gaps: [:unreached(confirm), :unreached(receipt)],
+  }
+
+  expect checked(bank(paying: :clear, signing_out: :clear), 20).coverage == :every_depth
+}
+
+test "a search stops before it would have too many states, and keeps what it found" {
+  report = checked(bank(), 20, max_states: 60)
+  expect report.coverage == :too_many_states and report.states <= 60 and report.depth < 20
+  expect report.problems().map(finding => finding.fault) == [:reopened(confirm), :exposed(home)]
+}
+
+test "a mark that can never fire is pointed out" {
+  var flow = bank()
+  flow.remove_arrow(pay_arrow)
+  flow.remove_arrow(sign_out_arrow)
+  flow.set_launch(Launch { ..flow.launch, is_signed_in: true })
+  expect checked(flow, 9).gaps == [:never_signs_out, :never_completed(confirm), :unreached(receipt)]
+  expect checked(Flow(""), 9).gaps == [:no_first_screen, :nothing_marked]
+}
