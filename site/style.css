@@ -1,6 +1,8 @@
 @import "stet/look";
 @import "./styles/map.css";
 @import "./styles/panel.css";
+@import "./styles/handset.css";
+@import "./styles/stage.css";
 
 @palette { color: #1d5bd8 }
 

@@ -1,10 +1,16 @@
 import icons { Icon }
 import extra/panes { Pane, Panes }
+import ./device/stage { Stage }
 import ./map/canvas { Canvas }
 import ./panel/problems { Problems }
 
 const wide_window = "(min-width: 1040px)"
-const layout = [Pane { label: "Panel", size: 320, least: 280 }, Pane { label: "Map", least: 280 }]
+
+const layout = [
+  Pane { label: "Panel", size: 320, least: 280 },
+  Pane { label: "Map", least: 280 },
+  Pane { label: "Phone", size: 400, least: 360 },
+]
 
 var is_wide = Window.matches_media(wide_window)
 
@@ -35,6 +41,7 @@ view Page() {
 view Part(index: Int) {
   match index {
     0 => <aside class="panel"><Problems/></aside>
-    else => <Canvas/>
+    1 => <Canvas/>
+    else => <Stage/>
   }
 }

@@ -1,5 +1,5 @@
 // Steps that the page's tests share.
-import test_tabs { BrowserTab, open_blank_tab }
+import test_tabs { BrowserTab, css, open_blank_tab }
 
 pub fn open_page() -> BrowserTab {
   tab = open_blank_tab()
@@ -7,3 +7,12 @@ pub fn open_page() -> BrowserTab {
   tab.visit("/")
   tab
 }
+
+pub fn tap_through(tab: BrowserTab, labels: [Str]) {
+  for label in labels { tab.click(css(".handset .tap", showing: label)) }
+}
+
+// The history stack, from the top down.
+pub fn stack_of(tab: BrowserTab) -> List<Text> { tab.texts(css(".history li")) }
+
+pub fn alarms(tab: BrowserTab) -> List<Text> { tab.texts(css(".outcome.at-fault p")) }
