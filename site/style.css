@@ -71,3 +71,18 @@
 .mark.private { background: light-dark(var(--navy), #3f5a9e); color: white }
 .mark.once { background: var(--sun); color: var(--navy) }
 .mark.notified { background: #0b8457; color: white }
+
+.step-number {
+  flex: none;
+  min-width: 20px;
+  padding: 0 5px;
+  border-radius: 10px;
+  background: #1d5bd8;
+  color: white;
+  font-size: 11.5px;
+  font-weight: 700;
+  line-height: 20px;
+  text-align: center;
+}
+
+.at-fault .step-number { background: var(--alarm) }

@@ -31,6 +31,10 @@
 .app-buttons .tap:first-child { background: #1d5bd8; color: white }
 .tap:hover:enabled { filter: brightness(0.94) }
 
+/* A fingertip rests on whatever the replay will tap next. */
+.tap.next::after { position: absolute; top: calc(50% - 9px); right: 6px; width: 18px; height: 18px; border: 2px solid var(--navy); border-radius: 50%; background: var(--sun); content: ""; animation: press 1s }
+.navigation-bar .next::after { right: -4px }
+
 .scrim { position: absolute; inset: 0; display: flex; flex-direction: column; justify-content: end; padding: 8px; background: #10214b80 }
 .scrim .app-screen { height: auto; max-height: 85%; border-radius: 16px; background: white; animation: drop 0.25s }
 
@@ -63,6 +67,7 @@
 
 @keyframes arrive { from { opacity: 0; scale: 0.96 } }
 @keyframes drop { from { opacity: 0; translate: 0 -14px } }
+@keyframes press { from { opacity: 0; scale: 1.6 } 60% { opacity: 1; scale: 1.2 } 90% { scale: 0.8 } }
 @keyframes shake { 25% { rotate: -1.2deg } 70% { rotate: 1.2deg } }
 
 @media (prefers-reduced-motion: reduce) {

@@ -26,6 +26,8 @@
 }
 
 .finding:hover { background: var(--muted) }
+.finding[aria-current="true"] { background: var(--destructive-soft) }
+.problem:has([aria-current="true"]) { border-color: var(--alarm) }
 .finding .kind { color: var(--destructive); font-size: 12px; font-weight: 600 }
 .finding .length { display: flex; align-items: center; gap: 4px; color: var(--primary-text); font-size: 12px }
 .finding .length svg { width: 10px; height: 10px; fill: currentColor }

@@ -48,7 +48,7 @@ pub view Handset() {
       }
       <div class="shade">
         for screen in @notifications {
-          if @is_shade_open or @stack.is_empty() {
+          if @is_shade_open or @stack.is_empty() or player.next_tap == Tap.notification(screen) {
             <TapButton tap={:notification(screen)} on.tapped={@is_shade_open = false}>
               <Icon name={icons.bell}/>{notification_text(workspace.flow, screen)}
             </TapButton>
@@ -79,6 +79,7 @@ view AppScreen(id: Id, is_covered: Bool = false) {
 view TapButton(tap: Tap, on.tapped, children: view()) {
   <button
     class="plain tap"
+    class.next={player.next_tap == tap}
     disabled={not player.possible_taps.has(tap)}
     on.click={
       on.tapped()

@@ -5,6 +5,7 @@ with test_tabs
 
 test "paying by hand and going back reopens the confirmation" {
   tab = open_page()
+  tab.click("Start over")
   expect tab.is_disabled("Back")
   tap_through(tab, ["Open the app", "Sign in", "Send money", "Continue", "Pay"])
   expect stack_of(tab) == ["SMS code dialog", "Confirm transfer", "Amount", "Home"]
@@ -19,6 +20,7 @@ test "paying by hand and going back reopens the confirmation" {
 
 test "the session shows beside the stack, and a notification can be tapped at any time" {
   tab = open_page()
+  tab.click("Start over")
   tap_through(tab, ["Open the app", "Sign in", "My profile", "Sign out"])
   expect tab.texts(css(".history .badge")) == ["Signed in"]
   tap_through(tab, ["Yes, leave"])

@@ -4,10 +4,11 @@ import ../rules/wording { fault_title }
 import ../state/player
 import ./handset { Handset }
 import ./history { History }
+import ./timeline { Timeline }
 
 pub view Stage() {
   <section class="stage" aria-label="Replay">
-    <div class="devices"><Handset/><History/></div>
+    <div id="devices"><Handset/><History/></div>
     <div class="outcome" class.at-fault={not player.faults.is_empty()} role="status">
       for fault in player.faults key fault {
         <p><Icon name={icons.triangle_alert}/>{fault_title(fault)}</p>
@@ -16,5 +17,6 @@ pub view Stage() {
         <p>"Nothing wrong here. Tap the phone to go your own way."</p>
       }
     </div>
+    <Timeline/>
   </section>
 }

@@ -5,6 +5,7 @@ import ../rules/flow { Flow }
 import ../rules/report { Gap, Report }
 import ../rules/wording { fault_title, finding_text, screen_name }
 import ../state/checker
+import ../state/player
 import ../state/workspace
 
 pub view Problems() {
@@ -70,7 +71,14 @@ view Problem(problem: Finding) {
 }
 
 view FindingButton(finding: Finding) {
-  <button class="plain finding">
+  <button
+    class="plain finding"
+    aria-current={player.is_showing(finding.taps)}
+    on.click={
+      player.replay(finding.taps)
+      Window.scroll_into_view("devices")
+    }
+  >
     <span class="kind">{fault_title(finding.fault)}</span>
     <strong>{finding_text(workspace.flow, finding)}</strong>
     <span class="length">

@@ -1,16 +1,63 @@
 // The taps that the phone is showing. Only the taps are kept, so after an edit the phone shows
 // where the same taps now lead.
-import ../rules/journey { walk }
+import ../rules/journey { Step, walk }
 import ../rules/phone { Phone, Tap }
+import ./checker
 import ./workspace
 
-var taps: List<Tap> = []
+const time_per_tap = 1s
 
-pub live steps = walk(workspace.flow, @taps)
-pub live phone: Phone = @steps.last()?.after else Phone(workspace.flow)
+data Tape { taps: List<Tap>, position: Size }
+
+// Until someone chooses a tape, the phone shows how the first problem ends.
+var chosen: Tape? = none
+live tape: Tape = @chosen else wound(checker.problems.first()?.taps else [])
+
+pub live steps = walk(workspace.flow, @tape.taps)
+pub live position = min(@tape.position, @steps.size)
+pub live steps_taken: List<Step> = @steps[..@position]
+pub live next_tap: Tap? = @steps.get(@position)?.tap
+pub live is_cut_short = @steps.size < @tape.taps.size
+
+pub live phone: Phone = @steps_taken.last()?.after else Phone(workspace.flow)
 pub live possible_taps = @phone.taps(workspace.flow)
 pub live faults = @phone.faults(workspace.flow)
 
+fn wound(taps: [Tap]) -> Tape { Tape { taps, position: taps.size } }
+
+pub fn is_showing(taps: [Tap]) -> Bool { @tape.taps == taps }
+
+pub fn replay(taps: [Tap]) {
+  @chosen = Tape { taps, position: 0 }
+  play()
+}
+
+pub action play() {
+  restart if running
+
+  if @position == @steps.size { wind_to(0) }
+  while @position < @steps.size {
+    await sleep(time_per_tap)
+    wind_to(@position + 1)
+  }
+}
+
+pub fn go_to(target: Size) {
+  play.stop()
+  wind_to(target)
+}
+
+fn wind_to(target: Size) { @chosen = Tape { taps: @tape.taps, position: target } }
+
+// The tap that the tape has next moves along it, and any other records over the rest.
 pub fn make(tap: Tap) {
-  if @possible_taps.has(tap) { @taps = @steps.map(step => step.tap) + [tap] }
+  if @next_tap == tap { return go_to(@position + 1) }
+  if not @possible_taps.has(tap) { return }
+  play.stop()
+  @chosen = wound(@steps_taken.map(step => step.tap) + [tap])
+}
+
+pub fn start_over() {
+  play.stop()
+  @chosen = wound([])
 }

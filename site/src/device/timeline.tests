@@ -1,0 +1,48 @@
+import test_tabs { css, wait }
+import ../driving { alarms, open_page, stack_of, tap_through }
+
+with test_tabs
+
+test "the page opens at the end of the first problem" {
+  tab = open_page()
+  expect tab.texts(css("#steps .action")) == [
+    "Open the app", "Tap “Sign in”", "Tap “Send money”", "Tap “Continue”", "Tap “Pay ₴2,400”",
+    "Tap “Enter code”", "Press Back",
+  ]
+  expect tab.texts(css("#steps small")) == [
+    "Passcode", "Home", "Amount", "Confirm transfer", "SMS code", "Money sent", "Confirm transfer",
+  ]
+  expect tab.texts(css("#steps .at-fault .step-number")) == ["7"]
+  expect alarms(tab) == ["Completed confirmation reopened"]
+}
+
+test "a problem plays a tap a second, and can be paused and stepped through" {
+  tab = open_page()
+  tab.click(css(".finding", showing: "Back shows “Profile”"))
+  expect stack_of(tab) == []
+  expect tab.texts(css(".finding[aria-current=true] .length")) == ["Replay 6 taps"]
+  wait(3.2s)
+  tab.click("Pause")
+  wait(5s)
+  expect stack_of(tab) == ["Profile", "Home"]
+  expect tab.texts(css(".tap.next")) == ["Sign out"]
+  tab.click("Previous tap")
+  expect stack_of(tab) == ["Home"]
+  tab.click("Next tap")
+  tab.click("Play")
+  wait(3.2s)
+  expect tab.is_visible("Tap 6 of 6") and tab.is_visible("Play")
+  expect alarms(tab) == ["Private screen while signed out"]
+}
+
+test "a tap of one's own stops the replay, and records over the rest of it" {
+  tab = open_page()
+  tab.click("Play")
+  tap_through(tab, ["Open the app", "Sign in"])
+  expect tab.is_visible("Tap 2 of 7")
+  tab.click("Play")
+  tap_through(tab, ["My card"])
+  wait(5s)
+  expect tab.is_visible("Tap 3 of 3") and stack_of(tab) == ["Card details", "Home"]
+  expect tab.count(css(".finding[aria-current=true]")) == 0
+}
