@@ -19,12 +19,17 @@
 
 .world { position: absolute; transform-origin: 0 0 }
 
-.lines { position: absolute; width: 1px; max-width: none; height: 1px; overflow: visible; pointer-events: none }
-.lines .line { fill: none; stroke: var(--move); stroke-width: 1.75 }
-.lines .head { fill: var(--move); stroke: var(--move); stroke-width: 2; stroke-linejoin: round }
-.lines .move-replace .line { stroke-dasharray: 7 4 }
-.lines .move-dialog .line { stroke-dasharray: 2 3 }
-.lines .move-clear .line { stroke-width: 3 }
+.arrow .stroke { position: absolute; width: 1px; max-width: none; height: 1px; overflow: visible; pointer-events: none }
+.arrow .line { fill: none; stroke: var(--move); stroke-width: 1.75 }
+.arrow .head { fill: var(--move); stroke: var(--move); stroke-width: 2; stroke-linejoin: round }
+.arrow.move-replace .line { stroke-dasharray: 7 4 }
+.arrow.move-dialog .line { stroke-dasharray: 2 3 }
+.arrow.move-clear .line { stroke-width: 3 }
+.arrow .glow { fill: none; stroke: transparent; stroke-width: 12; stroke-linecap: round; transition: stroke 0.3s }
+.arrow.walked .glow { stroke: light-dark(#ffd53d99, #ffd53d40) }
+.arrow.return { --move: var(--primary-text); pointer-events: none }
+.arrow.return.at-fault { --move: var(--destructive) }
+.arrow.return .line { stroke-width: 3; stroke-dasharray: 1 7; stroke-linecap: round }
 
 .screen-card { position: absolute; translate: -50% -50% }
 
@@ -41,6 +46,11 @@
   box-shadow: var(--lift);
   transition: border-color 0.2s, box-shadow 0.2s;
 }
+
+.screen-card.showing .face { border-color: var(--primary); box-shadow: 0 0 0 5px #ffd53dbb }
+.screen-card.at-fault .face { border-color: var(--alarm); box-shadow: 0 0 0 5px #d92d3a44 }
+.screen-card .alarm { position: absolute; top: -9px; right: -8px; background: var(--alarm); color: white; font-size: 14px }
+.screen-card .step-number { position: absolute; bottom: -6px; left: -6px }
 
 .screen-card .sketch {
   width: 100%;
@@ -86,6 +96,7 @@
   translate: -50% -50%;
 }
 
+.arrow-label .step-number { position: absolute; top: -13px; left: -11px }
 .arrow-label .words { display: flex; align-items: center; gap: 4px }
 .arrow-label .words span { max-width: 110px; overflow: hidden; text-overflow: ellipsis; white-space: nowrap }
 .arrow-label svg { width: 13px; height: 13px }

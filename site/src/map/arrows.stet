@@ -1,44 +1,58 @@
 // The map's arrows. Each has a line under the cards, and a label over them.
 import ../rules/flow { Arrow, Id }
 import ../rules/wording { arrow_label }
+import ../state/player
 import ../state/workspace
 import ../symbols { MoveIcon }
 import ./geometry { Curve, Link, Point, route }
+import ./trail { last_number, returns_in }
 
-data Drawn { key id: Id, arrow: Arrow, curve: Curve }
-
+// The designer's arrows are routed first, so that they stay put as a replay adds its returns.
 pub view Arrows(centers: Map<Id, Point>) {
-  live drawn = lay_out(workspace.flow.arrows, centers)
+  live ids = workspace.flow.arrows.keys()
+  live forward = workspace.flow.arrows.map((_, arrow) => Link { from: arrow.from, to: arrow.to })
+  live returns = returns_in(workspace.flow, player.steps_taken)
+  live curves = route(centers, @forward + @returns.map(back => back.link))
 
-  <svg class="lines" aria-hidden="true">
-    for it in @drawn { <Line curve={it.curve} class="move-{it.arrow.move.name}"/> }
-  </svg>
-  for it in @drawn { <Label id={it.id} arrow={it.arrow} curve={it.curve}/> }
+  for i, id in @ids key id {
+    arrow = workspace.flow.arrows.get(id) else continue
+    curve = @curves.get(i) else continue
+    number = last_number(player.steps_taken, :arrow(id))
+    <div class="arrow move-{arrow.move.name}" class.walked={number is not none}>
+      <Line curve={curve}/>
+      <Label id={id} arrow={arrow} curve={curve} number={number}/>
+    </div>
+  }
+  for i, back in @returns key back.number {
+    curve = @curves.get(@ids.size + i) else continue
+    <div class="arrow return" class.at-fault={back.is_at_fault}>
+      <Line curve={curve}/>
+      <span class="arrow-label" style.left="{curve.middle().x}px" style.top="{curve.middle().y}px">
+        <span class="step-number">"{back.number}"</span>"Back"
+      </span>
+    </div>
+  }
 }
 
-fn lay_out(arrows: Map<Id, Arrow>, centers: Map<Id, Point>) -> List<Drawn> {
-  ids = arrows.keys()
-  curves = route(centers, arrows.map((_, arrow) => Link { from: arrow.from, to: arrow.to }))
-  List.filled_by(ids.size, i => Drawn { id: ids[i], arrow: arrows[ids[i]], curve: curves[i] })
-}
-
-view Line(curve: Curve, ...g) {
-  <g ...>
+view Line(curve: Curve) {
+  <svg class="stroke" aria-hidden="true">
+    <path class="glow" d={curve.path()}/>
     <path class="line" d={curve.path()}/>
     <path class="head" d={curve.head_path()}/>
-  </g>
+  </svg>
 }
 
-view Label(id: Id, arrow: Arrow, curve: Curve) {
+view Label(id: Id, arrow: Arrow, curve: Curve, number: Int?) {
   live label = arrow_label(workspace.flow, id)
   live notes = effects(arrow)
 
   <button
-    class="plain arrow-label move-{arrow.move.name}"
+    class="plain arrow-label"
     aria-label="Arrow {@label}"
     style.left="{curve.middle().x}px"
     style.top="{curve.middle().y}px"
   >
+    if number is some(step) { <span class="step-number">"{step}"</span> }
     <span class="words"><MoveIcon move={arrow.move}/><span>{@label}</span></span>
     if not @notes.is_empty() { <small>{@notes.join(", ")}</small> }
   </button>

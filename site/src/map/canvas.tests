@@ -1,18 +1,35 @@
-import test_tabs { css, open_tab }
+import test_tabs { css }
+import ../driving { open_page }
 
 with test_tabs
 
 test "the map draws each screen, mark and arrow" {
-  tab = open_tab("/")
+  tab = open_page()
   expect tab.count(css(".screen-card")) == 11
   expect tab.texts(css(".screen-card:not(:has(.private)) .name"))
     == ["Passcode", "SMS code", "Sign out?"]
   expect tab.texts(css(".screen-card:has(.once) .name")) == ["Confirm transfer"]
   expect tab.texts(css(".screen-card:has(.notified) .name")) == ["Income"]
-  expect tab.texts(css(".arrow-label.move-dialog .words")) == ["Pay ₴2,400", "Sign out"]
+  expect tab.texts(css(".arrow.move-dialog .words")) == ["Pay ₴2,400", "Sign out"]
   expect tab.texts(css(".arrow-label small"))
     == ["signs in", "starts anew", "completes", "signs out"]
 
   // "Sign in" runs from the bottom of Passcode to the top of Home.
-  expect tab.attribute(css(".lines g:first-of-type .line"), "d") == "M280 69 Q280 105 280 141"
+  expect tab.attribute(css(".arrow:first-of-type .line"), "d") == "M280 69 Q280 105 280 141"
+}
+
+test "the map numbers the replay's taps, and draws its Back" {
+  tab = open_page()
+  expect tab.texts(css(".screen-card:has(.alarm) .name"))
+    == ["Confirm transfer", "Income", "Profile"]
+  expect tab.texts(css(".screen-card:has(.step-number)")) == ["Passcode 1"]
+  expect tab.texts(css(".walked .words"))
+    == ["Sign in", "Send money", "Continue", "Pay ₴2,400", "Enter code"]
+  expect tab.texts(css(".arrow .step-number")) == ["2", "3", "4", "5", "6", "7"]
+  expect tab.texts(css(".showing.at-fault .name")) == ["Confirm transfer"]
+
+  // It runs from the left of Money sent, at (560, 420), to the right of Confirm transfer.
+  expect tab.attribute(css(".return.at-fault .line"), "d") == "M499 466 Q420 525 341 584"
+  tab.click("Previous tap")
+  expect tab.count(css(".return .line")) == 0 and tab.texts(css(".showing .name")) == ["Money sent"]
 }

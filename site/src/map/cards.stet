@@ -2,14 +2,20 @@
 import icons { Icon }
 import ../rules/flow { Id, Look, Screen }
 import ../rules/wording { screen_name }
+import ../state/checker
+import ../state/player
 import ../state/workspace
 import ./geometry { Point, card_height, card_width }
+import ./trail { entry_number }
 
 pub view Card(id: Id, screen: Screen, at: Point) {
   live name = screen_name(workspace.flow, id)
+  live is_showing = player.phone.top_screen() == id
 
   <div
     class="screen-card"
+    class.showing={@is_showing}
+    class.at-fault={@is_showing and not player.faults.is_empty()}
     style.left="{at.x}px"
     style.top="{at.y}px"
     style.width="{card_width}px"
@@ -22,6 +28,12 @@ pub view Card(id: Id, screen: Screen, at: Point) {
       <span class="name">{@name}</span>
     </button>
     <Marks screen={screen}/>
+    if checker.problems.any(problem => problem.fault.screen() == id) {
+      <span class="mark alarm" role="img" aria-label="Has a problem">"!"</span>
+    }
+    if entry_number(player.steps_taken, id) is some(step) {
+      <span class="step-number">"{step}"</span>
+    }
   </div>
 }
 
