@@ -45,6 +45,8 @@
   white-space: nowrap;
 }
 
+.map-name { flex: 1; min-width: 0; margin: 0; overflow: hidden; color: #b9c7e8; text-overflow: ellipsis; white-space: nowrap }
+
 .logo {
   display: grid;
   place-items: center;

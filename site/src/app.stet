@@ -1,8 +1,9 @@
-import icons { Icon }
 import extra/panes { Pane, Panes }
+import widgets/tooltips
 import ./device/stage { Stage }
 import ./map/canvas { Canvas }
-import ./panel/problems { Problems }
+import ./panel/panel { Panel }
+import ./top_bar { TopBar }
 
 const wide_window = "(min-width: 1040px)"
 
@@ -23,9 +24,7 @@ task follow_window {
 
 view Page() {
   <div class="app">
-    <header class="top-bar dark">
-      <h1><span class="logo"><Icon name={icons.undo_2}/></span>"Back Button Flow Checker"</h1>
-    </header>
+    <TopBar/>
     <main>
       if @is_wide {
         <Panes panes={layout}>
@@ -35,12 +34,13 @@ view Page() {
         for index in 0..layout.size { <Part index={index}/> }
       }
     </main>
+    <tooltips.Tooltips/>
   </div>
 }
 
 view Part(index: Int) {
   match index {
-    0 => <aside class="panel"><Problems/></aside>
+    0 => <Panel/>
     1 => <Canvas/>
     else => <Stage/>
   }

@@ -16,3 +16,9 @@ pub fn tap_through(tab: BrowserTab, labels: [Str]) {
 pub fn stack_of(tab: BrowserTab) -> List<Text> { tab.texts(css(".history li")) }
 
 pub fn alarms(tab: BrowserTab) -> List<Text> { tab.texts(css(".outcome.at-fault p")) }
+
+// Turns to the list of problems, and reads it.
+pub fn problems_of(tab: BrowserTab) -> List<Text> {
+  tab.click(css("[role=tab]", showing: "Problems"))
+  tab.texts(css(".problem > .finding strong"))
+}

@@ -102,6 +102,8 @@
 .arrow-label svg { width: 13px; height: 13px }
 .arrow-label small { color: var(--muted-foreground); font-size: 11.5px; font-weight: 400 }
 
+#map [aria-pressed="true"] { outline: 3px solid var(--primary); outline-offset: 1px }
+
 .legend {
   display: flex;
   flex-wrap: wrap;

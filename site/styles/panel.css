@@ -40,3 +40,21 @@
 .gaps { padding: 10px 12px; border-radius: 12px; background: var(--warning-soft); font-size: 13px; overflow-wrap: anywhere }
 .gaps h3 { display: flex; align-items: center; gap: 6px; margin: 0; color: var(--warning); font-size: 13px }
 .gaps ul { margin: 4px 0 0; padding-left: 18px }
+
+.editor header { display: flex; align-items: center; gap: 4px }
+.editor h2 { margin: 0 auto 0 0; font-size: 18px }
+.editor label { grid-template-columns: minmax(0, 1fr); overflow-wrap: anywhere }
+.editor select { width: 100% }
+.editor .nested { margin-left: 14px; padding-left: 14px; border-left: 2px solid var(--border) }
+
+.pair { display: grid; grid-template-columns: repeat(2, minmax(0, 1fr)); gap: 8px }
+.field-and-button { display: grid; grid-template-columns: minmax(0, 1fr) auto; align-items: end; gap: 8px }
+
+.option { display: flex; align-items: start; gap: 10px; width: auto; cursor: pointer }
+.option input { flex: none; margin-top: 2px }
+.option b { display: flex; align-items: center; gap: 5px; color: var(--move, inherit); font-weight: 600 }
+.option small { display: block; color: var(--muted-foreground); font-size: 12px; font-weight: 400; line-height: 1.3 }
+
+.moves { display: grid; gap: 4px }
+.moves .option { padding: 6px 10px; border: 1px solid var(--border); border-radius: 10px }
+.moves .option:has(:checked) { border-color: var(--move); background: color-mix(in srgb, var(--move) 9%, transparent) }

@@ -2,6 +2,7 @@
 import ../rules/flow { Arrow, Id }
 import ../rules/wording { arrow_label }
 import ../state/player
+import ../state/selection { Item }
 import ../state/workspace
 import ../symbols { MoveIcon }
 import ./geometry { Curve, Link, Point, route }
@@ -49,6 +50,9 @@ view Label(id: Id, arrow: Arrow, curve: Curve, number: Int?) {
   <button
     class="plain arrow-label"
     aria-label="Arrow {@label}"
+    aria-pressed={selection.item == Item.arrow(id)}
+    on.click={selection.pick(:arrow(id))}
+    on.pointerdown={event.stop_propagation()}
     style.left="{curve.middle().x}px"
     style.top="{curve.middle().y}px"
   >

@@ -4,6 +4,7 @@ import ../rules/flow { Id, Look, Screen }
 import ../rules/wording { screen_name }
 import ../state/checker
 import ../state/player
+import ../state/selection { Item }
 import ../state/workspace
 import ./geometry { Point, card_height, card_width }
 import ./trail { entry_number }
@@ -21,7 +22,14 @@ pub view Card(id: Id, screen: Screen, at: Point) {
     style.width="{card_width}px"
     style.height="{card_height}px"
   >
-    <button class="plain face" aria-label="Screen {@name}">
+    <button
+      class="plain face"
+      aria-label="Screen {@name}"
+      aria-pressed={selection.item == Item.screen(id)}
+      on.click={selection.pick(:screen(id))}
+      on.pointerdown={}
+      on.pointermove={}
+    >
       <svg class="sketch" viewBox="0 0 80 60" aria-hidden="true">
         <path d={sketch(screen.look)}/>
       </svg>

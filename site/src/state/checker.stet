@@ -1,4 +1,5 @@
 // Checks the map again whenever it changes.
+import ../rules/flow { Flow }
 import ../rules/report { Report, coverage }
 import ../rules/search { Search }
 import ./workspace
@@ -12,9 +13,14 @@ const quick_states = 1_500
 pub var report = Report {}
 pub live problems = @report.problems()
 
+// The report lags an edit by a moment.
+var checked_flow: Flow? = none
+pub live is_current = @checked_flow == workspace.flow
+
 task explore {
   restart on workspace.flow, workspace.depth
 
+  @checked_flow = workspace.flow
   var search = Search(workspace.flow)
   loop {
     reached = coverage(search, workspace.depth, max_states)

@@ -9,9 +9,8 @@ const time_per_tap = 1s
 
 data Tape { taps: List<Tap>, position: Size }
 
-// Until someone chooses a tape, the phone shows how the first problem ends.
 var chosen: Tape? = none
-live tape: Tape = @chosen else wound(checker.problems.first()?.taps else [])
+live tape: Tape = @chosen else wound([])
 
 pub live steps = walk(workspace.flow, @tape.taps)
 pub live position = min(@tape.position, @steps.size)
@@ -22,6 +21,13 @@ pub live is_cut_short = @steps.size < @tape.taps.size
 pub live phone: Phone = @steps_taken.last()?.after else Phone(workspace.flow)
 pub live possible_taps = @phone.taps(workspace.flow)
 pub live faults = @phone.faults(workspace.flow)
+
+// If nobody has chosen a tape, the phone shows how the first problem ends.
+task cue_first_problem {
+  run while @chosen is none and checker.is_current and not checker.problems.is_empty()
+
+  @chosen = checker.problems.first().map(problem => wound(problem.taps))
+}
 
 fn wound(taps: [Tap]) -> Tape { Tape { taps, position: taps.size } }
 

@@ -1,12 +1,55 @@
-// The map that's being worked on.
+// The map that's being worked on, and the history of its edits.
+import extra/undo
+import ../rules/flow { Arrow, Flow, Id, Screen }
 import ../rules/samples { Sample }
-
-pub var flow = Sample.everyday.flow()
 
 pub const max_depth = 24
 pub type Depth = Int where 1 <= it <= max_depth
 
+// Small edits of one thing, such as the keystrokes of a name, which Undo takes back together.
+pub type Burst = map_name | name(Id) | notification_text(Id) | nudge(Id)
+
+pub var flow = Sample.everyday.flow()
+
 // How many taps the check explores.
 pub var depth: Depth = 12
 
+pub var history = undo.History<Flow>.new(max_steps: 200)
+var last_burst: Burst? = none
+
 pub fn set_depth(depth: Depth) { @depth = depth }
+
+pub fn change(make_change: fn(edit Flow), burst: Burst? = none) {
+  var changed = copy @flow
+  make_change(edit changed)
+  if changed == @flow { return }
+  if burst is none or burst != @last_burst { @history.record(@flow) }
+  keep(changed, burst)
+}
+
+pub fn change_screen(id: Id, make_change: fn(edit Screen), burst: Burst? = none) {
+  var screen = copy (@flow.screens.get(id) else return)
+  make_change(edit screen)
+  change(it => it.set_screen(id, screen), burst)
+}
+
+pub fn change_arrow(id: Id, make_change: fn(edit Arrow), burst: Burst? = none) {
+  var arrow = copy (@flow.arrows.get(id) else return)
+  make_change(edit arrow)
+  change(it => it.set_arrow(id, arrow), burst)
+}
+
+pub fn undo_edit() {
+  var restored = copy @flow
+  if @history.undo(edit restored) { keep(restored) }
+}
+
+pub fn redo_edit() {
+  var restored = copy @flow
+  if @history.redo(edit restored) { keep(restored) }
+}
+
+fn keep(changed: Flow, burst: Burst? = none) {
+  @flow = changed
+  @last_burst = burst
+}

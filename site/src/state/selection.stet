@@ -1,0 +1,46 @@
+// What the designer has picked on the map, and the edits that change what's picked.
+import ../rules/flow { Arrow, Id }
+import ./workspace
+
+pub type Item = screen(Id) | arrow(Id)
+pub type PanelTab = problems | editor
+
+var picked: Item? = none
+pub var panel_tab = PanelTab.problems
+
+// Undo may have taken away what was picked.
+pub live item: Item? = if @picked is some(it) and is_on_map(it) { it } else { none }
+
+fn is_on_map(candidate: Item) -> Bool {
+  match candidate {
+    :screen(id) => workspace.flow.screens.has(id)
+    :arrow(id) => workspace.flow.arrows.has(id)
+  }
+}
+
+pub fn pick(choice: Item?) {
+  @picked = choice
+  @panel_tab = if choice is none { :problems } else { :editor }
+}
+
+pub fn show_tab(tab: PanelTab) { @panel_tab = tab }
+
+pub fn add_arrow(from: Id, to: Id) {
+  var added: Id? = none
+  workspace.change(it => added = it.add_arrow(Arrow { from, to, label: "" }))
+  if added is some(id) { begin_naming(:arrow(id)) }
+}
+
+fn begin_naming(added: Item) {
+  pick(added)
+  Window.focus("item-name")
+}
+
+pub fn delete() {
+  match @item else return {
+    :screen(id) => workspace.change(it => it.remove_screen(id))
+    :arrow(id) => workspace.change(it => it.remove_arrow(id))
+  }
+
+  pick(none)
+}
