@@ -1,5 +1,7 @@
 import extra/panes { Pane, Panes }
+import widgets/shortcuts
 import widgets/tooltips
+import ./commands
 import ./device/stage { Stage }
 import ./map/canvas { Canvas }
 import ./panel/panel { Panel }
@@ -23,7 +25,12 @@ task follow_window {
 }
 
 view Page() {
-  <div class="app">
+  var listener = shortcuts.Listener()
+
+  <div
+    class="app"
+    on.keydown={if @listener.press(event, commands.all) is some(id) { commands.run(id) }}
+  >
     <TopBar/>
     <main>
       if @is_wide {

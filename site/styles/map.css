@@ -5,11 +5,15 @@
   background: var(--canvas);
 }
 
-.map-frame { position: relative; flex: 1; min-height: 0 }
+.map-tools { position: relative; display: flex; align-items: center; gap: 12px; height: 52px; padding: 0 130px 0 12px }
+.map-tools button { flex: none }
+.map-tools p { max-height: 2.6em; margin: 0; overflow: hidden; color: var(--muted-foreground); font-size: 12.5px; line-height: 1.3 }
+
+.blank-map { position: absolute; inset: 45% 24px auto; color: var(--muted-foreground); font-size: 16px; text-align: center }
 
 #map {
-  position: absolute;
-  inset: 0;
+  position: relative;
+  flex: 1;
   overflow: clip;
   background: radial-gradient(light-dark(#cfd7e6, #252c3a) 1px, transparent 1.2px) 0 0 / 20px 20px;
   cursor: grab;
@@ -27,6 +31,7 @@
 .arrow.move-clear .line { stroke-width: 3 }
 .arrow .glow { fill: none; stroke: transparent; stroke-width: 12; stroke-linecap: round; transition: stroke 0.3s }
 .arrow.walked .glow { stroke: light-dark(#ffd53d99, #ffd53d40) }
+.arrow.loose { --move: var(--primary) }
 .arrow.return { --move: var(--primary-text); pointer-events: none }
 .arrow.return.at-fault { --move: var(--destructive) }
 .arrow.return .line { stroke-width: 3; stroke-dasharray: 1 7; stroke-linecap: round }
@@ -75,6 +80,26 @@
   white-space: normal;
   overflow-wrap: anywhere;
 }
+
+.handle {
+  position: absolute;
+  right: -11px;
+  bottom: -8px;
+  z-index: 2;
+  display: grid;
+  place-items: center;
+  width: 26px;
+  height: 26px;
+  border: 1.5px solid var(--border);
+  border-radius: 50%;
+  background: var(--card);
+  color: var(--muted-foreground);
+  cursor: crosshair;
+}
+
+.screen-card:hover .handle { border-color: var(--primary); background: var(--primary); color: var(--primary-foreground) }
+
+.first-screen { position: absolute; top: 66px; left: 50%; padding: 0 8px; border-radius: 9px; background: var(--foreground); color: var(--background); font-size: 11px; font-weight: 700; line-height: 18px; translate: -50% 4px; pointer-events: none }
 
 .marks { position: absolute; top: -9px; left: -8px; display: flex; gap: 2px; pointer-events: none }
 

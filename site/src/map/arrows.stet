@@ -5,7 +5,7 @@ import ../state/player
 import ../state/selection { Item }
 import ../state/workspace
 import ../symbols { MoveIcon }
-import ./geometry { Curve, Link, Point, route }
+import ./geometry { Curve, Link, Point, reaching, route }
 import ./trail { last_number, returns_in }
 
 // The designer's arrows are routed first, so that they stay put as a replay adds its returns.
@@ -32,6 +32,13 @@ pub view Arrows(centers: Map<Id, Point>) {
         <span class="step-number">"{back.number}"</span>"Back"
       </span>
     </div>
+  }
+}
+
+// An arrow that's still being drawn.
+pub view LooseArrow(card: Point, tip: Point) {
+  if not tip.is_on_card(card) {
+    <div class="arrow loose"><Line curve={reaching(card, tip)}/></div>
   }
 }
 

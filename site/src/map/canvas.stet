@@ -1,98 +1,62 @@
-// The map, which can be panned and zoomed.
+// The map, with its cards, its arrows and its buttons.
 import icons { Icon }
-import page
-import extra/gestures { Motion, Placement }
+import extra/gestures
 import extra/zoomable/buttons
-import ../rules/flow { Flow, Id, Move }
+import ../rules/flow { Move }
 import ../state/workspace
 import ../symbols { MoveIcon, move_title }
-import ./arrows { Arrows }
+import ./arrows { Arrows, LooseArrow }
+import ./camera
 import ./cards { Card }
-import ./geometry { Point, card_height, card_width }
-
-const min_scale = 0.1
-const max_scale = 2.5
+import ./drawing
 
 pub view Canvas() {
-  var frame = Point { x: 720.0, y: 760.0 }
-  var pointers = gestures.Pointers.new()
-
-  // Until someone moves the map, it's kept fitted to its frame.
-  var moved: Placement? = none
-  live placement = @moved else fitted(@centers.values(), @frame)
-
-  live centers = centers_of(workspace.flow)
-
-  task measure {
-    await page.watch_rect("#map", found => {
-      if found is some(box) and box.width > 0.0 { @frame = Point { x: box.width, y: box.height } }
-    })
-  }
-
-  fn follow(motion: Motion) {
-    var next = @placement
-    next.follow(motion, min_scale: min_scale, max_scale: max_scale)
-    @moved = next
-  }
-
-  fn zoom(scale: F64) {
-    if scale == 0.0 {
-      @moved = none
-    } else {
-      follow(Motion { x: @frame.x / 2.0, y: @frame.y / 2.0, scale })
-    }
-  }
+  task measure { await camera.watch_frame() }
 
   <section class="map-pane" aria-label="Map">
-    <div class="map-frame">
-      <div
-        id="map"
-        on.pointerdown={@pointers.press(event)}
-        on.pointermove={if @pointers.move(event) is some(motion) { follow(motion) }}
-        on.pointerup={@pointers.lift(event)}
-        on.pointercancel={@pointers.cancel(event)}
-        on.wheel.prevent={follow(gestures.wheel(event))}
-      >
-        <div
-          class="world"
-          style.transform="translate({@placement.x}px, {@placement.y}px) scale({@placement.scale})"
-        >
-          <Arrows centers={@centers}/>
-          for id, screen in workspace.flow.screens {
-            at = @centers.get(id) else continue
-            <Card id={id} screen={screen} at={at}/>
-          }
-        </div>
-      </div>
+    <div class="map-tools">
+      <button class="small" on.click={drawing.add_screen(camera.middle())}>
+        <Icon name={icons.plus}/>"Add screen"
+      </button>
+      <p>"Click anything to edit it. Drag from a screen's ⊕ to draw an arrow."</p>
       <buttons.Buttons
-        can_zoom_in={@placement.scale < max_scale}
+        can_zoom_in={camera.placement.scale < camera.max_scale}
         can_zoom_out={true}
-        on.zoom={zoom(value)}
+        on.zoom={if value == 0.0 { camera.show_all() } else { camera.zoom(value) }}
       />
+    </div>
+    <div
+      id="map"
+      on.pointerdown={drawing.press(event)}
+      on.pointermove={drawing.move(event)}
+      on.pointerup={drawing.lift(event)}
+      on.pointercancel={drawing.cancel()}
+      on.wheel.prevent={camera.follow(gestures.wheel(event))}
+    >
+      <World/>
+      if workspace.flow.screens.is_empty() {
+        <p class="blank-map">"Begin with “Add screen”, for the screen that your app opens at."</p>
+      }
     </div>
     <Legend/>
   </section>
 }
 
-fn centers_of(flow: Flow) -> Map<Id, Point> {
-  var centers = Map<Id, Point>()
-  for id, screen in flow.screens { centers[id] = Point { x: F64(screen.x), y: F64(screen.y) } }
-  centers
-}
+view World() {
+  live place = camera.placement
 
-// Shows every card in the middle of the frame, at no more than its natural size.
-fn fitted(cards: [Point], frame: Point) -> Placement {
-  (xs, ys) = (cards.map(card => card.x), cards.map(card => card.y))
-  (left, right) = (xs.min() else 0.0, xs.max() else 0.0)
-  (top, bottom) = (ys.min() else 0.0, ys.max() else 0.0)
-  across = frame.x / (right - left + card_width + 64.0)
-  down = frame.y / (bottom - top + card_height + 72.0)
-  scale = min(across, down).clamp(min_scale, 1.0)
-  Placement {
-    x: (frame.x - (left + right) * scale) / 2.0,
-    y: (frame.y - (top + bottom) * scale) / 2.0,
-    scale,
-  }
+  <div class="world" style.transform="translate({@place.x}px, {@place.y}px) scale({@place.scale})">
+    <Arrows centers={drawing.centers}/>
+    for id, screen in workspace.flow.screens {
+      at = drawing.centers.get(id) else continue
+      <Card id={id} screen={screen} at={at}/>
+    }
+    if drawing.grip is some(held)
+        and held.part == :handle
+        and drawing.centers.get(held.screen) is some(card) {
+      <LooseArrow card={card} tip={held.at}/>
+    }
+  </div>
 }
 
 view Legend() {

@@ -22,7 +22,7 @@ test "the map numbers the replay's taps, and draws its Back" {
   tab = open_page()
   expect tab.texts(css(".screen-card:has(.alarm) .name"))
     == ["Confirm transfer", "Income", "Profile"]
-  expect tab.texts(css(".screen-card:has(.step-number)")) == ["Passcode 1"]
+  expect tab.texts(css(".screen-card:has(.step-number)")) == ["Passcode Start 1"]
   expect tab.texts(css(".walked .words"))
     == ["Sign in", "Send money", "Continue", "Pay ₴2,400", "Enter code"]
   expect tab.texts(css(".arrow .step-number")) == ["2", "3", "4", "5", "6", "7"]

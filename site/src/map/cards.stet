@@ -6,13 +6,29 @@ import ../state/checker
 import ../state/player
 import ../state/selection { Item }
 import ../state/workspace
-import ./geometry { Point, card_height, card_width }
+import ./drawing
+import ./geometry { Point, card_height, card_width, grid }
 import ./trail { entry_number }
 
 pub view Card(id: Id, screen: Screen, at: Point) {
   live name = screen_name(workspace.flow, id)
   live is_showing = player.phone.top_screen() == id
+  live is_first = workspace.flow.launch.screen == id
 
+  fn nudge(event: KeyEvent) {
+    (across, down) = match event.key {
+      "ArrowLeft" => (-grid, 0.0)
+      "ArrowRight" => (grid, 0.0)
+      "ArrowUp" => (0.0, -grid)
+      "ArrowDown" => (0.0, grid)
+      else => return
+    }
+
+    event.prevent_default()
+    drawing.put_card(id, at.plus(across, down), burst: :nudge(id))
+  }
+
+  // The pointer's clicks are told from its drags in drawing.stet, so `on.click` takes only a key's.
   <div
     class="screen-card"
     class.showing={@is_showing}
@@ -26,8 +42,9 @@ pub view Card(id: Id, screen: Screen, at: Point) {
       class="plain face"
       aria-label="Screen {@name}"
       aria-pressed={selection.item == Item.screen(id)}
-      on.click={selection.pick(:screen(id))}
-      on.pointerdown={}
+      on.click={if event.click_count == 0 { selection.pick(:screen(id)) }}
+      on.keydown={nudge(event)}
+      on.pointerdown={drawing.grab(event, :card, id)}
       on.pointermove={}
     >
       <svg class="sketch" viewBox="0 0 80 60" aria-hidden="true">
@@ -35,6 +52,15 @@ pub view Card(id: Id, screen: Screen, at: Point) {
       </svg>
       <span class="name">{@name}</span>
     </button>
+    <span
+      class="handle"
+      aria-hidden="true"
+      on.pointerdown={drawing.grab(event, :handle, id)}
+      on.pointermove={}
+    >
+      <Icon name={icons.plus}/>
+    </span>
+    if @is_first { <span class="first-screen">"Start"</span> }
     <Marks screen={screen}/>
     if checker.problems.any(problem => problem.fault.screen() == id) {
       <span class="mark alarm" role="img" aria-label="Has a problem">"!"</span>

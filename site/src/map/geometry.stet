@@ -1,8 +1,9 @@
 // Where the arrows run on the map, in the map's own units.
-import ../rules/flow { Coordinate, Id, max_coordinate }
+import ../rules/flow { Coordinate, Flow, Id, max_coordinate }
 
 pub const card_width = 112.0
 pub const card_height = 128.0
+pub const grid = 10.0
 const label_width = 110.0
 const label_height = 32.0
 const arrow_gap = 5.0
@@ -46,6 +47,35 @@ fn Point.is_near(self, other: Point, across: F64, down: F64) -> Bool {
 }
 
 fn Point.text(self) -> Text { "{@x.to_fixed(0)} {@y.to_fixed(0)}" }
+
+pub fn centers_of(flow: Flow) -> Map<Id, Point> {
+  var centers = Map<Id, Point>()
+  for id, screen in flow.screens { centers[id] = Point { x: F64(screen.x), y: F64(screen.y) } }
+  centers
+}
+
+pub fn snap(position: F64) -> Coordinate {
+  ((position / grid).round() * grid).to_int_clamped(-max_coordinate, max_coordinate)
+}
+
+// A place for a new card, as close to `near` as leaves room for an arrow on every side.
+pub fn free_spot(cards: [Point], near: Point) -> Point {
+  var reach = 0.0
+  loop {
+    for (across, down) in [(280.0, 0.0), (0.0, 210.0), (-280.0, 0.0), (0.0, -210.0)] {
+      spot = near.plus(across * reach, down * reach)
+      if not cards.any(card => card.is_near(spot, 200.0, 180.0)) { return spot }
+    }
+
+    reach += 1.0
+  }
+}
+
+// A straight line from a card to any point.
+pub fn reaching(card: Point, tip: Point) -> Curve {
+  start = edge(card, tip)
+  Curve { start, control: start, end: tip }
+}
 
 // A curve for each link. Each is the straightest that keeps clear of the other cards, and of the
 // labels of the links before it.

@@ -1,5 +1,5 @@
 // What the designer has picked on the map, and the edits that change what's picked.
-import ../rules/flow { Arrow, Id }
+import ../rules/flow { Arrow, Id, Screen }
 import ./workspace
 
 pub type Item = screen(Id) | arrow(Id)
@@ -24,6 +24,18 @@ pub fn pick(choice: Item?) {
 }
 
 pub fn show_tab(tab: PanelTab) { @panel_tab = tab }
+
+// With `from`, an arrow leads to the new screen, as part of the same edit.
+pub fn add_screen(screen: Screen, from: Id?) {
+  var added: Id? = none
+  workspace.change(it => {
+    to = it.add_screen(screen)
+    if from is some(source) { it.add_arrow(Arrow { from: source, to, label: "Next" }) }
+    added = to
+  })
+
+  if added is some(id) { begin_naming(:screen(id)) }
+}
 
 pub fn add_arrow(from: Id, to: Id) {
   var added: Id? = none
