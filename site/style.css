@@ -21,6 +21,9 @@
 .move-dialog { --move: light-dark(#7d45cf, #bd9af7) }
 .move-clear { --move: light-dark(#a35c00, #f2b24c) }
 
+/* Toasts keep to the left, clear of the phone and its taps. */
+.toasts { --toasts-inset: auto auto 1rem 1rem }
+
 .app {
   display: grid;
   grid-template: auto minmax(0, 1fr) / minmax(0, 1fr);

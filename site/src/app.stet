@@ -1,5 +1,6 @@
 import extra/panes { Pane, Panes }
 import widgets/shortcuts
+import widgets/toasts
 import widgets/tooltips
 import ./commands
 import ./device/stage { Stage }
@@ -41,6 +42,7 @@ view Page() {
         for index in 0..layout.size { <Part index={index}/> }
       }
     </main>
+    <toasts.ToastList/>
     <tooltips.Tooltips/>
   </div>
 }

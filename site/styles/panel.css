@@ -32,6 +32,10 @@
 .finding .length { display: flex; align-items: center; gap: 4px; color: var(--primary-text); font-size: 12px }
 .finding .length svg { width: 10px; height: 10px; fill: currentColor }
 
+.advice { display: grid; gap: 2px; padding: 8px 8px 4px }
+.advice button { justify-content: start; height: auto; padding-block: 5px; text-align: start; white-space: normal; overflow-wrap: anywhere }
+.advice .repair { color: var(--primary-text); font-weight: 600 }
+
 .problem details { margin: 0; padding: 0; border: 0; border-top: 1px solid var(--border) }
 .problem summary { margin: 0; padding: 7px 12px; color: var(--muted-foreground); font-size: 13px }
 .problem details .kind { display: none }

@@ -7,6 +7,7 @@ import ../rules/wording { fault_title, finding_text, screen_name }
 import ../state/checker
 import ../state/player
 import ../state/workspace
+import ./advice { Advice }
 
 pub view Problems() {
   <div class="stack">
@@ -85,6 +86,7 @@ view FindingButton(finding: Finding) {
       <Icon name={icons.play}/>"Replay {finding.taps.size.with_noun("tap", "taps")}"
     </span>
   </button>
+  if player.is_showing(finding.taps) { <Advice finding={finding}/> }
 }
 
 fn coverage_text(checked: Report) -> Text {

@@ -1,6 +1,6 @@
 import ../rules/flow { Id, Look, Move, Notification, Screen }
 import ../state/selection
-import ../state/workspace { Burst, change_screen }
+import ../state/workspace { change_notification, change_screen }
 import ../symbols { move_title }
 import ./fields { ScreenSelect, Switch }
 
@@ -81,14 +81,6 @@ view NotificationEditor(id: Id, notification: Notification, is_one_time: Bool) {
       />
     }
   </div>
-}
-
-fn change_notification(id: Id, make_change: fn(edit Notification), burst: Burst? = none) {
-  change_screen(
-    id,
-    screen => if edit screen.notification is some(it) { make_change(edit it) },
-    burst,
-  )
 }
 
 view NewArrow(from: Id) {

@@ -100,6 +100,16 @@ pub fn Flow.set_screen(edit self, id: Id, screen: Screen) {
   if not screen.is_one_time { @forget_confirmation(id) }
 }
 
+pub fn Flow.change_screen(edit self, id: Id, make_change: fn(edit Screen)) {
+  var screen = copy (@screens.get(id) else return)
+  make_change(edit screen)
+  @set_screen(id, screen)
+}
+
+pub fn Flow.change_notification(edit self, id: Id, make_change: fn(edit Notification)) {
+  @change_screen(id, screen => if edit screen.notification is some(it) { make_change(edit it) })
+}
+
 // The arrows to and from the screen go with it.
 pub fn Flow.remove_screen(edit self, id: Id) {
   claim not @screens.has(id)
@@ -129,6 +139,12 @@ pub fn Flow.add_arrow(edit self, arrow: Arrow) -> ignorable Id? {
 
 pub fn Flow.set_arrow(edit self, id: Id, arrow: Arrow) {
   if @arrows.has(id) and @has_ends_of(arrow) { @arrows[id] = arrow }
+}
+
+pub fn Flow.change_arrow(edit self, id: Id, make_change: fn(edit Arrow)) {
+  var arrow = copy (@arrows.get(id) else return)
+  make_change(edit arrow)
+  @set_arrow(id, arrow)
 }
 
 pub fn Flow.remove_arrow(edit self, id: Id) { @arrows.retain((other, _) => other != id) }

@@ -1,6 +1,6 @@
 // The map that's being worked on, and the history of its edits.
 import extra/undo
-import ../rules/flow { Arrow, Flow, Id, Screen }
+import ../rules/flow { Arrow, Flow, Id, Notification, Screen }
 import ../rules/samples { Sample }
 
 pub const max_depth = 24
@@ -28,15 +28,15 @@ pub fn change(make_change: fn(edit Flow), burst: Burst? = none) {
 }
 
 pub fn change_screen(id: Id, make_change: fn(edit Screen), burst: Burst? = none) {
-  var screen = copy (@flow.screens.get(id) else return)
-  make_change(edit screen)
-  change(it => it.set_screen(id, screen), burst)
+  change(it => it.change_screen(id, make_change), burst)
 }
 
 pub fn change_arrow(id: Id, make_change: fn(edit Arrow), burst: Burst? = none) {
-  var arrow = copy (@flow.arrows.get(id) else return)
-  make_change(edit arrow)
-  change(it => it.set_arrow(id, arrow), burst)
+  change(it => it.change_arrow(id, make_change), burst)
+}
+
+pub fn change_notification(id: Id, make_change: fn(edit Notification), burst: Burst? = none) {
+  change(it => it.change_notification(id, make_change), burst)
 }
 
 pub fn undo_edit() {
