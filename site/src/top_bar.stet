@@ -1,4 +1,8 @@
 import icons { Icon }
+import uploads
+import widgets/menus
+import ./rules/samples { Sample }
+import ./state/documents
 import ./rules/wording { flow_name }
 import ./state/workspace
 
@@ -23,6 +27,26 @@ pub view TopBar() {
       on.click={workspace.redo_edit()}
     >
       <Icon name={icons.redo}/>
+    </button>
+    <menus.Menu class="ghost" aria-label="New">
+      view label() {
+        <Icon name={icons.file_plus}/><span class="wide-only">"New"</span>
+      }
+      for sample in Sample.all {
+        <menus.MenuItem on.click={documents.open_sample(sample)}>{sample.title}</menus.MenuItem>
+      }
+    </menus.Menu>
+    <uploads.FileButton
+      class="ghost"
+      aria-label="Open a file"
+      accept=".json"
+      multiple={false}
+      on.files={for file in value { documents.open_file(file) }}
+    >
+      <Icon name={icons.folder_open}/><span class="wide-only">"Open"</span>
+    </uploads.FileButton>
+    <button class="ghost" aria-label="Download" on.click={documents.download()}>
+      <Icon name={icons.download}/><span class="wide-only">"Download"</span>
     </button>
   </header>
 }

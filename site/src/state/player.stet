@@ -67,3 +67,9 @@ pub fn start_over() {
   play.stop()
   @chosen = wound([])
 }
+
+// Leaves the phone free to show the first problem of another map.
+pub fn eject() {
+  play.stop()
+  @chosen = none
+}

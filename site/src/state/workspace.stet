@@ -1,4 +1,5 @@
 // The map that's being worked on, and the history of its edits.
+import storage
 import extra/undo
 import ../rules/flow { Arrow, Flow, Id, Notification, Screen }
 import ../rules/samples { Sample }
@@ -9,15 +10,17 @@ pub type Depth = Int where 1 <= it <= max_depth
 // Small edits of one thing, such as the keystrokes of a name, which Undo takes back together.
 pub type Burst = map_name | name(Id) | notification_text(Id) | nudge(Id)
 
-pub var flow = Sample.everyday.flow()
+live saved_flow = storage.slot("flow", Sample.everyday.flow(), on.outside_change: forget_edits())
+pub live flow: Flow = @saved_flow.value
 
 // How many taps the check explores.
-pub var depth: Depth = 12
+live saved_depth = storage.slot<Depth>("depth", 12)
+pub live depth: Depth = @saved_depth.value
 
 pub var history = undo.History<Flow>.new(max_steps: 200)
 var last_burst: Burst? = none
 
-pub fn set_depth(depth: Depth) { @depth = depth }
+pub fn set_depth(depth: Depth) { @saved_depth.set(depth) }
 
 pub fn change(make_change: fn(edit Flow), burst: Burst? = none) {
   var changed = copy @flow
@@ -49,7 +52,13 @@ pub fn redo_edit() {
   if @history.redo(edit restored) { keep(restored) }
 }
 
+// Once another tab has changed the map, Undo here would erase that tab's work.
+fn forget_edits() {
+  @history.clear()
+  @last_burst = none
+}
+
 fn keep(changed: Flow, burst: Burst? = none) {
-  @flow = changed
+  @saved_flow.set(changed)
   @last_burst = burst
 }

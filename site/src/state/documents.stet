@@ -1,0 +1,50 @@
+// Opening another map, and downloading this one.
+import browser
+import json
+import widgets/dialog
+import widgets/toasts
+import ../map/camera
+import ../rules/flow { Flow }
+import ../rules/samples { Sample }
+import ../rules/wording { flow_name }
+import ./player
+import ./selection
+import ./workspace
+
+pub action open_sample(sample: Sample) {
+  skip if running
+
+  await open(sample.flow())
+}
+
+pub action open_file(file: File) {
+  skip if running
+
+  text = (await Files.read_text(file)) else ""
+  match json.try_decode<Flow>(text) {
+    some(opened) => await open(opened)
+    none => toasts.show("“{Files.name(file)}” isn't a map from this page.", kind: :error)
+  }
+}
+
+pub fn download() {
+  Files.download(File([json.encode(workspace.flow)], "{flow_name(workspace.flow)}.json"))
+}
+
+fn open(opened: Flow) {
+  has_own_work = not Sample.all.any(sample => sample.flow() == workspace.flow)
+  if has_own_work and not await may_replace() { return }
+  workspace.change(it => it = copy opened)
+  selection.pick(none)
+  player.eject()
+  camera.show_all()
+}
+
+fn may_replace() -> Bool {
+  await dialog.confirm(
+    "Replace “{flow_name(workspace.flow)}”?",
+    detail: "This browser keeps one map at a time. To keep this one too, download it first.",
+    accept: "Replace it",
+    is_destructive: true,
+  )
+}

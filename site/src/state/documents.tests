@@ -1,0 +1,74 @@
+import test_tabs { BrowserTab, css }
+import ../driving { open_page, problems_of, stack_of }
+
+with test_tabs
+
+const repair = "Make “Enter code” clear the history"
+
+fn start_from(tab: BrowserTab, sample: Str) {
+  tab.click("New")
+  tab.click(css("[role=menuitem]", text: sample))
+}
+
+test "the map and the depth outlast a reload" {
+  tab = open_page()
+  tab.click(repair)
+  tab.type("Depth", "9")
+  tab.reload()
+  expect problems_of(tab).size == 2 and tab.value("Depth") == "9"
+}
+
+test "two tabs share a map, and neither can undo the other's work" {
+  (first, second) = (open_page(), open_page())
+  first.click(repair)
+  second.click("Screen Income")
+  second.click("Private")
+  expect problems_of(first) == ["Back shows “Profile” while signed out"]
+  expect first.is_disabled("Undo")
+}
+
+test "editing goes on when the browser's storage is full" {
+  tab = open_page()
+  tab.set_storage_full(true)
+  tab.click(repair)
+  expect problems_of(tab).size == 2
+}
+
+test "another sample brings its own problems, and cues the first" {
+  tab = open_page()
+  tab.click("Play")
+  start_from(tab, "Approving a purchase")
+  expect problems_of(tab).first() == "A notification reopens “Online purchase” after completion"
+  expect stack_of(tab) == ["Online purchase completed", "Approved"]
+}
+
+test "a map can be built from nothing, and isn't replaced without asking" {
+  tab = open_page()
+  start_from(tab, "Blank map")
+  expect tab.is_disabled(css(".wallpaper .tap")) and not tab.is_visible(css(".all-clear"))
+  tab.click("Add screen")
+  tab.type("Name", "Оплата")
+  tab.click("One-time confirmation")
+  tab.click(css(".handle"))
+  tab.click("Arrow Next")
+  tab.type("Effect on “Оплата”", "Completes it")
+  start_from(tab, "Everyday banking")
+  tab.click("Cancel")
+  expect problems_of(tab) == ["Back reopens “Оплата” after completion"]
+}
+
+test "a downloaded map opens again, and a damaged one is refused" {
+  tab = open_page()
+  tab.click(repair)
+  tab.click("Download")
+  saved = tab.downloads()[0]
+  expect saved.name == "Everyday banking.json"
+  start_from(tab, "Blank map")
+  tab.click("Replace it")
+  tab.add_file("cut.json", "application/json", saved.body[..200])
+  tab.type(css("input[type=file]"), "cut.json")
+  expect tab.is_visible("“cut.json” isn't a map from this page.")
+  tab.add_file("whole.json", "application/json", saved.body)
+  tab.type(css("input[type=file]"), "whole.json")
+  expect problems_of(tab).size == 2 and tab.count(css(".screen-card")) == 11
+}
