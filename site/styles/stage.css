@@ -30,6 +30,7 @@
 
 .outcome { flex: none; padding: 8px 10px; border-radius: 10px; background: var(--muted); color: var(--muted-foreground); font-size: 13px }
 .outcome p { display: flex; align-items: center; justify-content: center; gap: 6px; margin: 0 }
+.outcome.at-risk { background: var(--warning-soft); color: var(--warning); font-weight: 600 }
 .outcome.at-fault { background: var(--alarm); color: white; font-weight: 700 }
 
 .transport { display: flex; align-items: center; gap: 4px }

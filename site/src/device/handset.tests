@@ -10,9 +10,10 @@ test "paying by hand and going back reopens the confirmation" {
   tap_through(tab, ["Open the app", "Sign in", "Send money", "Continue", "Pay"])
   expect stack_of(tab) == ["SMS code dialog", "Confirm transfer", "Amount", "Home"]
   expect tab.texts(css(".handset h3")) == ["Confirm transfer", "SMS code"]
+  expect not tab.is_visible(css(".at-risk"))
   tap_through(tab, ["Enter code"])
   expect stack_of(tab) == ["Money sent", "Confirm transfer completed", "Amount", "Home"]
-  expect alarms(tab) == []
+  expect alarms(tab) == [] and tab.is_visible("Careful: Back can still reach a red entry.")
   tab.click("Back")
   expect stack_of(tab) == ["Confirm transfer completed", "Amount", "Home"]
   expect alarms(tab) == ["Completed confirmation reopened"]

@@ -25,13 +25,12 @@ pub view History() {
 }
 
 view Layer(entry: Entry) {
-  live is_exposed = workspace.flow.is_private(entry.screen) and not player.phone.is_signed_in
-  live is_spent = workspace.flow.is_one_time(entry.screen) and entry.is_spent
+  live faults = player.phone.faults_of(workspace.flow, entry)
 
-  <li class.hazard={@is_exposed or @is_spent} class.move-dialog={entry.is_dialog}>
+  <li class.hazard={not @faults.is_empty()} class.move-dialog={entry.is_dialog}>
     <b>{screen_name(workspace.flow, entry.screen)}</b>
     if entry.is_dialog { <small>"dialog"</small> }
-    if @is_spent { <small>"completed"</small> }
-    if @is_exposed { <small>"private"</small> }
+    if @faults.has(:reopened(entry.screen)) { <small>"completed"</small> }
+    if @faults.has(:exposed(entry.screen)) { <small>"private"</small> }
   </li>
 }

@@ -2,6 +2,7 @@
 import icons { Icon }
 import ../rules/wording { fault_title }
 import ../state/player
+import ../state/workspace
 import ./handset { Handset }
 import ./history { History }
 import ./timeline { Timeline }
@@ -9,14 +10,27 @@ import ./timeline { Timeline }
 pub view Stage() {
   <section class="stage" aria-label="Replay">
     <div id="devices"><Handset/><History/></div>
-    <div class="outcome" class.at-fault={not player.faults.is_empty()} role="status">
+    <Outcome/>
+    <Timeline/>
+  </section>
+}
+
+view Outcome() {
+  live is_at_fault = not player.faults.is_empty()
+  live is_at_risk = not @is_at_fault
+    and player.phone.stack.any(
+      entry => not player.phone.faults_of(workspace.flow, entry).is_empty()
+    )
+
+  <div class="outcome" class.at-fault={@is_at_fault} class.at-risk={@is_at_risk} role="status">
+    if @is_at_fault {
       for fault in player.faults key fault {
         <p><Icon name={icons.triangle_alert}/>{fault_title(fault)}</p>
       }
-      if player.faults.is_empty() {
-        <p>"Nothing wrong here. Tap the phone to go your own way."</p>
-      }
-    </div>
-    <Timeline/>
-  </section>
+    } else if @is_at_risk {
+      <p>"Careful: Back can still reach a red entry."</p>
+    } else {
+      <p>"Nothing wrong here. Tap the phone to go your own way."</p>
+    }
+  </div>
 }

@@ -39,10 +39,14 @@ pub fn Phone.faults(self, flow: Flow) -> List<Fault> {
       == (@top_screen() == id and flow.is_one_time(id) and @stack.last()?.is_spent == true)
   }
 
-  top = @stack.last() else return []
+  @faults_of(flow, @stack.last() else return [])
+}
+
+// What would be wrong if Back were to uncover this entry.
+pub fn Phone.faults_of(self, flow: Flow, entry: Entry) -> List<Fault> {
   var faults = List<Fault>()
-  if not @is_signed_in and flow.is_private(top.screen) { faults.push(:exposed(top.screen)) }
-  if top.is_spent and flow.is_one_time(top.screen) { faults.push(:reopened(top.screen)) }
+  if not @is_signed_in and flow.is_private(entry.screen) { faults.push(:exposed(entry.screen)) }
+  if entry.is_spent and flow.is_one_time(entry.screen) { faults.push(:reopened(entry.screen)) }
   faults
 }
 
