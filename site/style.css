@@ -91,3 +91,8 @@
 }
 
 .at-fault .step-number { background: var(--alarm) }
+
+.help { width: min(600px, 100vw - 32px) }
+.help h2 { outline: none }
+.help .pair p { margin: 0; padding: 8px 10px; border-radius: 10px; background: var(--muted); font-size: 13px }
+.help .pair b { display: flex; align-items: center; gap: 5px; color: var(--move) }

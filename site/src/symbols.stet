@@ -9,6 +9,13 @@ pub table move_title(move: Move) -> Str {
   :clear   => "Clear history"
 }
 
+pub table move_hint(move: Move) -> Str {
+  :stack   => "Back returns to the screen it came from."
+  :replace => "Takes the place of the top entry only."
+  :dialog  => "Opens over the screen. Back closes it."
+  :clear   => "Empties the stack. Back leaves the app."
+}
+
 pub view MoveIcon(move: Move) {
   match move {
     :stack => <Icon name={icons.layers}/>

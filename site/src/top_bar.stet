@@ -1,12 +1,15 @@
 import icons { Icon }
 import uploads
 import widgets/menus
+import ./help { Help }
 import ./rules/samples { Sample }
 import ./state/documents
 import ./rules/wording { flow_name }
 import ./state/workspace
 
 pub view TopBar() {
+  var shows_help = false
+
   <header class="top-bar dark">
     <h1><span class="logo"><Icon name={icons.undo_2}/></span>"Back Button Flow Checker"</h1>
     <p class="map-name">{flow_name(workspace.flow)}</p>
@@ -48,5 +51,14 @@ pub view TopBar() {
     <button class="ghost" aria-label="Download" on.click={documents.download()}>
       <Icon name={icons.download}/><span class="wide-only">"Download"</span>
     </button>
+    <button
+      class="ghost icon"
+      aria-label="Help"
+      data-tip="How it works"
+      on.click={@shows_help = true}
+    >
+      <Icon name={icons.info}/>
+    </button>
   </header>
+  if @shows_help { <Help on.close={@shows_help = false}/> }
 }

@@ -1,20 +1,13 @@
 import ../rules/flow { Arrow, Id, Move, SessionChange }
 import ../rules/wording { screen_name }
 import ../state/workspace { change_arrow }
-import ../symbols { MoveIcon, move_title }
+import ../symbols { MoveIcon, move_hint, move_title }
 import ./fields { ScreenSelect }
 
 table Effect | title: Str {
   nothing    | "No change"
   completes  | "Completes it"
   renews     | "Starts it anew"
-}
-
-table move_hint(move: Move) -> Str {
-  :stack   => "Back returns to the screen it came from."
-  :replace => "Takes the place of the top entry only."
-  :dialog  => "Opens over the screen. Back closes it."
-  :clear   => "Empties the stack. Back leaves the app."
 }
 
 table session_title(change: SessionChange) -> Str {

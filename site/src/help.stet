@@ -1,0 +1,40 @@
+// Explains the model that the check rests on.
+import widgets/dialog
+import widgets/shortcuts
+import ./commands
+import ./rules/flow { Move }
+import ./symbols { MoveIcon, move_hint, move_title }
+
+pub view Help(on.close) {
+  <dialog.Dialog class="help" aria-label="How it works" on.close={on.close()}>
+    <h2 tabindex="-1" autofocus>"How it works"</h2>
+    <p>
+      "You draw the way forward, and the checker tries every way back. Back always removes exactly "
+      "the top entry of the history stack, and each arrow says what it does to that stack."
+    </p>
+    <div class="pair">
+      for move in Move.all {
+        <p class="move-{move.name}">
+          <b><MoveIcon move={move}/>{move_title(move)}</b>{move_hint(move)}
+        </p>
+      }
+    </div>
+    <h3>"What counts as a problem"</h3>
+    <p>
+      <b>"A private screen while signed out. "</b>
+      "Mark the screen as private, and mark the arrows that sign in and out."
+    </p>
+    <p>
+      <b>"A one-time confirmation after completion. "</b>
+      "Mark the screen, and the arrow that completes it. So that a second payment isn't taken for "
+      "the first, mark the arrow that starts it anew."
+    </p>
+    <p>
+      "Each comes with a shortest sequence of taps. Opening the app and pressing Back count as "
+      "taps, and a notification can be tapped at any moment."
+    </p>
+    <h3>"Keys"</h3>
+    <shortcuts.Sheet commands={commands.all}/>
+    <footer><button class="primary" on.click={on.close()}>"Close"</button></footer>
+  </dialog.Dialog>
+}
