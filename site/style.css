@@ -96,3 +96,14 @@
 .help h2 { outline: none }
 .help .pair p { margin: 0; padding: 8px 10px; border-radius: 10px; background: var(--muted); font-size: 13px }
 .help .pair b { display: flex; align-items: center; gap: 5px; color: var(--move) }
+
+/* In a narrow window the three panes become one column, which scrolls. */
+.one-column { height: 100%; overflow-y: auto }
+.one-column :is(.panel, .stage) { max-width: 560px; height: auto; margin-inline: auto; overflow: visible }
+.one-column .map-pane { height: 66dvh }
+
+@media (width < 700px) {
+  .top-bar { flex-wrap: wrap; gap: 2px }
+  .top-bar h1 { width: 100% }
+  .map-tools p { display: none }
+}

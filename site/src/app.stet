@@ -40,7 +40,7 @@ view Page() {
           view pane(index) { <Part index={index}/> }
         </Panes>
       } else {
-        for index in 0..layout.size { <Part index={index}/> }
+        <div class="one-column"><Canvas/><Panel/><Stage/></div>
       }
     </main>
     <dialog.ConfirmDialog/>

@@ -11,3 +11,17 @@ test "the help explains Back, and lists the keys" {
   tab.click("Close")
   expect not tab.is_visible(css(".help"))
 }
+
+test "the page fits a phone, and a problem brings its replay into view" {
+  tab = open_page()
+  tab.resize(360, 740)
+  expect not tab.overflows_horizontally(css("html, .one-column, .top-bar"))
+  tab.click(css(".finding", showing: "“Profile”"))
+  handset = tab.bounding_box(css(".handset"))
+  expect handset.y >= 0.0 and handset.y + handset.height <= 741.0
+}
+
+test "random clicks, keys and reloads never break the page" {
+  set_time_limit(120s)
+  open_page().run_random_steps(150)
+}

@@ -34,6 +34,7 @@
 /* A fingertip rests on whatever the replay will tap next. */
 .tap.next::after { position: absolute; top: calc(50% - 9px); right: 6px; width: 18px; height: 18px; border: 2px solid var(--navy); border-radius: 50%; background: var(--sun); content: ""; animation: press 1s }
 .navigation-bar .next::after { right: -4px }
+.shade .next::after { top: auto; bottom: -8px }
 
 .scrim { position: absolute; inset: 0; display: flex; flex-direction: column; justify-content: end; padding: 8px; background: #10214b80 }
 .scrim .app-screen { height: auto; max-height: 85%; border-radius: 16px; background: white; animation: drop 0.25s }

@@ -5,7 +5,7 @@
   background: var(--canvas);
 }
 
-.map-tools { position: relative; display: flex; align-items: center; gap: 12px; height: 52px; padding: 0 130px 0 12px }
+.map-tools { position: relative; display: flex; align-items: center; gap: 12px; height: 49px; padding: 0 130px 0 12px; border-bottom: 1px solid var(--border); background: var(--background) }
 .map-tools button { flex: none }
 .map-tools p { max-height: 2.6em; margin: 0; overflow: hidden; color: var(--muted-foreground); font-size: 12.5px; line-height: 1.3 }
 
@@ -99,7 +99,7 @@
 
 .screen-card:hover .handle { border-color: var(--primary); background: var(--primary); color: var(--primary-foreground) }
 
-.first-screen { position: absolute; top: 66px; left: 50%; padding: 0 8px; border-radius: 9px; background: var(--foreground); color: var(--background); font-size: 11px; font-weight: 700; line-height: 18px; translate: -50% 4px; pointer-events: none }
+.first-screen { padding: 0 7px; border-radius: 11px; background: var(--foreground); color: var(--background); font-size: 11px; font-weight: 700; line-height: 22px }
 
 .marks { position: absolute; top: -9px; left: -8px; display: flex; gap: 2px; pointer-events: none }
 
@@ -133,9 +133,9 @@
   display: flex;
   flex-wrap: wrap;
   justify-content: center;
-  gap: 2px 14px;
+  gap: 2px 10px;
   margin: 0;
-  padding: 6px 12px;
+  padding: 6px 4px;
   border-top: 1px solid var(--border);
   background: var(--background);
   font-size: 12px;

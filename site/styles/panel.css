@@ -1,4 +1,5 @@
-.panel { height: 100%; padding: 8px 16px 16px; overflow-y: auto; background: var(--background) }
+.panel { height: 100%; padding: 11px 16px 16px; overflow-y: auto; background: var(--background) }
+.panel [role="tabpanel"] { padding-top: 14px }
 .panel .stack { --gap: 12px }
 
 .depth { gap: 0; font-weight: 400 }

@@ -1,6 +1,6 @@
 .stage { display: flex; flex-direction: column; gap: 12px; height: 100%; padding: 18px 16px 12px; overflow-y: auto; background: var(--background) }
 
-#devices { display: grid; grid-template-columns: 212px minmax(0, 190px); justify-content: center; gap: 16px }
+#devices { scroll-margin: 16px 0 110px; display: grid; grid-template-columns: 212px minmax(0, 190px); justify-content: center; gap: 16px }
 
 .history { display: flex; flex-direction: column; gap: 6px; height: 420px }
 .history h3 { margin: 0; font-size: 14px }

@@ -1,15 +1,22 @@
 // The taps of a replay, and the buttons that move through them.
 import icons { Icon }
+import page
 import ../rules/journey { Step }
 import ../rules/wording { screen_name, tap_text }
 import ../state/player
 import ../state/workspace
 
+const room_above_step = 56.0
+
 pub view Timeline() {
+  // Only the list is scrolled, so that the phone stays in view.
   task keep_step_in_view {
     restart on player.position
 
-    Window.scroll("steps", 0, max(player.position - 4, 0) * 28)
+    await next_draw()
+    first = page.rect("#steps li") else return
+    current = page.rect("#steps [aria-current=step]") else first
+    Window.scroll("steps", 0, (current.y - first.y - room_above_step).to_int_clamped(0, 1_000_000))
   }
 
   <Transport/>

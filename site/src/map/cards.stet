@@ -6,6 +6,7 @@ import ../state/checker
 import ../state/player
 import ../state/selection { Item }
 import ../state/workspace
+import ./camera
 import ./drawing
 import ./geometry { Point, card_height, card_width, grid }
 import ./trail { entry_number }
@@ -13,7 +14,6 @@ import ./trail { entry_number }
 pub view Card(id: Id, screen: Screen, at: Point) {
   live name = screen_name(workspace.flow, id)
   live is_showing = player.phone.top_screen() == id
-  live is_first = workspace.flow.launch.screen == id
 
   fn nudge(event: KeyEvent) {
     (across, down) = match event.key {
@@ -44,6 +44,7 @@ pub view Card(id: Id, screen: Screen, at: Point) {
       aria-pressed={selection.item == Item.screen(id)}
       on.click={if event.click_count == 0 { selection.pick(:screen(id)) }}
       on.keydown={nudge(event)}
+      on.keyup={if event.key == "Tab" { camera.bring_into_view(at) }}
       on.pointerdown={drawing.grab(event, :card, id)}
       on.pointermove={}
     >
@@ -60,8 +61,7 @@ pub view Card(id: Id, screen: Screen, at: Point) {
     >
       <Icon name={icons.plus}/>
     </span>
-    if @is_first { <span class="first-screen">"Start"</span> }
-    <Marks screen={screen}/>
+    <Marks screen={screen} is_first={workspace.flow.launch.screen == id}/>
     if checker.problems.any(problem => problem.fault.screen() == id) {
       <span class="mark alarm" role="img" aria-label="Has a problem">"!"</span>
     }
@@ -71,8 +71,9 @@ pub view Card(id: Id, screen: Screen, at: Point) {
   </div>
 }
 
-view Marks(screen: Screen) {
+view Marks(screen: Screen, is_first: Bool) {
   <div class="marks">
+    if is_first { <span class="first-screen">"Start"</span> }
     if screen.is_private {
       <span class="mark private" role="img" aria-label="Private"><Icon name={icons.lock}/></span>
     }

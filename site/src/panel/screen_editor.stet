@@ -4,6 +4,18 @@ import ../state/workspace { change_notification, change_screen }
 import ../symbols { move_title }
 import ./fields { ScreenSelect, Switch }
 
+table look_title(look: Look) -> Str {
+  :plain    => "Plain text"
+  :passcode => "A keypad"
+  :balance  => "A balance"
+  :list     => "A list of payments"
+  :form     => "An amount to enter"
+  :summary  => "A payment to confirm"
+  :success  => "A receipt"
+  :card     => "A bank card"
+  :settings => "Personal details"
+}
+
 pub view ScreenEditor(id: Id, screen: Screen) {
   <label>
     "Name"
@@ -41,7 +53,7 @@ pub view ScreenEditor(id: Id, screen: Screen) {
   <label>
     "Looks like"
     <select value={screen.look} on.change={change_screen(id, it => it.look = value)}>
-      for look in Look.all { <option value={look.name}>{look.name}</option> }
+      for look in Look.all { <option value={look.name}>{look_title(look)}</option> }
     </select>
   </label>
   <NewArrow from={id}/>
