@@ -91,11 +91,10 @@ view FindingButton(finding: Finding) {
 
 fn coverage_text(checked: Report) -> Text {
   taps = checked.depth.with_noun("tap", "taps")
-  states = checked.states.with_noun("state", "states")
   match checked.coverage {
-    :unfinished => "Still exploring, at {taps} and {states}…"
-    :to_depth => "Checked every sequence of up to {taps}, through {states} of the phone."
-    :every_depth => "Checked every sequence of any length: the phone has only {states}."
+    :unfinished => "Still exploring, at {taps}…"
+    :to_depth => "Checked every sequence of up to {taps}."
+    :every_depth => "Checked every sequence of taps, of any length."
     :too_many_states => "Checked only up to {taps}. The map branches too much to go deeper."
   }
 }

@@ -22,6 +22,5 @@ test "a shallow check finds less, and says what it never reached" {
   expect tab.texts(css(".verdict h2")) == ["1 problem"]
   expect tab.texts(css(".gaps li")) == ["“Money sent” was never reached."]
   tab.type("Depth", "1")
-  expect tab.texts(css(".verdict p"))
-    == ["Checked every sequence of up to 1 tap, through 3 states of the phone."]
+  expect tab.texts(css(".verdict p")) == ["Checked every sequence of up to 1 tap."]
 }

@@ -3,7 +3,7 @@ import ./search { Search }
 import ./wording { bug_report, finding_text, screen_name }
 
 fn findings_of(flow: Flow) -> List<Finding> {
-  var search = Search(flow)
+  var search = Search(flow, 8)
   for _ in 0..8 { search.deepen() }
   arrange(flow, search.faults())
 }

@@ -40,3 +40,34 @@ pub fn notifying(take flow: Flow, id: Id, notification: Notification) -> Flow {
   flow.set_screen(id, Screen { ..screen, notification })
   flow
 }
+
+// A map of a real app's size: nine features of four screens each, and four notifications that
+// stack anywhere. Only the last feature's payment leaves its confirmation in the history.
+pub fn large_bank() -> Flow {
+  var flow = Flow("Large bank")
+  flow.add_screen(Screen { name: "Login", x: -560, y: 840 })
+  flow.add_screen(Screen { name: "Home", x: -280, y: 840, is_private: true })
+  flow.add_arrow(Arrow { from: login, to: home, label: "In", move: :replace, session: :sign_in })
+  flow.add_arrow(Arrow { from: home, to: login, label: "Out", move: :clear, session: :sign_out })
+  for row in 0..9 {
+    y = row * 210
+    notification: Notification? = if row < 4 {
+      Notification { text: "", needs_sign_in: true }
+    } else {
+      none
+    }
+
+    menu = flow.add_screen(Screen { name: "Menu {row}", x: 280, y, is_private: true, notification })
+    form = flow.add_screen(Screen { name: "Form {row}", x: 560, y })
+    check = flow.add_screen(Screen { name: "Confirm {row}", x: 840, y, is_one_time: true })
+    done = flow.add_screen(Screen { name: "Done {row}", x: 1120, y })
+    move: Move = if row == 8 { :stack } else { :clear }
+    flow.add_arrow(Arrow { from: home, to: menu, label: "Feature {row}" })
+    flow.add_arrow(Arrow { from: menu, to: form, label: "New", renews: [check] })
+    flow.add_arrow(Arrow { from: form, to: check, label: "Next" })
+    flow.add_arrow(Arrow { from: check, to: done, label: "Pay", move, completes: [check] })
+    flow.add_arrow(Arrow { from: done, to: home, label: "Close", move: :clear })
+  }
+
+  flow
+}

@@ -121,7 +121,7 @@ fn random_flow(seed: u32) -> Flow {
 
 test "the search finds the model's faults, in as few taps" (seed: u32) {
   flow = random_flow(seed)
-  var expected = Map<Fault, Int>(), search = Search(flow)
+  var expected = Map<Fault, Int>(), search = Search(flow, depth)
   try_everything(flow, Run { is_signed_in: flow.launch.is_signed_in }, edit expected)
   for _ in 0..depth { search.deepen() }
   found = search.faults()

@@ -50,29 +50,34 @@ pub fn Phone.faults_of(self, flow: Flow, entry: Entry) -> List<Fault> {
   faults
 }
 
+pub fn Phone.allows(self, flow: Flow, tap: Tap) -> Bool {
+  match tap {
+    :open_app => @stack.is_empty() and @first_screen(flow) is not none
+    :arrow(id) => flow.arrows.get(id) is some(arrow) and @top_screen() == arrow.from
+    :notification(screen) => @landing(flow, screen) is not none
+    :back => not @stack.is_empty()
+  }
+}
+
 // Returns none for a tap that the customer can't make from here.
 pub fn Phone.after(self, flow: Flow, tap: Tap) -> Phone? {
+  claim (result is not none) == @allows(flow, tap)
+
+  if not @allows(flow, tap) { return none }
   match tap {
-    :open_app => if @stack.is_empty() { @launched(flow) } else { none }
-    :arrow(id) => {
-      arrow = try flow.arrows.get(id)
-      if @top_screen() == arrow.from { @along(arrow) } else { none }
+    :open_app => @showing(try @first_screen(flow), :clear)
+    :arrow(id) => @along(try flow.arrows.get(id))
+    :notification(source) => {
+      (screen, move) = try @landing(flow, source)
+      @showing(screen, move)
     }
-    :notification(screen) => @notified(flow, screen)
-    :back => if @stack.is_empty() { none } else { Phone { ..copy self, stack: below_top(@stack) } }
+    :back => Phone { ..copy self, stack: below_top(@stack) }
   }
 }
 
 // Every tap that the customer can make. Where two sequences tie, this order picks the one reported.
 pub fn Phone.taps(self, flow: Flow) -> List<Tap> {
-  claim every tap: Tap { result.has(tap) == (@after(flow, tap) is not none) }
-
-  @taps_to_try(flow).filter(tap => @after(flow, tap) is not none)
-}
-
-// A quick list that has every tap that can be made, and perhaps a few that can't.
-pub fn Phone.taps_to_try(self, flow: Flow) -> List<Tap> {
-  claim every tap: Tap { result.has(tap) or @after(flow, tap) is none }
+  claim every tap: Tap { result.has(tap) == @allows(flow, tap) }
 
   top = @top_screen()
   arrows = flow.arrows.keys().filter(id => flow.arrows.get(id)?.from == top)
@@ -80,7 +85,7 @@ pub fn Phone.taps_to_try(self, flow: Flow) -> List<Tap> {
   var taps: List<Tap> = [:open_app, :back]
   taps.append(arrows.map(id => Tap.arrow(id)))
   taps.append(notified.map(id => Tap.notification(id)))
-  taps
+  taps.filter(tap => @allows(flow, tap))
 }
 
 // The phone after a sequence of taps from the very start, or none if one of them can't be made.
@@ -104,16 +109,20 @@ pub spec fn outcome(flow: Flow, taps: [Tap]) -> Phone? {
   before.after(flow, last)
 }
 
-fn Phone.launched(self, flow: Flow) -> Phone? {
+fn Phone.first_screen(self, flow: Flow) -> Id? {
   preferred = if @is_signed_in { flow.launch.signed_in_screen } else { none }
-  @showing(preferred else try flow.launch.screen, :clear)
+  preferred else try flow.launch.screen
 }
 
-fn Phone.notified(self, flow: Flow, screen: Id) -> Phone? {
+// The screen that this screen's notification would open, and how.
+fn Phone.landing(self, flow: Flow, screen: Id) -> (Id, Move)? {
   notification = try flow.screens.get(screen)?.notification
   if notification.is_withdrawn_when_done and @completed.has(screen) { return none }
-  if notification.needs_sign_in and not @is_signed_in { return @launched(flow) }
-  @showing(screen, notification.move)
+  if notification.needs_sign_in and not @is_signed_in {
+    return (try @first_screen(flow), Move.clear)
+  }
+
+  (screen, notification.move)
 }
 
 // The screen is shown before anything is completed, since a receipt that's opened by the very tap

@@ -16,32 +16,39 @@ pub type Gap =
 pub data Report {
   coverage: Coverage = :unfinished,
   depth: Int = 0,
-  states: Int = 0,
   findings: List<Finding> = [],
   gaps: List<Gap> = [],
 }
 
-// Whether the search should go deeper, and if not, why not.
-pub fn coverage(search: Search, wanted_depth: Int, max_states: Int) -> Coverage {
-  claim (result == :every_depth) == search.frontier().is_empty()
+pub fn coverage(search: Search, wanted_depth: Int) -> Coverage {
+  claim (result == :every_depth) == search.is_exhausted()
   claim if result == :to_depth { search.depth >= wanted_depth }
-  claim if result == :unfinished { search.depth < wanted_depth }
 
-  frontier = search.frontier()
-  if frontier.is_empty() { return :every_depth }
-  if search.depth >= wanted_depth { return :to_depth }
-  most_added = frontier.sum(phone => Int(phone.taps_to_try(search.flow).size))
-  if search.routes.size + most_added > max_states { :too_many_states } else { :unfinished }
+  if search.is_exhausted() { return :every_depth }
+  if search.depth < search.horizon { return :unfinished }
+  if search.depth < wanted_depth { :too_many_states } else { :to_depth }
 }
 
-pub fn Report.new(search: Search, coverage: Coverage) -> Report {
+// Takes an unfinished search one tap deeper. If that would mean trying over `max_work` taps, it
+// begins again with a nearer horizon, which leaves fewer entries within reach, and so fewer phones
+// to tell apart. They're most numerous about halfway to the horizon.
+pub fn advance(edit search: Search, max_work: Int) {
+  require search.depth < search.horizon
+
+  if search.work_ahead() > max_work {
+    search = Search(search.flow, min(search.horizon - 1, search.depth * 2))
+  } else {
+    search.deepen()
+  }
+}
+
+pub fn Report.new(search: Search, wanted_depth: Int) -> Report {
   claim result.depth == search.depth
   claim result.findings == arrange(search.flow, search.faults())
 
   Report {
-    coverage,
+    coverage: coverage(search, wanted_depth),
     depth: search.depth,
-    states: search.routes.size,
     findings: arrange(search.flow, search.faults()),
     gaps: gaps_in_marks(search.flow) + unreached(search),
   }
@@ -70,6 +77,6 @@ fn gaps_in_marks(flow: Flow) -> List<Gap> {
 
 fn unreached(search: Search) -> List<Gap> {
   var reached = Set<Id>()
-  for phone, _ in search.routes { reached.add(phone.top_screen() else continue) }
+  for _, visit in search.visits { reached.add(visit.phone.top_screen() else continue) }
   search.flow.screens.keys().filter(id => not reached.has(id)).map(id => Gap.unreached(id))
 }

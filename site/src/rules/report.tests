@@ -1,27 +1,22 @@
 import ./fixtures { bank, confirm, home, pay_arrow, receipt, sign_out_arrow }
 import ./flow { Launch }
 
-fn checked(flow: Flow, depth: Int, max_states: Int = 10_000) -> Report {
-  var search = Search(flow)
-  while coverage(search, depth, max_states) == :unfinished { search.deepen() }
-  Report(search, coverage(search, depth, max_states))
+fn checked(flow: Flow, depth: Int, max_work: Int = 10_000) -> Report {
+  var search = Search(flow, depth)
+  while coverage(search, depth) == :unfinished { advance(edit search, max_work) }
+  Report(search, depth)
 }
 
 test "a report says how far it looked" {
-  // The states are the closed app, Login and Home.
-  expect checked(bank(), 2) == Report {
-    coverage: :to_depth,
-    depth: 2,
-    states: 3,
-    gaps: [:unreached(confirm), :unreached(receipt)],
-  }
+  expect checked(bank(), 2)
+    == Report { coverage: :to_depth, depth: 2, gaps: [:unreached(confirm), :unreached(receipt)] }
 
   expect checked(bank(paying: :clear, signing_out: :clear), 20).coverage == :every_depth
 }
 
-test "a search stops before it would have too many states, and keeps what it found" {
-  report = checked(bank(), 20, max_states: 60)
-  expect report.coverage == :too_many_states and report.states <= 60 and report.depth < 20
+test "a search that grows too large settles for fewer taps, and says so" {
+  report = checked(bank(), 20, max_work: 30)
+  expect report.coverage == :too_many_states and 5 <= report.depth < 20
   expect report.problems().map(finding => finding.fault) == [:reopened(confirm), :exposed(home)]
 }
 

@@ -1,90 +1,126 @@
-// Explores every sequence of taps, one more tap at a time. Sequences that leave the phone in the
-// same state have the same futures, so only the first to reach each state is carried on.
+// Explores every sequence of taps, one more tap at a time. Of the sequences that leave the phone
+// looking alike, as far as the remaining taps could tell, only the first is carried on.
 import ./flow { Flow }
 import ./phone { Fault, Phone, Tap, outcome }
+import ./sight { a_tap_keeps_them_alike, look_alike, trimmed }
 
-type Routes = Map<Phone, List<Tap>>
+pub data Visit { phone: Phone, taps: List<Tap> }
 
-pub type Search { pub readonly flow: Flow, pub readonly depth: Size, pub readonly routes: Routes }
-  claim are_genuine(@flow, @routes, @depth)
-  claim reaches(@routes, Phone(@flow), 0)
-  claim every phone, route in @routes {
-    route.size == @depth or is_expanded(@flow, @routes, phone, route.size + 1)
+// Each visit is filed under its phone, trimmed to the entries that are still within reach.
+type Visits = Map<Phone, Visit>
+
+// `depth` is how many taps have been explored, and `horizon` is the most that will be.
+pub type Search {
+  pub readonly flow: Flow,
+  pub readonly horizon: Size,
+  pub readonly depth: Size,
+  pub readonly visits: Visits,
+}
+  claim @depth <= @horizon and are_genuine(@flow, @horizon, @visits, @depth)
+  claim covers(@horizon, @visits, Phone(@flow), 0)
+  claim every _, visit in @visits {
+    visit.taps.size == @depth or is_expanded(@flow, @horizon, @visits, visit)
   }
 
-// Each route leads to its phone, in at most `most` taps.
-spec fn are_genuine(flow: Flow, routes: Routes, most: Int) -> Bool {
-  every phone, route in routes { route.size <= most and outcome(flow, route) == phone }
+// Each visit's taps lead to its phone, and there are at most `most` of them.
+spec fn are_genuine(flow: Flow, horizon: Int, visits: Visits, most: Int) -> Bool {
+  every filed, visit in visits {
+    visit.taps.size <= most
+      and outcome(flow, visit.taps) == visit.phone
+      and look_alike(filed, visit.phone, horizon - visit.taps.size + 1)
+  }
 }
 
-spec fn reaches(routes: Routes, phone: Phone, most: Int) -> Bool {
-  routes.get(phone) is some(route) and route.size <= most
+// Some visit can stand in for this phone, when that's reached in `count` taps.
+spec fn covers(horizon: Int, visits: Visits, phone: Phone, count: Int) -> Bool {
+  any _, visit in visits {
+    visit.taps.size <= count and look_alike(visit.phone, phone, horizon - count + 1)
+  }
 }
 
-// Wherever one tap leads from this phone has a route of at most `most` taps.
-spec fn is_expanded(flow: Flow, routes: Routes, phone: Phone, most: Int) -> Bool {
+spec fn is_expanded(flow: Flow, horizon: Int, visits: Visits, visit: Visit) -> Bool {
   every tap: Tap {
-    if phone.after(flow, tap) is some(next) { reaches(routes, next, most) }
+    if visit.phone.allows(flow, tap) {
+      visit.phone.after(flow, tap) is some(next)
+        and covers(horizon, visits, next, visit.taps.size + 1)
+    }
   }
 }
 
-// No earlier route has changed, and each one that was added has `size` taps.
-spec fn extends(routes: Routes, earlier: Routes, size: Int) -> Bool {
-  (every phone, route in earlier { routes.get(phone) == route })
-    and (every phone, route in routes { earlier.has(phone) or route.size == size })
+// No earlier visit has changed, and each one that was added has `count` taps.
+spec fn extends(visits: Visits, earlier: Visits, count: Int) -> Bool {
+  (every filed, visit in earlier { visits.get(filed) == visit })
+    and (every filed, visit in visits { earlier.has(filed) or visit.taps.size == count })
 }
 
-pub fn Search.new(flow: Flow) -> Search {
-  claim identical(result.flow, flow) and result.depth == 0
+pub fn Search.new(flow: Flow, horizon: Size) -> Search {
+  claim identical(result.flow, flow) and result.horizon == horizon and result.depth == 0
 
-  var routes = Routes()
-  routes[Phone(flow)] = []
-  Search { flow, depth: 0, routes }
+  var visits = Visits()
+  visits[Phone(flow)] = Visit { phone: Phone(flow), taps: [] }
+  Search { flow: copy flow, horizon, depth: 0, visits }
 }
 
 pub fn Search.deepen(edit self) {
-  claim identical(@flow, old @flow) and @depth == old @depth + 1
+  require @depth < @horizon
+  claim identical(@flow, old @flow) and @horizon == old @horizon and @depth == old @depth + 1
 
   frontier = @frontier()
-  for done, phone in frontier {
-    invariant are_genuine(@flow, @routes, @depth + 1) and extends(@routes, old @routes, @depth + 1)
-    invariant every i in 0..done { is_expanded(@flow, @routes, frontier[i], @depth + 1) }
+  for done, visit in frontier {
+    invariant are_genuine(@flow, @horizon, @visits, @depth + 1)
+    invariant extends(@visits, old @visits, @depth + 1)
+    invariant every i in 0..done { is_expanded(@flow, @horizon, @visits, frontier[i]) }
 
-    expand(@flow, edit @routes, phone)
+    expand(@flow, @horizon, edit @visits, visit)
   }
 
   @depth += 1
 }
 
-// The phones that were first reached at the present depth.
-pub fn Search.frontier(self) -> List<Phone> {
-  claim every phone: Phone { result.has(phone) == (@routes.get(phone)?.size == @depth) }
-
-  var phones = List<Phone>()
-  for phone, route in @routes {
-    if route.size == @depth { phones.push(phone) }
+fn Search.frontier(self) -> List<Visit> {
+  claim every _, visit in @visits { visit.taps.size != @depth or result.has(visit) }
+  claim every visit in result {
+    visit.taps.size == @depth and outcome(@flow, visit.taps) == visit.phone
   }
 
-  phones
+  @visits.values().filter(visit => visit.taps.size == @depth)
 }
 
-fn expand(flow: Flow, edit routes: Routes, phone: Phone) {
-  proved require routes.has(phone) and are_genuine(flow, routes, routes[phone].size + 1)
-  spec size = (old routes)[phone].size + 1
-  claim are_genuine(flow, routes, size) and extends(routes, old routes, size)
-  claim is_expanded(flow, routes, phone, size)
+// How many taps `deepen` would try.
+pub fn Search.work_ahead(self) -> Int {
+  @frontier().sum(visit => Int(visit.phone.taps(@flow).size))
+}
 
-  route = copy routes[phone]
-  taps = phone.taps_to_try(flow)
+fn expand(flow: Flow, horizon: Size, edit visits: Visits, visit: Visit) {
+  spec count = visit.taps.size + 1
+  proved require count <= horizon and outcome(flow, visit.taps) == visit.phone
+  proved require are_genuine(flow, horizon, visits, count)
+  claim are_genuine(flow, horizon, visits, count) and extends(visits, old visits, count)
+  claim is_expanded(flow, horizon, visits, visit)
+
+  taps = visit.phone.taps(flow)
   for done, tap in taps {
-    invariant are_genuine(flow, routes, size) and extends(routes, old routes, size)
+    invariant are_genuine(flow, horizon, visits, count) and extends(visits, old visits, count)
     invariant every i in 0..done {
-      if phone.after(flow, taps[i]) is some(next) { reaches(routes, next, size) }
+      visit.phone.after(flow, taps[i]) is some(next) and covers(horizon, visits, next, count)
     }
 
-    next = phone.after(flow, tap) else continue
-    if not routes.has(next) { routes[next] = route + [tap] }
+    next = visit.phone.after(flow, tap) else panic("the phone allows this tap")
+    spec reached = next
+    filed = trimmed(next, horizon - visit.taps.size)
+    if not visits.has(filed) {
+      visits[filed] = Visit { phone: next, taps: visit.taps + [tap] }
+    }
+
+    prove look_alike(visits[filed].phone, reached, horizon - count + 1)
   }
+}
+
+// Whether the last tap led nowhere new, and no stack was deep enough to be trimmed.
+pub fn Search.is_exhausted(self) -> Bool {
+  @visits.all(
+    (_, visit) => visit.taps.size < @depth and visit.phone.stack.size <= @horizon - @depth
+  )
 }
 
 // Whether the customer can make these taps, and is then looking at this fault.
@@ -95,17 +131,17 @@ pub spec fn reproduces(flow: Flow, taps: [Tap], fault: Fault) -> Bool {
 // Each fault within the depth, with a shortest sequence of taps that reproduces it.
 pub fn Search.faults(self) -> Map<Fault, List<Tap>> {
   claim every fault, taps in result { taps.size <= @depth and reproduces(@flow, taps, fault) }
-  claim every phone, route in @routes {
-    every fault in phone.faults(@flow) {
-      result.get(fault) is some(taps) and taps.size <= route.size
+  claim every _, visit in @visits {
+    every fault in visit.phone.faults(@flow) {
+      result.get(fault) is some(taps) and taps.size <= visit.taps.size
     }
   }
 
   var found = Map<Fault, List<Tap>>()
-  for phone, route in @routes {
-    for fault in phone.faults(@flow) {
-      is_beaten = found.get(fault) is some(best) and best.size <= route.size
-      if not is_beaten { found[fault] = route }
+  for _, visit in @visits {
+    for fault in visit.phone.faults(@flow) {
+      is_beaten = found.get(fault) is some(best) and best.size <= visit.taps.size
+      if not is_beaten { found[fault] = visit.taps }
     }
   }
 
@@ -117,20 +153,62 @@ pub proof fn every_fault_is_reported_at_its_shortest(search: Search, taps: [Tap]
   require taps.size <= search.depth and reproduces(search.flow, taps, fault)
   claim search.faults().get(fault) is some(reported) and reported.size <= taps.size
 
-  every_phone_is_reached(search, taps)
+  every_phone_is_covered(search, taps)
 }
 
-// Once a depth adds no new state, no sequence of any length can show another fault.
-pub proof fn an_empty_frontier_is_final(search: Search, taps: [Tap], fault: Fault) {
-  require search.frontier().is_empty() and reproduces(search.flow, taps, fault)
+proof fn every_phone_is_covered(search: Search, taps: [Tap]) {
+  require taps.size <= search.depth
+  claim if outcome(search.flow, taps) is some(phone) {
+    covers(search.horizon, search.visits, phone, taps.size)
+  }
+
+  last = taps.last() else return
+  before = outcome(search.flow, taps[..taps.size - 1]) else return
+  every_phone_is_covered(search, taps[..taps.size - 1])
+  now = before.after(search.flow, last) else return
+  prove every filed, visit in search.visits {
+    if visit.taps.size < taps.size
+        and look_alike(visit.phone, before, search.horizon - taps.size + 2) {
+      covers(search.horizon, search.visits, now, taps.size)
+    }
+  } by {
+    a_stand_in_covers_the_next_tap(search, filed, before, last, now, taps.size)
+  }
+}
+
+proof fn a_stand_in_covers_the_next_tap(
+  search: Search,
+  filed: Phone,
+  before: Phone,
+  tap: Tap,
+  now: Phone,
+  count: Int,
+) {
+  require search.visits.has(filed) and search.visits[filed].taps.size < count <= search.depth
+  require look_alike(search.visits[filed].phone, before, search.horizon - count + 2)
+  require before.after(search.flow, tap) == now
+  claim covers(search.horizon, search.visits, now, count)
+
+  visit = search.visits[filed]
+  a_tap_keeps_them_alike(search.flow, visit.phone, before, search.horizon - count + 2, tap)
+  prove visit.phone.after(search.flow, tap) is some(next)
+    and look_alike(next, now, search.horizon - count + 1)
+    and covers(search.horizon, search.visits, next, visit.taps.size + 1)
+}
+
+// Once a search is exhausted, the same holds for sequences of any length.
+pub proof fn an_exhausted_search_is_final(search: Search, taps: [Tap], fault: Fault) {
+  require search.is_exhausted() and reproduces(search.flow, taps, fault)
   claim search.faults().get(fault) is some(reported) and reported.size <= taps.size
 
-  every_phone_is_reached(search, taps)
+  every_phone_is_visited(search, taps)
 }
 
-proof fn every_phone_is_reached(search: Search, taps: [Tap]) {
-  require taps.size <= search.depth or search.frontier().is_empty()
-  claim if outcome(search.flow, taps) is some(phone) { reaches(search.routes, phone, taps.size) }
+proof fn every_phone_is_visited(search: Search, taps: [Tap]) {
+  require search.is_exhausted()
+  claim if outcome(search.flow, taps) is some(phone) {
+    any _, visit in search.visits { visit.phone == phone and visit.taps.size <= taps.size }
+  }
 
-  if taps.size > 0 { every_phone_is_reached(search, taps[..taps.size - 1]) }
+  if taps.size > 0 { every_phone_is_visited(search, taps[..taps.size - 1]) }
 }

@@ -2,8 +2,8 @@ import ./fixtures { bank, confirm, home, notifying, pay, send, sign_in, sign_out
 import ./flow { Notification }
 
 fn searched(flow: Flow, depth: Int) -> Search {
-  var search = Search(flow)
-  for _ in 0..depth { search.deepen() }
+  var search = Search(flow, depth)
+  while search.depth < depth and not search.is_exhausted() { search.deepen() }
   search
 }
 
@@ -22,15 +22,15 @@ test "a notification can be the shortest way in" {
 
 test "a mended bank runs out of states, with no fault among them" {
   search = searched(bank(paying: :clear, signing_out: :clear), 12)
-  expect search.frontier().is_empty() and search.faults().is_empty()
+  expect search.is_exhausted() and search.faults().is_empty()
 }
 
 test "a bank whose receipts pile up never runs out of states" {
   search = searched(bank(paying: :replace, signing_out: :clear), 12)
-  expect not search.frontier().is_empty() and search.faults().is_empty()
+  expect not search.is_exhausted() and search.faults().is_empty()
 }
 
 test "an empty map has only the closed app" {
   search = searched(Flow("Empty"), 3)
-  expect search.routes.size == 1 and search.frontier().is_empty()
+  expect search.visits.size == 1 and search.is_exhausted()
 }

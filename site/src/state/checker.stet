@@ -1,14 +1,15 @@
 // Checks the map again whenever it changes.
 import ../rules/flow { Flow }
-import ../rules/report { Report, coverage }
+import ../rules/report { Report, advance, coverage }
 import ../rules/search { Search }
 import ./workspace
 
-// Loops that stack screens multiply the states at every tap, and this many fit easily in a tab.
-const max_states = 60_000
+// Loops that stack screens multiply the states at every tap, so each depth has a limit on the
+// taps that it may try.
+const max_work = 120_000
 
 // A search of more states than this pauses at each depth, so that an edit can interrupt it.
-const quick_states = 1_500
+const quick_visits = 1_500
 
 pub var report = Report {}
 pub live problems = @report.problems()
@@ -21,19 +22,15 @@ task explore {
   restart on workspace.flow, workspace.depth
 
   @checked_flow = workspace.flow
-  var search = Search(workspace.flow)
-  loop {
-    reached = coverage(search, workspace.depth, max_states)
-    if reached != :unfinished {
-      @report = Report(search, reached)
-      return
-    }
-
-    if search.routes.size > quick_states {
-      @report = Report(search, reached)
+  var search = Search(workspace.flow, workspace.depth)
+  while coverage(search, workspace.depth) == :unfinished {
+    if search.visits.size > quick_visits {
+      @report = Report(search, workspace.depth)
       await sleep(200ms)
     }
 
-    search.deepen()
+    advance(edit search, max_work)
   }
+
+  @report = Report(search, workspace.depth)
 }
