@@ -75,6 +75,19 @@ pub fn Flow.is_private(self, id: Id) -> Bool { @screens.get(id)?.is_private else
 
 pub fn Flow.is_one_time(self, id: Id) -> Bool { @screens.get(id)?.is_one_time else false }
 
+// The flow without its words, positions and looks, none of which change where a tap leads.
+pub fn Flow.skeleton(self) -> Flow {
+  var bare = copy self
+  bare.name = ""
+  for _, edit arrow in bare.arrows { arrow.label = "" }
+  for _, edit screen in bare.screens {
+    (screen.name, screen.x, screen.y, screen.look) = ("", 0, 0, Look.plain)
+    if edit screen.notification is some(notification) { notification.text = "" }
+  }
+
+  bare
+}
+
 pub fn Flow.rename(edit self, name: Str) { @name = name }
 
 pub fn Flow.set_launch(edit self, launch: Launch) {

@@ -14,14 +14,17 @@ const quick_visits = 1_500
 pub var report = Report {}
 pub live problems = @report.problems()
 
+// Moving a card or typing a name doesn't call for another search.
+live skeleton = workspace.flow.skeleton()
+
 // The report lags an edit by a moment.
 var checked_flow: Flow? = none
-pub live is_current = @checked_flow == workspace.flow
+pub live is_current = @checked_flow == @skeleton
 
 task explore {
-  restart on workspace.flow, workspace.depth
+  restart on @skeleton, workspace.depth
 
-  @checked_flow = workspace.flow
+  @checked_flow = @skeleton
   var search = Search(workspace.flow, workspace.depth)
   while coverage(search, workspace.depth) == :unfinished {
     if search.visits.size > quick_visits {
