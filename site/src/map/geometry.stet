@@ -78,13 +78,16 @@ pub fn reaching(card: Point, tip: Point) -> Curve {
 }
 
 // A curve for each link. Each is the straightest that keeps clear of the other cards, and of the
-// labels of the links before it.
+// labels of the links before it. If it can't do both, the label comes first, since it has to be
+// clicked.
 pub fn route(cards: Map<Id, Point>, links: [Link]) -> List<Curve> {
   var curves = List<Curve>(), labels = List<Point>()
   for link in links {
     (from, to) = (cards[link.from], cards[link.to])
     choices = if from == to { loops(from) } else { bends.map(bend => bowed(from, to, bend)) }
-    curve = choices.first_where(choice => is_clear(choice, link, cards, labels)) else choices[0]
+    readable = choices.filter(choice => has_room_for_label(choice, labels))
+    clear = readable.first_where(choice => misses_cards(choice, link, cards))
+    curve = clear else (readable.first() else choices[0])
     labels.push(curve.middle())
     curves.push(curve)
   }
@@ -92,9 +95,12 @@ pub fn route(cards: Map<Id, Point>, links: [Link]) -> List<Curve> {
   curves
 }
 
-fn is_clear(curve: Curve, link: Link, cards: Map<Id, Point>, labels: [Point]) -> Bool {
+fn has_room_for_label(curve: Curve, labels: [Point]) -> Bool {
   middle = curve.middle()
-  if labels.any(label => label.is_near(middle, label_width, label_height)) { return false }
+  not labels.any(label => label.is_near(middle, label_width, label_height))
+}
+
+fn misses_cards(curve: Curve, link: Link, cards: Map<Id, Point>) -> Bool {
   points = List.filled_by(15, i => curve.at(F64(i + 1) / 16.0))
   cards.all((id, card) => {
     id == link.from

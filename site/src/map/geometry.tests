@@ -18,3 +18,10 @@ test "arrows between the same screens keep their labels apart" {
   labels = route(row(), [link, link, link]).map(curve => curve.middle())
   for (a, b) in [(0, 1), (0, 2), (1, 2)] { expect not labels[a].is_near(labels[b], 100.0, 30.0) }
 }
+
+test "labels stay apart even where a wall of cards can't be avoided" {
+  var cards = row()
+  for i in 3..12 { cards[i] = Point { x: 130.0, y: F64(i - 7) * 130.0 } }
+  curves = route(cards, [Link { from: 0, to: 2 }, Link { from: 2, to: 0 }])
+  expect not curves[0].middle().is_near(curves[1].middle(), 100.0, 30.0)
+}
