@@ -191,9 +191,6 @@ proof fn a_stand_in_covers_the_next_tap(
 
   visit = search.visits[filed]
   a_tap_keeps_them_alike(search.flow, visit.phone, before, search.horizon - count + 2, tap)
-  prove visit.phone.after(search.flow, tap) is some(next)
-    and look_alike(next, now, search.horizon - count + 1)
-    and covers(search.horizon, search.visits, next, visit.taps.size + 1)
 }
 
 // Once a search is exhausted, the same holds for sequences of any length.
