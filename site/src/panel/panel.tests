@@ -1,5 +1,5 @@
 import test_tabs { css }
-import ../driving { alarms, open_page, problems_of, stack_of }
+import ../driving { alarms, open_page, problems_of, stack_of, tap_through }
 
 with test_tabs
 
@@ -74,4 +74,46 @@ test "an app that opens at a private screen is caught at its first tap" {
   tab.click("Edit")
   tab.type("The app opens at", "Card details")
   expect problems_of(tab).has("Opening the app shows “Card details” while signed out")
+}
+
+test "each of an arrow's fields changes what the phone does" {
+  tab = open_page()
+  tab.click("Arrow My card")
+  tab.type("From", "Amount")
+  tab.type("Session", "Signs out")
+  tab.click("Dialog")
+  tab.click(css("#steps button", showing: "Send money"))
+  tap_through(tab, ["My card"])
+  expect stack_of(tab) == ["Card details dialog private", "Amount private", "Home private"]
+  tab.click("Delete")
+  expect stack_of(tab) == ["Amount", "Home"]
+}
+
+test "the launch and a notification's fields change what the phone does" {
+  tab = open_page()
+  tab.click("Edit")
+  tab.type("Map name", "Щодня")
+  tab.click("The customer begins signed in")
+  tab.type("While signed in, it opens at", "Profile")
+  expect stack_of(tab) == ["Profile"] and tab.texts(css(".map-name")) == ["Щодня"]
+  tab.click("Screen Confirm transfer")
+  tab.click("Opened by a notification")
+  tab.type("Notification text", "Finish paying")
+  tab.type("Opens as", "Replace")
+  tab.click("Phone notifications")
+  tap_through(tab, ["Finish paying", "Pay", "Enter code"])
+  expect stack_of(tab) == ["Money sent", "Confirm transfer completed"]
+  expect tab.texts("Phone notifications") == ["2"]
+  tab.click("Withdrawn once completed")
+  expect tab.texts("Phone notifications") == ["1"]
+}
+
+test "a map whose stack can't grow forever is checked at every length" {
+  tab = open_page()
+  tab.click("Screen Income")
+  tab.click("Opened by a notification")
+  tab.click("Arrow Sign in")
+  tab.click("Delete")
+  expect tab.texts(css(".verdict p")) == ["Checked every sequence of taps, of any length."]
+  expect tab.count(css(".gaps li")) == 10
 }

@@ -1,6 +1,7 @@
 // Compares the search with a slow model on random maps. The model tries every sequence, merges
 // nothing, and keeps a log of when things happened where the real phone keeps marks.
 import random
+import ./findings { arrange }
 import ./flow { Arrow, Flow, Id, Launch, Move, Notification, Screen, SessionChange }
 import ./phone { Fault }
 import ./search { Search }
@@ -127,4 +128,14 @@ test "the search finds the model's faults, in as few taps" (seed: u32) {
   found = search.faults()
   expect found.size == expected.size
   for fault, taps in found { expect expected.get(fault) == taps.size }
+}
+
+test "every knock-on is listed under a problem that follows no other" (seed: u32) {
+  var search = Search(random_flow(seed), depth)
+  for _ in 0..depth { search.deepen() }
+  listed = arrange(search.flow, search.faults())
+  for finding in listed {
+    root = finding.follows else continue
+    expect listed.any(other => other.fault == root and other.follows is none)
+  }
 }
