@@ -117,3 +117,21 @@ test "a map whose stack can't grow forever is checked at every length" {
   expect tab.texts(css(".verdict p")) == ["Checked every sequence of taps, of any length."]
   expect tab.count(css(".gaps li")) == 10
 }
+
+test "a change of session alone is checked again" {
+  tab = open_page()
+  tab.click("Arrow Yes, leave")
+  tab.type("Session", "No change")
+  expect problems_of(tab).size == 2
+}
+
+test "a second payment is a problem only until an arrow starts it anew" {
+  tab = open_page()
+  again = "“Continue” reopens “Confirm transfer” after completion"
+  tab.click("Make “Enter code” clear the history")
+  for (effect, is_problem) in [("No change", true), ("Starts it anew", false)] {
+    tab.click("Arrow Send money")
+    tab.type("Effect on “Confirm transfer”", effect)
+    expect problems_of(tab).has(again) == is_problem
+  }
+}

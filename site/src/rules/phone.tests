@@ -53,6 +53,9 @@ test "a one-time receipt may be seen once, by the tap that completes it" {
   paid: List<Tap> = [:open_app, sign_in, send, pay]
   expect faults_after(flow, paid) == []
   expect faults_after(flow, paid + [send_again, Tap.back]) == [:reopened(receipt)]
+  interrupted = notifying(flow, home, Notification { text: "Hi" })
+  expect faults_after(interrupted, paid + [Tap.notification(home), Tap.back])
+    == [:reopened(receipt)]
 }
 
 test "a notification opens its screen from anywhere, unless it asks for a sign-in" {

@@ -69,6 +69,10 @@ pub proof fn a_confirmation_stays_completed_until_renewed(
     and flow.arrows.get(id) is some(arrow)
     and arrow.renews.has(screen))
   claim now.completed.has(screen)
+  claim if tap != :back {
+    every i in 0..now.stack.size - 1 { now.stack[i].screen != screen or now.stack[i].is_spent }
+  }
+
   claim if tap != :back and now.top_screen() == screen and flow.is_one_time(screen) {
     now.faults(flow).has(:reopened(screen))
   }

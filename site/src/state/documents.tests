@@ -37,9 +37,11 @@ test "editing goes on when the browser's storage is full" {
 test "another sample brings its own problems, and cues the first" {
   tab = open_page()
   tab.click("Play")
+  tab.click("Zoom in")
   start_from(tab, "Approving a purchase")
   expect problems_of(tab).first() == "A notification reopens “Online purchase” after completion"
   expect stack_of(tab) == ["Online purchase completed", "Approved"]
+  expect tab.bounding_box("Screen Home").width <= 112.0
 }
 
 test "a map can be built from nothing, and isn't replaced without asking" {
