@@ -48,7 +48,15 @@
   white-space: nowrap;
 }
 
-.map-name { flex: 1; min-width: 0; margin: 0; overflow: hidden; color: #b9c7e8; text-overflow: ellipsis; white-space: nowrap }
+.map-name {
+  flex: 1;
+  min-width: 0;
+  margin: 0;
+  overflow: hidden;
+  color: #b9c7e8;
+  text-overflow: ellipsis;
+  white-space: nowrap;
+}
 
 .logo {
   display: grid;
@@ -94,12 +102,27 @@
 
 .help { width: min(600px, 100vw - 32px) }
 .help h2 { outline: none }
-.help .pair p { margin: 0; padding: 8px 10px; border-radius: 10px; background: var(--muted); font-size: 13px }
+
+.help .pair p {
+  margin: 0;
+  padding: 8px 10px;
+  border-radius: 10px;
+  background: var(--muted);
+  font-size: 13px;
+}
+
 .help .pair b { display: flex; align-items: center; gap: 5px; color: var(--move) }
 
 /* In a narrow window the three panes become one column, which scrolls. */
 .one-column { height: 100%; overflow-y: auto }
-.one-column :is(.panel, .stage) { max-width: 560px; height: auto; margin-inline: auto; overflow: visible }
+
+.one-column :is(.panel, .stage) {
+  max-width: 560px;
+  height: auto;
+  margin-inline: auto;
+  overflow: visible;
+}
+
 .one-column .map-pane { height: 66dvh }
 
 @media (width < 700px) {

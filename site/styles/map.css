@@ -5,11 +5,35 @@
   background: var(--canvas);
 }
 
-.map-tools { position: relative; display: flex; align-items: center; gap: 12px; height: 49px; padding: 0 130px 0 12px; border-bottom: 1px solid var(--border); background: var(--background) }
-.map-tools button { flex: none }
-.map-tools p { max-height: 2.6em; margin: 0; overflow: hidden; color: var(--muted-foreground); font-size: 12.5px; line-height: 1.3 }
+.map-tools {
+  position: relative;
+  display: flex;
+  align-items: center;
+  gap: 12px;
+  height: 49px;
+  padding: 0 130px 0 12px;
+  border-bottom: 1px solid var(--border);
+  background: var(--background);
+}
 
-.blank-map { position: absolute; inset: 45% 24px auto; color: var(--muted-foreground); font-size: 16px; text-align: center }
+.map-tools button { flex: none }
+
+.map-tools p {
+  max-height: 2.6em;
+  margin: 0;
+  overflow: hidden;
+  color: var(--muted-foreground);
+  font-size: 12.5px;
+  line-height: 1.3;
+}
+
+.blank-map {
+  position: absolute;
+  inset: 45% 24px auto;
+  color: var(--muted-foreground);
+  font-size: 16px;
+  text-align: center;
+}
 
 #map {
   position: relative;
@@ -23,13 +47,29 @@
 
 .world { position: absolute; transform-origin: 0 0 }
 
-.arrow .stroke { position: absolute; width: 1px; max-width: none; height: 1px; overflow: visible; pointer-events: none }
+.arrow .stroke {
+  position: absolute;
+  width: 1px;
+  max-width: none;
+  height: 1px;
+  overflow: visible;
+  pointer-events: none;
+}
+
 .arrow .line { fill: none; stroke: var(--move); stroke-width: 1.75 }
 .arrow .head { fill: var(--move); stroke: var(--move); stroke-width: 2; stroke-linejoin: round }
 .arrow.move-replace .line { stroke-dasharray: 7 4 }
 .arrow.move-dialog .line { stroke-dasharray: 2 3 }
 .arrow.move-clear .line { stroke-width: 3 }
-.arrow .glow { fill: none; stroke: transparent; stroke-width: 12; stroke-linecap: round; transition: stroke 0.3s }
+
+.arrow .glow {
+  fill: none;
+  stroke: transparent;
+  stroke-width: 12;
+  stroke-linecap: round;
+  transition: stroke 0.3s;
+}
+
 .arrow.walked .glow { stroke: light-dark(#ffd53d99, #ffd53d40) }
 .arrow.loose { --move: var(--primary) }
 .arrow.return { --move: var(--primary-text); pointer-events: none }
@@ -54,7 +94,16 @@
 
 .screen-card.showing .face { border-color: var(--primary); box-shadow: 0 0 0 5px #ffd53dbb }
 .screen-card.at-fault .face { border-color: var(--alarm); box-shadow: 0 0 0 5px #d92d3a44 }
-.screen-card .alarm { position: absolute; top: -9px; right: -8px; background: var(--alarm); color: white; font-size: 14px }
+
+.screen-card .alarm {
+  position: absolute;
+  top: -9px;
+  right: -8px;
+  background: var(--alarm);
+  color: white;
+  font-size: 14px;
+}
+
 .screen-card .step-number { position: absolute; bottom: -6px; left: -6px }
 
 .screen-card .sketch {
@@ -97,9 +146,21 @@
   cursor: crosshair;
 }
 
-.screen-card:hover .handle { border-color: var(--primary); background: var(--primary); color: var(--primary-foreground) }
+.screen-card:hover .handle {
+  border-color: var(--primary);
+  background: var(--primary);
+  color: var(--primary-foreground);
+}
 
-.first-screen { padding: 0 7px; border-radius: 11px; background: var(--foreground); color: var(--background); font-size: 11px; font-weight: 700; line-height: 22px }
+.first-screen {
+  padding: 0 7px;
+  border-radius: 11px;
+  background: var(--foreground);
+  color: var(--background);
+  font-size: 11px;
+  font-weight: 700;
+  line-height: 22px;
+}
 
 .marks { position: absolute; top: -9px; left: -8px; display: flex; gap: 2px; pointer-events: none }
 
@@ -123,7 +184,14 @@
 
 .arrow-label .step-number { position: absolute; top: -13px; left: -11px }
 .arrow-label .words { display: flex; align-items: center; gap: 4px }
-.arrow-label .words span { max-width: 110px; overflow: hidden; text-overflow: ellipsis; white-space: nowrap }
+
+.arrow-label .words span {
+  max-width: 110px;
+  overflow: hidden;
+  text-overflow: ellipsis;
+  white-space: nowrap;
+}
+
 .arrow-label svg { width: 13px; height: 13px }
 .arrow-label small { color: var(--muted-foreground); font-size: 11.5px; font-weight: 400 }
 
@@ -142,5 +210,12 @@
   list-style: none;
 }
 
-.legend li { display: flex; align-items: center; gap: 4px; margin: 0; color: var(--move, var(--muted-foreground)) }
+.legend li {
+  display: flex;
+  align-items: center;
+  gap: 4px;
+  margin: 0;
+  color: var(--move, var(--muted-foreground));
+}
+
 .legend .mark { scale: 0.82 }
