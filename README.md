@@ -39,7 +39,7 @@ The brief leaves some things open, and they're decided like this.
 These hold for every map, given that the code returns, and doesn't panic or run out of memory.
 
 - Back removes exactly the top entry and changes nothing else. It's possible whenever the stack isn't empty. (`phone_laws.stet`)
-- Each kind of arrow leaves its screen on top of a stack of the right height, and the entries that remain keep their screens. Only a marked arrow signs in or out. A confirmation stays completed until it's started anew, and no tap unmarks a completed entry beneath the top. (`phone_laws.stet`)
+- An arrow can be tapped exactly when its source is on top. Each kind leaves its target on top of a stack of the right height, and the entries that remain keep their screens. Only a marked arrow signs in or out. A confirmation stays completed until it's started anew, and no tap unmarks a completed entry beneath the top. (`phone_laws.stet`)
 - The phone is at fault exactly when its top entry is private while signed out, or is a one-time entry marked as completed. (`phone.stet`)
 - Every sequence that the search reports can be tapped, and ends at its fault. If any sequence within the depth that was reached ends at a fault, that fault is reported, in as few taps or fewer. When the check says "of any length", that holds with no limit on depth. (`search.stet`, `sight.stet`, `report.stet`)
 - Putting the findings in order loses none and changes no taps, and a replay shows the phones that its taps lead to. (`findings.stet`, `journey.stet`)

@@ -11,6 +11,12 @@ pub proof fn back_removes_exactly_the_top_entry(flow: Flow, before: Phone) {
   }
 }
 
+pub proof fn the_top_screens_arrows_can_be_tapped(flow: Flow, before: Phone, id: Id) {
+  require flow.arrows.has(id)
+  claim (before.after(flow, :arrow(id)) is not none)
+    == (before.top_screen() == flow.arrows[id].from)
+}
+
 pub proof fn an_arrow_does_what_it_says(flow: Flow, before: Phone, id: Id, now: Phone) {
   require flow.arrows.has(id) and before.after(flow, :arrow(id)) == now
 
