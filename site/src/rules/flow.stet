@@ -1,7 +1,7 @@
 // A flow is the map that a designer draws: screens, and the arrows that lead forward between them.
 import json { Json }
 
-// Screens and arrows draw their ids from one counter, and an id is never used twice.
+// Screens and arrows draw their ids from one counter, and until that runs out, none is used twice.
 pub type Id = Int
 
 pub const max_coordinate = 100_000
@@ -99,9 +99,10 @@ pub fn Flow.set_launch(edit self, launch: Launch) {
 // The first screen on a map becomes the one that the app opens at.
 pub fn Flow.add_screen(edit self, screen: Screen) -> ignorable Id {
   claim not (old @screens).has(result) and @screens.get(result) == screen
+  claim never panics
+  claim terminates
 
-  id = @next_id
-  @next_id += 1
+  id = @new_id()
   if @screens.is_empty() { @launch.screen = id }
   @screens[id] = screen
   id
@@ -143,9 +144,11 @@ fn Flow.forget_confirmation(edit self, id: Id) {
 
 // Returns none if either end isn't on the map.
 pub fn Flow.add_arrow(edit self, arrow: Arrow) -> ignorable Id? {
+  claim never panics
+  claim terminates
+
   if not @has_ends_of(arrow) { return none }
-  id = @next_id
-  @next_id += 1
+  id = @new_id()
   @arrows[id] = arrow
   id
 }
@@ -164,4 +167,29 @@ pub fn Flow.remove_arrow(edit self, id: Id) { @arrows.retain((other, _) => other
 
 fn Flow.has_ends_of(self, arrow: Arrow) -> Bool {
   @screens.has(arrow.from) and @screens.has(arrow.to)
+}
+
+// A file can put the counter at its limit. It then stays there, and the highest free id is used.
+fn Flow.new_id(edit self) -> Id {
+  claim result < @next_id and not @screens.has(result) and not @arrows.has(result)
+  claim identical(self, Flow { ..old self, next_id: @next_id })
+  claim never panics
+  claim terminates
+
+  @next_id.increment_capped()
+  var id: Id = @next_id - 1
+  while @screens.has(id) or @arrows.has(id) {
+    invariant every used in id + 1..@next_id { @screens.has(used) or @arrows.has(used) }
+    decreases id - Int.min_value()
+
+    // There's a free id within as many steps as there are screens and arrows.
+    spec tried = range_list(id, @next_id)
+    prove every i in 0..tried.size { tried[i] == id + i }
+    prove every j in 0..tried.size { every i in 0..j { tried[i] != tried[j] } }
+    proof pigeonhole(tried, used => used, @screens.keys() + @arrows.keys())
+    prove @next_id - id <= @screens.size + @arrows.size
+    id -= 1
+  }
+
+  id
 }

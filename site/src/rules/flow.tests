@@ -47,3 +47,12 @@ test "a flow reads back from JSON, unless an arrow leads nowhere" {
   expect json.try_decode<Flow>(text) == triangle()
   expect json.try_decode<Flow>(text.replace(`"to":3`, `"to":9`)) is none
 }
+
+test "once the counter has run out, a new screen or arrow takes the highest free id" {
+  last = Size.largest() - 1
+  var flow = json.decode<Flow>(json.encode(triangle()).replace(`"next_id":7`, "\"next_id\":{last}"))
+  expect flow.add_screen(Screen { name: "Last" }) == last
+  expect flow.add_arrow(Arrow { from: 1, to: last, label: "On" }) == last - 1
+  expect flow.add_screen(Screen { name: "One more" }) == last - 2
+  expect json.try_decode<Flow>(json.encode(flow)) == flow
+}

@@ -1,5 +1,7 @@
+import json
 import test_tabs { BrowserTab, css }
 import ../driving { open_page, problems_of, stack_of }
+import ../rules/fixtures { bank }
 
 with test_tabs
 
@@ -8,6 +10,18 @@ const repair = "Make “Enter code” clear the history"
 fn start_from(tab: BrowserTab, sample: Str) {
   tab.click("New")
   tab.click(css("[role=menuitem]", text: sample))
+}
+
+fn open_text(tab: BrowserTab, name: Str, text: Str) {
+  tab.add_file(name, "application/json", text)
+  tab.type(css("input[type=file]"), name)
+}
+
+// The small bank's file, after someone has edited it by hand.
+fn bank_with(original: Str, replacement: Str) -> Text {
+  text = json.encode(bank())
+  expect text.contains(original)
+  text.replace(original, replacement)
 }
 
 test "the map and the depth outlast a reload" {
@@ -73,4 +87,19 @@ test "a downloaded map opens again, and a damaged one is refused" {
   tab.add_file("whole.json", "application/json", saved.body)
   tab.type(css("input[type=file]"), "whole.json")
   expect problems_of(tab).size == 2 and tab.count(css(".screen-card")) == 11
+}
+
+test "a map whose counter of ids has run out can still be added to, and saved" {
+  tab = open_page()
+  open_text(tab, "full.json", bank_with(`"next_id":10`, `"next_id":72057594037927936`))
+  tab.click("Add screen")
+  expect tab.count(css(".screen-card")) == 5
+  tab.type("Name", "Savings")
+  tab.click("Private")
+  tab.type("New arrow to", "Savings")
+  tab.click("Add arrow")
+  tab.type("What the customer taps", "Peek")
+  tab.type("From", "Login")
+  tab.reload()
+  expect problems_of(tab).has("“Peek” shows “Savings” while signed out")
 }
