@@ -1,4 +1,5 @@
 // A small bank that the rules' tests share.
+import json
 import ./flow { Arrow, Flow, Id, Move, Notification, Screen }
 import ./phone { Tap }
 
@@ -39,6 +40,24 @@ pub fn notifying(take flow: Flow, id: Id, notification: Notification) -> Flow {
   screen = flow.screens.get(id) else panic("the test names a screen of the bank")
   flow.set_screen(id, Screen { ..screen, notification })
   flow
+}
+
+// The bank's file, after someone has edited it by hand.
+pub fn bank_file_with(original: Str, replacement: Str) -> Text {
+  text = json.encode(bank())
+  expect text.contains(original)
+  text.replace(original, replacement)
+}
+
+// Their arrows affect a missing screen, one that isn't one-time, or a confirmation in both ways.
+pub fn files_with_hidden_effects() -> List<Text> {
+  [
+    bank_file_with(`"completes":[3]`, `"completes":[3,99]`),
+    bank_file_with(`"renews":[3]`, `"renews":[99,3]`),
+    bank_file_with(`"completes":[3]`, `"completes":[2,3]`),
+    bank_file_with(`"renews":[3]`, `"renews":[3,2]`),
+    bank_file_with(`"completes":[3],"renews":[]`, `"completes":[3],"renews":[3]`),
+  ]
 }
 
 // A map of a real app's size: nine features of four screens each, and four notifications that

@@ -60,6 +60,13 @@ pub type Flow {
   // Nothing points at a screen that isn't on the map.
   claim every _, arrow in @arrows { @screens.has(arrow.from) and @screens.has(arrow.to) }
   claim is_among(@launch.screen, @screens) and is_among(@launch.signed_in_screen, @screens)
+  // An arrow has at most one effect on each confirmation, and none on any other id.
+  claim every _, arrow in @arrows {
+    (every id in arrow.completes { is_confirmation(id, @screens) })
+      and (every id in arrow.renews {
+        is_confirmation(id, @screens) and not arrow.completes.has(id)
+      })
+  }
   claim every id, _ in @screens { id < @next_id }
   claim every id, _ in @arrows { id < @next_id }
 
@@ -67,13 +74,19 @@ pub Flow is Json
 
 fn is_among(choice: Id?, screens: Map<Id, Screen>) -> Bool { screens.has(choice else return true) }
 
+fn is_confirmation(id: Id, screens: Map<Id, Screen>) -> Bool {
+  claim result == (screens.has(id) and screens[id].is_one_time)
+
+  screens.get(id)?.is_one_time else false
+}
+
 pub fn Flow.new(name: Str) -> Flow {
   Flow { name, screens: Map(), arrows: Map(), launch: Launch {}, next_id: 1 }
 }
 
 pub fn Flow.is_private(self, id: Id) -> Bool { @screens.get(id)?.is_private else false }
 
-pub fn Flow.is_one_time(self, id: Id) -> Bool { @screens.get(id)?.is_one_time else false }
+pub fn Flow.is_one_time(self, id: Id) -> Bool { is_confirmation(id, @screens) }
 
 // The flow without its words, positions and looks, none of which change where a tap leads.
 pub fn Flow.skeleton(self) -> Flow {
@@ -110,8 +123,8 @@ pub fn Flow.add_screen(edit self, screen: Screen) -> ignorable Id {
 
 pub fn Flow.set_screen(edit self, id: Id, screen: Screen) {
   if not @screens.has(id) { return }
-  @screens[id] = screen
   if not screen.is_one_time { @forget_confirmation(id) }
+  @screens[id] = screen
 }
 
 pub fn Flow.change_screen(edit self, id: Id, make_change: fn(edit Screen)) {
@@ -132,29 +145,51 @@ pub fn Flow.remove_screen(edit self, id: Id) {
   @arrows.retain((_, arrow) => arrow.from != id and arrow.to != id)
   if @launch.screen == id { @launch.screen = none }
   if @launch.signed_in_screen == id { @launch.signed_in_screen = none }
+  prove every _, arrow in @arrows { not arrow.completes.has(id) and not arrow.renews.has(id) }
   @screens.retain((other, _) => other != id)
-}
+  prove every other: Id {
+    other == id or @screens.get(other) == (old @screens).get(other)
+  }
 
-fn Flow.forget_confirmation(edit self, id: Id) {
-  for _, edit arrow in @arrows {
-    arrow.completes.retain(other => other != id)
-    arrow.renews.retain(other => other != id)
+  prove every other: Id {
+    other == id or is_confirmation(other, @screens) == is_confirmation(other, old @screens)
   }
 }
 
-// Returns none if either end isn't on the map.
+fn Flow.forget_confirmation(edit self, id: Id) {
+  claim identical(self, Flow { ..old self, arrows: @arrows })
+  claim every _, arrow in @arrows { not arrow.completes.has(id) and not arrow.renews.has(id) }
+
+  for _, edit arrow in @arrows { arrow.forget(id) }
+}
+
+fn Arrow.forget(edit self, id: Id) {
+  claim self == Arrow { ..old self, completes: @completes, renews: @renews }
+  claim every other: Id {
+    @completes.has(other) == (other != id and (old @completes).has(other))
+  }
+
+  claim every other: Id {
+    @renews.has(other) == (other != id and (old @renews).has(other))
+  }
+
+  @completes.retain(other => other != id)
+  @renews.retain(other => other != id)
+}
+
+// Returns none for an arrow that doesn't fit the map.
 pub fn Flow.add_arrow(edit self, arrow: Arrow) -> ignorable Id? {
   claim never panics
   claim terminates
 
-  if not @has_ends_of(arrow) { return none }
+  if not @fits(arrow) { return none }
   id = @new_id()
   @arrows[id] = arrow
   id
 }
 
 pub fn Flow.set_arrow(edit self, id: Id, arrow: Arrow) {
-  if @arrows.has(id) and @has_ends_of(arrow) { @arrows[id] = arrow }
+  if @arrows.has(id) and @fits(arrow) { @arrows[id] = arrow }
 }
 
 pub fn Flow.change_arrow(edit self, id: Id, make_change: fn(edit Arrow)) {
@@ -165,8 +200,11 @@ pub fn Flow.change_arrow(edit self, id: Id, make_change: fn(edit Arrow)) {
 
 pub fn Flow.remove_arrow(edit self, id: Id) { @arrows.retain((other, _) => other != id) }
 
-fn Flow.has_ends_of(self, arrow: Arrow) -> Bool {
-  @screens.has(arrow.from) and @screens.has(arrow.to)
+fn Flow.fits(self, arrow: Arrow) -> Bool {
+  @screens.has(arrow.from)
+    and @screens.has(arrow.to)
+    and arrow.completes.all(id => @is_one_time(id))
+    and arrow.renews.all(id => @is_one_time(id) and not arrow.completes.has(id))
 }
 
 // A file can put the counter at its limit. It then stays there, and the highest free id is used.
@@ -185,7 +223,10 @@ fn Flow.new_id(edit self) -> Id {
     // There's a free id within as many steps as there are screens and arrows.
     spec tried = range_list(id, @next_id)
     prove every i in 0..tried.size { tried[i] == id + i }
-    prove every j in 0..tried.size { every i in 0..j { tried[i] != tried[j] } }
+    prove every j in 0..tried.size {
+      every i in 0..j { tried[i] != tried[j] }
+    }
+
     proof pigeonhole(tried, used => used, @screens.keys() + @arrows.keys())
     prove @next_id - id <= @screens.size + @arrows.size
     id -= 1

@@ -42,6 +42,22 @@ test "an edit that names a missing screen changes nothing" {
   expect flow == triangle()
 }
 
+test "an arrow can only complete or renew a confirmation, and not both" {
+  var flow = triangle()
+  plain = Arrow { from: 1, to: 3, label: "Odd" }
+  for odd in [
+    Arrow { ..plain, completes: [2, 9] },
+    Arrow { ..plain, renews: [9] },
+    Arrow { ..plain, completes: [3] },
+    Arrow { ..plain, renews: [3] },
+    Arrow { ..plain, completes: [2], renews: [2] },
+  ] {
+    expect flow.add_arrow(odd) is none
+    flow.set_arrow(4, odd)
+    expect flow == triangle()
+  }
+}
+
 test "a flow reads back from JSON, unless an arrow leads nowhere" {
   text = json.encode(triangle())
   expect json.try_decode<Flow>(text) == triangle()

@@ -103,16 +103,20 @@ fn random_flow(seed: u32) -> Flow {
     })
   }
 
+  confirmations = flow.screens.keys().filter(id => flow.is_one_time(id))
   for _ in 0..7 {
-    flow.add_arrow(Arrow {
+    completes = confirmations.filter(_ => dice.below(4) == 0)
+    added = flow.add_arrow(Arrow {
       from: 1 + dice.below(4),
       to: 1 + dice.below(4),
       label: "",
       move: Move.all[dice.below(4)],
       session: SessionChange.all[dice.below(3)],
-      completes: flow.screens.keys().filter(_ => dice.below(4) == 0),
-      renews: flow.screens.keys().filter(_ => dice.below(3) == 0),
+      completes,
+      renews: confirmations.filter(id => not completes.has(id) and dice.below(3) == 0),
     })
+
+    expect added is not none
   }
 
   signed_in_screen: Id? = if dice.below(2) == 0 { 2 } else { none }

@@ -1,7 +1,6 @@
-import json
 import test_tabs { BrowserTab, css }
 import ../driving { open_page, problems_of, stack_of }
-import ../rules/fixtures { bank }
+import ../rules/fixtures { bank_file_with, files_with_hidden_effects }
 
 with test_tabs
 
@@ -15,13 +14,6 @@ fn start_from(tab: BrowserTab, sample: Str) {
 fn open_text(tab: BrowserTab, name: Str, text: Str) {
   tab.add_file(name, "application/json", text)
   tab.type(css("input[type=file]"), name)
-}
-
-// The small bank's file, after someone has edited it by hand.
-fn bank_with(original: Str, replacement: Str) -> Text {
-  text = json.encode(bank())
-  expect text.contains(original)
-  text.replace(original, replacement)
 }
 
 test "the map and the depth outlast a reload" {
@@ -91,7 +83,7 @@ test "a downloaded map opens again, and a damaged one is refused" {
 
 test "a map whose counter of ids has run out can still be added to, and saved" {
   tab = open_page()
-  open_text(tab, "full.json", bank_with(`"next_id":10`, `"next_id":72057594037927936`))
+  open_text(tab, "full.json", bank_file_with(`"next_id":10`, `"next_id":72057594037927936`))
   tab.click("Add screen")
   expect tab.count(css(".screen-card")) == 5
   tab.type("Name", "Savings")
@@ -102,4 +94,19 @@ test "a map whose counter of ids has run out can still be added to, and saved" {
   tab.type("From", "Login")
   tab.reload()
   expect problems_of(tab).has("“Peek” shows “Savings” while signed out")
+}
+
+test "a file is refused if an arrow has an effect that the editor can't show" {
+  tab = open_page()
+  open_text(tab, "odd.json", files_with_hidden_effects()[each(0..5)])
+  expect tab.is_visible("“odd.json” isn't a map from this page.")
+  expect tab.texts(css(".map-name")) == ["Everyday banking"]
+}
+
+test "a map that the browser already kept with such an effect isn't lost" {
+  tab = open_page()
+  tab.store(:local, "flow", files_with_hidden_effects()[0])
+  tab.reload()
+  expect problems_of(tab)
+    == ["Back reopens “Confirm” after completion", "Back shows “Home” while signed out"]
 }

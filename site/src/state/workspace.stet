@@ -2,6 +2,7 @@
 import storage
 import extra/undo
 import ../rules/flow { Arrow, Flow, Id, Notification, Screen }
+import ../rules/recovery { read_kept }
 import ../rules/samples { Sample }
 
 pub const max_depth = 24
@@ -10,7 +11,13 @@ pub type Depth = Int where 1 <= it <= max_depth
 // Small edits of one thing, such as the keystrokes of a name, which Undo takes back together.
 pub type Burst = map_name | name(Id) | notification_text(Id) | nudge(Id)
 
-live saved_flow = storage.slot("flow", Sample.everyday.flow(), on.outside_change: forget_edits())
+live saved_flow = storage.slot(
+  "flow",
+  Sample.everyday.flow(),
+  from_text: read_kept,
+  on.outside_change: forget_edits(),
+)
+
 pub live flow: Flow = @saved_flow.value
 
 // How many taps the check explores.
