@@ -84,9 +84,17 @@ pub fn Flow.new(name: Str) -> Flow {
   Flow { name, screens: Map(), arrows: Map(), launch: Launch {}, next_id: 1 }
 }
 
-pub fn Flow.is_private(self, id: Id) -> Bool { @screens.get(id)?.is_private else false }
+pub fn Flow.is_private(self, id: Id) -> Bool {
+  claim result == (@screens.has(id) and @screens[id].is_private)
 
-pub fn Flow.is_one_time(self, id: Id) -> Bool { is_confirmation(id, @screens) }
+  @screens.get(id)?.is_private else false
+}
+
+pub fn Flow.is_one_time(self, id: Id) -> Bool {
+  claim result == (@screens.has(id) and @screens[id].is_one_time)
+
+  is_confirmation(id, @screens)
+}
 
 // The flow without its words, positions and looks, none of which change where a tap leads.
 pub fn Flow.skeleton(self) -> Flow {

@@ -26,7 +26,11 @@ pub fn Fault.screen(self) -> Id {
 // The phone before the first tap.
 pub fn Phone.new(flow: Flow) -> Phone { Phone { is_signed_in: flow.launch.is_signed_in } }
 
-pub fn Phone.top_screen(self) -> Id? { @stack.last()?.screen }
+pub fn Phone.top_screen(self) -> Id? {
+  claim if @stack.is_empty() { result is none } else { result == @stack[@stack.size - 1].screen }
+
+  @stack.last()?.screen
+}
 
 // What's wrong with the screen that the customer is looking at.
 pub fn Phone.faults(self, flow: Flow) -> List<Fault> {

@@ -1,6 +1,11 @@
 // What every tap does, on every map, said without looking at how phone.stet does it.
-import ./flow { Flow, Id }
+import ./flow { Flow, Id, Move, Notification }
 import ./phone { Phone, Tap }
+
+pub proof fn the_app_begins_closed(flow: Flow) {
+  claim Phone(flow).stack.is_empty() and Phone(flow).completed.is_empty()
+  claim Phone(flow).is_signed_in == flow.launch.is_signed_in
+}
 
 pub proof fn back_removes_exactly_the_top_entry(flow: Flow, before: Phone) {
   claim (before.after(flow, :back) is none) == before.stack.is_empty()
@@ -36,6 +41,62 @@ pub proof fn an_arrow_does_what_it_says(flow: Flow, before: Phone, id: Id, now: 
   }
 }
 
+// The screen that the app's icon opens, if the map gives it one.
+spec fn front_door(flow: Flow, is_signed_in: Bool) -> Id? {
+  match (is_signed_in, flow.launch.signed_in_screen) {
+    (true, some(screen)) => screen
+    else => flow.launch.screen
+  }
+}
+
+// Whether `screen` has been put on top in the way that `move` says.
+spec fn lands(before: Phone, now: Phone, screen: Id?, move: Move) -> Bool {
+  height = match move {
+    :stack | :dialog => before.stack.size + 1
+    :replace => max(before.stack.size, 1)
+    :clear => 1
+  }
+
+  now.stack.size == height
+    and now.stack[height - 1].screen == screen
+    and now.stack[height - 1].is_dialog == (move == :dialog)
+}
+
+pub proof fn a_closed_app_opens_at_its_first_screen(flow: Flow, before: Phone) {
+  spec first = front_door(flow, before.is_signed_in)
+  claim (before.after(flow, :open_app) is not none)
+    == (before.stack.is_empty() and first is not none)
+  claim if before.after(flow, :open_app) is some(now) { lands(before, now, first, :clear) }
+}
+
+pub proof fn only_a_marked_screen_has_a_notification(flow: Flow, before: Phone, id: Id) {
+  require before.after(flow, :notification(id)) is not none
+  claim flow.screens.has(id) and flow.screens[id].notification is not none
+}
+
+// The stack has no say in whether it can be tapped, so that holds with the app open or closed.
+pub proof fn a_notification_can_be_tapped_until_withdrawn(
+  flow: Flow,
+  before: Phone,
+  id: Id,
+  notification: Notification,
+) {
+  require flow.screens.has(id) and flow.screens[id].notification == notification
+
+  spec first = front_door(flow, before.is_signed_in)
+  spec is_withdrawn = notification.is_withdrawn_when_done and before.completed.has(id)
+  spec is_diverted = notification.needs_sign_in and not before.is_signed_in
+  claim (before.after(flow, :notification(id)) is none)
+    == (is_withdrawn or (is_diverted and first is none))
+  claim if before.after(flow, :notification(id)) is some(now) {
+    if is_diverted {
+      lands(before, now, first, :clear)
+    } else {
+      lands(before, now, id, notification.move)
+    }
+  }
+}
+
 // So no tap can hide a finished payment that's still in the history.
 pub proof fn entries_below_the_top_stay_as_they_were(
   flow: Flow,
@@ -60,6 +121,11 @@ pub proof fn only_a_marked_arrow_changes_the_session(
 ) {
   require before.after(flow, tap) == now and now.is_signed_in != before.is_signed_in
   claim tap is :arrow(id) and flow.arrows.get(id) is some(arrow) and arrow.session != :keep
+}
+
+pub proof fn only_an_arrow_completes_or_renews(flow: Flow, before: Phone, tap: Tap, now: Phone) {
+  require before.after(flow, tap) == now and tap is not :arrow(_)
+  claim now.completed == before.completed
 }
 
 // Whatever the tap, it stays completed, and going forward to it again is a fault.
