@@ -23,6 +23,8 @@ pub data Report {
 pub fn coverage(search: Search, wanted_depth: Int) -> Coverage {
   claim (result == :every_depth) == search.is_exhausted()
   claim if result == :to_depth { search.depth >= wanted_depth }
+  claim if result == :too_many_states { search.horizon < wanted_depth }
+  claim (result == :unfinished) == (search.depth < search.horizon and not search.is_exhausted())
 
   if search.is_exhausted() { return :every_depth }
   if search.depth < search.horizon { return :unfinished }
@@ -34,6 +36,15 @@ pub fn coverage(search: Search, wanted_depth: Int) -> Coverage {
 // to tell apart. They're most numerous about halfway to the horizon.
 pub fn advance(edit search: Search, max_work: Int) {
   require search.depth < search.horizon
+  claim identical(search.flow, old search.flow)
+  claim if (old search).work_ahead() <= max_work {
+    search.horizon == old search.horizon and search.depth == old search.depth + 1
+  } else {
+    // It never settles for fewer taps than it had already checked.
+    old search.depth <= search.horizon < old search.horizon
+  }
+
+  claim terminates
 
   if search.work_ahead() > max_work {
     search = Search(search.flow, min(search.horizon - 1, search.depth * 2))
@@ -42,8 +53,24 @@ pub fn advance(edit search: Search, max_work: Int) {
   }
 }
 
+// The page's loop without its pauses, since only code that doesn't wait can be proved to end.
+pub fn finished_search(flow: Flow, wanted_depth: Size, max_work: Int) -> Search {
+  claim identical(result.flow, flow) and result.depth <= wanted_depth
+  claim coverage(result, wanted_depth) != :unfinished
+  claim terminates
+
+  var search = Search(flow, wanted_depth)
+  while coverage(search, wanted_depth) == :unfinished {
+    decreases (search.horizon, search.horizon - search.depth)
+
+    advance(edit search, max_work)
+  }
+
+  search
+}
+
 pub fn Report.new(search: Search, wanted_depth: Int) -> Report {
-  claim result.depth == search.depth
+  claim result.depth == search.depth and result.coverage == coverage(search, wanted_depth)
   claim result.findings == arrange(search.flow, search.faults())
 
   Report {

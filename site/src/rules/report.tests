@@ -2,9 +2,7 @@ import ./fixtures { bank, confirm, home, pay_arrow, receipt, sign_out_arrow }
 import ./flow { Launch }
 
 fn checked(flow: Flow, depth: Int, max_work: Int = 10_000) -> Report {
-  var search = Search(flow, depth)
-  while coverage(search, depth) == :unfinished { advance(edit search, max_work) }
-  Report(search, depth)
+  Report(finished_search(flow, depth, max_work), depth)
 }
 
 test "a report says how far it looked" {
@@ -18,6 +16,11 @@ test "a search that grows too large settles for fewer taps, and says so" {
   report = checked(bank(), 20, max_work: 30)
   expect report.coverage == :too_many_states and 5 <= report.depth < 20
   expect report.problems().map(finding => finding.fault) == [:reopened(confirm), :exposed(home)]
+}
+
+test "a search that can't afford its first tap ends, and claims nothing" {
+  report = checked(bank(), 20, max_work: 0)
+  expect report.coverage == :too_many_states and report.depth == 0
 }
 
 test "a mark that can never fire is pointed out" {
