@@ -98,6 +98,8 @@ pub fn Flow.is_one_time(self, id: Id) -> Bool {
 
 // The flow without its words, positions and looks, none of which change where a tap leads.
 pub fn Flow.skeleton(self) -> Flow {
+  claim are_wired_alike(self, result)
+
   var bare = copy self
   bare.name = ""
   for _, edit arrow in bare.arrows { arrow.label = "" }
@@ -107,6 +109,28 @@ pub fn Flow.skeleton(self) -> Flow {
   }
 
   bare
+}
+
+// Whether two flows agree on everything but their words, positions and looks.
+pub spec fn are_wired_alike(a: Flow, b: Flow) -> Bool {
+  a.launch == b.launch
+    and (every id: Id {
+      arrow_wiring(a.arrows.get(id)) == arrow_wiring(b.arrows.get(id))
+    })
+    and (every id: Id {
+      screen_wiring(a.screens.get(id)) == screen_wiring(b.screens.get(id))
+    })
+}
+
+spec fn arrow_wiring(found: Arrow?) -> Arrow? {
+  arrow = try found
+  Arrow { ..arrow, label: "" }
+}
+
+spec fn screen_wiring(found: Screen?) -> Screen? {
+  screen = try found
+  notification = screen.notification.map(it => Notification { ..it, text: "" })
+  Screen { ..screen, name: "", x: 0, y: 0, look: :plain, notification }
 }
 
 pub fn Flow.rename(edit self, name: Str) { @name = name }

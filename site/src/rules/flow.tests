@@ -72,3 +72,14 @@ test "once the counter has run out, a new screen or arrow takes the highest free
   expect flow.add_screen(Screen { name: "One more" }) == last - 2
   expect json.try_decode<Flow>(json.encode(flow)) == flow
 }
+
+test "words, positions and looks are no part of the skeleton" {
+  var flow = triangle()
+  flow.change_screen(1, it => it.notification = Notification { text: "Hi" })
+  bare = flow.skeleton()
+  flow.rename("Other")
+  flow.change_screen(1, it => (it.name, it.x, it.y, it.look) = ("Other", 10, 20, Look.card))
+  flow.change_notification(1, it => it.text = "Other")
+  flow.change_arrow(4, it => it.label = "Other")
+  expect flow.skeleton() == bare
+}
