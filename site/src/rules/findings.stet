@@ -1,33 +1,109 @@
 // Puts a search's faults in the order that a designer should read them.
 import ./flow { Flow }
-import ./phone { Fault, Phone, Tap }
+import ./phone { Fault, Phone, Tap, outcome }
+import ./search { Search, every_fault_is_reported_at_its_shortest, reproduces }
 
 // One slip, such as a sign-out that keeps the history, can expose every screen behind it. So a
 // finding whose taps pass through an earlier fault names the one that it `follows`.
 pub data Finding { key fault: Fault, taps: List<Tap>, follows: Fault? = none }
 
 // Reopened confirmations come first, since they can cost money, and then the quickest to reproduce.
-pub fn arrange(flow: Flow, faults: Map<Fault, List<Tap>>) -> List<Finding> {
-  claim every finding in result { faults.get(finding.fault) == finding.taps }
-  claim every fault, _ in faults { result.any(finding => finding.fault == fault) }
+pub fn arrange(search: Search) -> List<Finding> {
+  claim every finding in result { search.faults().get(finding.fault) == finding.taps }
+  claim every fault, _ in search.faults() { result.any(finding => finding.fault == fault) }
+  claim every finding in result {
+    if finding.follows is some(root) {
+      result.any(other => other.fault == root and other.follows is none)
+    }
+  }
+
+  claim every finding in result {
+    (finding.follows is not none) == passes_a_fault(search.flow, finding.taps)
+  }
+
+  claim terminates
+
+  faults = search.faults()
+  prove every _, taps in faults { are_listed_on_the_way(search.flow, faults, taps) } by {
+    faults_on_the_way_are_found(search, taps)
+  }
 
   findings = faults.keys().map(fault => {
-    Finding { fault, taps: faults[fault], follows: root_cause(flow, faults, fault) }
+    Finding { fault, taps: faults[fault], follows: root_cause(search.flow, faults, fault) }
   })
 
-  findings.sorted_by(finding => (finding.fault is :exposed(_), finding.taps.size))
+  ordered = findings.sorted_by(finding => (finding.fault is :exposed(_), finding.taps.size))
+  prove every fault, taps in faults {
+    passes_a_fault(search.flow, taps)
+      or ordered.any(other => other.fault == fault and other.follows is none)
+  }
+
+  ordered
+}
+
+// Whether some fault shows before the last of the taps.
+spec fn passes_a_fault(flow: Flow, taps: [Tap]) -> Bool {
+  any count in 0..taps.size {
+    outcome(flow, taps[..count]) is some(phone) and not phone.faults(flow).is_empty()
+  }
+}
+
+// Whether each fault that shows before the last of the taps is listed, with fewer taps.
+spec fn are_listed_on_the_way(flow: Flow, faults: Map<Fault, List<Tap>>, taps: [Tap]) -> Bool {
+  every count in 0..taps.size {
+    every fault: Fault {
+      if reproduces(flow, taps[..count], fault) {
+        faults.get(fault) is some(fewer) and fewer.size < taps.size
+      }
+    }
+  }
+}
+
+proof fn faults_on_the_way_are_found(search: Search, taps: [Tap]) {
+  require taps.size <= search.depth
+  claim are_listed_on_the_way(search.flow, search.faults(), taps)
+
+  prove every count in 0..taps.size {
+    every fault: Fault {
+      if reproduces(search.flow, taps[..count], fault) {
+        search.faults().get(fault) is some(fewer) and fewer.size < taps.size
+      }
+    }
+  } by {
+    every_fault_is_reported_at_its_shortest(search, taps[..count], fault)
+  }
 }
 
 // Each earlier fault has a shorter sequence, so this ends at one that follows no other.
 fn root_cause(flow: Flow, faults: Map<Fault, List<Tap>>, fault: Fault) -> Fault? {
-  earlier = try first_fault_on_the_way(flow, try faults.get(fault))
+  proved require faults.has(fault)
+  proved require every _, taps in faults { are_listed_on_the_way(flow, faults, taps) }
+  claim (result is not none) == passes_a_fault(flow, faults[fault])
+  claim if result is some(root) { faults.has(root) and not passes_a_fault(flow, faults[root]) }
+  decreases faults[fault].size
+
+  earlier = try first_fault_on_the_way(flow, faults[fault])
   root_cause(flow, faults, earlier) else earlier
 }
 
 fn first_fault_on_the_way(flow: Flow, taps: [Tap]) -> Fault? {
+  claim (result is not none) == passes_a_fault(flow, taps)
+  claim if result is some(fault) {
+    any count in 0..taps.size { reproduces(flow, taps[..count], fault) }
+  }
+
   var phone = Phone(flow)
-  for tap in taps {
+  for done, tap in taps {
+    invariant outcome(flow, taps[..done]) == phone
+    invariant every count in 0..done {
+      outcome(flow, taps[..count]) is some(earlier) and earlier.faults(flow).is_empty()
+    }
+
     if phone.faults(flow).first() is some(fault) { return fault }
+    prove if phone.after(flow, tap) is none {
+      every count in done + 1..taps.size { outcome(flow, taps[..count]) is none }
+    }
+
     phone = try phone.after(flow, tap)
   }
 

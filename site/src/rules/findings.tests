@@ -5,7 +5,7 @@ import ./wording { bug_report, finding_text, screen_name }
 fn findings_of(flow: Flow) -> List<Finding> {
   var search = Search(flow, 8)
   for _ in 0..8 { search.deepen() }
-  arrange(flow, search.faults())
+  arrange(search)
 }
 
 fn summary(flow: Flow) -> List<Text> {

@@ -137,7 +137,7 @@ test "the search finds the model's faults, in as few taps" (seed: u32) {
 test "every knock-on is listed under a problem that follows no other" (seed: u32) {
   var search = Search(random_flow(seed), depth)
   for _ in 0..depth { search.deepen() }
-  listed = arrange(search.flow, search.faults())
+  listed = arrange(search)
   for finding in listed {
     root = finding.follows else continue
     expect listed.any(other => other.fault == root and other.follows is none)

@@ -71,12 +71,12 @@ pub fn finished_search(flow: Flow, wanted_depth: Size, max_work: Int) -> Search 
 
 pub fn Report.new(search: Search, wanted_depth: Int) -> Report {
   claim result.depth == search.depth and result.coverage == coverage(search, wanted_depth)
-  claim result.findings == arrange(search.flow, search.faults())
+  claim result.findings == arrange(search)
 
   Report {
     coverage: coverage(search, wanted_depth),
     depth: search.depth,
-    findings: arrange(search.flow, search.faults()),
+    findings: arrange(search),
     gaps: gaps_in_marks(search.flow) + unreached(search),
   }
 }
