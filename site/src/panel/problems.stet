@@ -37,15 +37,14 @@ pub view Problems() {
 
 view Verdict() {
   live count = checker.problems.size
-  live is_finished = checker.report.coverage is :to_depth | :every_depth
-  live is_clear = @count == 0 and @is_finished and checker.report.gaps.is_empty()
+  live is_clear = checker.report.is_all_clear()
 
   <div class="verdict" class.all-clear={@is_clear} role="status">
     if @is_clear { <Icon name={icons.shield_check}/> }
     <h2>
       if @count > 0 {
         {@count.with_noun("problem", "problems")}
-      } else if @is_finished {
+      } else if checker.report.is_finished() {
         "No problems found"
       } else {
         "No problems so far"
@@ -58,7 +57,7 @@ view Verdict() {
 }
 
 view Problem(problem: Finding) {
-  live knock_ons = checker.report.findings.filter(finding => finding.follows == problem.fault)
+  live knock_ons = checker.report.knock_ons(problem)
 
   <article class="problem">
     <FindingButton finding={problem}/>

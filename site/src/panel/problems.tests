@@ -1,5 +1,5 @@
-import test_tabs { css }
-import ../driving { open_page }
+import test_tabs { css, wait }
+import ../driving { open_page, stack_of }
 
 with test_tabs
 
@@ -14,6 +14,21 @@ test "the sample's three problems are listed, with the sign-out's knock-ons fold
   expect tab.texts(css(".problem > .finding .length"))
     == ["Replay 7 taps", "Replay 1 tap", "Replay 6 taps"]
   expect tab.texts(css(".problem summary")) == ["It leads to 6 more"]
+}
+
+test "each knock-on shows once its problem is unfolded, and can be replayed" {
+  tab = open_page()
+  tab.type("Depth", "8")
+  tab.click(css(".problem summary"))
+  expect tab.texts(css(".problem details .finding strong")) == [
+    "Back shows “Home” while signed out",
+    "“Send money” shows “Amount” while signed out",
+    "“All payments” shows “Payments” while signed out",
+    "“My card” shows “Card details” while signed out",
+  ]
+  tab.click(css(".finding", showing: "“Payments”"))
+  wait(9s)
+  expect stack_of(tab) == ["Payments private", "Home private"]
 }
 
 test "a shallow check finds less, and says what it never reached" {

@@ -82,7 +82,26 @@ pub fn Report.new(search: Search, wanted_depth: Int) -> Report {
 }
 
 pub fn Report.problems(self) -> List<Finding> {
+  claim every finding: Finding {
+    result.has(finding) == (@findings.has(finding) and finding.follows is none)
+  }
+
   @findings.filter(finding => finding.follows is none)
+}
+
+// The findings that are folded under a problem.
+pub fn Report.knock_ons(self, problem: Finding) -> List<Finding> {
+  claim every finding: Finding {
+    result.has(finding) == (@findings.has(finding) and finding.follows == problem.fault)
+  }
+
+  @findings.filter(finding => finding.follows == problem.fault)
+}
+
+pub fn Report.is_finished(self) -> Bool { @coverage is :to_depth | :every_depth }
+
+pub fn Report.is_all_clear(self) -> Bool {
+  @is_finished() and @problems().is_empty() and @gaps.is_empty()
 }
 
 fn gaps_in_marks(flow: Flow) -> List<Gap> {

@@ -1,0 +1,97 @@
+// The brief's second rule, all the way from the map to the list of problems. `flow` is the map as
+// it's now drawn, whose words, positions and looks may have changed since the search began.
+import ./findings { Finding }
+import ./flow { Flow }
+import ./phone { Fault, Tap }
+import ./report { Report }
+import ./search {
+  Search, an_exhausted_search_is_final, every_fault_is_reported_at_its_shortest, reproduces,
+}
+import ./skeleton_laws { the_same_skeleton_has_the_same_faults }
+
+// Whether the report says that it has checked sequences this long.
+spec fn vouches_for(checked: Report, taps: [Tap]) -> Bool {
+  taps.size <= checked.depth or checked.coverage == :every_depth
+}
+
+// Whether it's one of the problems, or folded under one.
+spec fn is_listed(checked: Report, finding: Finding) -> Bool {
+  any problem in checked.problems() {
+    problem == finding or checked.knock_ons(problem).has(finding)
+  }
+}
+
+pub proof fn every_fault_is_listed_at_its_shortest(
+  flow: Flow,
+  search: Search,
+  wanted_depth: Int,
+  taps: [Tap],
+  fault: Fault,
+) {
+  spec checked = Report(search, wanted_depth)
+
+  require flow.skeleton() == search.flow.skeleton()
+  require vouches_for(checked, taps) and reproduces(flow, taps, fault)
+
+  claim any finding in checked.findings {
+    finding.fault == fault and finding.taps.size <= taps.size and is_listed(checked, finding)
+  }
+
+  the_same_skeleton_has_the_same_faults(flow, search.flow, taps, fault)
+  if taps.size <= search.depth {
+    every_fault_is_reported_at_its_shortest(search, taps, fault)
+  } else {
+    an_exhausted_search_is_final(search, taps, fault)
+  }
+
+  prove every finding in checked.findings { is_listed(checked, finding) } by {
+    no_finding_is_hidden(search, wanted_depth, finding)
+  }
+}
+
+pub proof fn all_that_is_listed_can_be_reproduced(
+  flow: Flow,
+  search: Search,
+  wanted_depth: Int,
+  finding: Finding,
+) {
+  require flow.skeleton() == search.flow.skeleton()
+  require is_listed(Report(search, wanted_depth), finding)
+  claim reproduces(flow, finding.taps, finding.fault)
+
+  prove Report(search, wanted_depth).findings.has(finding)
+  prove search.faults().get(finding.fault) == finding.taps
+  prove reproduces(search.flow, finding.taps, finding.fault)
+
+  the_same_skeleton_has_the_same_faults(flow, search.flow, finding.taps, finding.fault)
+}
+
+// No map gets the green shield while it has a fault within the depth that the designer chose.
+pub proof fn the_all_clear_is_never_false(
+  flow: Flow,
+  search: Search,
+  wanted_depth: Int,
+  taps: [Tap],
+  fault: Fault,
+) {
+  require flow.skeleton() == search.flow.skeleton()
+  require taps.size <= wanted_depth and reproduces(flow, taps, fault)
+  claim not Report(search, wanted_depth).is_all_clear()
+
+  if vouches_for(Report(search, wanted_depth), taps) {
+    every_fault_is_listed_at_its_shortest(flow, search, wanted_depth, taps, fault)
+  }
+}
+
+proof fn no_finding_is_hidden(search: Search, wanted_depth: Int, finding: Finding) {
+  require Report(search, wanted_depth).findings.has(finding)
+  claim is_listed(Report(search, wanted_depth), finding)
+
+  checked = Report(search, wanted_depth)
+  prove finding.follows is not none or checked.problems().has(finding)
+  prove every problem in checked.findings {
+    if problem.follows is none and finding.follows == problem.fault {
+      checked.problems().has(problem) and checked.knock_ons(problem).has(finding)
+    }
+  }
+}
