@@ -211,6 +211,8 @@ fn Arrow.forget(edit self, id: Id) {
 
 // Returns none for an arrow that doesn't fit the map.
 pub fn Flow.add_arrow(edit self, arrow: Arrow) -> ignorable Id? {
+  claim (result is not none) == (old self).fits(arrow)
+  claim if result is some(id) { not (old @arrows).has(id) and @arrows.get(id) == arrow }
   claim never panics
   claim terminates
 
@@ -221,6 +223,12 @@ pub fn Flow.add_arrow(edit self, arrow: Arrow) -> ignorable Id? {
 }
 
 pub fn Flow.set_arrow(edit self, id: Id, arrow: Arrow) {
+  claim if (old @arrows).has(id) and (old self).fits(arrow) {
+    @arrows.get(id) == arrow
+  } else {
+    identical(self, old self)
+  }
+
   if @arrows.has(id) and @fits(arrow) { @arrows[id] = arrow }
 }
 
@@ -237,6 +245,15 @@ fn Flow.fits(self, arrow: Arrow) -> Bool {
     and @screens.has(arrow.to)
     and arrow.completes.all(id => @is_one_time(id))
     and arrow.renews.all(id => @is_one_time(id) and not arrow.completes.has(id))
+}
+
+// So the editor refuses no arrow that a map could hold.
+pub proof fn every_arrow_on_a_map_fits_it(flow: Flow) {
+  claim every _, arrow in flow.arrows { flow.fits(arrow) }
+}
+
+pub proof fn a_downloaded_map_reads_back(flow: Flow) {
+  claim json.try_decode<Flow>(json.encode(flow)) == flow
 }
 
 // A file can put the counter at its limit. It then stays there, and the highest free id is used.

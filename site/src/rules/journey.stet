@@ -11,6 +11,7 @@ pub fn walk(flow: Flow, taps: [Tap]) -> List<Step> {
     result[i].tap == taps[i] and outcome(flow, taps[..i + 1]) == result[i].after
   }
 
+  claim every i in 0..result.size { outcome(flow, taps[..i]) == result[i].before }
   claim result.size == taps.size or outcome(flow, taps[..result.size + 1]) is none
 
   var steps = List<Step>(), before = Phone(flow)

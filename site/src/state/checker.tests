@@ -30,3 +30,23 @@ test "a depth that's out of reach is never passed off as checked" {
   expect problems_of(tab) == ["Back reopens “Confirm 8” after completion"]
   expect tab.has_text(css(".verdict"), "Checked only up to")
 }
+
+test "an edit in the middle of a search leaves none of the old map's problems" {
+  set_time_limit(120s)
+  tab = open_page()
+  var flow = large_bank()
+  tab.store(:local, "flow", json.encode(flow))
+  expect tab.has_text(css(".verdict"), "Still exploring")
+
+  // The payment is mended, and the sign-out is broken.
+  for id, arrow in large_bank().arrows {
+    if arrow.label == "Pay" { flow.change_arrow(id, it => it.move = :clear) }
+    if arrow.label == "Out" { flow.change_arrow(id, it => it.move = :stack) }
+  }
+
+  tab.store(:local, "flow", json.encode(flow))
+  expect problems_of(tab) == ["Back shows “Home” while signed out"]
+  wait(20s)
+  expect problems_of(tab) == ["Back shows “Home” while signed out"]
+  expect not tab.has_text(css(".verdict"), "Still exploring")
+}
