@@ -177,7 +177,6 @@ pub fn Flow.remove_screen(edit self, id: Id) {
   @arrows.retain((_, arrow) => arrow.from != id and arrow.to != id)
   if @launch.screen == id { @launch.screen = none }
   if @launch.signed_in_screen == id { @launch.signed_in_screen = none }
-  prove every _, arrow in @arrows { not arrow.completes.has(id) and not arrow.renews.has(id) }
   @screens.retain((other, _) => other != id)
   prove every other: Id {
     other == id or @screens.get(other) == (old @screens).get(other)

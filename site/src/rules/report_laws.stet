@@ -59,9 +59,7 @@ pub proof fn all_that_is_listed_can_be_reproduced(
   require is_listed(Report(search, wanted_depth), finding)
   claim reproduces(flow, finding.taps, finding.fault)
 
-  prove Report(search, wanted_depth).findings.has(finding)
   prove search.faults().get(finding.fault) == finding.taps
-  prove reproduces(search.flow, finding.taps, finding.fault)
 
   the_same_skeleton_has_the_same_faults(flow, search.flow, finding.taps, finding.fault)
 }

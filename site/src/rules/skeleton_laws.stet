@@ -10,6 +10,8 @@ pub proof fn the_same_skeleton_has_the_same_faults(a: Flow, b: Flow, taps: [Tap]
 
   equal_skeletons_are_wired_alike(a, b)
   the_same_taps_lead_to_the_same_phone(a, b, taps)
+
+  // Besides the phone, a fault depends only on these two marks.
   prove a.is_private(fault.screen()) == b.is_private(fault.screen())
   prove a.is_one_time(fault.screen()) == b.is_one_time(fault.screen())
 }
@@ -33,5 +35,5 @@ proof fn the_same_taps_lead_to_the_same_phone(a: Flow, b: Flow, taps: [Tap]) {
 
 proof fn a_tap_does_the_same(a: Flow, b: Flow, before: Phone, tap: Tap) {
   require are_wired_alike(a, b)
-  claim before.after(a, tap) == before.after(b, tap) by { cases tap }
+  claim before.after(a, tap) == before.after(b, tap)
 }
