@@ -33,26 +33,47 @@ The brief leaves some things open, and they're decided like this.
 - A notification can be tapped at any moment, and any number of times, unless it's withdrawn.
 - Each screen is reported once for each kind of fault, so another route to it shows only once the shortest is mended. A fault whose taps pass through an earlier one is folded under that.
 - The depth goes up to 24 taps. A map that branches too much is checked to fewer, and the page says how many. One of 38 screens with four notifications gets to 12, and the page can stall for moments while it does.
+- An arrow can complete a one-time screen or start it anew, but not both, and can do neither to anything else. A file that says otherwise is refused. If the browser already holds such a map, it keeps just the effects that the editor showed.
 
 ## What's proved
 
 These hold for every map, given that the code returns, and doesn't panic or run out of memory.
 
+**The phone**
+
 - Back removes exactly the top entry and changes nothing else. It's possible whenever the stack isn't empty. (`phone_laws.stet`)
-- An arrow can be tapped exactly when its source is on top. Each kind leaves its target on top of a stack of the right height, and the entries that remain keep their screens. Only a marked arrow signs in or out. A confirmation stays completed until it's started anew, and no tap unmarks a completed entry beneath the top. (`phone_laws.stet`)
-- The phone is at fault exactly when its top entry is private while signed out, or is a one-time entry marked as completed. (`phone.stet`)
-- Every sequence that the search reports can be tapped, and ends at its fault. If any sequence within the depth that was reached ends at a fault, that fault is reported, in as few taps or fewer. When the check says "of any length", that holds with no limit on depth. (`search.stet`, `sight.stet`, `report.stet`)
-- Putting the findings in order loses none and changes no taps, and a replay shows the phones that its taps lead to. (`findings.stet`, `journey.stet`)
-- No arrow leads to or from a screen that isn't on the map. (`flow.stet`)
+- An arrow can be tapped exactly when its source is on top. Each kind leaves its target on top of a stack of the right height, and the entries that remain keep their screens. Only a marked arrow signs in or out. A confirmation stays completed until it's started anew. (`phone_laws.stet`)
+- The app begins closed. It can be opened exactly when it's closed and has a first screen for that session, which is then its only entry. A notification can be tapped at any moment unless it's withdrawn, and opens its screen in the way that it's marked. If it needs a sign-in and there's none, it opens the app afresh, or can't be tapped if there's no first screen. (`phone_laws.stet`)
+- A replay shows the phones that its taps lead to. (`journey.stet`)
+
+**What counts as a fault** (`fault_laws.stet`)
+
+- A private screen on top is at fault exactly when the latest tap to sign in or out signed out, or there was none and the customer began signed out.
+- A confirmation on top is at fault exactly when an earlier tap completed it, and it wasn't started anew between that tap and the opening of the entry that's showing. So a fresh one is never a fault, nor is going forward to a renewed one, and a completed one that was never renewed always is.
+
+**From the map to the list of problems**
+
+- Every sequence that's listed can be tapped, and ends at its fault. If any sequence within the depth that was reached ends at a fault, that fault is listed, in as few taps or fewer, as a problem or folded under one. When the check says "of any length", that holds with no limit on depth. A map with a fault within the chosen depth never gets the green shield. (`report_laws.stet`, resting on `search.stet` and `sight.stet`)
+- A finding is folded exactly when its taps pass through an earlier fault. (`findings.stet`)
+- Two maps with the same skeleton, which is what the page watches to check again, have the same faults by the same taps. So the list stays true after an edit that starts no search. (`skeleton_laws.stet`)
+- A search keeps its map, and comes to an end. It settles for fewer taps only when the next would take too much work, and not for fewer than it has just checked. (`report.stet`)
+
+**The map** (`flow.stet`, `recovery.stet`)
+
+- No arrow leads to or from a screen that isn't on the map, completes or renews anything but a one-time screen on it, or does both to one. That holds after any edit, and for any file that opens. Every other arrow is accepted.
+- Adding a screen or an arrow never panics or overwrites another, wherever a file has put the counter of ids.
+- A map's JSON reads back as the same map.
 
 ## What's only tested
 
-The search's proof takes the phone's behavior as given. Where opening the app or a notification lands, and that a fresh confirmation isn't marked as completed, are tested by examples and against a separate brute-force model on random maps.
+The proofs stop at `rules/`. That the page hands the search the current map and depth, starts it again after an edit, and draws the report that comes back is only tested. The search is proved to end as `finished_search`, which is the page's loop without its pauses. The page's own loop takes the same proved steps, and is tested. No proof says how long a search takes, or how deep it gets on a map that branches a lot.
 
-Also only tested are the folding of knock-on faults, the blind spots, the wording, checking again after an edit, saving, undo, and all that the page draws and handles. A suggested repair is checked, each time, to stop the reported taps. It may leave another route, which the next check shows.
+Also only tested are the order of the problems, which one a knock-on is folded under, the blind spots, the wording, what the other edits do, mending a kept map, saving, undo, and all that the page draws and handles. The phone and the search are also compared with a separate brute-force model on random maps.
+
+Two things are checked at run time. A map is checked against its rules as it's read from a file or the browser. A suggested repair is checked, each time, to stop the reported taps. It may leave another route, which the next check shows.
 
 ## The code
 
-In site/src, `rules/` has the model and the search, with no vars or views, and `state/` has the page's state. `map/`, `device/` and `panel/` draw the three panes.
+In site/src, `rules/` has the model and the search, with no vars or views. Its `_laws` files hold only claims and their proofs. `state/` has the page's state. `map/`, `device/` and `panel/` draw the three panes.
 
 It uses Stet's look, panes, gestures, undo, icons, file button, tabs, menus, dialogs, toasts, tooltips and shortcuts. Of extra/zoomable it uses only the buttons, since that frame is for a picture with edges and a map has none. The problems are cards that hold repairs and other findings, and not rows, so they don't use extra/data_table.
