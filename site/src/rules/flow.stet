@@ -144,6 +144,7 @@ pub fn Flow.set_launch(edit self, launch: Launch) {
 // The first screen on a map becomes the one that the app opens at.
 pub fn Flow.add_screen(edit self, screen: Screen) -> ignorable Id {
   claim not (old @screens).has(result) and @screens.get(result) == screen
+  claim every other, kept in old @screens { @screens.get(other) == kept }
   claim never panics
   claim terminates
 
@@ -212,6 +213,7 @@ fn Arrow.forget(edit self, id: Id) {
 pub fn Flow.add_arrow(edit self, arrow: Arrow) -> ignorable Id? {
   claim (result is not none) == (old self).fits(arrow)
   claim if result is some(id) { not (old @arrows).has(id) and @arrows.get(id) == arrow }
+  claim every other, kept in old @arrows { @arrows.get(other) == kept }
   claim never panics
   claim terminates
 
