@@ -8,7 +8,7 @@ with test_tabs
 test "a large map is checked in stages, to the depth that was chosen" {
   set_time_limit(120s)
   tab = open_page()
-  tab.store(:local, "flow", json.encode(large_bank()))
+  tab.store(:unsent, "flow", json.encode(large_bank()))
   expect tab.has_text(css(".verdict"), "Still exploring")
   wait(20s)
   expect problems_of(tab) == ["Back reopens “Confirm 8” after completion"]
@@ -25,7 +25,7 @@ test "a depth that's out of reach is never passed off as checked" {
   set_time_limit(120s)
   tab = open_page()
   tab.type("Depth", "24")
-  tab.store(:local, "flow", json.encode(large_bank()))
+  tab.store(:unsent, "flow", json.encode(large_bank()))
   wait(60s)
   expect problems_of(tab) == ["Back reopens “Confirm 8” after completion"]
   expect tab.has_text(css(".verdict"), "Checked only up to")
@@ -35,7 +35,7 @@ test "an edit in the middle of a search leaves none of the old map's problems" {
   set_time_limit(120s)
   tab = open_page()
   var flow = large_bank()
-  tab.store(:local, "flow", json.encode(flow))
+  tab.store(:unsent, "flow", json.encode(flow))
   expect tab.has_text(css(".verdict"), "Still exploring")
 
   // The payment is mended, and the sign-out is broken.
@@ -44,7 +44,7 @@ test "an edit in the middle of a search leaves none of the old map's problems" {
     if arrow.label == "Out" { flow.change_arrow(id, it => it.move = :stack) }
   }
 
-  tab.store(:local, "flow", json.encode(flow))
+  tab.store(:unsent, "flow", json.encode(flow))
   expect problems_of(tab) == ["Back shows “Home” while signed out"]
   wait(20s)
   expect problems_of(tab) == ["Back shows “Home” while signed out"]

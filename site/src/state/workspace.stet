@@ -11,10 +11,20 @@ pub type Depth = Int where 1 <= it <= max_depth
 // Small edits of one thing, such as the keystrokes of a name, which Undo takes back together.
 pub type Burst = map_name | name(Id) | notification_text(Id) | nudge(Id)
 
-live saved_flow = storage.slot(
+// Earlier versions of the page kept the map here. It stands in until the first edit.
+live older_flow = storage.slot(
   "flow",
   Sample.everyday.flow(),
   from_text: read_kept,
+  on.outside_change: forget_edits(),
+)
+
+// Only the area `:unsent` outlasts a browser that's killed.
+live saved_flow = storage.slot(
+  "flow",
+  @older_flow.value,
+  from_text: read_kept,
+  area: :unsent,
   on.outside_change: forget_edits(),
 )
 

@@ -1,5 +1,7 @@
+import json
 import test_tabs { css, open_tab }
 import ../driving { open_page }
+import ../rules/fixtures { bank }
 
 with test_tabs
 
@@ -11,4 +13,14 @@ test "the latest edit outlasts a browser that's killed" {
   restarted.store(:unsent, "flow", tab.stored(:unsent, "flow"))
   restarted.reload()
   expect restarted.count(css(".screen-card")) == 12
+}
+
+test "a map that an earlier version of the page kept is carried on" {
+  tab = open_page()
+  tab.store(:local, "flow", json.encode(bank()))
+  tab.reload()
+  expect tab.count(css(".screen-card")) == 4
+  tab.click("Add screen")
+  tab.reload()
+  expect tab.texts(css(".map-name")) == ["Bank"] and tab.count(css(".screen-card")) == 5
 }
