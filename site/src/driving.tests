@@ -8,6 +8,11 @@ pub fn open_page() -> BrowserTab {
   tab
 }
 
+pub fn start_from(tab: BrowserTab, sample: Str) {
+  tab.click("New")
+  tab.click(css("[role=menuitem]", text: sample))
+}
+
 pub fn tap_through(tab: BrowserTab, labels: [Str]) {
   for label in labels { tab.click(css(".handset .tap", showing: label)) }
 }

@@ -1,15 +1,10 @@
 import test_tabs { BrowserTab, css }
-import ../driving { open_page, problems_of, stack_of }
+import ../driving { open_page, problems_of, stack_of, start_from }
 import ../rules/fixtures { bank_file_with, files_with_hidden_effects }
 
 with test_tabs
 
 const repair = "Make “Enter code” clear the history"
-
-fn start_from(tab: BrowserTab, sample: Str) {
-  tab.click("New")
-  tab.click(css("[role=menuitem]", text: sample))
-}
 
 fn open_text(tab: BrowserTab, name: Str, text: Str) {
   tab.add_file(name, "application/json", text)

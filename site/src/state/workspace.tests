@@ -1,6 +1,6 @@
 import json
 import test_tabs { BrowserTab, css, open_tab }
-import ../driving { open_page }
+import ../driving { open_page, start_from }
 import ../rules/fixtures { bank }
 
 with test_tabs
@@ -36,4 +36,37 @@ test "a tab that missed another's save doesn't erase it" {
   tab.click("Add screen")
   tab.reload()
   expect tab.texts(css(".map-name")) == ["Bank"]
+}
+
+type Change = repair | rename | delete | undo | redo | replace | replace_after_asking
+
+test "however the map is changed, a newer one that this tab hasn't seen is kept, and shown" {
+  set_time_limit(120s)
+  tab = open_page()
+  tab.click("Add screen")
+  tab.click("Private")
+  tab.click("Undo")
+  attempt = Change.all[each(0..Change.all.size)]
+  if attempt != :replace_after_asking { save_unheard(tab) }
+  match attempt {
+    :repair => {
+      tab.click(css("[role=tab]", showing: "Problems"))
+      tab.click(css(".repair"))
+    }
+    :rename => tab.press_in("Name", "a")
+    :delete => tab.click("Delete")
+    :undo => tab.click("Undo")
+    :redo => tab.click("Redo")
+    :replace | :replace_after_asking => {
+      start_from(tab, "Blank map")
+
+      // This save is heard, but the question was about the map before it.
+      if attempt == :replace_after_asking { tab.store(:unsent, "flow", json.encode(bank())) }
+      tab.click("Replace it")
+    }
+  }
+
+  expect tab.stored(:unsent, "flow") == json.encode(bank())
+  expect tab.texts(css(".map-name")) == ["Bank"]
+  expect tab.is_disabled(css("[aria-label=Undo]")) and tab.is_disabled(css("[aria-label=Redo]"))
 }
