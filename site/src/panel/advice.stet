@@ -23,7 +23,7 @@ pub view Advice(finding: Finding) {
 
 // The same taps are played again, to show what the customer now sees.
 fn try_repair(finding: Finding, repair: Repair) {
-  workspace.change(it => apply(edit it, repair))
+  if not workspace.change(it => apply(edit it, repair)) { return }
   player.replay(finding.taps)
   toasts.show("Changed. The phone is trying the same taps again.")
 }

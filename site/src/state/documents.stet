@@ -32,8 +32,10 @@ pub fn download() {
 }
 
 fn open(opened: Flow) {
-  has_own_work = not Sample.all.any(sample => sample.flow() == workspace.flow)
+  seen = copy workspace.flow
+  has_own_work = not Sample.all.any(sample => sample.flow() == seen)
   if has_own_work and not await may_replace() { return }
+  if workspace.flow != seen { return workspace.tell_of_newer_map() }
   workspace.change(it => it = copy opened)
   selection.pick(none)
   player.eject()

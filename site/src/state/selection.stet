@@ -28,19 +28,19 @@ pub fn show_tab(tab: PanelTab) { @panel_tab = tab }
 // With `from`, an arrow leads to the new screen, as part of the same edit.
 pub fn add_screen(screen: Screen, from: Id?) {
   var added: Id? = none
-  workspace.change(it => {
+  is_made = workspace.change(it => {
     to = it.add_screen(screen)
     if from is some(source) { it.add_arrow(Arrow { from: source, to, label: "Next" }) }
     added = to
   })
 
-  if added is some(id) { begin_naming(:screen(id)) }
+  if is_made and added is some(id) { begin_naming(:screen(id)) }
 }
 
 pub fn add_arrow(from: Id, to: Id) {
   var added: Id? = none
-  workspace.change(it => added = it.add_arrow(Arrow { from, to, label: "" }))
-  if added is some(id) { begin_naming(:arrow(id)) }
+  is_made = workspace.change(it => added = it.add_arrow(Arrow { from, to, label: "" }))
+  if is_made and added is some(id) { begin_naming(:arrow(id)) }
 }
 
 fn begin_naming(added: Item) {

@@ -1,6 +1,7 @@
 // The map that's being worked on, and the history of its edits.
 import storage
 import extra/undo
+import widgets/toasts
 import ../rules/flow { Arrow, Flow, Id, Notification, Screen }
 import ../rules/recovery { read_kept }
 import ../rules/samples { Sample }
@@ -39,10 +40,11 @@ var last_burst: Burst? = none
 
 pub fn set_depth(depth: Depth) { @saved_depth.set(depth) }
 
-pub fn change(make_change: fn(edit Flow), burst: Burst? = none) {
+// Returns false if the change wasn't made, because another tab has saved a newer map.
+pub fn change(make_change: fn(edit Flow), burst: Burst? = none) -> ignorable Bool {
   var changed = copy @flow
   make_change(edit changed)
-  if changed == @flow { return }
+  if changed == @flow { return true }
   if burst is none or burst != @last_burst { @history.record(@flow) }
   keep(changed, burst)
 }
@@ -75,7 +77,25 @@ fn forget_edits() {
   @last_burst = none
 }
 
-fn keep(changed: Flow, burst: Burst? = none) {
-  @saved_flow.set(changed)
-  @last_burst = burst
+pub fn tell_of_newer_map() {
+  toasts.show("Another tab has changed the map, so that wasn't done. Try again.", kind: :warning)
+}
+
+// A change isn't carried over to a newer map, in which its ids may stand for other things.
+fn keep(changed: Flow, burst: Burst? = none) -> ignorable Bool {
+  seen = copy @flow
+  is_kept = @saved_flow.change(newest => {
+    if newest != seen { return false }
+    newest = copy changed
+    true
+  })
+
+  if is_kept {
+    @last_burst = burst
+  } else {
+    forget_edits()
+    tell_of_newer_map()
+  }
+
+  is_kept
 }

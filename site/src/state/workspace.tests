@@ -68,5 +68,18 @@ test "however the map is changed, a newer one that this tab hasn't seen is kept,
 
   expect tab.stored(:unsent, "flow") == json.encode(bank())
   expect tab.texts(css(".map-name")) == ["Bank"]
+  expect tab.has_text(css(".toasts"), "that wasn't done")
+  expect not tab.has_text(css(".toasts"), "Changed.")
   expect tab.is_disabled(css("[aria-label=Undo]")) and tab.is_disabled(css("[aria-label=Redo]"))
+}
+
+test "edits that couldn't be saved aren't taken for another tab's, and are saved with the next" {
+  tab = open_page()
+  tab.click("Add screen")
+  tab.set_storage_full(true)
+  for _ in 0..2 { tab.click("Add screen") }
+  tab.set_storage_full(false)
+  tab.click("Add screen")
+  tab.reload()
+  expect tab.count(css(".screen-card")) == 15 and tab.browser_messages() == []
 }
