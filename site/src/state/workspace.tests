@@ -83,3 +83,11 @@ test "edits that couldn't be saved aren't taken for another tab's, and are saved
   tab.reload()
   expect tab.count(css(".screen-card")) == 15 and tab.browser_messages() == []
 }
+
+test "the browser asks before leaving edits that couldn't be saved" {
+  tab = open_page()
+  tab.set_storage_full(true)
+  tab.click("Add screen")
+  tab.reload()
+  expect tab.browser_messages() == ["Leave site?"]
+}
