@@ -1,4 +1,5 @@
 // The map that's being worked on, and the history of its edits.
+import router
 import storage
 import extra/undo
 import widgets/toasts
@@ -37,6 +38,12 @@ pub live depth: Depth = @saved_depth.value
 
 pub var history = undo.History<Flow>.new(max_steps: 200)
 var last_burst: Burst? = none
+
+task guard_unsaved_edits {
+  run while @saved_flow.has_failed
+
+  await router.ask_before_leaving("This map couldn't be saved. Leave without downloading it?")
+}
 
 pub fn set_depth(depth: Depth) { @saved_depth.set(depth) }
 
