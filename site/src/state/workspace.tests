@@ -1,7 +1,7 @@
 import json
 import test_tabs { BrowserTab, css, open_tab }
 import ../driving { open_page, start_from }
-import ../rules/fixtures { bank }
+import ../rules/fixtures { bank, bank_file_with }
 
 with test_tabs
 
@@ -90,4 +90,11 @@ test "the browser asks before leaving edits that couldn't be saved" {
   tab.click("Add screen")
   tab.reload()
   expect tab.browser_messages() == ["Leave site?"]
+}
+
+test "a kept map that can't be read doesn't just vanish" {
+  tab = open_page()
+  tab.store(:unsent, "flow", bank_file_with(`"plain"`, `"chat"`))
+  tab.reload()
+  expect tab.has_text(css("body"), "couldn't be read")
 }
