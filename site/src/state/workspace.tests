@@ -1,5 +1,5 @@
 import json
-import test_tabs { BrowserTab, css, open_tab }
+import test_tabs { BrowserTab, css, open_tab, wait }
 import ../driving { open_page, start_from }
 import ../rules/fixtures { bank, bank_file_with }
 
@@ -97,4 +97,21 @@ test "a kept map that can't be read doesn't just vanish" {
   tab.store(:unsent, "flow", bank_file_with(`"plain"`, `"chat"`))
   tab.reload()
   expect tab.has_text(css("body"), "couldn't be read")
+}
+
+test "whatever the browser has kept is either shown, or can be downloaded as it was" {
+  set_time_limit(120s)
+  whole = json.encode(bank())
+  kept = [whole, whole.first_bytes(200), bank_file_with(`"to":3`, `"to":99`)][each(0..3)]
+  tab = open_page()
+  tab.store(if each(true, false) { :unsent } else { :local }, "flow", kept)
+  tab.reload()
+  tab.click("Add screen")
+  wait(10m)
+  if kept == whole {
+    expect tab.count(css(".screen-card")) == 5 and not tab.is_visible("Download its text")
+  } else {
+    tab.click("Download its text")
+    expect tab.count(css(".screen-card")) == 12 and tab.downloads().map(it => it.text()) == [kept]
+  }
 }
