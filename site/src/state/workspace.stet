@@ -1,4 +1,6 @@
 // The map that's being worked on, and the history of its edits.
+import browser
+import page { StorageArea }
 import router
 import storage
 import extra/undo
@@ -43,6 +45,31 @@ task guard_unsaved_edits {
   run while @saved_flow.has_failed
 
   await router.ask_before_leaving("This map couldn't be saved. Leave without downloading it?")
+}
+
+// Where there's a map that should be showing, but can't be read.
+live unreadable_area: StorageArea? = if @saved_flow.is_unreadable {
+  :unsent
+} else if @saved_flow.found is none and @older_flow.is_unreadable {
+  :local
+} else {
+  none
+}
+
+task watch_for_unreadable_map {
+  restart on @unreadable_area
+
+  if @unreadable_area is some(area) and Storage.get(area, "flow") is some(text) { offer_text(text) }
+}
+
+// The offer stays after the next edit, which takes that map's place.
+action offer_text(text: Text) {
+  restart if running
+
+  message = "The map that this browser kept couldn't be read."
+  if await toasts.show_with_button(message, "Download its text", kind: :error, duration: 0s) {
+    Files.download(File([text], "Unreadable map.json"))
+  }
 }
 
 pub fn set_depth(depth: Depth) { @saved_depth.set(depth) }
