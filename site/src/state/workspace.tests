@@ -115,3 +115,14 @@ test "whatever the browser has kept is either shown, or can be downloaded as it 
     expect tab.count(css(".screen-card")) == 12 and tab.downloads().map(it => it.text()) == [kept]
   }
 }
+
+test "Undo takes back a second renaming, and not the first with it" {
+  tab = open_page()
+  tab.click("Screen Home")
+  tab.type("Name", "Main")
+  tab.click("Done editing")
+  tab.click("Screen Main")
+  tab.type("Name", "Oops")
+  tab.click("Undo")
+  expect tab.value("Name") == "Main"
+}
