@@ -126,3 +126,27 @@ test "Undo takes back a second renaming, and not the first with it" {
   tab.click("Undo")
   expect tab.value("Name") == "Main"
 }
+
+test "each visit to a field or a card is one step to undo" {
+  set_time_limit(120s)
+  tab = open_page()
+  for (opener, target, pressed) in [
+    ("Edit", "Map name", "a"),
+    ("Arrow Salary", "What the customer taps", "a"),
+    ("Screen Income", "Notification text", "a"),
+    ("Screen Home", "Name", "a"),
+    ("Screen Amount", "Screen Amount", "right"),
+  ] {
+    tab.click(opener)
+    var after_visit = List<Text?>()
+    for _ in 0..2 {
+      tab.press_in(target, pressed)
+      tab.press(pressed)
+      tab.focus("Help")
+      after_visit.push(tab.stored(:unsent, "flow"))
+    }
+
+    tab.click("Undo")
+    expect after_visit[0] != after_visit[1] and tab.stored(:unsent, "flow") == after_visit[0]
+  }
+}
