@@ -7,6 +7,7 @@ import ./commands
 import ./device/stage { Stage }
 import ./map/canvas { Canvas }
 import ./panel/panel { Panel }
+import ./state/workspace
 import ./top_bar { TopBar }
 
 const wide_window = "(min-width: 1040px)"
@@ -32,6 +33,7 @@ view Page() {
   <div
     class="app"
     on.keydown={if @listener.press(event, commands.all) is some(id) { commands.run(id) }}
+    on.focusin={workspace.end_burst()}
   >
     <TopBar/>
     <main>

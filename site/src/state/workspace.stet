@@ -95,6 +95,8 @@ pub fn change_notification(id: Id, make_change: fn(edit Notification), burst: Bu
   change(it => it.change_notification(id, make_change), burst)
 }
 
+pub fn end_burst() { @last_burst = none }
+
 pub fn undo_edit() {
   var restored = copy @flow
   if @history.undo(edit restored) { keep(restored) }
