@@ -31,3 +31,10 @@ test "a mark that can never fire is pointed out" {
   expect checked(flow, 9).gaps == [:never_signs_out, :never_completed(confirm), :unreached(receipt)]
   expect checked(Flow(""), 9).gaps == [:no_first_screen, :nothing_marked]
 }
+
+test "forgetting to mark the sign-out doesn't earn the green shield" {
+  var flow = bank(paying: :clear, signing_out: :stack)
+  flow.change_arrow(sign_out_arrow, it => it.session = :keep)
+  expect not checked(flow, 12).is_all_clear()
+  expect checked(flow, 12).gaps == [:never_signs_out]
+}
