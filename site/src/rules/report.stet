@@ -73,11 +73,21 @@ pub fn Report.new(search: Search, wanted_depth: Int) -> Report {
   claim result.depth == search.depth and result.coverage == coverage(search, wanted_depth)
   claim result.findings == arrange(search)
 
+  // No map is all clear for want of a mark on some arrow, which would leave no fault to find.
+  claim if result.is_all_clear() { has_an_arrow_for_each_mark(search.flow) }
+
   Report {
     coverage: coverage(search, wanted_depth),
     depth: search.depth,
     findings: arrange(search),
     gaps: gaps_in_marks(search.flow) + unreached(search),
+  }
+}
+
+spec fn has_an_arrow_for_each_mark(flow: Flow) -> Bool {
+  every id, screen in flow.screens {
+    (not screen.is_private or any _, arrow in flow.arrows { arrow.session == :sign_out })
+      and (not screen.is_one_time or any _, arrow in flow.arrows { arrow.completes.has(id) })
   }
 }
 
@@ -105,6 +115,8 @@ pub fn Report.is_all_clear(self) -> Bool {
 }
 
 fn gaps_in_marks(flow: Flow) -> List<Gap> {
+  claim if result.is_empty() { has_an_arrow_for_each_mark(flow) }
+
   var gaps = List<Gap>()
   has_private = flow.screens.any((_, screen) => screen.is_private)
   confirmations = flow.screens.keys().filter(id => flow.is_one_time(id))
@@ -112,7 +124,13 @@ fn gaps_in_marks(flow: Flow) -> List<Gap> {
   if flow.launch.screen is none { gaps.push(:no_first_screen) }
   if not has_private and confirmations.is_empty() { gaps.push(:nothing_marked) }
   if has_private and flow.launch.is_signed_in and not signs_out { gaps.push(:never_signs_out) }
-  for id in confirmations {
+  for done, id in confirmations {
+    invariant if gaps.is_empty() {
+      every i in 0..done {
+        any _, arrow in flow.arrows { arrow.completes.has(confirmations[i]) }
+      }
+    }
+
     if not flow.arrows.any((_, arrow) => arrow.completes.has(id)) {
       gaps.push(:never_completed(id))
     }
