@@ -102,7 +102,7 @@ fn gap_text(flow: Flow, gap: Gap) -> Text {
   match gap {
     :no_first_screen => "The app has no screen to open at."
     :nothing_marked => "No screen is marked private or one-time, so there is nothing to find."
-    :never_signs_out => "No arrow signs out, so the private screens are never put to the test."
+    :never_signs_out => "No arrow signs out, so going back after a sign-out is never tried."
     :never_completed(id) =>
       "No arrow completes “{screen_name(flow, id)}”, so it is never put to the test."
     :unreached(id) => "“{screen_name(flow, id)}” was never reached."

@@ -123,7 +123,7 @@ fn gaps_in_marks(flow: Flow) -> List<Gap> {
   signs_out = flow.arrows.any((_, arrow) => arrow.session == :sign_out)
   if flow.launch.screen is none { gaps.push(:no_first_screen) }
   if not has_private and confirmations.is_empty() { gaps.push(:nothing_marked) }
-  if has_private and flow.launch.is_signed_in and not signs_out { gaps.push(:never_signs_out) }
+  if has_private and not signs_out { gaps.push(:never_signs_out) }
   for done, id in confirmations {
     invariant if gaps.is_empty() {
       every i in 0..done {
