@@ -38,3 +38,11 @@ test "forgetting to mark the sign-out doesn't earn the green shield" {
   expect not checked(flow, 12).is_all_clear()
   expect checked(flow, 12).gaps == [:never_signs_out]
 }
+
+test "a problem stays on the list when the search settles for fewer taps" {
+  var search = Search(bank(), 20)
+  for _ in 0..5 { search.deepen() }
+  expect Report(search, 20).problems().size == 2
+  advance(edit search, max_work: 0)
+  expect search.horizon < 20 and Report(search, 20).problems().size == 2
+}
