@@ -40,8 +40,8 @@ pub fn advance(edit search: Search, max_work: Int) {
   claim if (old search).work_ahead() <= max_work {
     search.horizon == old search.horizon and search.depth == old search.depth + 1
   } else {
-    // It never settles for fewer taps than it had already checked.
-    old search.depth <= search.horizon < old search.horizon
+    // What has been checked stays checked, so no fault that has been listed leaves the list.
+    search.horizon < old search.horizon and search.depth == old search.depth
   }
 
   claim terminates
