@@ -32,8 +32,8 @@ pub fn coverage(search: Search, wanted_depth: Int) -> Coverage {
 }
 
 // Takes an unfinished search one tap deeper. If that would mean trying over `max_work` taps, it
-// begins again with a nearer horizon, which leaves fewer entries within reach, and so fewer phones
-// to tell apart. They're most numerous about halfway to the horizon.
+// redoes the taps so far with a nearer horizon, which leaves fewer entries within reach, and so
+// fewer phones to tell apart. They're most numerous about halfway to the horizon.
 pub fn advance(edit search: Search, max_work: Int) {
   require search.depth < search.horizon
   claim identical(search.flow, old search.flow)
@@ -47,7 +47,9 @@ pub fn advance(edit search: Search, max_work: Int) {
   claim terminates
 
   if search.work_ahead() > max_work {
-    search = Search(search.flow, min(search.horizon - 1, search.depth * 2))
+    reached = search.depth
+    search = Search(search.flow, min(search.horizon - 1, reached * 2))
+    while search.depth < reached { search.deepen() }
   } else {
     search.deepen()
   }
