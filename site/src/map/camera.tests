@@ -1,7 +1,7 @@
 import json
 import test_tabs { BrowserTab, css }
 import ../driving { open_page }
-import ../rules/flow { Flow, Screen }
+import ../rules/flow { Coordinate, Flow, Screen }
 
 fn is_in_view(tab: BrowserTab, target: Str) -> Bool {
   (box, map) = (tab.bounding_box(target), tab.bounding_box(css("#map")))
@@ -19,4 +19,20 @@ test "Show all shows both ends of a long journey on a small laptop" with test_ta
   expect is_in_view(tab, "Screen Step 0") and is_in_view(tab, "Screen Step 15")
   tab.click("Zoom out")
   expect is_in_view(tab, "Screen Step 0") and is_in_view(tab, "Screen Step 15")
+}
+
+type Side = Int where 1 <= it <= 8_000
+
+test "every card is fitted in the frame" (
+  spots: List<(Coordinate, Coordinate)>,
+  size: (Side, Side),
+) {
+  cards = spots.map(((x, y)) => Point { x: F64(x), y: F64(y) })
+  place = fitted(cards, Point { x: F64(size.0), y: F64(size.1) })
+  (left, top) = place.point_under(0.0, 0.0)
+  (right, bottom) = place.point_under(F64(size.0), F64(size.1))
+  for card in cards {
+    expect left <= card.x - card_width / 2.0 and card.x + card_width / 2.0 <= right
+    expect top <= card.y - card_height / 2.0 and card.y + card_height / 2.0 <= bottom
+  }
 }
