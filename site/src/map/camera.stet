@@ -4,14 +4,16 @@ import extra/gestures { Motion, Placement }
 import ../state/workspace
 import ./geometry { Point, card_height, card_width, centers_of }
 
-const min_scale = 0.1
 pub const max_scale = 2.5
 
 var frame = Point { x: 720.0, y: 760.0 }
 
+live whole_map = fitted(centers_of(workspace.flow).values(), @frame)
+live min_scale = min(0.1, @whole_map.scale)
+
 // Until someone moves the map, it's kept fitted to its frame.
 var moved: Placement? = none
-pub live placement: Placement = @moved else fitted(centers_of(workspace.flow).values(), @frame)
+pub live placement: Placement = @moved else @whole_map
 
 // Follows the size of the map's element, for as long as its caller runs.
 pub fn watch_frame() {
@@ -29,7 +31,7 @@ pub fn middle() -> Point { point_under(@frame.x / 2.0, @frame.y / 2.0) }
 
 pub fn follow(motion: Motion) {
   var next = @placement
-  next.follow(motion, min_scale: min_scale, max_scale: max_scale)
+  next.follow(motion, min_scale: @min_scale, max_scale: max_scale)
   @moved = next
 }
 
@@ -55,7 +57,7 @@ fn fitted(cards: [Point], frame: Point) -> Placement {
   (top, bottom) = (ys.min() else 0.0, ys.max() else 0.0)
   across = frame.x / (right - left + card_width + 64.0)
   down = frame.y / (bottom - top + card_height + 72.0)
-  scale = min(across, down).clamp(min_scale, 1.0)
+  scale = min(min(across, down), 1.0)
   Placement {
     x: (frame.x - (left + right) * scale) / 2.0,
     y: (frame.y - (top + bottom) * scale) / 2.0,
