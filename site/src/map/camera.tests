@@ -36,3 +36,18 @@ test "every card is fitted in the frame" (
     expect top <= card.y - card_height / 2.0 and card.y + card_height / 2.0 <= bottom
   }
 }
+
+test "the keys can look round a map that's zoomed in" with test_tabs {
+  tab = open_page()
+  tab.press_in("Zoom in", "enter")
+  zoomed = tab.bounding_box("Screen Home")
+  expect not is_in_view(tab, "Arrow Yes, leave")
+  tab.press_in("Arrow Sign out", "tab")
+  expect tab.is_focused("Arrow Yes, leave") and is_in_view(tab, "Arrow Yes, leave")
+
+  before = tab.bounding_box("Screen Home")
+  tab.press_in(css("#map"), "right")
+  expect tab.bounding_box("Screen Home").x < before.x
+  tab.press("0")
+  expect tab.bounding_box("Screen Home").width.round() == (zoomed.width / 2.0).round()
+}
