@@ -51,3 +51,29 @@ test "the keys can look round a map that's zoomed in" with test_tabs {
   tab.press("0")
   expect tab.bounding_box("Screen Home").width.round() == (zoomed.width / 2.0).round()
 }
+
+test "whatever the keys reach, move or add is in view, at the zoom that was chosen" with test_tabs {
+  set_time_limit(120s)
+  tab = open_page()
+  tab.press_in("Zoom in", "enter")
+  width = tab.bounding_box("Screen Home").width.round()
+  tab.focus("Show all")
+  var reached = 0
+  for _ in 0..25 {
+    tab.press("tab")
+    if not tab.is_visible(css("#map :focus")) { continue }
+    expect is_in_view(tab, css(":focus"))
+    reached += 1
+  }
+
+  expect reached == tab.count(css("#map button"))
+  tab.focus("Screen Sign out?")
+  for direction in ["left", "up", "right", "down"] {
+    for _ in 0..4 { tab.press(direction) }
+    expect is_in_view(tab, css(":focus"))
+  }
+
+  tab.press_in("Add screen", "enter")
+  expect is_in_view(tab, "Screen Untitled screen")
+  expect tab.bounding_box("Screen Home").width.round() == width
+}
