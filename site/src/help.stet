@@ -35,6 +35,7 @@ pub view Help(on.close) {
     </p>
     <h3>"Keys"</h3>
     <shortcuts.Sheet commands={commands.all}/>
+    <p>"The arrow keys move the screen that has the focus, or pan if the map itself has it."</p>
     <footer><button class="primary" on.click={on.close()}>"Close"</button></footer>
   </dialog.Dialog>
 }

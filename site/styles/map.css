@@ -45,6 +45,8 @@
   user-select: none;
 }
 
+#map:focus-visible { outline-offset: -2px }
+
 .world { position: absolute; transform-origin: 0 0 }
 
 .arrow .stroke {

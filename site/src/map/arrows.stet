@@ -5,6 +5,7 @@ import ../state/player
 import ../state/selection { Item }
 import ../state/workspace
 import ../symbols { MoveIcon }
+import ./camera
 import ./geometry { Curve, Link, Point, reaching, route }
 import ./trail { last_number, returns_in }
 
@@ -59,6 +60,7 @@ view Label(id: Id, arrow: Arrow, curve: Curve, number: Int?) {
     aria-label="Arrow {@label}"
     aria-pressed={selection.item == Item.arrow(id)}
     on.click={selection.pick(:arrow(id))}
+    on.keyup={if event.key == "Tab" { camera.bring_into_view(curve.middle()) }}
     on.pointerdown={event.stop_propagation()}
     style.left="{curve.middle().x}px"
     style.top="{curve.middle().y}px"

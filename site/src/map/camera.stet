@@ -5,6 +5,7 @@ import ../state/workspace
 import ./geometry { Point, card_height, card_width, centers_of }
 
 pub const max_scale = 2.5
+const room_round_spot = 80.0
 
 var frame = Point { x: 720.0, y: 760.0 }
 
@@ -39,15 +40,32 @@ pub fn hold_still() { @moved = @placement }
 
 pub fn show_all() { @moved = none }
 
+// A scale of 0 shows the whole map.
 pub fn zoom(scale: F64) {
-  follow(Motion { x: @frame.x / 2.0, y: @frame.y / 2.0, scale })
+  steer(Motion { x: @frame.x / 2.0, y: @frame.y / 2.0, scale })
 }
 
-pub fn bring_into_view(card: Point) {
+pub fn follow_key(event: KeyEvent) {
+  motion = gestures.key(event, @frame.x, @frame.y) else return
+  event.prevent_default()
+  steer(motion)
+}
+
+fn steer(motion: Motion) {
+  if motion.scale == 0.0 { show_all() } else { follow(motion) }
+}
+
+// Pans just far enough to show a card or a label that has its middle at `spot`.
+pub fn bring_into_view(spot: Point) {
   (first, last) = (point_under(0.0, 0.0), point_under(@frame.x, @frame.y))
-  is_in_view = first.x + card_width / 2.0 <= card.x <= last.x - card_width / 2.0
-    and first.y + card_height / 2.0 <= card.y <= last.y - card_height / 2.0
-  if not is_in_view { show_all() }
+  (across, down) = (overshoot(spot.x, first.x, last.x), overshoot(spot.y, first.y, last.y))
+  if across == 0.0 and down == 0.0 { return }
+  Placement { x, y, scale } = @placement
+  @moved = Placement { x: x - across * scale, y: y - down * scale, scale }
+}
+
+fn overshoot(position: F64, first: F64, last: F64) -> F64 {
+  min(position - room_round_spot - first, 0.0) + max(position + room_round_spot - last, 0.0)
 }
 
 // Shows every card in the middle of the frame, at no more than its natural size.

@@ -77,3 +77,10 @@ test "whatever the keys reach, move or add is in view, at the zoom that was chos
   expect is_in_view(tab, "Screen Untitled screen")
   expect tab.bounding_box("Screen Home").width.round() == width
 }
+
+test "a map that nobody has moved stays fitted as it grows" with test_tabs {
+  tab = open_page()
+  for _ in 0..4 { tab.click("Add screen") }
+  map = tab.bounding_box(css("#map"))
+  expect tab.bounding_boxes(css(".screen-card")).all(card => card.overlaps(map))
+}

@@ -22,11 +22,15 @@ pub view Canvas() {
       <buttons.Buttons
         can_zoom_in={camera.placement.scale < camera.max_scale}
         can_zoom_out={true}
-        on.zoom={if value == 0.0 { camera.show_all() } else { camera.zoom(value) }}
+        on.zoom={camera.zoom(value)}
       />
     </div>
     <div
       id="map"
+      role="group"
+      aria-label="Screens and arrows"
+      tabindex="0"
+      on.keydown={camera.follow_key(event)}
       on.pointerdown={drawing.press(event)}
       on.pointermove={drawing.move(event)}
       on.pointerup={drawing.lift(event)}

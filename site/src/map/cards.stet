@@ -26,6 +26,7 @@ pub view Card(id: Id, screen: Screen, at: Point) {
 
     event.prevent_default()
     drawing.put_card(id, at.plus(across, down), burst: :nudge(id))
+    camera.bring_into_view(at.plus(across, down))
   }
 
   // The pointer's clicks are told from its drags in drawing.stet, so `on.click` takes only a key's.
