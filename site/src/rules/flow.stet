@@ -155,6 +155,12 @@ pub fn Flow.add_screen(edit self, screen: Screen) -> ignorable Id {
 }
 
 pub fn Flow.set_screen(edit self, id: Id, screen: Screen) {
+  claim every other, kept in old @screens {
+    @screens.get(other) == if other == id { screen } else { kept }
+  }
+
+  claim every other, _ in old @arrows { @arrows.has(other) }
+
   if not @screens.has(id) { return }
   if not screen.is_one_time { @forget_confirmation(id) }
   @screens[id] = screen
@@ -173,6 +179,10 @@ pub fn Flow.change_notification(edit self, id: Id, make_change: fn(edit Notifica
 // The arrows to and from the screen go with it.
 pub fn Flow.remove_screen(edit self, id: Id) {
   claim not @screens.has(id)
+  claim every other, kept in old @screens { other == id or @screens.get(other) == kept }
+  claim every other, arrow in old @arrows {
+    @arrows.has(other) == (arrow.from != id and arrow.to != id)
+  }
 
   @forget_confirmation(id)
   @arrows.retain((_, arrow) => arrow.from != id and arrow.to != id)
@@ -191,6 +201,9 @@ pub fn Flow.remove_screen(edit self, id: Id) {
 fn Flow.forget_confirmation(edit self, id: Id) {
   claim identical(self, Flow { ..old self, arrows: @arrows })
   claim every _, arrow in @arrows { not arrow.completes.has(id) and not arrow.renews.has(id) }
+  claim every other, was in old @arrows {
+    @arrows.get(other) is some(now) and now.from == was.from and now.to == was.to
+  }
 
   for _, edit arrow in @arrows { arrow.forget(id) }
 }
@@ -239,7 +252,12 @@ pub fn Flow.change_arrow(edit self, id: Id, make_change: fn(edit Arrow)) {
   @set_arrow(id, arrow)
 }
 
-pub fn Flow.remove_arrow(edit self, id: Id) { @arrows.retain((other, _) => other != id) }
+pub fn Flow.remove_arrow(edit self, id: Id) {
+  claim not @arrows.has(id) and @screens == old @screens
+  claim every other, kept in old @arrows { other == id or @arrows.get(other) == kept }
+
+  @arrows.retain((other, _) => other != id)
+}
 
 fn Flow.fits(self, arrow: Arrow) -> Bool {
   @screens.has(arrow.from)
