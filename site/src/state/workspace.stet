@@ -41,37 +41,6 @@ pub live depth: Depth = @saved_depth.value
 pub var history = undo.History<Flow>.new(max_steps: 200)
 var last_burst: Burst? = none
 
-task guard_unsaved_edits {
-  run while @saved_flow.has_failed
-
-  await router.ask_before_leaving("This map couldn't be saved. Leave without downloading it?")
-}
-
-// Where there's a map that should be showing, but can't be read.
-live unreadable_area: StorageArea? = if @saved_flow.is_unreadable {
-  :unsent
-} else if @saved_flow.found is none and @older_flow.is_unreadable {
-  :local
-} else {
-  none
-}
-
-task watch_for_unreadable_map {
-  restart on @unreadable_area
-
-  if @unreadable_area is some(area) and Storage.get(area, "flow") is some(text) { offer_text(text) }
-}
-
-// The offer stays after the next edit, which takes that map's place.
-action offer_text(text: Text) {
-  restart if running
-
-  message = "The map that this browser kept couldn't be read."
-  if await toasts.show_with_button(message, "Download its text", kind: :error, duration: 0s) {
-    Files.download(File([text], "Unreadable map.json"))
-  }
-}
-
 pub fn set_depth(depth: Depth) { @saved_depth.set(depth) }
 
 // Returns false if the change wasn't made, because another tab has saved a newer map.
@@ -134,4 +103,35 @@ fn keep(changed: Flow, burst: Burst? = none) -> ignorable Bool {
   }
 
   is_kept
+}
+
+task guard_unsaved_edits {
+  run while @saved_flow.has_failed
+
+  await router.ask_before_leaving("This map couldn't be saved. Leave without downloading it?")
+}
+
+// Where there's a map that should be showing, but can't be read.
+live unreadable_area: StorageArea? = if @saved_flow.is_unreadable {
+  :unsent
+} else if @saved_flow.found is none and @older_flow.is_unreadable {
+  :local
+} else {
+  none
+}
+
+task watch_for_unreadable_map {
+  restart on @unreadable_area
+
+  if @unreadable_area is some(area) and Storage.get(area, "flow") is some(text) { offer_text(text) }
+}
+
+// The offer stays after the next edit, which takes that map's place.
+action offer_text(text: Text) {
+  restart if running
+
+  message = "The map that this browser kept couldn't be read."
+  if await toasts.show_with_button(message, "Download its text", kind: :error, duration: 0s) {
+    Files.download(File([text], "Unreadable map.json"))
+  }
 }
