@@ -7,6 +7,15 @@ A map of a banking app's screens that models the history stack. You draw the way
     stet prove          # proves the claims
     stet release        # writes the site to site/dist
 
+## Questions for the owner
+
+1. **Is it a revisit when the tap that completes a confirmation lands on that same screen?** Today it's allowed, as a receipt would be, even if the customer has just seen it. A "Pay" that clears the history and returns to its own confirmation is reported only at the second "Pay". Reporting the first would also flag a screen that turns into its own receipt.
+2. **Has a private screen been reached if it can be read behind a dialog?** Today it hasn't, until Back uncovers it. In the second sample the balance shows behind "Session expired" at tap 2, and is reported at tap 3.
+3. **Should the green shield wait until Back has been tried after every payment and sign-out?** Today it speaks only for the chosen depth. If the last tap within that pays, a map can have the shield while one more Back reopens the payment.
+4. **Should a reopened payment ever be folded under another problem?** Today it is, if its shortest taps pass an exposed screen, even when it has a cause of its own. It then isn't in the count of problems.
+5. **Should a file with fields that the page doesn't know be refused?** Today they're ignored, so a file that's edited by hand to say `isPrivate` opens without that mark.
+6. **Should switching off "One-time" ask first?** Today it drops what every arrow does to that screen. Undo brings that back, and switching it on again doesn't.
+
 ## Using it
 
 It opens on a sample with three planted bugs. **New** has another, and a blank map.
@@ -15,8 +24,9 @@ It opens on a sample with three planted bugs. **New** has another, and a blank m
 - **Tap the phone** at any point to go your own way.
 - **Click a screen** to mark it private, one-time or opened by a notification. Drag it to move it, and drag from its ⊕ to draw an arrow.
 - **Click an arrow** to say whether it stacks, replaces, opens a dialog or clears the history, and whether it signs in, signs out or completes a confirmation.
+- **With the keyboard,** Tab goes through the arrows and screens, and brings each into view. The arrow keys move a screen. On the map itself they pan, + and - zoom, and 0 shows it all.
 
-The browser keeps one map. **Download** and **Open** move it as a JSON file.
+The browser keeps one map, which its tabs share. **Download** and **Open** move it as a JSON file. If another tab has saved a map that this one hasn't seen, a change is refused, and that map is shown. If the map can't be saved, the browser asks before you leave. If the kept one can't be read, the page says so, and offers its text.
 
 ## The rules
 
@@ -32,7 +42,8 @@ The brief leaves some things open, and they're decided like this.
 - A confirmation stays completed until an arrow *starts it anew*, so a forward arrow or a notification can revisit it too. Its old entries in the stack stay completed even then. A receipt that's opened by the very tap that completes it may be seen that once.
 - A notification can be tapped at any moment, and any number of times, unless it's withdrawn.
 - Each screen is reported once for each kind of fault, so another route to it shows only once the shortest is mended. A fault whose taps pass through an earlier one is folded under that.
-- The depth goes up to 24 taps. A map that branches too much is checked to fewer, and the page says how many. One of 38 screens with four notifications gets to 12, and the page can stall for moments while it does.
+- A map gets no green shield while it has a blind spot, such as private screens with no arrow that signs out.
+- The depth goes up to 24 taps. A map that branches too much is checked to fewer, and the page says how many. One of 38 screens with four notifications gets to 12, and one of 242 with twenty gets to 6. The page can stall for up to about a second at a time while they do.
 - An arrow can complete a one-time screen or start it anew, but not both, and can do neither to anything else. A file that says otherwise is refused. If the browser already holds such a map, it keeps just the effects that the editor showed.
 
 ## What's proved
@@ -54,21 +65,23 @@ These hold for every map, given that the code returns, and doesn't panic or run 
 **From the map to the list of problems**
 
 - Every sequence that's listed can be tapped, and ends at its fault. If any sequence within the depth that was reached ends at a fault, that fault is listed, in as few taps or fewer, as a problem or folded under one. When the check says "of any length", that holds with no limit on depth. A map with a fault within the chosen depth never gets the green shield. (`report_laws.stet`, resting on `search.stet` and `sight.stet`)
+- Nor does a map get the shield if it has a private screen and no arrow signs out, or a confirmation that no arrow completes. (`report.stet`)
 - A finding is folded exactly when its taps pass through an earlier fault. (`findings.stet`)
 - Two maps with the same skeleton, which is what the page watches to check again, have the same faults by the same taps. So the list stays true after an edit that starts no search. (`skeleton_laws.stet`)
-- A search keeps its map, and comes to an end. It settles for fewer taps only when the next would take too much work, and not for fewer than it has just checked. (`report.stet`)
+- A search keeps its map, and comes to an end. It settles for fewer taps only when the next would take too much work, and the depth that it has checked never goes down. (`report.stet`)
 
 **The map** (`flow.stet`, `recovery.stet`)
 
 - No arrow leads to or from a screen that isn't on the map, completes or renews anything but a one-time screen on it, or does both to one. That holds after any edit, and for any file that opens. Every other arrow is accepted.
 - Adding a screen or an arrow never panics or overwrites another, wherever a file has put the counter of ids.
+- Changing or deleting a screen leaves the other screens as they were, and removes no arrow but a deleted screen's own. Deleting an arrow leaves the screens and the other arrows as they were.
 - A map's JSON reads back as the same map.
 
 ## What's only tested
 
 The proofs stop at `rules/`. That the page hands the search the current map and depth, starts it again after an edit, and draws the report that comes back is only tested. The search is proved to end as `finished_search`, which is the page's loop without its pauses. The page's own loop takes the same proved steps, and is tested. No proof says how long a search takes, or how deep it gets on a map that branches a lot.
 
-Also only tested are the order of the problems, which one a knock-on is folded under, the blind spots, the wording, what the other edits do, mending a kept map, saving, undo, and all that the page draws and handles. The phone and the search are also compared with a separate brute-force model on random maps.
+Also only tested are the order of the problems, which one a knock-on is folded under, the other blind spots, that a sound map does get the shield, the wording, what else the edits do, mending a kept map, saving, undo, and all that the page draws and handles. No test kills a browser, so one checks only that the map is saved in the area that outlasts that. The phone and the search are also compared with a separate brute-force model on random maps.
 
 Two things are checked at run time. A map is checked against its rules as it's read from a file or the browser. A suggested repair is checked, each time, to stop the reported taps. It may leave another route, which the next check shows.
 
