@@ -7,15 +7,6 @@ A map of a banking app's screens that models the history stack. You draw the way
     stet prove          # proves the claims
     stet release        # writes the site to site/dist
 
-## Questions for the owner
-
-1. **Is it a revisit when the tap that completes a confirmation lands on that same screen?** Today it's allowed, as a receipt would be, even if the customer has just seen it. A "Pay" that clears the history and returns to its own confirmation is reported only at the second "Pay". Reporting the first would also flag a screen that turns into its own receipt.
-2. **Has a private screen been reached if it can be read behind a dialog?** Today it hasn't, until Back uncovers it. In the second sample the balance shows behind "Session expired" at tap 2, and is reported at tap 3.
-3. **Should the green shield wait until Back has been tried after every payment and sign-out?** Today it speaks only for the chosen depth. If the last tap within that pays, a map can have the shield while one more Back reopens the payment.
-4. **Should a reopened payment ever be folded under another problem?** Today it is, if its shortest taps pass an exposed screen, even when it has a cause of its own. It then isn't in the count of problems.
-5. **Should a file with fields that the page doesn't know be refused?** Today they're ignored, so a file that's edited by hand to say `isPrivate` opens without that mark.
-6. **Should switching off "One-time" ask first?** Today it drops what every arrow does to that screen. Undo brings that back, and switching it on again doesn't.
-
 ## Using it
 
 It opens on a sample with three planted bugs. **New** has another, and a blank map.
@@ -32,6 +23,9 @@ The browser keeps one map, which its tabs share. **Download** and **Open** move 
 
 1. Back always removes exactly the top entry of the stack.
 2. A private screen reached while signed out, or a confirmation revisited after completion, is reported with a shortest sequence of taps that reproduces it.
+3. There's no green shield until Back has been tried after every arrow that completes a confirmation or signs out.
+4. Every confirmation that can be reopened within the checked depth is counted as a problem, with a shortest sequence of taps.
+5. A file opens with every mark that it holds, or is refused with a reason and changes nothing.
 
 The brief leaves some things open, and they're decided like this.
 
@@ -39,12 +33,17 @@ The brief leaves some things open, and they're decided like this.
 - A dialog is an entry like any other, so an arrow that replaces it leaves the screen beneath.
 - Only the top entry counts as reached. A private screen behind a dialog is reported when Back uncovers it.
 - The customer begins signed out, unless the map says otherwise, and that counts as having signed out. Signing in again makes old private entries acceptable, since there's only one customer.
-- A confirmation stays completed until an arrow *starts it anew*, so a forward arrow or a notification can revisit it too. Its old entries in the stack stay completed even then. A receipt that's opened by the very tap that completes it may be seen that once.
+- A confirmation stays completed until an arrow *starts it anew*, so a forward arrow or a notification can revisit it too. Its old entries in the stack stay completed even then.
+- The tap that completes a confirmation may land on that screen, as it would on a receipt. Paying from it again is what's reported.
 - A notification can be tapped at any moment, and any number of times, unless it's withdrawn.
-- Each screen is reported once for each kind of fault, so another route to it shows only once the shortest is mended. A fault whose taps pass through an earlier one is folded under that.
+- Each screen is reported once for each kind of fault, so another route to it shows only once the shortest is mended. Reopened confirmations are listed first, and are never folded. A private screen whose taps pass through an earlier fault is folded under that.
 - A map gets no green shield while it has a blind spot, such as private screens with no arrow that signs out.
+- An arrow that completes a confirmation or signs out is a blind spot, unless some sequence within the checked depth taps it and then presses Back. That's left out if the screen that it leaves is listed as never reached, or if the check covers taps of any length.
+- Problems are reported only within the chosen depth, and the shield says nothing of longer sequences. A map can have it though a second Back, or a longer way to the same arrow, would show a problem beyond that depth.
 - The depth goes up to 24 taps. A map that branches too much is checked to fewer, and the page says how many. One of 38 screens with four notifications gets to 12, and one of 242 with twenty gets to 6. The page can stall for up to about a second at a time while they do.
 - An arrow can complete a one-time screen or start it anew, but not both, and can do neither to anything else. A file that says otherwise is refused. If the browser already holds such a map, it keeps just the effects that the editor showed.
+- Switching off "One-time" doesn't ask first. If arrows lose an effect by it, the page says how many, and that Undo brings them back.
+- A file that has a field the page doesn't know, at any level, is refused, and the message names the field. In the map that the browser keeps, such a field is ignored.
 
 ## What's proved
 
