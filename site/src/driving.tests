@@ -1,10 +1,19 @@
 // Steps that the page's tests share.
+import json
 import test_tabs { BrowserTab, css, open_blank_tab }
+import ./rules/flow { Flow }
 
 pub fn open_page() -> BrowserTab {
   tab = open_blank_tab()
   tab.resize(1440, 900)
   tab.visit("/")
+  tab
+}
+
+pub fn open_page_with(flow: Flow) -> BrowserTab {
+  tab = open_page()
+  tab.store(:unsent, "flow", json.encode(flow))
+  tab.reload()
   tab
 }
 

@@ -1,5 +1,6 @@
 import test_tabs { css, wait }
-import ../driving { open_page, stack_of }
+import ../driving { open_page, open_page_with, problems_of, stack_of }
+import ../rules/fixtures { pay_map, wait_map }
 
 with test_tabs
 
@@ -38,4 +39,30 @@ test "a shallow check finds less, and says what it never reached" {
   expect tab.texts(css(".gaps li")) == ["“Money sent” was never reached."]
   tab.type("Depth", "1")
   expect tab.texts(css(".verdict p")) == ["Checked every sequence of up to 1 tap."]
+}
+
+test "the shield waits until Back has been tried after a payment" {
+  is_sound = each(false, true)
+  tab = open_page_with(pay_map(paying: if is_sound { :replace } else { :stack }))
+  tab.type("Depth", "3")
+  expect problems_of(tab) == [] and not tab.is_visible(css(".all-clear"))
+  expect tab.texts(css(".gaps li")) == ["Back was never tried after “Pay” on “Confirm”."]
+
+  tab.type("Depth", "4")
+  expect tab.is_visible(css(".all-clear")) == is_sound and not tab.is_visible(css(".gaps"))
+  if is_sound { return }
+  expect problems_of(tab) == ["Back reopens “Confirm” after completion"]
+  expect tab.texts(css("#steps .action"))
+    == ["Open the app", "Tap “Send”", "Tap “Pay”", "Press Back"]
+}
+
+test "the shield waits until Back has been tried after a sign-out" {
+  tab = open_page_with(wait_map())
+  tab.type("Depth", "2")
+  expect problems_of(tab) == [] and not tab.is_visible(css(".all-clear"))
+  expect tab.texts(css(".gaps li")) == ["Back was never tried after “Wait” on “Home”."]
+
+  tab.type("Depth", "3")
+  expect problems_of(tab) == ["Back shows “Home” while signed out"]
+  expect tab.texts(css("#steps .action")) == ["Open the app", "Tap “Wait”", "Press Back"]
 }

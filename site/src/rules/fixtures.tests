@@ -1,6 +1,6 @@
-// A small bank that the rules' tests share.
+// The maps that the tests share. The constants are those of `bank`.
 import json
-import ./flow { Arrow, Flow, Id, Move, Notification, Screen }
+import ./flow { Arrow, Flow, Id, Launch, Move, Notification, Screen }
 import ./phone { Tap }
 
 pub const login = 1
@@ -58,6 +58,35 @@ pub fn files_with_hidden_effects() -> List<Text> {
     bank_file_with(`"renews":[3]`, `"renews":[3,2]`),
     bank_file_with(`"completes":[3],"renews":[]`, `"completes":[3],"renews":[3]`),
   ]
+}
+
+// Home, Confirm and Sent, with the payment at the third tap.
+pub fn pay_map(paying: Move = :stack) -> Flow {
+  var flow = Flow("Pay")
+  start = flow.add_screen(Screen { name: "Home" })
+  check = flow.add_screen(Screen { name: "Confirm", x: 280, is_one_time: true })
+  sent = flow.add_screen(Screen { name: "Sent", x: 560 })
+  flow.add_arrow(Arrow { from: start, to: check, label: "Send", renews: [check] })
+  flow.add_arrow(Arrow { from: check, to: sent, label: "Pay", move: paying, completes: [check] })
+  flow.set_launch(Launch { screen: start, is_signed_in: true })
+  flow
+}
+
+// A private Home, with the sign-out at the second tap.
+pub fn wait_map() -> Flow {
+  var flow = Flow("Wait")
+  start = flow.add_screen(Screen { name: "Home", is_private: true })
+  expired = flow.add_screen(Screen { name: "Expired", x: 280 })
+  flow.add_arrow(Arrow {
+    from: start,
+    to: expired,
+    label: "Wait",
+    move: :dialog,
+    session: :sign_out,
+  })
+
+  flow.set_launch(Launch { screen: start, is_signed_in: true })
+  flow
 }
 
 // A map of a real app's size: nine features of four screens each, and four notifications that
