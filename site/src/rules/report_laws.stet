@@ -1,8 +1,8 @@
 // The brief's second rule, all the way from the map to the list of problems. `flow` is the map as
 // it's now drawn, whose words, positions and looks may have changed since the search began.
 import ./findings { Finding }
-import ./flow { Flow }
-import ./phone { Fault, Tap }
+import ./flow { Arrow, Flow, Id }
+import ./phone { Fault, Tap, outcome }
 import ./report { Report }
 import ./search {
   Search, an_exhausted_search_is_final, every_fault_is_reported_at_its_shortest, reproduces,
@@ -78,6 +78,30 @@ pub proof fn the_all_clear_is_never_false(
 
   if vouches_for(Report(search, wanted_depth), taps) {
     every_fault_is_listed_at_its_shortest(flow, search, wanted_depth, taps, fault)
+  }
+}
+
+spec fn completes_or_signs_out(arrow: Arrow) -> Bool {
+  arrow.completes.size > 0 or arrow.session == :sign_out
+}
+
+// Whether these taps can be made, and end with the arrow and then Back.
+spec fn tries_back_after(flow: Flow, taps: [Tap], id: Id) -> Bool {
+  taps.size >= 2
+    and taps[taps.size - 2] == :arrow(id)
+    and taps[taps.size - 1] == :back
+    and outcome(flow, taps) is not none
+}
+
+pub proof fn the_all_clear_waits_for_back(flow: Flow, search: Search, wanted_depth: Int, id: Id) {
+  spec checked = Report(search, wanted_depth)
+
+  require flow.skeleton() == search.flow.skeleton()
+  require flow.arrows.has(id) and completes_or_signs_out(flow.arrows[id])
+  require checked.is_all_clear()
+
+  claim any taps: List<Tap> {
+    vouches_for(checked, taps) and tries_back_after(flow, taps, id)
   }
 }
 
