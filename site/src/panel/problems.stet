@@ -3,7 +3,7 @@ import icons { Icon }
 import ../rules/findings { Finding }
 import ../rules/flow { Flow }
 import ../rules/report { Gap, Report }
-import ../rules/wording { fault_title, finding_text, screen_name }
+import ../rules/wording { arrow_text, fault_title, finding_text, screen_name }
 import ../state/checker
 import ../state/player
 import ../state/workspace
@@ -106,5 +106,6 @@ fn gap_text(flow: Flow, gap: Gap) -> Text {
     :never_completed(id) =>
       "No arrow completes “{screen_name(flow, id)}”, so it is never put to the test."
     :unreached(id) => "“{screen_name(flow, id)}” was never reached."
+    :back_untried(id) => "Back was never tried after {arrow_text(flow, id)}."
   }
 }

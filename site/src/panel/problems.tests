@@ -36,7 +36,11 @@ test "a shallow check finds less, and says what it never reached" {
   tab = open_page()
   tab.type("Depth", "5")
   expect tab.texts(css(".verdict h2")) == ["1 problem"]
-  expect tab.texts(css(".gaps li")) == ["“Money sent” was never reached."]
+  expect tab.texts(css(".gaps li")) == [
+    "“Money sent” was never reached.",
+    "Back was never tried after “Enter code” on “SMS code”.",
+    "Back was never tried after “Yes, leave” on “Sign out?”.",
+  ]
   tab.type("Depth", "1")
   expect tab.texts(css(".verdict p")) == ["Checked every sequence of up to 1 tap."]
 }

@@ -4,6 +4,7 @@ import random
 import ./findings { arrange }
 import ./flow { Arrow, Flow, Id, Launch, Move, Notification, Screen, SessionChange }
 import ./phone { Fault }
+import ./report { Gap, Report, finished_search }
 import ./search { Search }
 
 const depth = 6
@@ -141,5 +142,41 @@ test "every knock-on is listed under a problem that follows no other" (seed: u32
   for finding in listed {
     root = finding.follows else continue
     expect listed.any(other => other.fault == root and other.follows is none)
+  }
+}
+
+// Notes each screen that shows, and each arrow that's followed by Back, within `limit` taps.
+fn note_tries(flow: Flow, run: Run, limit: Int, edit shown: Set<Id>, edit tried: Set<Id>) {
+  if run.opened.last() is some(top) {
+    shown.add(top.screen)
+    for id, arrow in flow.arrows {
+      if arrow.from == top.screen and following(run, arrow).time < limit { tried.add(id) }
+    }
+  }
+
+  if run.time == limit { return }
+  for next in run.futures(flow) { note_tries(flow, next, limit, edit shown, edit tried) }
+}
+
+test "the arrows that are blind spots are those that the model never went back from" (seed: u32) {
+  flow = random_flow(seed)
+  for (wanted, max_work) in [(1, 999), (2, 999), (3, 999), (4, 999), (depth, 999), (depth, 6)] {
+    checked = Report(finished_search(flow, wanted, max_work), wanted)
+    var shown = Set<Id>(), tried = Set<Id>(), expected = List<Gap>()
+    note_tries(
+      flow,
+      Run { is_signed_in: flow.launch.is_signed_in },
+      checked.depth,
+      edit shown,
+      edit tried,
+    )
+    for id, arrow in flow.arrows {
+      if arrow.completes.is_empty() and arrow.session != :sign_out { continue }
+      if tried.has(id) or checked.coverage == :every_depth { continue }
+      expect not checked.is_all_clear()
+      if shown.has(arrow.from) { expected.push(:back_untried(id)) }
+    }
+
+    expect checked.gaps.filter(gap => gap is :back_untried(_)) == expected
   }
 }

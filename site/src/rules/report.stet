@@ -12,6 +12,7 @@ pub type Gap =
   | never_signs_out
   | never_completed(Id)
   | unreached(Id)
+  | back_untried(arrow: Id)
 
 pub data Report {
   coverage: Coverage = :unfinished,
@@ -77,12 +78,13 @@ pub fn Report.new(search: Search, wanted_depth: Int) -> Report {
 
   // No map is all clear for want of a mark on some arrow, which would leave no fault to find.
   claim if result.is_all_clear() { has_an_arrow_for_each_mark(search.flow) }
+  claim if result.is_all_clear() { leaves_room_for_back(search) }
 
   Report {
     coverage: coverage(search, wanted_depth),
     depth: search.depth,
     findings: arrange(search),
-    gaps: gaps_in_marks(search.flow) + unreached(search),
+    gaps: gaps_in_marks(search.flow) + gaps_in_search(search),
   }
 }
 
@@ -90,6 +92,15 @@ spec fn has_an_arrow_for_each_mark(flow: Flow) -> Bool {
   every id, screen in flow.screens {
     (not screen.is_private or any _, arrow in flow.arrows { arrow.session == :sign_out })
       and (not screen.is_one_time or any _, arrow in flow.arrows { arrow.completes.has(id) })
+  }
+}
+
+spec fn leaves_room_for_back(search: Search) -> Bool {
+  every _, arrow in search.flow.arrows {
+    if arrow.completes.size > 0 or arrow.session == :sign_out {
+      search.routes().get(arrow.from) is some(taps)
+        and (taps.size + 2 <= search.depth or search.is_exhausted())
+    }
   }
 }
 
@@ -141,8 +152,18 @@ fn gaps_in_marks(flow: Flow) -> List<Gap> {
   gaps
 }
 
-fn unreached(search: Search) -> List<Gap> {
-  var reached = Set<Id>()
-  for _, visit in search.visits { reached.add(visit.phone.top_screen() else continue) }
-  search.flow.screens.keys().filter(id => not reached.has(id)).map(id => Gap.unreached(id))
+fn gaps_in_search(search: Search) -> List<Gap> {
+  flow = search.flow
+  routes = search.routes()
+  unreached = flow.screens.keys().filter(id => not routes.has(id)).map(id => Gap.unreached(id))
+  if search.is_exhausted() { return unreached }
+
+  // From the screen that an arrow leaves, the arrow and then Back take two more taps.
+  untried = flow.arrows.keys().filter(id => {
+    arrow = flow.arrows[id]
+    needs_back = arrow.session == :sign_out or not arrow.completes.is_empty()
+    needs_back and routes.get(arrow.from) is some(taps) and taps.size + 2 > search.depth
+  })
+
+  unreached + untried.map(id => Gap.back_untried(id))
 }

@@ -6,9 +6,8 @@ fn checked(flow: Flow, depth: Int, max_work: Int = 10_000) -> Report {
 }
 
 test "a report says how far it looked" {
-  expect checked(bank(), 2)
-    == Report { coverage: :to_depth, depth: 2, gaps: [:unreached(confirm), :unreached(receipt)] }
-
+  gaps: List<Gap> = [:unreached(confirm), :unreached(receipt), :back_untried(sign_out_arrow)]
+  expect checked(bank(), 2) == Report { coverage: :to_depth, depth: 2, gaps }
   expect checked(bank(paying: :clear, signing_out: :clear), 20).coverage == :every_depth
 }
 

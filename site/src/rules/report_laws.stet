@@ -5,9 +5,13 @@ import ./flow { Arrow, Flow, Id }
 import ./phone { Fault, Tap, outcome }
 import ./report { Report }
 import ./search {
-  Search, an_exhausted_search_is_final, every_fault_is_reported_at_its_shortest, reproduces,
+  Search, an_exhausted_search_is_final, every_fault_is_reported_at_its_shortest, reaches,
+  reproduces,
 }
-import ./skeleton_laws { the_same_skeleton_has_the_same_faults }
+import ./skeleton_laws {
+  equal_skeletons_are_wired_alike, the_same_skeleton_has_the_same_faults,
+  the_same_taps_lead_to_the_same_phone,
+}
 
 // Whether the report says that it has checked sequences this long.
 spec fn vouches_for(checked: Report, taps: [Tap]) -> Bool {
@@ -85,12 +89,11 @@ spec fn completes_or_signs_out(arrow: Arrow) -> Bool {
   arrow.completes.size > 0 or arrow.session == :sign_out
 }
 
-// Whether these taps can be made, and end with the arrow and then Back.
-spec fn tries_back_after(flow: Flow, taps: [Tap], id: Id) -> Bool {
-  taps.size >= 2
-    and taps[taps.size - 2] == :arrow(id)
-    and taps[taps.size - 1] == :back
-    and outcome(flow, taps) is not none
+// Whether the customer can make these taps, then tap the arrow, and then press Back.
+spec fn leads_back_from(flow: Flow, route: [Tap], arrow: Id) -> Bool {
+  outcome(flow, route) is some(before)
+    and before.allows(flow, :arrow(arrow))
+    and if before.after(flow, :arrow(arrow)) returns some(now) { now.allows(flow, :back) }
 }
 
 pub proof fn the_all_clear_waits_for_back(flow: Flow, search: Search, wanted_depth: Int, id: Id) {
@@ -100,9 +103,19 @@ pub proof fn the_all_clear_waits_for_back(flow: Flow, search: Search, wanted_dep
   require flow.arrows.has(id) and completes_or_signs_out(flow.arrows[id])
   require checked.is_all_clear()
 
-  claim any taps: List<Tap> {
-    vouches_for(checked, taps) and tries_back_after(flow, taps, id)
+  claim any route: List<Tap> {
+    leads_back_from(flow, route, id)
+      and (route.size + 2 <= checked.depth or checked.coverage == :every_depth)
   }
+
+  equal_skeletons_are_wired_alike(flow, search.flow)
+  prove search.flow.arrows.has(id) and completes_or_signs_out(search.flow.arrows[id])
+  prove search.flow.arrows[id].from == flow.arrows[id].from
+  shortest = search.routes()[flow.arrows[id].from]
+  prove shortest.size + 2 <= checked.depth or checked.coverage == :every_depth
+  the_same_taps_lead_to_the_same_phone(flow, search.flow, shortest)
+  prove reaches(flow, shortest, flow.arrows[id].from)
+  prove leads_back_from(flow, shortest, id)
 }
 
 proof fn no_finding_is_hidden(search: Search, wanted_depth: Int, finding: Finding) {

@@ -1,6 +1,6 @@
 // Explores every sequence of taps, one more tap at a time. Of the sequences that leave the phone
 // looking alike, as far as the remaining taps could tell, only the first is carried on.
-import ./flow { Flow }
+import ./flow { Flow, Id }
 import ./phone { Fault, Phone, Tap, outcome }
 import ./sight { a_tap_keeps_them_alike, look_alike, trimmed }
 
@@ -143,6 +143,25 @@ pub fn Search.faults(self) -> Map<Fault, List<Tap>> {
       is_beaten = found.get(fault) is some(best) and best.size <= visit.taps.size
       if not is_beaten { found[fault] = visit.taps }
     }
+  }
+
+  found
+}
+
+// Whether the customer can make these taps, and is then looking at this screen.
+pub spec fn reaches(flow: Flow, taps: [Tap], screen: Id) -> Bool {
+  outcome(flow, taps) is some(phone) and phone.top_screen() == screen
+}
+
+// Each screen within the depth, with a shortest sequence of taps that reaches it.
+pub fn Search.routes(self) -> Map<Id, List<Tap>> {
+  claim every screen, taps in result { taps.size <= @depth and reaches(@flow, taps, screen) }
+
+  var found = Map<Id, List<Tap>>()
+  for _, visit in @visits {
+    screen = visit.phone.top_screen() else continue
+    is_beaten = found.get(screen) is some(best) and best.size <= visit.taps.size
+    if not is_beaten { found[screen] = visit.taps }
   }
 
   found

@@ -16,14 +16,14 @@ pub proof fn the_same_skeleton_has_the_same_faults(a: Flow, b: Flow, taps: [Tap]
   prove a.is_one_time(fault.screen()) == b.is_one_time(fault.screen())
 }
 
-proof fn equal_skeletons_are_wired_alike(a: Flow, b: Flow) {
+pub proof fn equal_skeletons_are_wired_alike(a: Flow, b: Flow) {
   require a.skeleton() == b.skeleton()
   claim are_wired_alike(a, b)
 
   prove are_wired_alike(a.skeleton(), b.skeleton())
 }
 
-proof fn the_same_taps_lead_to_the_same_phone(a: Flow, b: Flow, taps: [Tap]) {
+pub proof fn the_same_taps_lead_to_the_same_phone(a: Flow, b: Flow, taps: [Tap]) {
   require are_wired_alike(a, b)
   claim outcome(a, taps) == outcome(b, taps)
 

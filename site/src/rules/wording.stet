@@ -11,6 +11,12 @@ pub fn arrow_label(flow: Flow, id: Id) -> Text {
   or_if_blank(flow.arrows.get(id)?.label else "", "Untitled tap")
 }
 
+// Many arrows can share a label, so this names the screen that it leaves too.
+pub fn arrow_text(flow: Flow, id: Id) -> Text {
+  source = (flow.arrows.get(id)?.from).map(screen => " on “{screen_name(flow, screen)}”") else ""
+  "“{arrow_label(flow, id)}”{source}"
+}
+
 pub fn notification_text(flow: Flow, screen: Id) -> Text {
   or_if_blank(flow.screens.get(screen)?.notification?.text else "", screen_name(flow, screen))
 }
