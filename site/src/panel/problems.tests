@@ -1,6 +1,6 @@
 import test_tabs { css, wait }
 import ../driving { open_page, open_page_with, problems_of, stack_of }
-import ../rules/fixtures { pay_map, wait_map }
+import ../rules/fixtures { pay_map, shortcut_map, wait_map }
 
 with test_tabs
 
@@ -69,4 +69,14 @@ test "the shield waits until Back has been tried after a sign-out" {
   tab.type("Depth", "3")
   expect problems_of(tab) == ["Back shows “Home” while signed out"]
   expect tab.texts(css("#steps .action")) == ["Open the app", "Tap “Wait”", "Press Back"]
+}
+
+test "a reopened payment is counted, though its taps pass a private screen" {
+  tab = open_page_with(shortcut_map())
+  expect tab.texts(css(".verdict h2")) == ["2 problems"]
+  expect problems_of(tab)
+    == ["Back reopens “Confirm” after completion", "A notification shows “Amount” while signed out"]
+  expect tab.texts(css(".problem > .finding .length")) == ["Replay 4 taps", "Replay 1 tap"]
+  expect tab.texts(css("#steps .action"))
+    == ["Tap the notification “Send again”", "Tap “Next”", "Tap “Pay”", "Press Back"]
 }

@@ -89,6 +89,28 @@ pub fn wait_map() -> Flow {
   flow
 }
 
+// The quickest way to its payment is a notification, which also exposes Amount.
+pub fn shortcut_map() -> Flow {
+  var flow = Flow("Shortcut")
+  notification = Notification { text: "Send again" }
+  pin = flow.add_screen(Screen { name: "PIN" })
+  start = flow.add_screen(Screen { name: "Home", y: 210 })
+  amount = flow.add_screen(Screen { name: "Amount", y: 420, is_private: true, notification })
+  check = flow.add_screen(Screen { name: "Confirm", x: 280, y: 420, is_one_time: true })
+  sent = flow.add_screen(Screen { name: "Sent", x: 280, y: 210 })
+  for arrow in [
+    Arrow { from: pin, to: start, label: "Sign in", move: :replace, session: :sign_in },
+    Arrow { from: start, to: pin, label: "Sign out", move: :clear, session: :sign_out },
+    Arrow { from: start, to: amount, label: "Send" },
+    Arrow { from: amount, to: check, label: "Next", renews: [check] },
+    Arrow { from: check, to: sent, label: "Pay", completes: [check] },
+  ] {
+    flow.add_arrow(arrow)
+  }
+
+  flow
+}
+
 // A map of a real app's size: nine features of four screens each, and four notifications that
 // stack anywhere. Only the last feature's payment leaves its confirmation in the history.
 pub fn large_bank() -> Flow {
