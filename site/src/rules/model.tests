@@ -180,3 +180,15 @@ test "the arrows that are blind spots are those that the model never went back f
     expect checked.gaps.filter(gap => gap is :back_untried(_)) == expected
   }
 }
+
+test "the problems begin with every confirmation that the model reopens" (seed: u32) {
+  flow = random_flow(seed)
+  var expected = Map<Fault, Int>()
+  try_everything(flow, Run { is_signed_in: flow.launch.is_signed_in }, edit expected)
+  expected.retain((fault, _) => fault is :reopened(_))
+  problems = Report(finished_search(flow, depth, 100_000), depth).problems()
+  expect problems.size >= expected.size
+  for problem in problems[..expected.size] {
+    expect expected.get(problem.fault) == problem.taps.size
+  }
+}

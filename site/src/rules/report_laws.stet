@@ -53,6 +53,25 @@ pub proof fn every_fault_is_listed_at_its_shortest(
   }
 }
 
+pub proof fn every_reopened_confirmation_is_a_problem(
+  flow: Flow,
+  search: Search,
+  wanted_depth: Int,
+  taps: [Tap],
+  screen: Id,
+) {
+  spec checked = Report(search, wanted_depth)
+
+  require flow.skeleton() == search.flow.skeleton()
+  require vouches_for(checked, taps) and reproduces(flow, taps, :reopened(screen))
+
+  claim any problem in checked.problems() {
+    problem.fault == :reopened(screen) and problem.taps.size <= taps.size
+  }
+
+  every_fault_is_listed_at_its_shortest(flow, search, wanted_depth, taps, :reopened(screen))
+}
+
 pub proof fn all_that_is_listed_can_be_reproduced(
   flow: Flow,
   search: Search,
