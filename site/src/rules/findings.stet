@@ -4,7 +4,7 @@ import ./phone { Fault, Phone, Tap, outcome }
 import ./search { Search, every_fault_is_reported_at_its_shortest, reproduces }
 
 // One slip, such as a sign-out that keeps the history, can expose every screen behind it. So a
-// finding whose taps pass through an earlier fault names the one that it `follows`.
+// private screen whose taps pass through an earlier fault names the one that it `follows`.
 pub data Finding { key fault: Fault, taps: List<Tap>, follows: Fault? = none }
 
 // Reopened confirmations come first, since they can cost money, and then the quickest to reproduce.
@@ -18,7 +18,7 @@ pub fn arrange(search: Search) -> List<Finding> {
   }
 
   claim every finding in result {
-    (finding.follows is not none) == passes_a_fault(search.flow, finding.taps)
+    (finding.follows is not none) == is_folded(search.flow, finding.fault, finding.taps)
   }
 
   claim terminates
@@ -34,11 +34,15 @@ pub fn arrange(search: Search) -> List<Finding> {
 
   ordered = findings.sorted_by(finding => (finding.fault is :exposed(_), finding.taps.size))
   prove every fault, taps in faults {
-    passes_a_fault(search.flow, taps)
+    is_folded(search.flow, fault, taps)
       or ordered.any(other => other.fault == fault and other.follows is none)
   }
 
   ordered
+}
+
+spec fn is_folded(flow: Flow, fault: Fault, taps: [Tap]) -> Bool {
+  fault is :exposed(_) and passes_a_fault(flow, taps)
 }
 
 // Whether some fault shows before the last of the taps.
@@ -78,10 +82,11 @@ proof fn faults_on_the_way_are_found(search: Search, taps: [Tap]) {
 fn root_cause(flow: Flow, faults: Map<Fault, List<Tap>>, fault: Fault) -> Fault? {
   proved require faults.has(fault)
   proved require every _, taps in faults { are_listed_on_the_way(flow, faults, taps) }
-  claim (result is not none) == passes_a_fault(flow, faults[fault])
-  claim if result is some(root) { faults.has(root) and not passes_a_fault(flow, faults[root]) }
+  claim (result is not none) == is_folded(flow, fault, faults[fault])
+  claim if result is some(root) { faults.has(root) and not is_folded(flow, root, faults[root]) }
   decreases faults[fault].size
 
+  if fault is :reopened(_) { return none }
   earlier = try first_fault_on_the_way(flow, faults[fault])
   root_cause(flow, faults, earlier) else earlier
 }
