@@ -1,6 +1,7 @@
+import json
 import test_tabs { BrowserTab, css }
-import ../driving { open_page, problems_of, stack_of, start_from }
-import ../rules/fixtures { bank_file_with, files_with_hidden_effects }
+import ../driving { open_page, open_page_with, problems_of, stack_of, start_from }
+import ../rules/fixtures { bank_file_with, files_with_hidden_effects, pay_map, wait_map }
 
 with test_tabs
 
@@ -104,4 +105,19 @@ test "a map that the browser already kept with such an effect isn't lost" {
   tab.reload()
   expect problems_of(tab)
     == ["Back reopens “Confirm” after completion", "Back shows “Home” while signed out"]
+}
+
+test "a file with a misspelt mark is refused, and the one that was downloaded opens" {
+  tab = open_page_with(wait_map())
+  tab.click("Download")
+  saved = tab.downloads()[0].text()
+  tab.store(:unsent, "flow", json.encode(pay_map()))
+  open_text(tab, "typo.json", saved.replace(`"is_private":true`, `"isPrivate":true`))
+  expect tab.has_text(css(".toasts"), "isPrivate") and not tab.is_visible("Replace it")
+  expect tab.texts(css(".map-name")) == ["Pay"] and tab.is_disabled("Undo")
+  expect tab.stored(:unsent, "flow") == json.encode(pay_map())
+
+  open_text(tab, "Wait.json", saved)
+  tab.click("Replace it")
+  expect problems_of(tab) == ["Back shows “Home” while signed out"]
 }
