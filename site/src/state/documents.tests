@@ -2,6 +2,7 @@ import json
 import test_tabs { BrowserTab, css }
 import ../driving { open_page, open_page_with, problems_of, stack_of, start_from }
 import ../rules/fixtures { bank_file_with, files_with_hidden_effects, pay_map, wait_map }
+import ../rules/samples { Sample }
 
 with test_tabs
 
@@ -120,4 +121,33 @@ test "a file with a misspelt mark is refused, and the one that was downloaded op
   open_text(tab, "Wait.json", saved)
   tab.click("Replace it")
   expect problems_of(tab) == ["Back shows “Home” while signed out"]
+}
+
+fn add_field_names(node: json.Node, edit names: Set<Text>) {
+  max_depth 9
+
+  match node.value() {
+    :list(items) => for item in items { add_field_names(item, edit names) }
+    :object(members) => for member in members {
+      names.add(member.name)
+      add_field_names(member.value, edit names)
+    }
+    else => {}
+  }
+}
+
+test "whichever field of a file is misspelt, it's named, and nothing changes" {
+  set_time_limit(120s)
+  whole = json.encode(Sample.purchase.flow())
+  var names = Set<Text>()
+  add_field_names(json.parse(whole).root(), edit names)
+  expect names.has("is_withdrawn_when_done") and names.has("signed_in_screen")
+  tab = open_page()
+  for name in names {
+    misspelt = "{name}.ї"
+    open_text(tab, "{name}.json", whole.replace("\"{name}\":", "\"{misspelt}\":"))
+    expect tab.texts(css(".map-name")) == ["Everyday banking"]
+    expect tab.has_text(css(".toasts"), misspelt)
+    tab.click("Dismiss")
+  }
 }
