@@ -5,6 +5,7 @@ import widgets/dialog
 import widgets/toasts
 import ../map/camera
 import ../rules/flow { Flow }
+import ../rules/reading { read_file }
 import ../rules/samples { Sample }
 import ../rules/wording { flow_name }
 import ./player
@@ -21,10 +22,12 @@ pub action open_file(file: File) {
   skip if running
 
   text = (await Files.read_text(file)) else ""
-  match json.try_decode<Flow>(text) {
-    some(opened) => await open(opened)
-    none => toasts.show("“{Files.name(file)}” isn't a map from this page.", kind: :error)
-  }
+  opened = read_file(text) catch refusal { return refuse(file, refusal.reason) }
+  await open(opened)
+}
+
+fn refuse(file: File, reason: Str) {
+  toasts.show("“{Files.name(file)}” wasn't opened. {reason}", kind: :error, duration: 15s)
 }
 
 pub fn download() {

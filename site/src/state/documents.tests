@@ -72,7 +72,7 @@ test "a downloaded map opens again, and a damaged one is refused" {
   tab.click("Replace it")
   tab.add_file("cut.json", "application/json", saved.body[..200])
   tab.type(css("input[type=file]"), "cut.json")
-  expect tab.is_visible("“cut.json” isn't a map from this page.")
+  expect tab.is_visible("“cut.json” wasn't opened. It isn't a map from this page.")
   tab.add_file("whole.json", "application/json", saved.body)
   tab.type(css("input[type=file]"), "whole.json")
   expect problems_of(tab).size == 2 and tab.count(css(".screen-card")) == 11
@@ -96,7 +96,7 @@ test "a map whose counter of ids has run out can still be added to, and saved" {
 test "a file is refused if an arrow has an effect that the editor can't show" {
   tab = open_page()
   open_text(tab, "odd.json", files_with_hidden_effects()[each(0..5)])
-  expect tab.is_visible("“odd.json” isn't a map from this page.")
+  expect tab.is_visible("“odd.json” wasn't opened. It isn't a map from this page.")
   expect tab.texts(css(".map-name")) == ["Everyday banking"]
 }
 
