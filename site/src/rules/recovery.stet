@@ -3,7 +3,8 @@
 import json { Json }
 import ./flow { Arrow, Flow, Id, Launch, Screen }
 
-data Unchecked is Json {
+// A Flow without its claims.
+pub data Unchecked is Json {
   name: Text,
   screens: Map<Id, Screen>,
   arrows: Map<Id, Arrow>,

@@ -8,8 +8,10 @@ pub fn screen_name(flow: Flow, id: Id) -> Text {
 }
 
 pub fn arrow_label(flow: Flow, id: Id) -> Text {
-  or_if_blank(flow.arrows.get(id)?.label else "", "Untitled tap")
+  label_text(flow.arrows.get(id)?.label else "")
 }
+
+pub fn label_text(label: Str) -> Text { or_if_blank(label, "Untitled tap") }
 
 // Many arrows can share a label, so this names the screen that it leaves too.
 pub fn arrow_text(flow: Flow, id: Id) -> Text {

@@ -21,7 +21,7 @@ pub action open_sample(sample: Sample) {
 pub action open_file(file: File) {
   skip if running
 
-  text = (await Files.read_text(file)) else ""
+  text = (await Files.read_text(file)) else return refuse(file, "It can't be read as UTF-8 text.")
   opened = read_file(text) catch refusal { return refuse(file, refusal.reason) }
   await open(opened)
 }

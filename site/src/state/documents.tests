@@ -1,7 +1,7 @@
 import json
 import test_tabs { BrowserTab, css }
 import ../driving { open_page, open_page_with, problems_of, stack_of, start_from }
-import ../rules/fixtures { bank_file_with, files_with_hidden_effects, pay_map, wait_map }
+import ../rules/fixtures { bank, bank_file_with, files_with_hidden_effects, pay_map, wait_map }
 import ../rules/samples { Sample }
 
 with test_tabs
@@ -72,7 +72,7 @@ test "a downloaded map opens again, and a damaged one is refused" {
   tab.click("Replace it")
   tab.add_file("cut.json", "application/json", saved.body[..200])
   tab.type(css("input[type=file]"), "cut.json")
-  expect tab.is_visible("“cut.json” wasn't opened. It isn't a map from this page.")
+  expect tab.is_visible("“cut.json” wasn't opened. It isn't JSON, or it's damaged or cut short.")
   tab.add_file("whole.json", "application/json", saved.body)
   tab.type(css("input[type=file]"), "whole.json")
   expect problems_of(tab).size == 2 and tab.count(css(".screen-card")) == 11
@@ -95,8 +95,12 @@ test "a map whose counter of ids has run out can still be added to, and saved" {
 
 test "a file is refused if an arrow has an effect that the editor can't show" {
   tab = open_page()
-  open_text(tab, "odd.json", files_with_hidden_effects()[each(0..5)])
-  expect tab.is_visible("“odd.json” wasn't opened. It isn't a map from this page.")
+  stray = "completes or starts anew something that isn't a one-time screen"
+  both = "both completes a screen and starts it anew"
+  slips = ["“Pay” {stray}", "“Send” {stray}", "“Pay” {stray}", "“Send” {stray}", "“Pay” {both}"]
+  which = each(0..5)
+  open_text(tab, "odd.json", files_with_hidden_effects()[which])
+  expect tab.is_visible("“odd.json” wasn't opened. The arrow {slips[which]}.")
   expect tab.texts(css(".map-name")) == ["Everyday banking"]
 }
 
@@ -150,4 +154,80 @@ test "whichever field of a file is misspelt, it's named, and nothing changes" {
     expect tab.has_text(css(".toasts"), misspelt)
     tab.click("Dismiss")
   }
+}
+
+// These go through the page, which has a JSON parser of its own.
+test "each kind of damage is refused with its own reason, and changes nothing" {
+  set_time_limit(120s)
+  tab = open_page_with(pay_map())
+  cases: List<(Text, Text)> = [
+    ("", "It's empty."),
+    ("name,screens", "It isn't JSON, or it's damaged or cut short."),
+    ("[1, 2]", "It doesn't hold a map."),
+    (`{}`, "It is missing the field “name”."),
+    (bank_file_with(`"label":"Pay",`, ""), "An arrow is missing the field “label”."),
+    (
+      bank_file_with(`"next_id"`, `"notes":null,"next_id"`),
+      "It has a field that this page doesn't know: “notes”.",
+    ),
+    (
+      bank_file_with(`"is_private":true`, `"is_private":true,"is_private":false`),
+      "A screen has the field “is_private” twice.",
+    ),
+    (bank_file_with(`[6,{`, `[5,{`), "Two arrows have the same id."),
+    (
+      bank_file_with(`"is_private":true`, `"is_private":"yes"`),
+      "A screen has a wrong value: “is_private” must be true or false.",
+    ),
+    (
+      bank_file_with(`"sign_out"`, `"signOut"`),
+      "An arrow has a wrong value: “session” must be keep, sign_in or sign_out.",
+    ),
+    (
+      bank_file_with(`"to":4`, `"to":99`),
+      "The arrow “Pay” leads to a screen that isn't on the map.",
+    ),
+    (
+      bank_file_with(`"from":3`, `"from":99`),
+      "The arrow “Pay” leaves a screen that isn't on the map.",
+    ),
+    (
+      bank_file_with(`"screen":1`, `"screen":99`),
+      "The app opens at a screen that isn't on the map.",
+    ),
+    (
+      bank_file_with(`"next_id":10`, `"next_id":9`),
+      "Its “next_id” must be higher than every screen's and arrow's id.",
+    ),
+  ]
+  for i, (text, reason) in cases {
+    open_text(tab, "{i}.json", text)
+    expect tab.is_visible("“{i}.json” wasn't opened. {reason}")
+    tab.click("Dismiss")
+  }
+
+  tab.add_file("wide.json", "application/json", [0xff, 0xfe, '{', 0])
+  tab.type(css("input[type=file]"), "wide.json")
+  expect tab.is_visible("“wide.json” wasn't opened. It can't be read as UTF-8 text.")
+  expect tab.texts(css(".map-name")) == ["Pay"] and tab.is_disabled("Undo")
+  expect tab.stored(:unsent, "flow") == json.encode(pay_map())
+}
+
+test "a file that another tool has rewritten opens as the same map" {
+  tab = open_page()
+  rewritten = bank_file_with(`"x":0`, `"x":0.0,"notification":null`).replace("[]", "null")
+  open_text(tab, "tidy.json", "\u{feff}{json.pretty(rewritten)}\r\n")
+  expect tab.stored(:unsent, "flow") == json.encode(bank())
+}
+
+test "a kept map with a stray field and half an emoji is shown, and its download opens" {
+  tab = open_page()
+  tab.store(:unsent, "flow", bank_file_with(`"Login"`, `"Login \ud83d","notes":""`))
+  tab.reload()
+  tab.click("Download")
+  saved = tab.downloads()[0].text()
+  start_from(tab, "Blank map")
+  tab.click("Replace it")
+  open_text(tab, "Bank.json", saved)
+  expect tab.texts(css(".map-name")) == ["Bank"] and problems_of(tab).size == 2
 }
