@@ -1,5 +1,7 @@
+import json
 import test_tabs { css }
-import ../driving { alarms, open_page, problems_of, stack_of, tap_through }
+import ../driving { alarms, open_page, open_page_with, problems_of, stack_of, tap_through }
+import ../rules/fixtures { pay_map, wait_map }
 
 with test_tabs
 
@@ -134,4 +136,34 @@ test "a second payment is a problem only until an arrow starts it anew" {
     tab.type("Effect on “Confirm transfer”", effect)
     expect problems_of(tab).has(again) == is_problem
   }
+}
+
+test "switching off One-time says how many arrows lost an effect, and one Undo mends them" {
+  tab = open_page_with(pay_map())
+  tab.click("Screen Sent")
+  for _ in 0..2 { tab.click("One-time confirmation") }
+  expect not tab.has_text(css("body"), "lost an effect")
+
+  tab.click("Screen Confirm")
+  tab.click("One-time confirmation")
+  expect tab.is_visible("2 arrows lost an effect. Undo brings them back.")
+  expect tab.texts(css(".arrow-label small")) == []
+  tab.click("Undo")
+  expect tab.is_checked("One-time confirmation")
+  expect tab.texts(css(".arrow-label small")) == ["starts anew", "completes"]
+
+  tab.click("Arrow Send")
+  tab.type("Effect on “Confirm”", "No change")
+  tab.click("Screen Confirm")
+  tab.click("One-time confirmation")
+  expect tab.is_visible("1 arrow lost an effect. Undo brings it back.")
+}
+
+test "no loss is announced if another tab's map stops the switch" {
+  tab = open_page_with(pay_map())
+  tab.click("Screen Confirm")
+  tab.store(:unsent, "flow", json.encode(wait_map()), is_heard: false)
+  tab.click("One-time confirmation")
+  expect tab.has_text(css(".toasts"), "that wasn't done")
+  expect not tab.has_text(css(".toasts"), "lost an effect")
 }

@@ -1,3 +1,4 @@
+import widgets/toasts
 import ../rules/flow { Id, Look, Move, Notification, Screen }
 import ../state/selection
 import ../state/workspace { change_notification, change_screen }
@@ -36,7 +37,7 @@ pub view ScreenEditor(id: Id, screen: Screen) {
     label="One-time confirmation"
     hint="It must never show again once an arrow completes it."
     is_on={screen.is_one_time}
-    on.flip={change_screen(id, it => it.is_one_time = value)}
+    on.flip={set_one_time(id, value)}
   />
   <Switch
     label="Opened by a notification"
@@ -57,6 +58,18 @@ pub view ScreenEditor(id: Id, screen: Screen) {
     </select>
   </label>
   <NewArrow from={id}/>
+}
+
+fn set_one_time(id: Id, is_on: Bool) {
+  affected = workspace.flow.arrows.count((_, it) => it.completes.has(id) or it.renews.has(id))
+  is_made = workspace.change(flow => flow.change_screen(id, it => it.is_one_time = is_on))
+  if is_on or not is_made or affected == 0 { return }
+  them = if affected == 1 { "it" } else { "them" }
+  toasts.show(
+    "{affected.with_noun("arrow", "arrows")} lost an effect. Undo brings {them} back.",
+    kind: :warning,
+    duration: 10s,
+  )
 }
 
 view NotificationEditor(id: Id, notification: Notification, is_one_time: Bool) {
