@@ -46,6 +46,8 @@ view Verdict() {
         {@count.with_noun("problem", "problems")}
       } else if checker.report.is_finished() {
         "No problems found"
+      } else if checker.report.coverage == :too_many_states {
+        "Check stopped short"
       } else {
         "No problems so far"
       }

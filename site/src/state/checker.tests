@@ -50,3 +50,20 @@ test "an edit in the middle of a search leaves none of the old map's problems" {
   expect problems_of(tab) == ["Back shows “Home” while signed out"]
   expect not tab.has_text(css(".verdict"), "Still exploring")
 }
+
+test "a check that stops short with no problem doesn't seem to be still running" {
+  set_time_limit(120s)
+  var flow = large_bank()
+  for id, arrow in large_bank().arrows {
+    if arrow.label == "Pay" { flow.change_arrow(id, it => it.move = :clear) }
+  }
+
+  tab = open_page()
+  tab.type("Depth", "24")
+  tab.store(:unsent, "flow", json.encode(flow))
+  expect tab.texts(css(".verdict h2")) == ["No problems so far"]
+  wait(60s)
+  expect tab.texts(css(".verdict h2")) == ["Check stopped short"]
+  expect tab.has_text(css(".verdict"), "Checked only up to")
+    and not tab.is_visible(css(".all-clear"))
+}
