@@ -4,7 +4,7 @@ import widgets/toasts
 import ../rules/findings { Finding }
 import ../rules/flow { Flow }
 import ../rules/repairs { Repair, apply, suggest }
-import ../rules/wording { arrow_label, bug_report }
+import ../rules/wording { arrow_text, bug_report }
 import ../state/player
 import ../state/workspace
 
@@ -40,8 +40,8 @@ action copy_steps(finding: Finding) {
 
 fn repair_text(flow: Flow, repair: Repair) -> Text {
   match repair {
-    :clear_history(id) => "Make “{arrow_label(flow, id)}” clear the history"
-    :renew(id, _) => "If it's a new one, have “{arrow_label(flow, id)}” start it anew"
+    :clear_history(id) => "Make {arrow_text(flow, id)} clear the history"
+    :renew(id, _) => "If it's a new one, have {arrow_text(flow, id)} start it anew"
     :need_sign_in(_) => "Make the notification need a sign-in"
     :withdraw(_) => "Withdraw the notification once completed"
   }

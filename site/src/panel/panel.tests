@@ -130,7 +130,7 @@ test "a change of session alone is checked again" {
 test "a second payment is a problem only until an arrow starts it anew" {
   tab = open_page()
   again = "“Continue” reopens “Confirm transfer” after completion"
-  tab.click("Make “Enter code” clear the history")
+  tab.click("Make “Enter code” on “SMS code” clear the history")
   for (effect, is_problem) in [("No change", true), ("Starts it anew", false)] {
     tab.click("Arrow Send money")
     tab.type("Effect on “Confirm transfer”", effect)

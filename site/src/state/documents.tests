@@ -6,7 +6,7 @@ import ../rules/samples { Sample }
 
 with test_tabs
 
-const repair = "Make “Enter code” clear the history"
+const repair = "Make “Enter code” on “SMS code” clear the history"
 
 fn open_text(tab: BrowserTab, name: Str, text: Str) {
   tab.add_file(name, "application/json", text)
