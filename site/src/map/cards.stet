@@ -52,7 +52,7 @@ pub view Card(id: Id, screen: Screen, at: Point) {
       <svg class="sketch" viewBox="0 0 80 60" aria-hidden="true">
         <path d={sketch(screen.look)}/>
       </svg>
-      <span class="name">{@name}</span>
+      <span class="name"><span>{@name}</span></span>
     </button>
     <span
       class="handle"

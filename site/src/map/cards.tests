@@ -1,6 +1,7 @@
 import test_tabs { BoundingBox, BrowserTab, css }
 import ../driving { open_page_with }
 import ../rules/fixtures { pay_map }
+import ../rules/flow { Launch }
 
 with test_tabs
 
@@ -9,6 +10,30 @@ test "a long Ukrainian name keeps clear of the ⊕" {
   tab.click("Screen Confirm")
   tab.type("Name", "Комуналка: підтвердження")
   expect not part(tab, ".name").overlaps(part(tab, ".handle"))
+}
+
+test "a name of any length shows whole on its card, with nothing over it" {
+  set_time_limit(120s)
+  var flow = pay_map()
+  flow.set_launch(Launch { screen: 2 })  // So Confirm has a badge at each corner.
+  tab = open_page_with(flow)
+  tab.click("Screen Confirm")
+  for words in ["Код ", "Комуналка: підтвердження ", "ЩЖШЮЩЖШЮЩ"] {
+    for times in [1, 2, 3, 6] {
+      tab.type("Name", words.repeat(times))
+      (letters, name) = (part(tab, ".name span"), part(tab, ".name"))
+      expect is_inside(letters, name) and is_inside(name, part(tab, ".face"))
+      for other in [".handle", ".step-number", ".marks", ".alarm", ".sketch"] {
+        expect not letters.overlaps(part(tab, other))
+      }
+    }
+  }
+}
+
+// A font's own box can be a pixel taller than its line.
+fn is_inside(inner: BoundingBox, outer: BoundingBox) -> Bool {
+  outer.x <= inner.x <= outer.x + outer.width - inner.width
+    and outer.y - 1.0 <= inner.y <= outer.y + outer.height - inner.height + 1.0
 }
 
 // A part of the card that's picked.
