@@ -78,15 +78,17 @@
 .arrow.return.at-fault { --move: var(--destructive) }
 .arrow.return .line { stroke-width: 3; stroke-dasharray: 1 7; stroke-linecap: round }
 
-.screen-card { position: absolute; translate: -50% -50% }
+.screen-card { position: absolute; display: grid; translate: -50% -50% }
 
+/* A long name takes its room from the sketch, and only then makes the card taller. The padding
+   under it is for the ⊕ and the step's number. */
 .screen-card .face {
   display: grid;
-  grid-template: 76px 1fr / minmax(0, 1fr);
-  gap: 0;
+  grid-template: minmax(8px, 1fr) auto / minmax(0, 1fr);
+  gap: 6px;
   width: 100%;
   height: 100%;
-  padding: 7px 7px 3px;
+  padding: 7px 7px 19px;
   border: 1.5px solid light-dark(#c9d2e3, #384155);
   border-radius: 14px;
   background: var(--card);
@@ -109,6 +111,7 @@
 .screen-card .step-number { position: absolute; bottom: -6px; left: -6px }
 
 .screen-card .sketch {
+  contain: size;
   width: 100%;
   height: 100%;
   border-radius: 8px;
@@ -121,9 +124,7 @@
 }
 
 .screen-card .name {
-  align-self: center;
-  max-height: 2.3em;
-  overflow: hidden;
+  margin-inline: -5px;
   font-size: 14px;
   font-weight: 600;
   line-height: 1.15;
@@ -131,6 +132,8 @@
   white-space: normal;
   overflow-wrap: anywhere;
 }
+
+.screen-card .name.long { font-size: 12px }
 
 .handle {
   position: absolute;

@@ -37,7 +37,7 @@ pub view Card(id: Id, screen: Screen, at: Point) {
     style.left="{at.x}px"
     style.top="{at.y}px"
     style.width="{card_width}px"
-    style.height="{card_height}px"
+    style.min-height="{card_height}px"
   >
     <button
       class="plain face"
@@ -52,7 +52,7 @@ pub view Card(id: Id, screen: Screen, at: Point) {
       <svg class="sketch" viewBox="0 0 80 60" aria-hidden="true">
         <path d={sketch(screen.look)}/>
       </svg>
-      <span class="name"><span>{@name}</span></span>
+      <span class="name" class.long={is_long(@name)}><span>{@name}</span></span>
     </button>
     <span
       class="handle"
@@ -70,6 +70,11 @@ pub view Card(id: Id, screen: Screen, at: Point) {
       <span class="step-number">"{step}"</span>
     }
   </div>
+}
+
+// Smaller letters keep a word such as "підтвердження" on one line.
+fn is_long(name: Str) -> Bool {
+  name.char_count() > 30 or name.split(' ').list().any(word => word.char_count() > 10)
 }
 
 view Marks(screen: Screen, is_first: Bool) {
