@@ -40,10 +40,11 @@ The brief leaves some things open, and they're decided like this.
 - A map gets no green shield while it has a blind spot, such as private screens with no arrow that signs out.
 - An arrow that completes a confirmation or signs out is a blind spot, unless some sequence within the checked depth taps it and then presses Back. That's left out if the screen that it leaves is listed as never reached, or if the check covers taps of any length.
 - Problems are reported only within the chosen depth, and the shield says nothing of longer sequences. A map can have it though a second Back, or a longer way to the same arrow, would show a problem beyond that depth.
-- The depth goes up to 24 taps. A map that branches too much is checked to fewer, and the page says how many. One of 38 screens with four notifications gets to 12, and one of 242 with twenty gets to 6. The page can stall for up to about a second at a time while they do.
+- The depth goes up to 24 taps. A map that branches too much is checked to fewer, and the page says how many, under "Check stopped short" if it found no problem. One of 38 screens with four notifications gets to 12, and one of 242 with twenty gets to 6. The page can stall for up to about a second at a time while they do.
 - An arrow can complete a one-time screen or start it anew, but not both, and can do neither to anything else. A file that says otherwise is refused. If the browser already holds such a map, it keeps just the effects that the editor showed.
 - Switching off "One-time" doesn't ask first. If arrows lose an effect by it, the page says how many, and that Undo brings them back.
 - A file that has a field the page doesn't know, at any level, is refused, and the message names the field. In the map that the browser keeps, such a field is ignored.
+- A screen's name shows whole on its card. One of over six lines makes the card taller, which can cover the ends of its arrows.
 
 ## What's proved
 
@@ -63,24 +64,26 @@ These hold for every map, given that the code returns, and doesn't panic or run 
 
 **From the map to the list of problems**
 
-- Every sequence that's listed can be tapped, and ends at its fault. If any sequence within the depth that was reached ends at a fault, that fault is listed, in as few taps or fewer, as a problem or folded under one. When the check says "of any length", that holds with no limit on depth. A map with a fault within the chosen depth never gets the green shield. (`report_laws.stet`, resting on `search.stet` and `sight.stet`)
+- Every sequence that's listed can be tapped, and ends at its fault. If any sequence within the depth that was reached ends at a fault, that fault is listed, in as few taps or fewer, as a problem or folded under one. A reopened confirmation is always a problem of its own. When the check says "of any length", that holds with no limit on depth. A map with a fault within the chosen depth never gets the green shield. (`report_laws.stet`, resting on `search.stet` and `sight.stet`)
 - Nor does a map get the shield if it has a private screen and no arrow signs out, or a confirmation that no arrow completes. (`report.stet`)
-- A finding is folded exactly when its taps pass through an earlier fault. (`findings.stet`)
+- If a map gets the shield, then each arrow that completes a confirmation or signs out can be tapped, and Back pressed after it, within the depth that was checked, or at some length if the check covers any. (`report_laws.stet`)
+- A finding is folded exactly when it's a private screen whose taps pass through an earlier fault. (`findings.stet`)
 - Two maps with the same skeleton, which is what the page watches to check again, have the same faults by the same taps. So the list stays true after an edit that starts no search. (`skeleton_laws.stet`)
 - A search keeps its map, and comes to an end. It settles for fewer taps only when the next would take too much work, and the depth that it has checked never goes down. (`report.stet`)
 
-**The map** (`flow.stet`, `recovery.stet`)
+**The map** (`flow.stet`, `reading.stet`, `recovery.stet`)
 
 - No arrow leads to or from a screen that isn't on the map, completes or renews anything but a one-time screen on it, or does both to one. That holds after any edit, and for any file that opens. Every other arrow is accepted.
 - Adding a screen or an arrow never panics or overwrites another, wherever a file has put the counter of ids.
 - Changing or deleting a screen leaves the other screens as they were, and removes no arrow but a deleted screen's own. Deleting an arrow leaves the screens and the other arrows as they were.
-- A map's JSON reads back as the same map.
+- A map's JSON reads back as the same map, from a file or from the browser.
+- A file is accepted only as the map that its text means, with no field skipped.
 
 ## What's only tested
 
 The proofs stop at `rules/`. That the page hands the search the current map and depth, starts it again after an edit, and draws the report that comes back is only tested. The search is proved to end as `finished_search`, which is the page's loop without its pauses. The page's own loop takes the same proved steps, and is tested. No proof says how long a search takes, or how deep it gets on a map that branches a lot.
 
-Also only tested are the order of the problems, which one a knock-on is folded under, the other blind spots, that a sound map does get the shield, the wording, what else the edits do, mending a kept map, saving, undo, and all that the page draws and handles. No test kills a browser, so one checks only that the map is saved in the area that outlasts that. The phone and the search are also compared with a separate brute-force model on random maps.
+Also only tested are the order of the problems, which one a knock-on is folded under, just which arrows are listed as blind spots, the other blind spots, that a sound map does get the shield, the wording, the reason that a file is refused and that nothing then changes, what else the edits do, mending a kept map, saving, undo, and all that the page draws and handles. No test kills a browser, so one checks only that the map is saved in the area that outlasts that. The phone, the search and the arrows that Back never followed are also compared with a separate brute-force model on random maps.
 
 Two things are checked at run time. A map is checked against its rules as it's read from a file or the browser. A suggested repair is checked, each time, to stop the reported taps. It may leave another route, which the next check shows.
 
