@@ -128,12 +128,10 @@ pub proof fn the_all_clear_waits_for_back(flow: Flow, search: Search, wanted_dep
   }
 
   equal_skeletons_are_wired_alike(flow, search.flow)
-  prove search.flow.arrows.has(id) and completes_or_signs_out(search.flow.arrows[id])
-  prove search.flow.arrows[id].from == flow.arrows[id].from
   shortest = search.routes()[flow.arrows[id].from]
-  prove shortest.size + 2 <= checked.depth or checked.coverage == :every_depth
   the_same_taps_lead_to_the_same_phone(flow, search.flow, shortest)
-  prove reaches(flow, shortest, flow.arrows[id].from)
+
+  // The search's own way to the arrow's screen is such a route.
   prove leads_back_from(flow, shortest, id)
 }
 
@@ -142,7 +140,6 @@ proof fn no_finding_is_hidden(search: Search, wanted_depth: Int, finding: Findin
   claim is_listed(Report(search, wanted_depth), finding)
 
   checked = Report(search, wanted_depth)
-  prove finding.follows is not none or checked.problems().has(finding)
   prove every problem in checked.findings {
     if problem.follows is none and finding.follows == problem.fault {
       checked.problems().has(problem) and checked.knock_ons(problem).has(finding)
