@@ -15,7 +15,12 @@ pub fn read_file(text: Str) -> Flow {
   }
 
   // `decode_strict` would also refuse 280.0, or null for an empty list, which lose no mark.
-  json.decode_known<Flow>(text, :known, accepts_quoted_numbers: false, accepts_null_as_empty: true) catch stop {
+  json.decode_known<Flow>(
+    text,
+    :known,
+    accepts_quoted_numbers: false,
+    accepts_null_as_empty: true,
+  ) catch stop {
     fail Refusal { reason: explain(text, stop) }
   }
 }
@@ -26,10 +31,14 @@ fn explain(text: Str, stop: json.Stop) -> Text {
   // A screen's or an arrow's field has a path such as screens[2][1].is_private.
   (entry, inner) = error.path.cut_text("][1].")
   field = inner else entry
-  owner = if inner is none { "It" } else if entry.starts_with("screens") { "A screen" } else { "An arrow" }
+  item = if entry.starts_with("screens") { "A screen" } else { "An arrow" }
+  owner = if inner is none { "It" } else { item }
 
   if text.is_blank() { return "It's empty." }
-  if stop.unknown { return "{owner} has a field that this page doesn't know: “{field}”." }
+  if stop.unknown {
+    return "{owner} has a field that this page doesn't know: “{field}”."
+  }
+
   match error.cause {
     :not_json => "It isn't JSON, or it's damaged or cut short."
     :too_large | :too_deep => "It's too large to read."

@@ -7,9 +7,7 @@ pub fn screen_name(flow: Flow, id: Id) -> Text {
   or_if_blank(flow.screens.get(id)?.name else "", "Untitled screen")
 }
 
-pub fn arrow_label(flow: Flow, id: Id) -> Text {
-  label_text(flow.arrows.get(id)?.label else "")
-}
+pub fn arrow_label(flow: Flow, id: Id) -> Text { label_text(flow.arrows.get(id)?.label else "") }
 
 pub fn label_text(label: Str) -> Text { or_if_blank(label, "Untitled tap") }
 
