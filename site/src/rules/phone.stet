@@ -84,11 +84,21 @@ pub fn Phone.taps(self, flow: Flow) -> List<Tap> {
   claim every tap: Tap { result.has(tap) == @allows(flow, tap) }
 
   top = @top_screen()
-  arrows = flow.arrows.keys().filter(id => flow.arrows.get(id)?.from == top)
-  notified = flow.screens.keys().filter(id => flow.screens.get(id)?.notification is not none)
+  arrows = flow.arrows.filter((_, arrow) => arrow.from == top).keys()
+  notified = flow.screens.filter((_, screen) => screen.notification is not none).keys()
   var taps: List<Tap> = [:open_app, :back]
   taps.append(arrows.map(id => Tap.arrow(id)))
   taps.append(notified.map(id => Tap.notification(id)))
+
+  // No tap that's allowed has been left out.
+  prove every id: Id {
+    not @allows(flow, :arrow(id)) or (arrows.has(id) and taps.has(:arrow(id)))
+  }
+
+  prove every id: Id {
+    not @allows(flow, :notification(id)) or (notified.has(id) and taps.has(:notification(id)))
+  }
+
   taps.filter(tap => @allows(flow, tap))
 }
 
