@@ -26,6 +26,9 @@ The browser keeps one map, which its tabs share. **Download** and **Open** move 
 3. There's no green shield until Back has been tried after every arrow that completes a confirmation or signs out.
 4. Every confirmation that can be reopened within the checked depth is counted as a problem, with a shortest sequence of taps.
 5. A file opens with every mark that it holds, or is refused with a reason and changes nothing.
+6. Return and Unwind remove only entries above the nearest entry of their screen, which is its topmost, and keep the rest in order. With no such entry, they act as Replace and Stack.
+7. Every problem within the checked depth is reported with a shortest sequence of taps, however far down the stack an arrow reaches.
+8. No edit or file leaves an arrow unwinding to a screen that isn't on the map.
 
 The brief leaves some things open, and they're decided like this.
 
@@ -35,6 +38,10 @@ The brief leaves some things open, and they're decided like this.
 - The customer begins signed out, unless the map says otherwise, and that counts as having signed out. Signing in again makes old private entries acceptable, since there's only one customer.
 - A confirmation stays completed until an arrow *starts it anew*, so a forward arrow or a notification can revisit it too. Its old entries in the stack stay completed even then.
 - The tap that completes a confirmation may land on that screen, as it would on a receipt. Paying from it again is what's reported.
+- A Return uncovers the old entry of its target, which is judged as if Back had uncovered it. So a completed confirmation is reopened, even if that very tap completes it or starts it anew. An Unwind goes back to the screen that it names, and stacks its target there as a new entry. A notification can do neither.
+- The replay and the copied steps name the screen that a Return or an Unwind didn't find in the history.
+- An arrow that's made an Unwind names the screen that it leaves at first, so it acts as a Stack until another is chosen. If the screen that it names is deleted, it becomes a Stack, and the page says how many did.
+- The first repair for a reopened confirmation makes the arrow that completed it unwind to the screen left by the last arrow to start it anew before that. If several of the taps completed it, that's the last of them, as it is for clearing the history.
 - A notification can be tapped at any moment, and any number of times, unless it's withdrawn.
 - Each screen is reported once for each kind of fault, so another route to it shows only once the shortest is mended. Reopened confirmations are listed first, and are never folded. A private screen whose taps pass through an earlier fault is folded under that.
 - A map gets no green shield while it has a blind spot, such as private screens with no arrow that signs out.
@@ -44,6 +51,7 @@ The brief leaves some things open, and they're decided like this.
 - An arrow can complete a one-time screen or start it anew, but not both, and can do neither to anything else. A file that says otherwise is refused. If the browser already holds such a map, it keeps just the effects that the editor showed.
 - Switching off "One-time" doesn't ask first. If arrows lose an effect by it, the page says how many, and that Undo brings them back.
 - A file that has a field the page doesn't know, at any level, is refused, and the message names the field. In the map that the browser keeps, such a field is ignored.
+- In a file, an Unwind has `"move": "unwind"` and a screen's id in `unwinds_to`. A file is refused if that's missing or isn't on the map, if another kind of arrow has it, or if a notification returns or unwinds.
 - A screen's name shows whole on its card. One of over six lines makes the card taller, which can cover the ends of its arrows.
 
 ## What's proved
