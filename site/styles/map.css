@@ -74,9 +74,9 @@
 
 .arrow.walked .glow { stroke: light-dark(#ffd53d99, #ffd53d40) }
 .arrow.loose { --move: var(--primary) }
-.arrow.return { --move: var(--primary-text); pointer-events: none }
-.arrow.return.at-fault { --move: var(--destructive) }
-.arrow.return .line { stroke-width: 3; stroke-dasharray: 1 7; stroke-linecap: round }
+.arrow.back { --move: var(--primary-text); pointer-events: none }
+.arrow.back.at-fault { --move: var(--destructive) }
+.arrow.back .line { stroke-width: 3; stroke-dasharray: 1 7; stroke-linecap: round }
 
 .screen-card { position: absolute; display: grid; translate: -50% -50% }
 

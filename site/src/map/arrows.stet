@@ -7,14 +7,14 @@ import ../state/workspace
 import ../symbols { MoveIcon }
 import ./camera
 import ./geometry { Curve, Link, Point, reaching, route }
-import ./trail { last_number, returns_in }
+import ./trail { back_presses, last_number }
 
-// The designer's arrows are routed first, so that they stay put as a replay adds its returns.
+// The designer's arrows are routed first, so that they stay put as a replay adds its Backs.
 pub view Arrows(centers: Map<Id, Point>) {
   live ids = workspace.flow.arrows.keys()
   live forward = workspace.flow.arrows.map((_, arrow) => Link { from: arrow.from, to: arrow.to })
-  live returns = returns_in(workspace.flow, player.steps_taken)
-  live curves = route(centers, @forward + @returns.map(back => back.link))
+  live backs = back_presses(workspace.flow, player.steps_taken)
+  live curves = route(centers, @forward + @backs.map(back => back.link))
 
   for i, id in @ids key id {
     arrow = workspace.flow.arrows.get(id) else continue
@@ -25,9 +25,9 @@ pub view Arrows(centers: Map<Id, Point>) {
       <Label id={id} arrow={arrow} curve={curve} number={number}/>
     </div>
   }
-  for i, back in @returns key back.number {
+  for i, back in @backs key back.number {
     curve = @curves.get(@ids.size + i) else continue
-    <div class="arrow return" class.at-fault={back.is_at_fault}>
+    <div class="arrow back" class.at-fault={back.is_at_fault}>
       <Line curve={curve}/>
       <span class="arrow-label" style.left="{curve.middle().x}px" style.top="{curve.middle().y}px">
         <span class="step-number">"{back.number}"</span>"Back"

@@ -29,7 +29,7 @@ test "the map numbers the replay's taps, and draws its Back" {
   expect tab.texts(css(".showing.at-fault .name")) == ["Confirm transfer"]
 
   // It runs from the left of Money sent, at (560, 420), to the right of Confirm transfer.
-  expect tab.attribute(css(".return.at-fault .line"), "d") == "M499 466 Q420 525 341 584"
+  expect tab.attribute(css(".back.at-fault .line"), "d") == "M499 466 Q420 525 341 584"
   tab.click("Previous tap")
-  expect tab.count(css(".return .line")) == 0 and tab.texts(css(".showing .name")) == ["Money sent"]
+  expect tab.count(css(".back .line")) == 0 and tab.texts(css(".showing .name")) == ["Money sent"]
 }

@@ -5,23 +5,23 @@ import ../rules/phone { Tap }
 import ./geometry { Link }
 
 // An arrow that nobody drew: a press of Back, from the screen that it removed to the one beneath.
-pub data Return { link: Link, number: Int, is_at_fault: Bool }
+pub data BackPress { link: Link, number: Int, is_at_fault: Bool }
 
-// Where the same return was made several times, only the latest is kept.
-pub fn returns_in(flow: Flow, steps: [Step]) -> List<Return> {
-  var returns = Map<Link, Return>()
+// Where Back went the same way several times, only the latest is kept.
+pub fn back_presses(flow: Flow, steps: [Step]) -> List<BackPress> {
+  var presses = Map<Link, BackPress>()
   for i, step in steps {
     if step.tap != :back { continue }
     (some(from), some(to)) = (step.before.top_screen(), step.after.top_screen()) else continue
     link = Link { from, to }
-    returns[link] = Return {
+    presses[link] = BackPress {
       link,
       number: i + 1,
       is_at_fault: not step.after.faults(flow).is_empty(),
     }
   }
 
-  returns.values()
+  presses.values()
 }
 
 pub fn last_number(steps: [Step], tap: Tap) -> Int? {
