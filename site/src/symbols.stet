@@ -3,17 +3,19 @@ import icons { Icon }
 import ./rules/flow { Move }
 
 pub table move_title(move: Move) -> Str {
-  :stack   => "Stack"
-  :replace => "Replace"
-  :dialog  => "Dialog"
-  :clear   => "Clear history"
+  :stack     => "Stack"
+  :replace   => "Replace"
+  :dialog    => "Dialog"
+  :clear     => "Clear history"
+  :return_to => "Return"
 }
 
 pub table move_hint(move: Move) -> Str {
-  :stack   => "Back returns to the screen it came from."
-  :replace => "Takes the place of the top entry only."
-  :dialog  => "Opens over the screen. Back closes it."
-  :clear   => "Empties the stack. Back leaves the app."
+  :stack     => "Back returns to the screen it came from."
+  :replace   => "Takes the place of the top entry only."
+  :dialog    => "Opens over the screen. Back closes it."
+  :clear     => "Empties the stack. Back leaves the app."
+  :return_to => "Goes back to the target's nearest entry. With none, it replaces."
 }
 
 pub view MoveIcon(move: Move) {
@@ -22,5 +24,6 @@ pub view MoveIcon(move: Move) {
     :replace => <Icon name={icons.replace}/>
     :dialog => <Icon name={icons.message_square}/>
     :clear => <Icon name={icons.eraser}/>
+    :return_to => <Icon name={icons.corner_up_left}/>
   }
 }

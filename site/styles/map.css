@@ -63,6 +63,7 @@
 .arrow.move-replace .line { stroke-dasharray: 7 4 }
 .arrow.move-dialog .line { stroke-dasharray: 2 3 }
 .arrow.move-clear .line { stroke-width: 3 }
+.arrow.move-return_to .line { stroke-dasharray: 12 3 2 3 }
 
 .arrow .glow {
   fill: none;

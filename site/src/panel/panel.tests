@@ -1,7 +1,7 @@
 import json
 import test_tabs { css }
 import ../driving { alarms, open_page, open_page_with, problems_of, stack_of, tap_through }
-import ../rules/fixtures { pay_map, wait_map }
+import ../rules/fixtures { fee_map, pay_map, wait_map }
 
 with test_tabs
 
@@ -166,4 +166,27 @@ test "no loss is announced if another tab's map stops the switch" {
   tab.click("One-time confirmation")
   expect tab.has_text(css(".toasts"), "that wasn't done")
   expect not tab.has_text(css(".toasts"), "lost an effect")
+}
+
+test "a dialog that closes by a Return is sound, unless closing it completes the payment" {
+  tab = open_page_with(fee_map())
+  expect tab.is_visible(css(".all-clear"))
+  tap_through(tab, ["Open the app", "Send", "About", "Close"])
+  expect stack_of(tab) == ["Confirm", "Home"]
+  tab.click("Arrow Close")
+  expect tab.is_checked("Return")
+  tab.click("Replace")
+  expect stack_of(tab) == ["Confirm", "Confirm", "Home"]
+  tab.click("Return")
+  tab.type("Effect on “Confirm”", "Completes it")
+  expect problems_of(tab) == ["“Close” reopens “Confirm” after completion"]
+  tab.click(css(".finding"))
+  expect tab.texts(css("#steps .action"))
+    == ["Open the app", "Tap “Send”", "Tap “About”", "Tap “Close”"]
+}
+
+test "a notification keeps its four kinds" {
+  tab = open_page()
+  tab.click("Screen Income")
+  expect tab.texts(css(".nested option")) == ["Stack", "Replace", "Dialog", "Clear history"]
 }

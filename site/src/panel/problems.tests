@@ -1,6 +1,6 @@
 import test_tabs { css, wait }
 import ../driving { open_page, open_page_with, problems_of, stack_of }
-import ../rules/fixtures { pay_map, shortcut_map, wait_map }
+import ../rules/fixtures { chat_map, pay_map, shortcut_map, wait_map }
 
 with test_tabs
 
@@ -79,4 +79,19 @@ test "a reopened payment is counted, though its taps pass a private screen" {
   expect tab.texts(css(".problem > .finding .length")) == ["Replay 4 taps", "Replay 1 tap"]
   expect tab.texts(css("#steps .action"))
     == ["Tap the notification “Send again”", "Tap “Next”", "Tap “Pay”", "Press Back"]
+}
+
+test "a private screen is found under a Return, whichever way to it was drawn first" {
+  tab = open_page_with(chat_map(is_balance_first: each(false, true)))
+  tab.type("Depth", "7")
+  expect problems_of(tab) == [] and not tab.is_visible(css(".all-clear"))
+  expect tab.texts(css(".gaps li")) == ["Back was never tried after “End” on “Chat”."]
+
+  tab.type("Depth", "8")
+  expect problems_of(tab) == ["Back shows “Balance” while signed out"]
+  tab.click(css(".finding"))
+  expect tab.texts(css("#steps .action")) == [
+    "Open the app", "Tap “Balance”", "Tap “Help”", "Tap “Topics”", "Tap “Article”", "Tap “Chat”",
+    "Tap “End”", "Press Back",
+  ]
 }

@@ -1,5 +1,5 @@
 import widgets/toasts
-import ../rules/flow { Id, Look, Move, Notification, Screen }
+import ../rules/flow { Id, Look, Notification, Opening, Screen }
 import ../state/selection
 import ../state/workspace { change_notification, change_screen }
 import ../symbols { move_title }
@@ -88,7 +88,9 @@ view NotificationEditor(id: Id, notification: Notification, is_one_time: Bool) {
     <label>
       "Opens as"
       <select value={notification.move} on.change={change_notification(id, it => it.move = value)}>
-        for move in Move.all { <option value={move.name}>{move_title(move)}</option> }
+        for opening in Opening.all {
+          <option value={opening.name}>{move_title(opening.as_move)}</option>
+        }
       </select>
     </label>
     <Switch

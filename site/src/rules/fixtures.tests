@@ -111,6 +111,51 @@ pub fn shortcut_map() -> Flow {
   flow
 }
 
+// "Close" returns from the dialog Fee to the confirmation beneath it.
+pub fn fee_map() -> Flow {
+  var flow = Flow("Fee")
+  start = flow.add_screen(Screen { name: "Home" })
+  check = flow.add_screen(Screen { name: "Confirm", x: 280, is_one_time: true })
+  fee = flow.add_screen(Screen { name: "Fee", x: 280, y: 250 })
+  sent = flow.add_screen(Screen { name: "Sent", x: 560 })
+  for arrow in [
+    Arrow { from: start, to: check, label: "Send", renews: [check] },
+    Arrow { from: check, to: fee, label: "About", move: :dialog },
+    Arrow { from: fee, to: check, label: "Close", move: :return_to },
+    Arrow { from: check, to: sent, label: "Pay", move: :replace, completes: [check] },
+  ] {
+    flow.add_arrow(arrow)
+  }
+
+  flow.set_launch(Launch { screen: start, is_signed_in: true })
+  flow
+}
+
+// There are two ways to Help, and "End" returns to it from three screens further on. So which way
+// the customer came lies deeper in the stack than the taps that are left could reach by Back alone.
+pub fn chat_map(is_balance_first: Bool) -> Flow {
+  var flow = Flow("Chat")
+  start = flow.add_screen(Screen { name: "Start" })
+  offers = flow.add_screen(Screen { name: "Offers", x: 280 })
+  balance = flow.add_screen(Screen { name: "Balance", y: 210, is_private: true })
+  help = flow.add_screen(Screen { name: "Help", x: 280, y: 210 })
+  topics = flow.add_screen(Screen { name: "Topics", x: 560, y: 210 })
+  article = flow.add_screen(Screen { name: "Article", x: 560, y: 420 })
+  chat = flow.add_screen(Screen { name: "Chat", x: 280, y: 420 })
+  for to in if is_balance_first { [balance, offers] } else { [offers, balance] } {
+    flow.add_arrow(Arrow { from: start, to, label: flow.screens[to].name, move: :replace })
+    flow.add_arrow(Arrow { from: to, to: help, label: "Help" })
+  }
+
+  for (from, to) in [(help, topics), (topics, article), (article, chat)] {
+    flow.add_arrow(Arrow { from, to, label: flow.screens[to].name })
+  }
+
+  flow.add_arrow(Arrow { from: chat, to: help, label: "End", move: :return_to, session: :sign_out })
+  flow.set_launch(Launch { screen: start, is_signed_in: true })
+  flow
+}
+
 // A map of a real app's size: nine features of four screens each, and four notifications that
 // stack anywhere. Only the last feature's payment leaves its confirmation in the history.
 pub fn large_bank() -> Flow {

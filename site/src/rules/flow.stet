@@ -8,7 +8,17 @@ pub const max_coordinate = 100_000
 pub type Coordinate = Int where -max_coordinate <= it <= max_coordinate
 
 // What going forward does to the history.
-pub type Move = stack | replace | dialog | clear
+pub type Move = stack | replace | dialog | clear | return_to
+
+Move is Json { return_to as "return" }
+
+// The moves that a notification can make.
+pub table Opening | as_move: Move {
+  stack           | :stack
+  replace         | :replace
+  dialog          | :dialog
+  clear           | :clear
+}
 
 pub type SessionChange = keep | sign_in | sign_out
 
@@ -17,7 +27,7 @@ pub type Look = plain | passcode | balance | list | form | summary | success | c
 
 pub data Notification {
   text: Text,
-  move: Move = :stack,
+  move: Opening = :stack,
   // While the customer is signed out, it opens the app afresh in place of its own screen.
   needs_sign_in: Bool = false,
   // It can't be tapped while its screen, a one-time confirmation, stands completed.
@@ -45,6 +55,11 @@ pub data Arrow {
   completes: List<Id> = [],
   // The ones that it begins anew, as "New transfer" does, so that they may be opened again.
   renews: List<Id> = [],
+}
+
+// The screen whose nearest entry this arrow goes back to, if it's a kind that does.
+pub fn Arrow.sought(self) -> Id? {
+  if @move == :return_to { @to } else { none }
 }
 
 // What the app's icon opens, and whether the customer is signed in before their first tap.

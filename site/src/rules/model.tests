@@ -2,7 +2,7 @@
 // nothing, and keeps a log of when things happened where the real phone keeps marks.
 import random
 import ./findings { arrange }
-import ./flow { Arrow, Flow, Id, Launch, Move, Notification, Screen, SessionChange }
+import ./flow { Arrow, Flow, Id, Launch, Move, Notification, Opening, Screen, SessionChange }
 import ./phone { Fault }
 import ./report { Gap, Report, finished_search }
 import ./search { Search }
@@ -47,8 +47,20 @@ fn opening(take run: Run, screen: Id, move: Move) -> Run {
   run
 }
 
+fn Run.holds(self, screen: Id) -> Bool { @opened.any(entry => entry.screen == screen) }
+
+fn popped_to(take run: Run, screen: Id) -> Run {
+  while run.opened.last()?.screen != screen { _ = run.opened.pop() }
+  run
+}
+
 fn following(run: Run, arrow: Arrow) -> Run {
-  var next = opening(run, arrow.to, arrow.move)
+  var next = match arrow.move {
+    :return_to if run.holds(arrow.to) => Run { ..popped_to(run, arrow.to), time: run.time + 1 }
+    :return_to => opening(run, arrow.to, :replace)
+    else => opening(run, arrow.to, arrow.move)
+  }
+
   if arrow.session != :keep { next.is_signed_in = arrow.session == :sign_in }
   for screen in arrow.completes { next.completions.push(Event { screen, time: next.time }) }
   for screen in arrow.renews { next.renewals.push(Event { screen, time: next.time }) }
@@ -71,7 +83,7 @@ fn Run.futures(self, flow: Flow) -> List<Run> {
     push = screen.notification else continue
     if push.is_withdrawn_when_done and @was_done(id, @time, @time + 1) { continue }
     if @is_signed_in or not push.needs_sign_in {
-      futures.push(opening(self, id, push.move))
+      futures.push(opening(self, id, push.move.as_move))
     } else if first is some(start) {
       futures.push(opening(self, start, :clear))
     }
@@ -91,7 +103,7 @@ fn random_flow(seed: u32) -> Flow {
   for _ in 0..4 {
     push = Notification {
       text: "",
-      move: Move.all[dice.below(4)],
+      move: Opening.all[dice.below(4)],
       needs_sign_in: dice.below(2) == 0,
       is_withdrawn_when_done: dice.below(2) == 0,
     }
@@ -105,13 +117,16 @@ fn random_flow(seed: u32) -> Flow {
   }
 
   confirmations = flow.screens.keys().filter(id => flow.is_one_time(id))
+
+  // A third of the maps have only the four kinds that never reach down the stack.
+  moves = if dice.below(3) == 0 { Move.all[..4] } else { Move.all[..] }
   for _ in 0..7 {
     completes = confirmations.filter(_ => dice.below(4) == 0)
     added = flow.add_arrow(Arrow {
       from: 1 + dice.below(4),
       to: 1 + dice.below(4),
       label: "",
-      move: Move.all[dice.below(4)],
+      move: moves[dice.below(moves.size)],
       session: SessionChange.all[dice.below(3)],
       completes,
       renews: confirmations.filter(id => not completes.has(id) and dice.below(3) == 0),

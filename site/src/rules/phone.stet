@@ -136,7 +136,7 @@ fn Phone.landing(self, flow: Flow, screen: Id) -> (Id, Move)? {
     return (try @first_screen(flow), Move.clear)
   }
 
-  (screen, notification.move)
+  (screen, notification.move.as_move)
 }
 
 // The screen is shown before anything is completed, since a receipt that's opened by the very tap
@@ -155,13 +155,21 @@ fn Phone.along(self, arrow: Arrow) -> Phone {
   }
 
   completed = leaving.completed + arrow.completes.filter(id => not leaving.completed.has(id))
-  Phone { ..leaving.showing(arrow.to, arrow.move), completed: completed.sorted() }
+  Phone { ..leaving.moved_by(arrow), completed: completed.sorted() }
 }
 
+fn Phone.moved_by(self, arrow: Arrow) -> Phone {
+  sought = arrow.sought() else return @showing(arrow.to, arrow.move)
+  kept = down_to(@stack, sought)
+  if kept.is_empty() { return @showing(arrow.to, arrow.move) }
+  Phone { ..copy self, stack: kept }
+}
+
+// Opens a new entry, which a Return does only if it finds no old one.
 fn Phone.showing(self, screen: Id, move: Move) -> Phone {
   var stack = match move {
     :stack | :dialog => spend(@stack, @completed)
-    :replace => spend(below_top(@stack), @completed)
+    :replace | :return_to => spend(below_top(@stack), @completed)
     :clear => []
   }
 
@@ -170,6 +178,12 @@ fn Phone.showing(self, screen: Id, move: Move) -> Phone {
 }
 
 fn below_top(stack: [Entry]) -> [Entry] { stack[..max(stack.size - 1, 0)] }
+
+// The stack without the entries above this screen's nearest entry. It's empty if there's none.
+fn down_to(stack: [Entry], screen: Id) -> [Entry] {
+  nearest = stack.find_last_where(entry => entry.screen == screen) else return stack[..0]
+  stack[..nearest + 1]
+}
 
 fn spend(stack: [Entry], screens: [Id]) -> List<Entry> {
   stack.map(entry => Entry { ..entry, is_spent: entry.is_spent or screens.has(entry.screen) })

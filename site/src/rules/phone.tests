@@ -2,7 +2,7 @@ import ./fixtures {
   bank, confirm, home, login, notifying, pay, pay_arrow, receipt, send, send_again, sign_in,
   sign_out,
 }
-import ./flow { Launch, Notification, Screen }
+import ./flow { Arrow, Launch, Notification, Screen }
 
 fn screens_after(flow: Flow, taps: [Tap]) -> List<Id>? {
   replay(flow, taps).map(phone => phone.stack.map(entry => entry.screen))
@@ -79,4 +79,48 @@ test "the session outlasts closing the app, and picks the screen that it opens a
   flow.set_launch(Launch { screen: login, signed_in_screen: home })
   expect screens_after(flow, [:open_app]) == [login]
   expect screens_after(flow, [:open_app, sign_in, :back, :open_app]) == [home]
+}
+
+const list = 2
+const item = 3
+
+// The stack after one more arrow from the top of Home, List, Item, List, Item.
+fn after_browsing(last: Arrow, opens_list_as: Move = :stack) -> List<Entry> {
+  var flow = Flow("Shop"), taps: List<Tap> = [:open_app]
+  for name in ["Home", "List", "Item", "Cart"] { flow.add_screen(Screen { name }) }
+  browse = flow.add_arrow(Arrow { from: 1, to: list, label: "Browse" })
+  open = flow.add_arrow(Arrow { from: list, to: item, label: "Open" })
+  similar = flow.add_arrow(Arrow { from: item, to: list, label: "Similar", move: opens_list_as })
+  for id in [browse, open, similar, open, flow.add_arrow(last)] {
+    taps.push(:arrow(id else panic("each arrow fits the map")))
+  }
+
+  replay(flow, taps)?.stack else panic("each tap can be made")
+}
+
+test "a Return goes back to the nearest entry of its target, or else replaces" {
+  cases: List<(Id, List<Id>)> = [
+    (list, [1, list, item, list]),
+    (item, [1, list, item, list, item]),
+    (1, [1]),
+    (4, [1, list, item, list, 4]),
+  ]
+  for (to, expected) in cases {
+    stack = after_browsing(Arrow { from: item, to, label: "", move: :return_to })
+    expect stack.map(entry => entry.screen) == expected
+  }
+}
+
+test "a dialog that a Return uncovers is still a dialog" {
+  close = Arrow { from: item, to: list, label: "", move: :return_to }
+  expect after_browsing(close, opens_list_as: :dialog).last()
+    == Entry { screen: list, is_dialog: true }
+}
+
+test "a Return reopens a completed confirmation, even as it completes it or starts it anew" {
+  var flow = bank()
+  flow.change_arrow(8, it => it.move = :return_to)
+  expect faults_after(flow, [:open_app, sign_in, send, pay, send_again]) == [:reopened(confirm)]
+  flow.change_arrow(pay_arrow, it => (it.to, it.move) = (confirm, Move.return_to))
+  expect faults_after(flow, [:open_app, sign_in, send, pay]) == [:reopened(confirm)]
 }

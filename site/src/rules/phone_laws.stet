@@ -30,7 +30,7 @@ pub proof fn an_arrow_does_what_it_says(flow: Flow, before: Phone, id: Id, now: 
   claim now.stack.last()?.is_dialog == (arrow.move == :dialog)
   claim now.stack.size == match arrow.move {
     :stack | :dialog => before.stack.size + 1
-    :replace => before.stack.size
+    :replace | :return_to => before.stack.size
     :clear => 1
   }
 
@@ -53,7 +53,7 @@ spec fn front_door(flow: Flow, is_signed_in: Bool) -> Id? {
 spec fn lands(before: Phone, now: Phone, screen: Id?, move: Move) -> Bool {
   height = match move {
     :stack | :dialog => before.stack.size + 1
-    :replace => max(before.stack.size, 1)
+    :replace | :return_to => max(before.stack.size, 1)
     :clear => 1
   }
 
@@ -92,7 +92,7 @@ pub proof fn a_notification_can_be_tapped_until_withdrawn(
     if is_diverted {
       lands(before, now, first, :clear)
     } else {
-      lands(before, now, id, notification.move)
+      lands(before, now, id, notification.move.as_move)
     }
   }
 }

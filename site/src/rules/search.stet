@@ -107,7 +107,8 @@ fn expand(flow: Flow, horizon: Size, edit visits: Visits, visit: Visit) {
 
     next = visit.phone.after(flow, tap) else panic("the phone allows this tap")
     spec reached = next
-    filed = trimmed(next, horizon - visit.taps.size)
+    reaches_down = flow.arrows.any((_, arrow) => arrow.sought() is not none)
+    filed = if reaches_down { copy next } else { trimmed(next, horizon - visit.taps.size) }
     if not visits.has(filed) {
       visits[filed] = Visit { phone: next, taps: visit.taps + [tap] }
     }

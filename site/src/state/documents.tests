@@ -231,3 +231,25 @@ test "a kept map with a stray field and half an emoji is shown, and its download
   open_text(tab, "Bank.json", saved)
   expect tab.texts(css(".map-name")) == ["Bank"] and problems_of(tab).size == 2
 }
+
+// As the page wrote it before there were Returns and Unwinds.
+const older_file = """
+  \{"name":"Old","screens":[[1,\{"name":"Home","x":0,"y":0,"look":"plain","is_private":true,
+  "is_one_time":false,"notification":\{"text":"Hi","move":"dialog","needs_sign_in":false,
+  "is_withdrawn_when_done":false}}]],"arrows":[[2,\{"from":1,"to":1,"label":"Out","move":"clear",
+  "session":"sign_out","completes":[],"renews":[]}]],"launch":\{"screen":1,"is_signed_in":true},
+  "next_id":3}
+  """
+
+test "an older file or kept map opens, and is downloaded as it was" {
+  tab = open_page()
+  if each(true, false) {
+    open_text(tab, "Old.json", older_file)
+  } else {
+    tab.store(:unsent, "flow", older_file)
+    tab.reload()
+  }
+
+  tab.click("Download")
+  expect tab.downloads()[0].text() == older_file.replace("\n", "")
+}
