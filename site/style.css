@@ -21,6 +21,7 @@
 .move-dialog { --move: light-dark(#7d45cf, #bd9af7) }
 .move-clear { --move: light-dark(#a35c00, #f2b24c) }
 .move-return_to { --move: light-dark(#1f7a3a, #6fd18c) }
+.move-unwind { --move: light-dark(#b0267f, #f08fcb) }
 
 /* Toasts keep to the left, clear of the phone and its taps. */
 .toasts { --toasts-inset: auto auto 1rem 1rem }

@@ -12,6 +12,14 @@ test "the help explains Back, and lists the keys" {
   expect not tab.is_visible(css(".help"))
 }
 
+test "the legend and the help have all six kinds of arrow" {
+  tab = open_page()
+  kinds: List<Text> = ["Stack", "Replace", "Dialog", "Clear history", "Return", "Unwind"]
+  expect tab.texts(css(".legend [class*=move-]")) == kinds
+  tab.click("Help")
+  expect tab.texts(css(".help .pair b")) == kinds
+}
+
 test "the page fits a phone, and a problem brings its replay into view" {
   tab = open_page()
   tab.resize(360, 740)

@@ -19,6 +19,10 @@ pub view Help(on.close) {
         </p>
       }
     </div>
+    <p>
+      "A screen's nearest entry is its topmost one in the stack. Return and Unwind remove every "
+      "entry above it. Return then shows that old entry, and is judged as if Back had uncovered it."
+    </p>
     <h3>"What counts as a problem"</h3>
     <p>
       <b>"A private screen while signed out. "</b>

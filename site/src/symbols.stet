@@ -8,6 +8,7 @@ pub table move_title(move: Move) -> Str {
   :dialog    => "Dialog"
   :clear     => "Clear history"
   :return_to => "Return"
+  :unwind    => "Unwind"
 }
 
 pub table move_hint(move: Move) -> Str {
@@ -16,6 +17,7 @@ pub table move_hint(move: Move) -> Str {
   :dialog    => "Opens over the screen. Back closes it."
   :clear     => "Empties the stack. Back leaves the app."
   :return_to => "Goes back to the target's nearest entry. With none, it replaces."
+  :unwind    => "Goes back to a screen that you name, then stacks. With none, it only stacks."
 }
 
 pub view MoveIcon(move: Move) {
@@ -25,5 +27,6 @@ pub view MoveIcon(move: Move) {
     :dialog => <Icon name={icons.message_square}/>
     :clear => <Icon name={icons.eraser}/>
     :return_to => <Icon name={icons.corner_up_left}/>
+    :unwind => <Icon name={icons.rewind}/>
   }
 }

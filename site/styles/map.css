@@ -64,6 +64,7 @@
 .arrow.move-dialog .line { stroke-dasharray: 2 3 }
 .arrow.move-clear .line { stroke-width: 3 }
 .arrow.move-return_to .line { stroke-dasharray: 12 3 2 3 }
+.arrow.move-unwind .line { stroke-width: 5; stroke-dasharray: 1.5 3 }
 
 .arrow .glow {
   fill: none;
@@ -200,6 +201,13 @@
 
 .arrow-label svg { width: 13px; height: 13px }
 .arrow-label small { color: var(--muted-foreground); font-size: 11.5px; font-weight: 400 }
+
+.arrow-label .unwinding {
+  max-width: 140px;
+  color: inherit;
+  white-space: normal;
+  overflow-wrap: anywhere;
+}
 
 #map [aria-pressed="true"] { outline: 3px solid var(--primary); outline-offset: 1px }
 

@@ -1,6 +1,6 @@
 // The map's arrows. Each has a line under the cards, and a label over them.
 import ../rules/flow { Arrow, Id }
-import ../rules/wording { arrow_label }
+import ../rules/wording { arrow_label, screen_name }
 import ../state/player
 import ../state/selection { Item }
 import ../state/workspace
@@ -67,6 +67,9 @@ view Label(id: Id, arrow: Arrow, curve: Curve, number: Int?) {
   >
     if number is some(step) { <span class="step-number">"{step}"</span> }
     <span class="words"><MoveIcon move={arrow.move}/><span>{@label}</span></span>
+    if arrow.unwinds_to is some(screen) {
+      <small class="unwinding">"unwinds to {screen_name(workspace.flow, screen)}"</small>
+    }
     if not @notes.is_empty() { <small>{@notes.join(", ")}</small> }
   </button>
 }

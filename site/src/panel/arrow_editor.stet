@@ -46,7 +46,7 @@ pub view ArrowEditor(id: Id, arrow: Arrow) {
           name="move"
           aria-label={move_title(move)}
           checked={arrow.move == move}
-          on.change={change_arrow(id, it => it.move = move)}
+          on.change={change_arrow(id, it => it.set_move(move))}
         />
         <span>
           <b><MoveIcon move={move}/>{move_title(move)}</b><small>{move_hint(move)}</small>
@@ -54,6 +54,13 @@ pub view ArrowEditor(id: Id, arrow: Arrow) {
       </label>
     }
   </div>
+  if arrow.move == :unwind {
+    <ScreenSelect
+      label="Unwinds to"
+      chosen={arrow.unwinds_to}
+      on.choose={change_arrow(id, it => it.unwinds_to = value)}
+    />
+  }
   <label>
     "Session"
     <select value={arrow.session} on.change={change_arrow(id, it => it.session = value)}>

@@ -1,7 +1,7 @@
 import json
 import test_tabs { css }
 import ../driving { alarms, open_page, open_page_with, problems_of, stack_of, tap_through }
-import ../rules/fixtures { fee_map, pay_map, wait_map }
+import ../rules/fixtures { bill_map, fee_map, pay_map, wait_map }
 
 with test_tabs
 
@@ -189,4 +189,19 @@ test "a notification keeps its four kinds" {
   tab = open_page()
   tab.click("Screen Income")
   expect tab.texts(css(".nested option")) == ["Stack", "Replace", "Dialog", "Clear history"]
+}
+
+test "an Unwind's screen is on its label, and changing it checks the map again" {
+  tab = open_page_with(bill_map())
+  tab.click("Arrow Pay")
+  expect tab.is_checked("Unwind") and tab.texts(css(".unwinding")) == ["unwinds to Home"]
+  tab.click("Stack")
+  expect not tab.is_visible("Unwinds to") and tab.count(css(".unwinding")) == 0
+  tab.click("Unwind")
+  expect tab.texts(css(".unwinding")) == ["unwinds to Confirm"]
+  expect problems_of(tab) == ["Back reopens “Confirm” after completion"]
+  tab.click("Edit")
+  tab.type("Unwinds to", "Amount")
+  expect tab.texts(css(".unwinding")) == ["unwinds to Amount"]
+  expect problems_of(tab) == [] and tab.is_visible(css(".all-clear"))
 }

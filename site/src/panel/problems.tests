@@ -1,6 +1,6 @@
 import test_tabs { css, wait }
 import ../driving { open_page, open_page_with, problems_of, stack_of }
-import ../rules/fixtures { chat_map, pay_map, shortcut_map, wait_map }
+import ../rules/fixtures { bill_map, bill_with_reminder, chat_map, pay_map, shortcut_map, wait_map }
 
 with test_tabs
 
@@ -94,4 +94,22 @@ test "a private screen is found under a Return, whichever way to it was drawn fi
     "Open the app", "Tap “Balance”", "Tap “Help”", "Tap “Topics”", "Tap “Article”", "Tap “Chat”",
     "Tap “End”", "Press Back",
   ]
+}
+
+test "a payment that unwinds gets the shield, once Back has been tried after it" {
+  tab = open_page_with(bill_map())
+  tab.type("Depth", "4")
+  expect problems_of(tab) == [] and not tab.is_visible(css(".all-clear"))
+  expect tab.texts(css(".gaps li")) == ["Back was never tried after “Pay” on “Confirm”."]
+  for depth in ["5", "12"] {
+    tab.type("Depth", depth)
+    expect tab.is_visible(css(".all-clear"))
+  }
+}
+
+test "a notification that skips Home leaves an Unwind nothing to remove" {
+  tab = open_page_with(bill_with_reminder())
+  expect problems_of(tab) == ["Back reopens “Confirm” after completion"]
+  expect tab.texts(css("#steps .action"))
+    == ["Tap the notification “Bill due”", "Tap “Next”", "Tap “Pay”", "Press Back"]
 }

@@ -131,6 +131,31 @@ pub fn fee_map() -> Flow {
   flow
 }
 
+// "Pay" unwinds to Home. The screens are 1 to 4, and the arrows are 5 to 7.
+pub fn bill_map() -> Flow {
+  var flow = Flow("Bill")
+  start = flow.add_screen(Screen { name: "Home" })
+  amount = flow.add_screen(Screen { name: "Amount", y: 210 })
+  check = flow.add_screen(Screen { name: "Confirm", x: 280, y: 210, is_one_time: true })
+  sent = flow.add_screen(Screen { name: "Sent", x: 560, y: 210 })
+  flow.add_arrow(Arrow { from: start, to: amount, label: "Send" })
+  flow.add_arrow(Arrow { from: amount, to: check, label: "Next", renews: [check] })
+  flow.add_arrow(Arrow {
+    from: check,
+    to: sent,
+    label: "Pay",
+    move: :unwind,
+    unwinds_to: start,
+    completes: [check],
+  })
+
+  flow.set_launch(Launch { screen: start, is_signed_in: true })
+  flow
+}
+
+// Its notification skips Home.
+pub fn bill_with_reminder() -> Flow { notifying(bill_map(), 2, Notification { text: "Bill due" }) }
+
 // There are two ways to Help, and "End" returns to it from three screens further on. So which way
 // the customer came lies deeper in the stack than the taps that are left could reach by Back alone.
 pub fn chat_map(is_balance_first: Bool) -> Flow {

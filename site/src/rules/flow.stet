@@ -8,7 +8,7 @@ pub const max_coordinate = 100_000
 pub type Coordinate = Int where -max_coordinate <= it <= max_coordinate
 
 // What going forward does to the history.
-pub type Move = stack | replace | dialog | clear | return_to
+pub type Move = stack | replace | dialog | clear | return_to | unwind
 
 Move is Json { return_to as "return" }
 
@@ -50,6 +50,8 @@ pub data Arrow {
   to: Id,
   label: Text,
   move: Move = :stack,
+  // The screen that an Unwind goes back to, before it stacks its target.
+  unwinds_to: Id? = none,
   session: SessionChange = :keep,
   // The one-time confirmations that this tap finishes, as "Pay" does.
   completes: List<Id> = [],
@@ -59,7 +61,13 @@ pub data Arrow {
 
 // The screen whose nearest entry this arrow goes back to, if it's a kind that does.
 pub fn Arrow.sought(self) -> Id? {
-  if @move == :return_to { @to } else { none }
+  if @move == :return_to { @to } else { @unwinds_to }
+}
+
+// A new Unwind names the screen that it leaves, and so acts as a Stack until that's changed.
+pub fn Arrow.set_move(edit self, move: Move) {
+  @move = move
+  @unwinds_to = if move == :unwind { @unwinds_to else @from } else { none }
 }
 
 // What the app's icon opens, and whether the customer is signed in before their first tap.
@@ -75,6 +83,8 @@ pub type Flow {
   // Nothing points at a screen that isn't on the map.
   claim every _, arrow in @arrows { @screens.has(arrow.from) and @screens.has(arrow.to) }
   claim is_among(@launch.screen, @screens) and is_among(@launch.signed_in_screen, @screens)
+  // Every Unwind names a screen that's on the map, and no other arrow names any.
+  claim every _, arrow in @arrows { unwinds_among(arrow, @screens) }
   // An arrow has at most one effect on each confirmation, and none on any other id.
   claim every _, arrow in @arrows {
     (every id in arrow.completes { is_confirmation(id, @screens) })
@@ -88,6 +98,13 @@ pub type Flow {
 pub Flow is Json
 
 fn is_among(choice: Id?, screens: Map<Id, Screen>) -> Bool { screens.has(choice else return true) }
+
+fn unwinds_among(arrow: Arrow, screens: Map<Id, Screen>) -> Bool {
+  match arrow.unwinds_to {
+    some(id) => arrow.move == :unwind and screens.has(id)
+    none => arrow.move != :unwind
+  }
+}
 
 fn is_confirmation(id: Id, screens: Map<Id, Screen>) -> Bool {
   claim result == (screens.has(id) and screens[id].is_one_time)
@@ -191,7 +208,7 @@ pub fn Flow.change_notification(edit self, id: Id, make_change: fn(edit Notifica
   @change_screen(id, screen => if edit screen.notification is some(it) { make_change(edit it) })
 }
 
-// The arrows to and from the screen go with it.
+// The arrows to and from the screen go with it. Any other that unwinds to it becomes a Stack.
 pub fn Flow.remove_screen(edit self, id: Id) {
   claim not @screens.has(id)
   claim every other, kept in old @screens { other == id or @screens.get(other) == kept }
@@ -201,6 +218,10 @@ pub fn Flow.remove_screen(edit self, id: Id) {
 
   @forget_confirmation(id)
   @arrows.retain((_, arrow) => arrow.from != id and arrow.to != id)
+  for _, edit arrow in @arrows {
+    if arrow.unwinds_to == id { arrow.set_move(:stack) }
+  }
+
   if @launch.screen == id { @launch.screen = none }
   if @launch.signed_in_screen == id { @launch.signed_in_screen = none }
   @screens.retain((other, _) => other != id)
@@ -277,6 +298,7 @@ pub fn Flow.remove_arrow(edit self, id: Id) {
 fn Flow.fits(self, arrow: Arrow) -> Bool {
   @screens.has(arrow.from)
     and @screens.has(arrow.to)
+    and unwinds_among(arrow, @screens)
     and arrow.completes.all(id => @is_one_time(id))
     and arrow.renews.all(id => @is_one_time(id) and not arrow.completes.has(id))
 }

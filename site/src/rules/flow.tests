@@ -58,6 +58,20 @@ test "an arrow can only complete or renew a confirmation, and not both" {
   }
 }
 
+test "an Unwind has to name a screen on the map, and no other arrow may" {
+  var flow = triangle()
+  plain = Arrow { from: 1, to: 3, label: "Odd" }
+  for odd in [
+    Arrow { ..plain, move: :unwind },
+    Arrow { ..plain, move: :unwind, unwinds_to: 9 },
+    Arrow { ..plain, move: :return_to, unwinds_to: 1 },
+  ] {
+    expect flow.add_arrow(odd) is none
+    flow.set_arrow(4, odd)
+    expect flow == triangle()
+  }
+}
+
 test "a flow reads back from JSON, unless an arrow leads nowhere" {
   text = json.encode(triangle())
   expect json.try_decode<Flow>(text) == triangle()

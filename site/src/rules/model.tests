@@ -58,6 +58,9 @@ fn following(run: Run, arrow: Arrow) -> Run {
   var next = match arrow.move {
     :return_to if run.holds(arrow.to) => Run { ..popped_to(run, arrow.to), time: run.time + 1 }
     :return_to => opening(run, arrow.to, :replace)
+    :unwind if arrow.unwinds_to is some(screen) and run.holds(screen) =>
+      opening(popped_to(run, screen), arrow.to, :stack)
+    :unwind => opening(run, arrow.to, :stack)
     else => opening(run, arrow.to, arrow.move)
   }
 
@@ -122,11 +125,13 @@ fn random_flow(seed: u32) -> Flow {
   moves = if dice.below(3) == 0 { Move.all[..4] } else { Move.all[..] }
   for _ in 0..7 {
     completes = confirmations.filter(_ => dice.below(4) == 0)
+    move = moves[dice.below(moves.size)]
     added = flow.add_arrow(Arrow {
       from: 1 + dice.below(4),
       to: 1 + dice.below(4),
       label: "",
-      move: moves[dice.below(moves.size)],
+      move,
+      unwinds_to: if move == :unwind { 1 + dice.below(4) } else { none },
       session: SessionChange.all[dice.below(3)],
       completes,
       renews: confirmations.filter(id => not completes.has(id) and dice.below(3) == 0),

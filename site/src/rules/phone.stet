@@ -162,13 +162,14 @@ fn Phone.moved_by(self, arrow: Arrow) -> Phone {
   sought = arrow.sought() else return @showing(arrow.to, arrow.move)
   kept = down_to(@stack, sought)
   if kept.is_empty() { return @showing(arrow.to, arrow.move) }
-  Phone { ..copy self, stack: kept }
+  uncovered = Phone { ..copy self, stack: kept }
+  if arrow.move == :return_to { uncovered } else { uncovered.showing(arrow.to, :stack) }
 }
 
 // Opens a new entry, which a Return does only if it finds no old one.
 fn Phone.showing(self, screen: Id, move: Move) -> Phone {
   var stack = match move {
-    :stack | :dialog => spend(@stack, @completed)
+    :stack | :dialog | :unwind => spend(@stack, @completed)
     :replace | :return_to => spend(below_top(@stack), @completed)
     :clear => []
   }

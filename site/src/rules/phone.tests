@@ -111,6 +111,19 @@ test "a Return goes back to the nearest entry of its target, or else replaces" {
   }
 }
 
+test "an Unwind stacks its target on the nearest entry of its screen, or else on top" {
+  cases: List<(Id, List<Id>)> = [
+    (list, [1, list, item, list, 1]),
+    (item, [1, list, item, list, item, 1]),
+    (1, [1, 1]),
+    (4, [1, list, item, list, item, 1]),
+  ]
+  for (unwinds_to, expected) in cases {
+    stack = after_browsing(Arrow { from: item, to: 1, label: "", move: :unwind, unwinds_to })
+    expect stack.map(entry => entry.screen) == expected
+  }
+}
+
 test "a dialog that a Return uncovers is still a dialog" {
   close = Arrow { from: item, to: list, label: "", move: :return_to }
   expect after_browsing(close, opens_list_as: :dialog).last()

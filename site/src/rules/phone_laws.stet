@@ -29,7 +29,7 @@ pub proof fn an_arrow_does_what_it_says(flow: Flow, before: Phone, id: Id, now: 
   claim before.top_screen() == arrow.from and now.top_screen() == arrow.to
   claim now.stack.last()?.is_dialog == (arrow.move == :dialog)
   claim now.stack.size == match arrow.move {
-    :stack | :dialog => before.stack.size + 1
+    :stack | :dialog | :unwind => before.stack.size + 1
     :replace | :return_to => before.stack.size
     :clear => 1
   }
@@ -52,7 +52,7 @@ spec fn front_door(flow: Flow, is_signed_in: Bool) -> Id? {
 // Whether `screen` has been put on top in the way that `move` says.
 spec fn lands(before: Phone, now: Phone, screen: Id?, move: Move) -> Bool {
   height = match move {
-    :stack | :dialog => before.stack.size + 1
+    :stack | :dialog | :unwind => before.stack.size + 1
     :replace | :return_to => max(before.stack.size, 1)
     :clear => 1
   }

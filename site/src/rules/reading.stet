@@ -72,6 +72,15 @@ fn broken_rule(text: Str) -> Text? {
 fn arrow_slip(arrow: Arrow, screens: Map<Id, Screen>) -> Literal? {
   if not screens.has(arrow.from) { return "leaves a screen that isn't on the map" }
   if not screens.has(arrow.to) { return "leads to a screen that isn't on the map" }
+  match (arrow.move, arrow.unwinds_to) {
+    (:unwind, none) => return "is an Unwind, but names no screen in “unwinds_to”"
+    (:unwind, some(id)) => if not screens.has(id) {
+      return "unwinds to a screen that isn't on the map"
+    }
+    (_, some(_)) => return "has an “unwinds_to”, but isn't an Unwind"
+    (_, none) => {}
+  }
+
   if (arrow.completes + arrow.renews).any(id => screens.get(id)?.is_one_time != true) {
     return "completes or starts anew something that isn't a one-time screen"
   }

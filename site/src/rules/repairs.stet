@@ -20,7 +20,7 @@ pub fn suggest(flow: Flow, finding: Finding) -> List<Repair> {
 
 pub fn apply(edit flow: Flow, repair: Repair) {
   match repair {
-    :clear_history(id) => flow.change_arrow(id, it => it.move = :clear)
+    :clear_history(id) => flow.change_arrow(id, it => it.set_move(:clear))
     :renew(id, screen) => flow.change_arrow(id, it => it.renews.push(screen))
     :need_sign_in(id) => flow.change_notification(id, it => it.needs_sign_in = true)
     :withdraw(id) => flow.change_notification(id, it => it.is_withdrawn_when_done = true)

@@ -1,4 +1,6 @@
-import ./fixtures { bank, confirm, home, notifying, pay, pay_arrow, send, sign_in }
+import ./fixtures {
+  bank, bill_with_reminder, confirm, home, notifying, pay, pay_arrow, send, sign_in,
+}
 import ./flow { Launch, Notification }
 
 test "Back into a finished payment is mended where it was paid" {
@@ -31,4 +33,10 @@ test "nothing is suggested when no such edit helps" {
   var flow = bank()
   flow.set_launch(Launch { screen: home })
   expect suggest(flow, Finding { fault: :exposed(home), taps: [:open_app] }) == []
+}
+
+test "an Unwind can be made to clear the history" {
+  var flow = bill_with_reminder()
+  apply(edit flow, :clear_history(pay_arrow))
+  expect flow.arrows[pay_arrow].move == :clear
 }

@@ -1,7 +1,10 @@
 import json
 import test_tabs { BrowserTab, css }
 import ../driving { open_page, open_page_with, problems_of, stack_of, start_from }
-import ../rules/fixtures { bank, bank_file_with, files_with_hidden_effects, pay_map, wait_map }
+import ../rules/fixtures {
+  bank, bank_file_with, bill_map, bill_with_reminder, fee_map, files_with_hidden_effects, pay_map,
+  wait_map,
+}
 import ../rules/samples { Sample }
 
 with test_tabs
@@ -252,4 +255,41 @@ test "an older file or kept map opens, and is downloaded as it was" {
 
   tab.click("Download")
   expect tab.downloads()[0].text() == older_file.replace("\n", "")
+}
+
+test "a Return and an Unwind survive Download, Open and a reload" {
+  flow = if each(true, false) { bill_map() } else { fee_map() }
+  tab = open_page_with(flow)
+  tab.click("Download")
+  start_from(tab, "Blank map")
+  tab.click("Replace it")
+  open_text(tab, "map.json", tab.downloads()[0].text())
+  tab.reload()
+  expect tab.stored(:unsent, "flow") == json.encode(flow) and tab.is_visible(css(".all-clear"))
+  expect tab.texts(css(":is(.move-return_to, .move-unwind) .arrow-label"))
+    == [if flow.name == "Bill" { "Pay unwinds to Home completes" } else { "Close" }]
+}
+
+test "a file is refused if an Unwind has no screen on the map, or a notification has a new kind" {
+  set_time_limit(120s)
+  tab = open_page_with(bill_map())
+  nameless = "The arrow “Pay” is an Unwind, but names no screen in “unwinds_to”."
+  lost = "The arrow “Pay” unwinds to a screen that isn't on the map."
+  stray = "The arrow “Pay” has an “unwinds_to”, but isn't an Unwind."
+  kind = "A screen has a wrong value: “notification.move” must be stack, replace, dialog or clear."
+  for i, (original, replacement, reason) in [
+    (`"unwinds_to":1`, `"unwinds_to":99`, lost),
+    (`"unwinds_to":1`, `"unwinds_to":5`, lost),
+    (`"unwinds_to":1`, `"unwinds_to":null`, nameless),
+    (`"unwinds_to":1,`, "", nameless),
+    (`"move":"unwind"`, `"move":"return"`, stray),
+    (`due","move":"stack"`, `due","move":"return"`, kind),
+    (`due","move":"stack"`, `due","move":"unwind"`, kind),
+  ] {
+    open_text(tab, "{i}.json", json.encode(bill_with_reminder()).replace(original, replacement))
+    expect tab.is_visible("“{i}.json” wasn't opened. {reason}")
+    tab.click("Dismiss")
+  }
+
+  expect tab.stored(:unsent, "flow") == json.encode(bill_map()) and tab.is_disabled("Undo")
 }
