@@ -2,6 +2,7 @@ import json
 import test_tabs { css }
 import ../driving { alarms, open_page, open_page_with, problems_of, stack_of, tap_through }
 import ../rules/fixtures { bill_map, fee_map, pay_map, wait_map }
+import ../rules/flow { Arrow }
 
 with test_tabs
 
@@ -204,4 +205,38 @@ test "an Unwind's screen is on its label, and changing it checks the map again" 
   tab.type("Unwinds to", "Amount")
   expect tab.texts(css(".unwinding")) == ["unwinds to Amount"]
   expect problems_of(tab) == [] and tab.is_visible(css(".all-clear"))
+}
+
+test "deleting the screen that an arrow unwinds to makes it a Stack, and one Undo mends it" {
+  tab = open_page_with(bill_map())
+  tab.click("Screen Home")
+  tab.click("Delete")
+  expect tab.is_visible("1 arrow changed from Unwind to Stack. Undo brings it back.")
+  expect tab.texts(css(".arrow-label")) == ["Next starts anew", "Pay completes"]
+  expect tab.count(css(".arrow.move-stack")) == 2
+  tab.click("Undo")
+  expect tab.stored(:unsent, "flow") == json.encode(bill_map())
+}
+
+test "an Unwind that's deleted with its screen isn't counted as changed" {
+  var flow = bill_map()
+  for (from, to) in [(1, 4), (4, 1), (4, 2)] {
+    flow.add_arrow(Arrow { from, to, label: "", move: :unwind, unwinds_to: 1 })
+  }
+
+  tab = open_page_with(flow)
+  tab.click("Screen Home")
+  tab.click("Delete")
+  expect tab.is_visible("2 arrows changed from Unwind to Stack. Undo brings them back.")
+}
+
+test "no change is announced if no arrow unwound to the screen, or another tab's map stops it" {
+  tab = open_page_with(bill_map())
+  tab.click("Screen Amount")
+  tab.click("Delete")
+  tab.click("Screen Home")
+  tab.store(:unsent, "flow", json.encode(bill_map()), is_heard: false)
+  tab.click("Delete")
+  expect tab.has_text(css(".toasts"), "that wasn't done")
+  expect not tab.has_text(css(".toasts"), "from Unwind to Stack")
 }

@@ -1,4 +1,5 @@
 // What the designer has picked on the map, and the edits that change what's picked.
+import widgets/toasts
 import ../rules/flow { Arrow, Id, Screen }
 import ./workspace
 
@@ -50,9 +51,22 @@ fn begin_naming(added: Item) {
 
 pub fn delete() {
   match @item else return {
-    :screen(id) => workspace.change(it => it.remove_screen(id))
+    :screen(id) => delete_screen(id)
     :arrow(id) => workspace.change(it => it.remove_arrow(id))
   }
 
   pick(none)
+}
+
+fn delete_screen(id: Id) {
+  unwinds = workspace.flow.arrows.filter((_, arrow) => arrow.unwinds_to == id).keys()
+  if not workspace.change(it => it.remove_screen(id)) { return }
+  changed = unwinds.count(arrow => workspace.flow.arrows.has(arrow))
+  if changed == 0 { return }
+  them = if changed == 1 { "it" } else { "them" }
+  toasts.show(
+    "{changed.with_noun("arrow", "arrows")} changed from Unwind to Stack. Undo brings {them} back.",
+    kind: :warning,
+    duration: 10s,
+  )
 }
