@@ -211,3 +211,56 @@ pub fn large_bank() -> Flow {
 
   flow
 }
+
+// The large bank as designers can now draw it. Each payment but the last unwinds to its menu, each
+// receipt returns to Home, and each confirmation has a dialog that closes by a Return.
+pub fn large_bank_with_returns() -> Flow {
+  var flow = large_bank()
+  for id, arrow in large_bank().arrows {
+    if arrow.label == "Close" { flow.change_arrow(id, it => it.move = :return_to) }
+    if arrow.label != "Pay" { continue }
+    (menu, check) = (arrow.from - 2, arrow.from)
+    if arrow.move == :clear {
+      flow.set_arrow(id, Arrow { ..arrow, move: :unwind, unwinds_to: menu })
+    }
+
+    fee = flow.add_screen(Screen { name: "Fee", x: 1400, y: flow.screens[check].y })
+    flow.add_arrow(Arrow { from: check, to: fee, label: "About", move: :dialog })
+    flow.add_arrow(Arrow { from: fee, to: check, label: "OK", move: :return_to })
+  }
+
+  flow
+}
+
+// Each payment unwinds to Home, but three can be begun from a notification, which skips it.
+pub fn five_payments() -> Flow {
+  var flow = Flow("Five payments")
+  start = flow.add_screen(Screen { name: "Home", x: -280, y: 420 })
+  for row in 0..5 {
+    y = row * 210
+    notification: Notification? = if row < 3 { Notification { text: "Bill {row}" } } else { none }
+    payee = flow.add_screen(Screen { name: "Payee {row}", y, notification })
+    amount = flow.add_screen(Screen { name: "Amount {row}", x: 280, y })
+    check = flow.add_screen(Screen { name: "Confirm {row}", x: 560, y, is_one_time: true })
+    done = flow.add_screen(Screen { name: "Receipt {row}", x: 840, y })
+    for arrow in [
+      Arrow { from: start, to: payee, label: "Payment {row}" },
+      Arrow { from: payee, to: amount, label: "Choose", renews: [check] },
+      Arrow { from: amount, to: check, label: "Next" },
+      Arrow {
+        from: check,
+        to: done,
+        label: "Pay",
+        move: :unwind,
+        unwinds_to: start,
+        completes: [check],
+      },
+      Arrow { from: done, to: start, label: "Done", move: :return_to },
+    ] {
+      flow.add_arrow(arrow)
+    }
+  }
+
+  flow.set_launch(Launch { screen: start, is_signed_in: true })
+  flow
+}

@@ -178,10 +178,10 @@ fn Phone.showing(self, screen: Id, move: Move) -> Phone {
   Phone { ..copy self, stack }
 }
 
-fn below_top(stack: [Entry]) -> [Entry] { stack[..max(stack.size - 1, 0)] }
+pub fn below_top(stack: [Entry]) -> [Entry] { stack[..max(stack.size - 1, 0)] }
 
 // The stack without the entries above this screen's nearest entry. It's empty if there's none.
-fn down_to(stack: [Entry], screen: Id) -> [Entry] {
+pub fn down_to(stack: [Entry], screen: Id) -> [Entry] {
   nearest = stack.find_last_where(entry => entry.screen == screen) else return stack[..0]
   stack[..nearest + 1]
 }

@@ -2,6 +2,7 @@
 // looking alike, as far as the remaining taps could tell, only the first is carried on.
 import ./flow { Flow, Id }
 import ./phone { Fault, Phone, Tap, outcome }
+import ./reach { Reach, is_sound, reach_of }
 import ./sight { a_tap_keeps_them_alike, look_alike, trimmed }
 
 pub data Visit { phone: Phone, taps: List<Tap> }
@@ -12,37 +13,39 @@ type Visits = Map<Phone, Visit>
 // `depth` is how many taps have been explored, and `horizon` is the most that will be.
 pub type Search {
   pub readonly flow: Flow,
+  reach: Reach,
   pub readonly horizon: Size,
   pub readonly depth: Size,
   pub readonly visits: Visits,
 }
-  claim @depth <= @horizon and are_genuine(@flow, @horizon, @visits, @depth)
-  claim covers(@horizon, @visits, Phone(@flow), 0)
+  claim is_sound(@reach, @flow)
+  claim @depth <= @horizon and are_genuine(@flow, @reach, @horizon, @visits, @depth)
+  claim covers(@reach, @horizon, @visits, Phone(@flow), 0)
   claim every _, visit in @visits {
-    visit.taps.size == @depth or is_expanded(@flow, @horizon, @visits, visit)
+    visit.taps.size == @depth or is_expanded(@flow, @reach, @horizon, @visits, visit)
   }
 
 // Each visit's taps lead to its phone, and there are at most `most` of them.
-spec fn are_genuine(flow: Flow, horizon: Int, visits: Visits, most: Int) -> Bool {
+spec fn are_genuine(flow: Flow, reach: Reach, horizon: Int, visits: Visits, most: Int) -> Bool {
   every filed, visit in visits {
     visit.taps.size <= most
       and outcome(flow, visit.taps) == visit.phone
-      and look_alike(filed, visit.phone, horizon - visit.taps.size + 1)
+      and look_alike(reach, filed, visit.phone, horizon - visit.taps.size + 1)
   }
 }
 
 // Some visit can stand in for this phone, when that's reached in `count` taps.
-spec fn covers(horizon: Int, visits: Visits, phone: Phone, count: Int) -> Bool {
+spec fn covers(reach: Reach, horizon: Int, visits: Visits, phone: Phone, count: Int) -> Bool {
   any _, visit in visits {
-    visit.taps.size <= count and look_alike(visit.phone, phone, horizon - count + 1)
+    visit.taps.size <= count and look_alike(reach, visit.phone, phone, horizon - count + 1)
   }
 }
 
-spec fn is_expanded(flow: Flow, horizon: Int, visits: Visits, visit: Visit) -> Bool {
+spec fn is_expanded(flow: Flow, reach: Reach, horizon: Int, visits: Visits, visit: Visit) -> Bool {
   every tap: Tap {
     if visit.phone.allows(flow, tap) {
       visit.phone.after(flow, tap) is some(next)
-        and covers(horizon, visits, next, visit.taps.size + 1)
+        and covers(reach, horizon, visits, next, visit.taps.size + 1)
     }
   }
 }
@@ -58,7 +61,7 @@ pub fn Search.new(flow: Flow, horizon: Size) -> Search {
 
   var visits = Visits()
   visits[Phone(flow)] = Visit { phone: Phone(flow), taps: [] }
-  Search { flow: copy flow, horizon, depth: 0, visits }
+  Search { flow: copy flow, reach: reach_of(flow, horizon), horizon, depth: 0, visits }
 }
 
 pub fn Search.deepen(edit self) {
@@ -67,11 +70,11 @@ pub fn Search.deepen(edit self) {
 
   frontier = @frontier()
   for done, visit in frontier {
-    invariant are_genuine(@flow, @horizon, @visits, @depth + 1)
+    invariant are_genuine(@flow, @reach, @horizon, @visits, @depth + 1)
     invariant extends(@visits, old @visits, @depth + 1)
-    invariant every i in 0..done { is_expanded(@flow, @horizon, @visits, frontier[i]) }
+    invariant every i in 0..done { is_expanded(@flow, @reach, @horizon, @visits, frontier[i]) }
 
-    expand(@flow, @horizon, edit @visits, visit)
+    expand(@flow, @reach, @horizon, edit @visits, visit)
   }
 
   @depth += 1
@@ -91,29 +94,29 @@ pub fn Search.work_ahead(self) -> Int {
   @frontier().sum(visit => Int(visit.phone.taps(@flow).size))
 }
 
-fn expand(flow: Flow, horizon: Size, edit visits: Visits, visit: Visit) {
+fn expand(flow: Flow, reach: Reach, horizon: Size, edit visits: Visits, visit: Visit) {
   spec count = visit.taps.size + 1
   proved require count <= horizon and outcome(flow, visit.taps) == visit.phone
-  proved require are_genuine(flow, horizon, visits, count)
-  claim are_genuine(flow, horizon, visits, count) and extends(visits, old visits, count)
-  claim is_expanded(flow, horizon, visits, visit)
+  proved require are_genuine(flow, reach, horizon, visits, count)
+  claim are_genuine(flow, reach, horizon, visits, count) and extends(visits, old visits, count)
+  claim is_expanded(flow, reach, horizon, visits, visit)
 
   taps = visit.phone.taps(flow)
   for done, tap in taps {
-    invariant are_genuine(flow, horizon, visits, count) and extends(visits, old visits, count)
+    invariant are_genuine(flow, reach, horizon, visits, count)
+      and extends(visits, old visits, count)
     invariant every i in 0..done {
-      visit.phone.after(flow, taps[i]) is some(next) and covers(horizon, visits, next, count)
+      visit.phone.after(flow, taps[i]) is some(next) and covers(reach, horizon, visits, next, count)
     }
 
     next = visit.phone.after(flow, tap) else panic("the phone allows this tap")
     spec reached = next
-    reaches_down = flow.arrows.any((_, arrow) => arrow.sought() is not none)
-    filed = if reaches_down { copy next } else { trimmed(next, horizon - visit.taps.size) }
+    filed = trimmed(reach, next, horizon - visit.taps.size)
     if not visits.has(filed) {
       visits[filed] = Visit { phone: next, taps: visit.taps + [tap] }
     }
 
-    prove look_alike(visits[filed].phone, reached, horizon - count + 1)
+    prove look_alike(reach, visits[filed].phone, reached, horizon - count + 1)
   }
 }
 
@@ -179,7 +182,7 @@ pub proof fn every_fault_is_reported_at_its_shortest(search: Search, taps: [Tap]
 proof fn every_phone_is_covered(search: Search, taps: [Tap]) {
   require taps.size <= search.depth
   claim if outcome(search.flow, taps) is some(phone) {
-    covers(search.horizon, search.visits, phone, taps.size)
+    covers(search.reach, search.horizon, search.visits, phone, taps.size)
   }
 
   last = taps.last() else return
@@ -188,8 +191,8 @@ proof fn every_phone_is_covered(search: Search, taps: [Tap]) {
   now = before.after(search.flow, last) else return
   prove every filed, visit in search.visits {
     if visit.taps.size < taps.size
-        and look_alike(visit.phone, before, search.horizon - taps.size + 2) {
-      covers(search.horizon, search.visits, now, taps.size)
+        and look_alike(search.reach, visit.phone, before, search.horizon - taps.size + 2) {
+      covers(search.reach, search.horizon, search.visits, now, taps.size)
     }
   } by {
     a_stand_in_covers_the_next_tap(search, filed, before, last, now, taps.size)
@@ -205,12 +208,19 @@ proof fn a_stand_in_covers_the_next_tap(
   count: Int,
 ) {
   require search.visits.has(filed) and search.visits[filed].taps.size < count <= search.depth
-  require look_alike(search.visits[filed].phone, before, search.horizon - count + 2)
+  require look_alike(search.reach, search.visits[filed].phone, before, search.horizon - count + 2)
   require before.after(search.flow, tap) == now
-  claim covers(search.horizon, search.visits, now, count)
+  claim covers(search.reach, search.horizon, search.visits, now, count)
 
   visit = search.visits[filed]
-  a_tap_keeps_them_alike(search.flow, visit.phone, before, search.horizon - count + 2, tap)
+  a_tap_keeps_them_alike(
+    search.flow,
+    search.reach,
+    visit.phone,
+    before,
+    search.horizon - count + 2,
+    tap,
+  )
 }
 
 // Once a search is exhausted, the same holds for sequences of any length.

@@ -1,7 +1,7 @@
 import json
 import test_tabs { css, wait }
 import ../driving { open_page, problems_of }
-import ../rules/fixtures { large_bank }
+import ../rules/fixtures { five_payments, large_bank, large_bank_with_returns }
 
 with test_tabs
 
@@ -66,4 +66,35 @@ test "a check that stops short with no problem doesn't seem to be still running"
   expect tab.texts(css(".verdict h2")) == ["Check stopped short"]
   expect tab.has_text(css(".verdict"), "Checked only up to")
     and not tab.is_visible(css(".all-clear"))
+}
+
+test "five payments that unwind to Home are checked to the full depth" {
+  set_time_limit(120s)
+  tab = open_page()
+  tab.store(:unsent, "flow", json.encode(five_payments()))
+  wait(20s)
+  expect tab.texts(css(".verdict p")) == ["Checked every sequence of up to 12 taps."]
+  expect problems_of(tab) == List.filled_by(3, i => "Back reopens “Confirm {i}” after completion")
+  for i in 0..3 {
+    tab.click(css(".finding", showing: "“Confirm {i}”"))
+    expect tab.texts(css("#steps .action")) == [
+      "Tap the notification “Bill {i}”",
+      "Tap “Choose”",
+      "Tap “Next”",
+      "Tap “Pay”",
+      "Press Back",
+    ]
+  }
+}
+
+test "unwinding to screens that notifications pile up doesn't cost a large map its depth" {
+  set_time_limit(120s)
+  tab = open_page()
+  tab.store(:unsent, "flow", json.encode(large_bank_with_returns()))
+  wait(20s)
+  expect tab.texts(css(".verdict p")) == ["Checked every sequence of up to 12 taps."]
+
+  // A payment that's begun again from its notification unwinds only to the newer menu.
+  expect problems_of(tab) == [8, 0, 1, 2, 3].map(i => "Back reopens “Confirm {i}” after completion")
+  expect tab.texts(css(".finding .length")) == [7, 11, 11, 11, 11].map(n => "Replay {n} taps")
 }
