@@ -91,9 +91,10 @@
 #steps li { margin: 0 }
 
 #steps button {
-  display: flex;
+  display: grid;
+  grid-template-columns: auto minmax(0, 1fr) fit-content(45%);
   align-items: center;
-  gap: 8px;
+  gap: 0 8px;
   width: 100%;
   min-height: 28px;
   padding: 2px 8px 2px 4px;
@@ -105,10 +106,17 @@
 
 #steps button:hover { background: var(--muted) }
 #steps button[aria-current="step"] { background: var(--selected); font-weight: 600 }
-#steps .action { flex: 1; text-align: start; overflow-wrap: anywhere }
+#steps .action { text-align: start; overflow-wrap: anywhere }
+
+#steps .missing {
+  grid-column: 2 / -1;
+  color: var(--warning);
+  font-size: 12px;
+  text-align: start;
+  overflow-wrap: anywhere;
+}
 
 #steps small {
-  max-width: 40%;
   overflow: hidden;
   color: var(--muted-foreground);
   text-overflow: ellipsis;

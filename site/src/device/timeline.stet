@@ -2,7 +2,7 @@
 import icons { Icon }
 import page
 import ../rules/journey { Step }
-import ../rules/wording { screen_name, tap_text }
+import ../rules/wording { missing_text, screen_name, tap_text }
 import ../state/player
 import ../state/workspace
 
@@ -89,6 +89,7 @@ view StepRow(step: Step, number: Size) {
           "App closed"
         }
       </small>
+      if missing_text(workspace.flow, step) is some(note) { <span class="missing">{note}</span> }
     </button>
   </li>
 }

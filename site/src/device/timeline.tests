@@ -1,5 +1,7 @@
 import test_tabs { css, wait }
-import ../driving { alarms, open_page, stack_of, tap_through }
+import ../driving { alarms, open_page, open_page_with, stack_of, tap_through }
+import ../rules/fixtures { bill_map, bill_with_reminder }
+import ../rules/flow { Arrow }
 
 with test_tabs
 
@@ -45,4 +47,35 @@ test "a tap of one's own stops the replay, and records over the rest of it" {
   wait(5s)
   expect tab.is_visible("Tap 3 of 3") and stack_of(tab) == ["Card details", "Home"]
   expect tab.count(css(".finding[aria-current=true]")) == 0
+}
+
+test "the replay and the copied steps say which screen an Unwind didn't find" {
+  tab = open_page_with(bill_with_reminder())
+  expect tab.texts(css("#steps li:has(.missing)"))
+    == ["3 Tap “Pay” Sent “Home” wasn't in the history"]
+  tab.click("Copy the steps")
+  expect tab.copied() == """
+    Bill: Back reopens “Confirm” after completion
+
+    1. Tap the notification “Bill due”
+    2. Tap “Next”
+    3. Tap “Pay” (“Home” wasn't in the history)
+    4. Press Back
+    """
+}
+
+test "a Return that finds no entry says so and opens a new one, but one that does reopens it" {
+  var flow = bill_map()
+  flow.add_arrow(Arrow { from: 4, to: 3, label: "Repeat", move: :return_to, renews: [3] })
+  tab = open_page_with(flow)
+  expect tab.is_visible(css(".all-clear"))
+  tap_through(tab, ["Open the app", "Send", "Next", "Pay", "Repeat"])
+  expect stack_of(tab) == ["Confirm", "Home"] and tab.has_text(css(".outcome"), "Nothing wrong")
+  expect tab.texts(css("#steps li:has(.missing)"))
+    == ["5 Tap “Repeat” Confirm “Confirm” wasn't in the history"]
+
+  tab.click("Arrow Pay")
+  tab.click("Stack")
+  expect stack_of(tab) == ["Confirm completed", "Amount", "Home"]
+  expect alarms(tab) == ["Completed confirmation reopened"] and tab.count(css(".missing")) == 0
 }

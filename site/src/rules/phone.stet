@@ -79,6 +79,13 @@ pub fn Phone.after(self, flow: Flow, tap: Tap) -> Phone? {
   }
 }
 
+// The screen that this tap would return or unwind to, if that has no entry in the stack.
+pub fn Phone.missing_screen(self, flow: Flow, tap: Tap) -> Id? {
+  :arrow(id) = tap else return none
+  sought = try flow.arrows.get(id)?.sought()
+  if down_to(@stack, sought).is_empty() { sought } else { none }
+}
+
 // Every tap that the customer can make. Where two sequences tie, this order picks the one reported.
 pub fn Phone.taps(self, flow: Flow) -> List<Tap> {
   claim every tap: Tap { result.has(tap) == @allows(flow, tap) }

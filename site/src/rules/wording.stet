@@ -1,6 +1,7 @@
 // The page's words for screens, taps and faults.
 import ./findings { Finding }
 import ./flow { Flow, Id }
+import ./journey { Step, walk }
 import ./phone { Fault, Tap }
 
 pub fn screen_name(flow: Flow, id: Id) -> Text {
@@ -36,6 +37,12 @@ pub fn tap_text(flow: Flow, tap: Tap) -> Text {
   }
 }
 
+// What's said of a Return or an Unwind that found no entry to go back to.
+pub fn missing_text(flow: Flow, step: Step) -> Text? {
+  screen = try step.before.missing_screen(flow, step.tap)
+  "“{screen_name(flow, screen)}” wasn't in the history"
+}
+
 pub table fault_title(fault: Fault) -> Str {
   :exposed(_)  => "Private screen while signed out"
   :reopened(_) => "Completed confirmation reopened"
@@ -58,6 +65,13 @@ pub fn finding_text(flow: Flow, finding: Finding) -> Text {
 // A finding as it would be pasted into a ticket.
 pub fn bug_report(flow: Flow, finding: Finding) -> Text {
   var text = "{flow_name(flow)}: {finding_text(flow, finding)}\n"
-  for i, tap in finding.taps { text.add("\n{i + 1}. {tap_text(flow, tap)}") }
+  steps = walk(flow, finding.taps)
+  for i, tap in finding.taps {
+    text.add("\n{i + 1}. {tap_text(flow, tap)}")
+    if steps.get(i) is some(step) and missing_text(flow, step) is some(note) {
+      text.add(" ({note})")
+    }
+  }
+
   text
 }
