@@ -116,13 +116,7 @@
   overflow-wrap: anywhere;
 }
 
-#steps small {
-  overflow: hidden;
-  color: var(--muted-foreground);
-  text-overflow: ellipsis;
-  white-space: nowrap;
-}
-
+#steps small { color: var(--muted-foreground); text-align: end; overflow-wrap: anywhere }
 #steps .ahead .step-number { background: var(--secondary); color: var(--muted-foreground) }
 #steps .at-fault :is(.action, small) { color: var(--destructive) }
 

@@ -79,3 +79,15 @@ test "a Return that finds no entry says so and opens a new one, but one that doe
   expect stack_of(tab) == ["Confirm completed", "Amount", "Home"]
   expect alarms(tab) == ["Completed confirmation reopened"] and tab.count(css(".missing")) == 0
 }
+
+test "the list of taps shows a name of any length whole" {
+  tab = open_page_with(bill_with_reminder())
+  tab.click("Screen Confirm")
+  for name in ["Комуналка: підтвердження", "Комуналка: підтвердження ".repeat(4), "Щ".repeat(60)] {
+    tab.type("Name", name)
+    expect tab.texts(css("#steps .at-fault small")) == [name.trim()]
+    expect not tab.overflows_horizontally(css("#steps, #steps button, #steps small"))
+    expect not tab.bounding_box(css("#steps .at-fault small"))
+      .overlaps(tab.bounding_box(css("#steps .at-fault .action")))
+  }
+}
