@@ -4,7 +4,7 @@ import widgets/toasts
 import ../rules/findings { Finding }
 import ../rules/flow { Flow }
 import ../rules/repairs { Repair, apply, suggest }
-import ../rules/wording { arrow_text, bug_report }
+import ../rules/wording { arrow_text, bug_report, screen_name }
 import ../state/player
 import ../state/workspace
 
@@ -40,6 +40,7 @@ action copy_steps(finding: Finding) {
 
 fn repair_text(flow: Flow, repair: Repair) -> Text {
   match repair {
+    :unwind(id, screen) => "Make {arrow_text(flow, id)} unwind to “{screen_name(flow, screen)}”"
     :clear_history(id) => "Make {arrow_text(flow, id)} clear the history"
     :renew(id, _) => "If it's a new one, have {arrow_text(flow, id)} start it anew"
     :need_sign_in(_) => "Make the notification need a sign-in"

@@ -1,6 +1,6 @@
 import test_tabs { css, wait }
-import ../driving { alarms, open_page, open_page_with, problems_of }
-import ../rules/fixtures { pay_map }
+import ../driving { alarms, open_page, open_page_with, problems_of, stack_of }
+import ../rules/fixtures { bill_with_reminder, pay_map }
 
 with test_tabs
 
@@ -36,12 +36,38 @@ test "the steps that are copied are those of the chosen problem" {
 test "a repair names its arrow, and the screen that the arrow leaves" {
   tab = open_page_with(pay_map())
   tab.type("Depth", "4")
-  expect tab.texts(css(".repair")) == ["Make “Pay” on “Confirm” clear the history"]
-  tab.click(css(".repair"))
+  expect tab.texts(css(".repair"))
+    == ["Make “Pay” on “Confirm” unwind to “Home”", "Make “Pay” on “Confirm” clear the history"]
+  tab.click(css(".repair", showing: "clear the history"))
   tab.type("Depth", "12")
   tab.click("Arrow Send")
   tab.type("Effect on “Confirm”", "No change")
   expect problems_of(tab) == ["“Send” reopens “Confirm” after completion"]
   tab.click(css(".finding"))
   expect tab.texts(css(".repair")) == ["If it's a new one, have “Send” on “Home” start it anew"]
+}
+
+test "the first repair unwinds the sample's transfer, so that Back from the receipt goes Home" {
+  tab = open_page()
+  expect tab.texts(css(".repair")) == [
+    "Make “Enter code” on “SMS code” unwind to “Home”",
+    "Make “Enter code” on “SMS code” clear the history",
+  ]
+  tab.click(css(".repair:first-child"))
+  wait(6.2s)
+  expect tab.is_visible("Tap 6 of 7") and stack_of(tab) == ["Money sent", "Home"]
+  wait(1s)
+  expect tab.is_visible("Tap 7 of 7") and stack_of(tab) == ["Home"]
+  expect tab.texts(css(".problem > .finding .length")) == ["Replay 1 tap", "Replay 6 taps"]
+  tab.click("Undo")
+  expect problems_of(tab).size == 3
+}
+
+test "an Unwind that a notification slips past can be sent to where the payment began" {
+  tab = open_page_with(bill_with_reminder())
+  expect tab.texts(css(".repair")).first() == "Make “Pay” on “Confirm” unwind to “Amount”"
+  tab.click(css(".repair:first-child"))
+  expect tab.texts(css(".unwinding")) == ["unwinds to Amount"]
+  wait(4.2s)
+  expect stack_of(tab) == ["Amount"] and alarms(tab) == []
 }

@@ -2,9 +2,10 @@
 // the same screen, which the next search will show.
 import ./findings { Finding }
 import ./flow { Flow, Id }
-import ./phone { replay }
+import ./phone { Fault, replay }
 
 pub type Repair =
+  | unwind(arrow: Id, screen: Id)
   | clear_history(arrow: Id)
   | renew(arrow: Id, screen: Id)
   | need_sign_in(screen: Id)
@@ -20,6 +21,10 @@ pub fn suggest(flow: Flow, finding: Finding) -> List<Repair> {
 
 pub fn apply(edit flow: Flow, repair: Repair) {
   match repair {
+    :unwind(id, screen) => flow.change_arrow(id, it => {
+      it.move = :unwind
+      it.unwinds_to = screen
+    })
     :clear_history(id) => flow.change_arrow(id, it => it.set_move(:clear))
     :renew(id, screen) => flow.change_arrow(id, it => it.renews.push(screen))
     :need_sign_in(id) => flow.change_notification(id, it => it.needs_sign_in = true)
@@ -29,7 +34,16 @@ pub fn apply(edit flow: Flow, repair: Repair) {
 
 fn candidates(flow: Flow, finding: Finding) -> List<Repair> {
   var repairs = List<Repair>()
-  if turning_point(flow, finding) is some(id) { repairs.push(:clear_history(id)) }
+  arrows = finding.taps.filter_map(tap => if tap is :arrow(id) { some(id) } else { none })
+  if turning_point(flow, finding.fault, arrows) is some(turn) {
+    if finding.fault is :reopened(screen)
+        and beginning(flow, screen, arrows[..turn]) is some(start) {
+      repairs.push(:unwind(arrows[turn], start))
+    }
+
+    repairs.push(:clear_history(arrows[turn]))
+  }
+
   match (finding.taps.last(), finding.fault) {
     (some(:notification(screen)), :exposed(_)) => repairs.push(:need_sign_in(screen))
     (some(:notification(screen)), :reopened(_)) => repairs.push(:withdraw(screen))
@@ -41,13 +55,18 @@ fn candidates(flow: Flow, finding: Finding) -> List<Repair> {
   repairs
 }
 
-// The last arrow that put the screen out of bounds, by signing out or by completing it.
-fn turning_point(flow: Flow, finding: Finding) -> Id? {
-  arrows = finding.taps.filter_map(tap => if tap is :arrow(id) { some(id) } else { none })
-  arrows.last_where(id => match finding.fault {
+// Which of the arrows last put the screen out of bounds, by signing out or by completing it.
+fn turning_point(flow: Flow, fault: Fault, arrows: [Id]) -> Size? {
+  arrows.find_last_where(id => match fault {
     :exposed(_) => flow.arrows.get(id)?.session == :sign_out
     :reopened(screen) => completes(flow, id, screen)
   })
+}
+
+// Where the payment began: the screen left by the last of the arrows to start it anew.
+fn beginning(flow: Flow, screen: Id, arrows: [Id]) -> Id? {
+  renewal = try arrows.last_where(id => flow.arrows.get(id)?.renews.has(screen) == true)
+  flow.arrows[renewal].from
 }
 
 fn completes(flow: Flow, arrow: Id, screen: Id) -> Bool {

@@ -1,11 +1,11 @@
 import ./fixtures {
-  bank, bill_with_reminder, confirm, home, notifying, pay, pay_arrow, send, sign_in,
+  bank, bill_with_reminder, confirm, home, notifying, pay, pay_arrow, send, send_again, sign_in,
 }
 import ./flow { Launch, Notification }
 
 test "Back into a finished payment is mended where it was paid" {
   finding = Finding { fault: :reopened(confirm), taps: [:open_app, sign_in, send, pay, :back] }
-  expect suggest(bank(), finding) == [:clear_history(pay_arrow)]
+  expect suggest(bank(), finding) == [:unwind(pay_arrow, home), :clear_history(pay_arrow)]
 }
 
 test "clearing the history isn't offered for a stale notification, which it wouldn't stop" {
@@ -39,4 +39,37 @@ test "an Unwind can be made to clear the history" {
   var flow = bill_with_reminder()
   apply(edit flow, :clear_history(pay_arrow))
   expect flow.arrows[pay_arrow].move == :clear
+}
+
+test "a payment began where it was last started anew before it was completed" {
+  var flow = bill_with_reminder()
+  flow.change_arrow(5, it => it.renews = [confirm])
+  flow.change_arrow(pay_arrow, it => it.set_move(:stack))
+  finding = Finding {
+    fault: :reopened(confirm),
+    taps: [:open_app, :arrow(5), :arrow(6), pay, :back],
+  }
+
+  expect suggest(flow, finding).first() == Repair.unwind(pay_arrow, 2)
+}
+
+test "an arrow that starts it anew after it was completed isn't where it began" {
+  var flow = bank()
+  flow.change_arrow(8, it => it.move = :return_to)
+  finding = Finding { fault: :reopened(confirm), taps: [:open_app, sign_in, send, pay, send_again] }
+  expect suggest(flow, finding) == [:unwind(pay_arrow, home), :clear_history(pay_arrow)]
+}
+
+test "unwinding isn't offered if the screen where the payment began has left the history" {
+  var flow = bank()
+  flow.change_arrow(6, it => it.move = :replace)
+  finding = Finding { fault: :reopened(confirm), taps: [:open_app, sign_in, send, pay, :back] }
+  expect suggest(flow, finding) == [:clear_history(pay_arrow)]
+}
+
+test "nor if no arrow started it anew" {
+  var flow = bank()
+  flow.change_arrow(6, it => it.renews.clear())
+  finding = Finding { fault: :reopened(confirm), taps: [:open_app, sign_in, send, pay, :back] }
+  expect suggest(flow, finding) == [:clear_history(pay_arrow)]
 }

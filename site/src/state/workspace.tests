@@ -51,7 +51,7 @@ test "however the map is changed, a newer one that this tab hasn't seen is kept,
   match attempt {
     :repair => {
       tab.click(css("[role=tab]", showing: "Problems"))
-      tab.click(css(".repair"))
+      tab.click(css(".repair:first-child"))
     }
     :rename => tab.press_in("Name", "a")
     :delete => tab.click("Delete")
