@@ -203,8 +203,9 @@
 .arrow-label small { color: var(--muted-foreground); font-size: 11.5px; font-weight: 400 }
 
 .arrow-label .unwinding {
-  max-width: 140px;
+  max-width: 110px;
   color: inherit;
+  text-align: center;
   white-space: normal;
   overflow-wrap: anywhere;
 }

@@ -1,5 +1,5 @@
 // The map's arrows. Each has a line under the cards, and a label over them.
-import ../rules/flow { Arrow, Id }
+import ../rules/flow { Arrow, Flow, Id }
 import ../rules/wording { arrow_label, screen_name }
 import ../state/player
 import ../state/selection { Item }
@@ -9,10 +9,13 @@ import ./camera
 import ./geometry { Curve, Link, Point, reaching, route }
 import ./trail { back_presses, last_number }
 
+// About how many of a label's small letters fit on a line.
+const letters_per_line = 18
+
 // The designer's arrows are routed first, so that they stay put as a replay adds its Backs.
 pub view Arrows(centers: Map<Id, Point>) {
   live ids = workspace.flow.arrows.keys()
-  live forward = workspace.flow.arrows.map((_, arrow) => Link { from: arrow.from, to: arrow.to })
+  live forward = workspace.flow.arrows.map((_, arrow) => link_for(workspace.flow, arrow))
   live backs = back_presses(workspace.flow, player.steps_taken)
   live curves = route(centers, @forward + @backs.map(back => back.link))
 
@@ -67,11 +70,18 @@ view Label(id: Id, arrow: Arrow, curve: Curve, number: Int?) {
   >
     if number is some(step) { <span class="step-number">"{step}"</span> }
     <span class="words"><MoveIcon move={arrow.move}/><span>{@label}</span></span>
-    if arrow.unwinds_to is some(screen) {
-      <small class="unwinding">"unwinds to {screen_name(workspace.flow, screen)}"</small>
-    }
+    if unwinding(workspace.flow, arrow) is some(words) { <small class="unwinding">{words}</small> }
     if not @notes.is_empty() { <small>{@notes.join(", ")}</small> }
   </button>
+}
+
+fn unwinding(flow: Flow, arrow: Arrow) -> Text? {
+  "unwinds to {screen_name(flow, try arrow.unwinds_to)}"
+}
+
+fn link_for(flow: Flow, arrow: Arrow) -> Link {
+  letters = unwinding(flow, arrow)?.char_count() else 0
+  Link { from: arrow.from, to: arrow.to, extra_lines: letters.ceil_div(letters_per_line) }
 }
 
 fn effects(arrow: Arrow) -> List<Text> {

@@ -1,5 +1,7 @@
 import test_tabs { css }
-import ../driving { open_page }
+import ../driving { open_page, open_page_with }
+import ../rules/fixtures { bill_map }
+import ../rules/flow { Arrow }
 
 with test_tabs
 
@@ -32,4 +34,17 @@ test "the map numbers the replay's taps, and draws its Back" {
   expect tab.attribute(css(".back.at-fault .line"), "d") == "M499 466 Q420 525 341 584"
   tab.click("Previous tap")
   expect tab.count(css(".back .line")) == 0 and tab.texts(css(".showing .name")) == ["Money sent"]
+}
+
+test "an Unwind's label shows a long name whole, clear of its own head and the next label" {
+  var flow = bill_map()
+  flow.change_screen(1, it => it.name = "Комуналка: підтвердження")
+  flow.add_arrow(Arrow { from: 4, to: 3, label: "Repeat", move: :return_to })
+  if each(false, true) { flow.change_screen(4, it => (it.x, it.y) = (280, 420)) }
+  tab = open_page_with(flow)
+  expect tab.texts(css(".unwinding")) == ["unwinds to Комуналка: підтвердження"]
+  expect not tab.overflows_horizontally(css(".unwinding"))
+  for other in [".move-unwind .head", ".move-return_to .arrow-label"] {
+    expect not tab.bounding_box("Arrow Pay").overlaps(tab.bounding_box(css(other)))
+  }
 }

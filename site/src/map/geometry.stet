@@ -6,13 +6,19 @@ pub const card_height = 128.0
 pub const grid = 10.0
 const label_width = 110.0
 const label_height = 32.0
+const line_height = 13.0
 const arrow_gap = 5.0
 
 // How far an arrow may bow to either side, in order of preference.
 const bends = [0.0, 70.0, -70.0, 150.0, -150.0, 240.0, -240.0, 340.0, -340.0, 480.0, -480.0]
 
 pub data Point { x: F64, y: F64 }
-pub data Link { from: Id, to: Id }
+
+// `extra_lines` is how much taller than usual its label is.
+pub data Link { from: Id, to: Id, extra_lines: Int = 0 }
+
+// `overhang` is how much further than usual it reaches, both up and down.
+data Label { middle: Point, overhang: F64 }
 
 // A quadratic curve.
 pub data Curve { start: Point, control: Point, end: Point }
@@ -81,23 +87,28 @@ pub fn reaching(card: Point, tip: Point) -> Curve {
 // labels of the links before it. If it can't do both, the label comes first, since it has to be
 // clicked.
 pub fn route(cards: Map<Id, Point>, links: [Link]) -> List<Curve> {
-  var curves = List<Curve>(), labels = List<Point>()
+  var curves = List<Curve>(), labels = List<Label>()
   for link in links {
     (from, to) = (cards[link.from], cards[link.to])
     choices = if from == to { loops(from) } else { bends.map(bend => bowed(from, to, bend)) }
-    readable = choices.filter(choice => has_room_for_label(choice, labels))
+    overhang = F64(link.extra_lines) * line_height / 2.0
+    readable = choices.filter(choice => has_room_for_label(choice, overhang, labels))
     clear = readable.first_where(choice => misses_cards(choice, link, cards))
     curve = clear else (readable.first() else choices[0])
-    labels.push(curve.middle())
+    labels.push(Label { middle: curve.middle(), overhang })
     curves.push(curve)
   }
 
   curves
 }
 
-fn has_room_for_label(curve: Curve, labels: [Point]) -> Bool {
+fn has_room_for_label(curve: Curve, overhang: F64, labels: [Label]) -> Bool {
   middle = curve.middle()
-  not labels.any(label => label.is_near(middle, label_width, label_height))
+  hides_head =
+    overhang > 0.0 and middle.is_near(curve.end, label_width * 0.7, label_height * 0.9 + overhang)
+  not hides_head and not labels.any(label => {
+    label.middle.is_near(middle, label_width, label_height + label.overhang + overhang)
+  })
 }
 
 fn misses_cards(curve: Curve, link: Link, cards: Map<Id, Point>) -> Bool {
