@@ -2,6 +2,7 @@
 // phone keeps. The taps are numbered from 0.
 import ./flow { Flow, Id }
 import ./phone { Phone, Tap, outcome }
+import ./phone_laws { uncovers }
 import ./search { reproduces }
 
 // A private screen is at fault just when the latest tap to change the session signed out, or none
@@ -19,8 +20,9 @@ pub proof fn exposed_means_shown_after_signing_out(
   the_session_follows_the_taps(flow, taps)
 }
 
-// A confirmation is at fault just when some tap before the last completed it, and it wasn't started
-// anew between that tap and the opening of the entry that's showing.
+// A confirmation is at fault just when some tap completed it, and it wasn't started anew between
+// that tap and the opening of the entry that's showing. The last tap counts only if it shows an old
+// entry.
 pub proof fn reopened_means_shown_after_completion(
   flow: Flow,
   taps: [Tap],
@@ -30,10 +32,11 @@ pub proof fn reopened_means_shown_after_completion(
   require outcome(flow, taps) == now
 
   spec opened = opening_tap(flow, taps, now.stack.size - 1)
+  spec counted = if ends_on_an_old_entry(flow, taps) { taps.size } else { taps.size - 1 }
   claim reproduces(flow, taps, :reopened(screen))
     == (now.top_screen() == screen
       and flow.is_one_time(screen)
-      and was_completed(flow, taps, screen, taps.size - 1, opened))
+      and was_completed(flow, taps, screen, counted, opened))
 
   the_marks_follow_the_taps(flow, taps, taps.size, now, now.stack.size - 1)
 }
@@ -41,6 +44,7 @@ pub proof fn reopened_means_shown_after_completion(
 // A first payment never raises a false alarm.
 pub proof fn a_fresh_confirmation_is_never_reported(flow: Flow, taps: [Tap], screen: Id) {
   require every i in 0..taps.size - 1 { not completes(flow, taps[i], screen) }
+  require not (ends_on_an_old_entry(flow, taps) and completes(flow, taps[taps.size - 1], screen))
   claim not reproduces(flow, taps, :reopened(screen))
 
   now = outcome(flow, taps) else return
@@ -56,7 +60,7 @@ pub proof fn a_renewed_confirmation_may_be_opened(
 ) {
   require 0 <= renewal < taps.size and renews(flow, taps[renewal], screen)
   require every i in renewal + 1..taps.size - 1 { not completes(flow, taps[i], screen) }
-  require taps[taps.size - 1] != :back
+  require not ends_on_an_old_entry(flow, taps)
   claim not reproduces(flow, taps, :reopened(screen))
 
   now = outcome(flow, taps) else return
@@ -87,6 +91,12 @@ spec fn renews(flow: Flow, tap: Tap, screen: Id) -> Bool {
   tap is :arrow(id) and flow.arrows.get(id) is some(arrow) and arrow.renews.has(screen)
 }
 
+spec fn ends_on_an_old_entry(flow: Flow, taps: [Tap]) -> Bool {
+  taps.last() is some(last)
+    and outcome(flow, taps[..taps.size - 1]) is some(before)
+    and uncovers(flow, before, last)
+}
+
 spec fn ends_signed_in(flow: Flow, taps: [Tap]) -> Bool {
   last = taps.last() else return flow.launch.is_signed_in
   if last is :arrow(id) and flow.arrows.get(id) is some(arrow) and arrow.session != :keep {
@@ -105,13 +115,15 @@ spec fn was_completed(flow: Flow, taps: [Tap], screen: Id, count: Int, opened: I
   }
 }
 
-// The tap that opened the entry at this level of the stack: the latest, other than Back, to leave
-// that level on top. It's -1 if there's none.
+// The tap that opened the entry at this level of the stack: the latest to leave a new entry on top
+// at that level. It's -1 if there's none.
 spec fn opening_tap(flow: Flow, taps: [Tap], level: Int) -> Int {
   claim -1 <= result < taps.size
 
-  last = taps.last() else return -1
-  if last != :back and outcome(flow, taps) is some(now) and now.stack.size == level + 1 {
+  if taps.is_empty() { return -1 }
+  if not ends_on_an_old_entry(flow, taps)
+      and outcome(flow, taps) is some(now)
+      and now.stack.size == level + 1 {
     return taps.size - 1
   }
 
@@ -165,7 +177,7 @@ proof fn one_tap_on_a_mark(flow: Flow, before: Phone, tap: Tap, now: Phone, leve
   spec stood_completed = before.completed.has(entry.screen)
   claim if tap == :back {
     now.stack.size == before.stack.size - 1 and entry == before.stack[level]
-  } else if level == now.stack.size - 1 {
+  } else if level == now.stack.size - 1 and not uncovers(flow, before, tap) {
     entry.is_spent == (stood_completed and not renews(flow, tap, entry.screen))
   } else {
     level < before.stack.size

@@ -216,6 +216,10 @@ pub fn Flow.remove_screen(edit self, id: Id) {
     @arrows.has(other) == (arrow.from != id and arrow.to != id)
   }
 
+  claim every other, was in old @arrows {
+    if @arrows.get(other) is some(now) { is_left_without(now, was, id) }
+  }
+
   @forget_confirmation(id)
   @arrows.retain((_, arrow) => arrow.from != id and arrow.to != id)
   for _, edit arrow in @arrows {
@@ -234,25 +238,32 @@ pub fn Flow.remove_screen(edit self, id: Id) {
   }
 }
 
+// Whether an arrow is as it was, but for what it had to do with a screen that has gone.
+spec fn is_left_without(now: Arrow, was: Arrow, gone: Id) -> Bool {
+  rest = if was.unwinds_to == gone { Arrow { ..was, move: :stack, unwinds_to: none } } else { was }
+  has_lost_effects_on(now, rest, gone)
+}
+
+spec fn has_lost_effects_on(now: Arrow, was: Arrow, gone: Id) -> Bool {
+  now == Arrow { ..was, completes: now.completes, renews: now.renews }
+    and (every id: Id {
+      now.completes.has(id) == (id != gone and was.completes.has(id))
+    })
+    and (every id: Id { now.renews.has(id) == (id != gone and was.renews.has(id)) })
+}
+
 fn Flow.forget_confirmation(edit self, id: Id) {
   claim identical(self, Flow { ..old self, arrows: @arrows })
   claim every _, arrow in @arrows { not arrow.completes.has(id) and not arrow.renews.has(id) }
   claim every other, was in old @arrows {
-    @arrows.get(other) is some(now) and now.from == was.from and now.to == was.to
+    @arrows.get(other) is some(now) and has_lost_effects_on(now, was, id)
   }
 
   for _, edit arrow in @arrows { arrow.forget(id) }
 }
 
 fn Arrow.forget(edit self, id: Id) {
-  claim self == Arrow { ..old self, completes: @completes, renews: @renews }
-  claim every other: Id {
-    @completes.has(other) == (other != id and (old @completes).has(other))
-  }
-
-  claim every other: Id {
-    @renews.has(other) == (other != id and (old @renews).has(other))
-  }
+  claim has_lost_effects_on(self, old self, id)
 
   @completes.retain(other => other != id)
   @renews.retain(other => other != id)

@@ -189,6 +189,10 @@ pub fn below_top(stack: [Entry]) -> [Entry] { stack[..max(stack.size - 1, 0)] }
 
 // The stack without the entries above this screen's nearest entry. It's empty if there's none.
 pub fn down_to(stack: [Entry], screen: Id) -> [Entry] {
+  claim result.size <= stack.size and result == stack[..result.size]
+  claim result.is_empty() or stack[result.size - 1].screen == screen
+  claim every i in result.size..stack.size { stack[i].screen != screen }
+
   nearest = stack.find_last_where(entry => entry.screen == screen) else return stack[..0]
   stack[..nearest + 1]
 }

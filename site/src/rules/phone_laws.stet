@@ -1,6 +1,6 @@
 // What every tap does, on every map, said without looking at how phone.stet does it.
-import ./flow { Flow, Id, Move, Notification }
-import ./phone { Phone, Tap }
+import ./flow { Arrow, Flow, Id, Move, Notification }
+import ./phone { Entry, Phone, Tap }
 
 pub proof fn the_app_begins_closed(flow: Flow) {
   claim Phone(flow).stack.is_empty() and Phone(flow).completed.is_empty()
@@ -27,18 +27,85 @@ pub proof fn an_arrow_does_what_it_says(flow: Flow, before: Phone, id: Id, now: 
 
   spec arrow = flow.arrows[id]
   claim before.top_screen() == arrow.from and now.top_screen() == arrow.to
-  claim now.stack.last()?.is_dialog == (arrow.move == :dialog)
-  claim now.stack.size == match arrow.move {
-    :stack | :dialog | :unwind => before.stack.size + 1
-    :replace | :return_to => before.stack.size
-    :clear => 1
-  }
+  claim if not finds_an_entry(before, arrow) { lands(before, now, arrow.to, arrow.move) }
 
   claim if arrow.session != :keep { now.is_signed_in == (arrow.session == :sign_in) }
   claim every done in arrow.completes { now.completed.has(done) }
   claim every i in 0..now.stack.size - 1 {
     if arrow.completes.has(now.stack[i].screen) { now.stack[i].is_spent }
   }
+}
+
+// Whether it's a Return or an Unwind that names this screen as the one to go back to.
+spec fn goes_back_to(arrow: Arrow, screen: Id) -> Bool {
+  (arrow.move == :return_to and arrow.to == screen)
+    or (arrow.move == :unwind and arrow.unwinds_to == screen)
+}
+
+spec fn finds_an_entry(before: Phone, arrow: Arrow) -> Bool {
+  any entry in before.stack { goes_back_to(arrow, entry.screen) }
+}
+
+// Whether the tap shows an entry that was already in the stack, as Back does and a Return can.
+pub spec fn uncovers(flow: Flow, before: Phone, tap: Tap) -> Bool {
+  tap == :back
+    or (tap is :arrow(id)
+      and flow.arrows.get(id) is some(arrow)
+      and arrow.move == :return_to
+      and finds_an_entry(before, arrow))
+}
+
+pub proof fn only_entries_above_the_nearest_are_removed(
+  flow: Flow,
+  before: Phone,
+  id: Id,
+  now: Phone,
+  nearest: Int,
+) {
+  require flow.arrows.has(id) and before.after(flow, :arrow(id)) == now
+
+  spec arrow = flow.arrows[id]
+
+  require 0 <= nearest < before.stack.size and goes_back_to(arrow, before.stack[nearest].screen)
+  require every above in before.stack[nearest + 1..] { not goes_back_to(arrow, above.screen) }
+
+  claim every i in 0..=nearest {
+    was = before.stack[i]
+    is_completed = before.completed.has(was.screen) or arrow.completes.has(was.screen)
+    now.stack.get(i) == Entry { ..was, is_spent: was.is_spent or is_completed }
+  }
+
+  claim if arrow.move == :return_to {
+    now.stack.size == nearest + 1
+  } else {
+    now.stack.size == nearest + 2 and not now.stack[nearest + 1].is_dialog
+  }
+}
+
+// `plain` is a map in which the same arrow is a Replace or a Stack.
+pub proof fn with_no_entry_they_replace_and_stack(flow: Flow, plain: Flow, before: Phone, id: Id) {
+  require flow.arrows.has(id) and flow.arrows[id].move is :return_to | :unwind
+
+  spec arrow = flow.arrows[id]
+  spec move = if arrow.move == :return_to { Move.replace } else { Move.stack }
+
+  require plain.arrows.get(id) == Arrow { ..arrow, move, unwinds_to: none }
+  require not finds_an_entry(before, arrow)
+
+  claim before.after(flow, :arrow(id)) == before.after(plain, :arrow(id))
+}
+
+pub proof fn a_screen_is_missing_just_when_it_has_no_entry(
+  flow: Flow,
+  before: Phone,
+  tap: Tap,
+  screen: Id,
+) {
+  claim (before.missing_screen(flow, tap) == screen)
+    == (tap is :arrow(id)
+      and flow.arrows.get(id) is some(arrow)
+      and goes_back_to(arrow, screen)
+      and not finds_an_entry(before, arrow))
 }
 
 // The screen that the app's icon opens, if the map gives it one.
@@ -49,7 +116,7 @@ spec fn front_door(flow: Flow, is_signed_in: Bool) -> Id? {
   }
 }
 
-// Whether `screen` has been put on top in the way that `move` says.
+// Whether `screen` has been put on top in the way that `move` says, with no entry to go back to.
 spec fn lands(before: Phone, now: Phone, screen: Id?, move: Move) -> Bool {
   height = match move {
     :stack | :dialog | :unwind => before.stack.size + 1

@@ -3,7 +3,11 @@
 import ./flow { Flow, Id }
 import ./phone { Fault, Phone, Tap, outcome }
 import ./reach { Reach, is_sound, reach_of }
-import ./sight { a_tap_keeps_them_alike, look_alike, trimmed }
+import ./sight { look_alike, trimmed }
+import ./sight_laws {
+  a_stack_in_full_sight_is_known, a_tap_keeps_them_alike, agreement_carries_over,
+  each_agrees_with_itself, less_sight_agrees, two_that_agree_with_a_third_agree,
+}
 
 pub data Visit { phone: Phone, taps: List<Tap> }
 
@@ -61,7 +65,9 @@ pub fn Search.new(flow: Flow, horizon: Size) -> Search {
 
   var visits = Visits()
   visits[Phone(flow)] = Visit { phone: Phone(flow), taps: [] }
-  Search { flow: copy flow, reach: reach_of(flow, horizon), horizon, depth: 0, visits }
+  reach = reach_of(flow, horizon)
+  proof each_agrees_with_itself(reach, Phone(flow).stack, horizon + 1)
+  Search { flow: copy flow, reach, horizon, depth: 0, visits }
 }
 
 pub fn Search.deepen(edit self) {
@@ -116,7 +122,12 @@ fn expand(flow: Flow, reach: Reach, horizon: Size, edit visits: Visits, visit: V
       visits[filed] = Visit { phone: next, taps: visit.taps + [tap] }
     }
 
-    prove look_alike(reach, visits[filed].phone, reached, horizon - count + 1)
+    prove look_alike(reach, visits[filed].phone, reached, horizon - count + 1) by {
+      first = visits[filed]
+      sight = horizon - count + 1
+      less_sight_agrees(reach, filed.stack, first.phone.stack, horizon - first.taps.size + 1, sight)
+      two_that_agree_with_a_third_agree(reach, filed.stack, first.phone.stack, reached.stack, sight)
+    }
   }
 }
 
@@ -213,14 +224,17 @@ proof fn a_stand_in_covers_the_next_tap(
   claim covers(search.reach, search.horizon, search.visits, now, count)
 
   visit = search.visits[filed]
-  a_tap_keeps_them_alike(
-    search.flow,
-    search.reach,
-    visit.phone,
-    before,
-    search.horizon - count + 2,
-    tap,
-  )
+  (reach, sight) = (search.reach, search.horizon - count + 1)
+  a_tap_keeps_them_alike(search.flow, reach, visit.phone, before, sight + 1, tap)
+  next = visit.phone.after(search.flow, tap) else return
+  seen = search.horizon - visit.taps.size
+  prove covers(reach, search.horizon, search.visits, next, visit.taps.size + 1)
+  prove every _, other in search.visits {
+    if look_alike(reach, other.phone, next, seen) { look_alike(reach, other.phone, now, sight) }
+  } by {
+    less_sight_agrees(reach, other.phone.stack, next.stack, seen, sight)
+    agreement_carries_over(reach, other.phone.stack, next.stack, now.stack, sight)
+  }
 }
 
 // Once a search is exhausted, the same holds for sequences of any length.
@@ -238,4 +252,19 @@ proof fn every_phone_is_visited(search: Search, taps: [Tap]) {
   }
 
   if taps.size > 0 { every_phone_is_visited(search, taps[..taps.size - 1]) }
+  now = outcome(search.flow, taps) else return
+  prove every _, visit in search.visits {
+    every count in 0..=search.depth {
+      if look_alike(search.reach, visit.phone, now, search.horizon - count + 1) {
+        visit.phone == now
+      }
+    }
+  } by {
+    a_stack_in_full_sight_is_known(
+      search.reach,
+      visit.phone.stack,
+      now.stack,
+      search.horizon - count + 1,
+    )
+  }
 }

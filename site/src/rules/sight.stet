@@ -1,9 +1,10 @@
 // With few taps left, most of a stack is out of reach. Back removes one entry at a time, and it
 // takes some taps to come to a Return or an Unwind. Phones that differ only in entries that are out
 // of reach have the same future, and the search need follow only one.
-import ./flow { Flow, Id }
-import ./phone { Entry, Phone, Tap, below_top, down_to }
-import ./reach { Reach, fewest_taps, is_sound }
+import ./flow { Id }
+import ./phone { Entry, Phone, below_top, down_to }
+import ./reach { Reach, fewest_taps }
+import ./sight_laws { equal_tops_agree, less_sight_agrees, the_nearest_is_the_top_or_under_it }
 
 // Whether two phones are the same, but for entries that it takes `sight` taps or more to uncover.
 pub spec fn look_alike(reach: Reach, a: Phone, b: Phone, sight: Int) -> Bool {
@@ -25,6 +26,11 @@ pub spec fn agree(reach: Reach, a: [Entry], b: [Entry], sight: Int) -> Bool {
     }
 }
 
+// Whether they agree from their nearest entries of a screen downward.
+pub spec fn agree_from(reach: Reach, a: [Entry], b: [Entry], sought: Id, sight: Int) -> Bool {
+  agree(reach, down_to(a, sought), down_to(b, sought), sight)
+}
+
 // How far the search has to see from the nearest entry of a sought screen.
 data Lookout { screen: Id, sight: Size }
 
@@ -42,10 +48,30 @@ pub fn trimmed(reach: Reach, whole: Phone, sight: Size) -> Phone {
 
 // The entries that can be seen from the top, or from one of the lookouts.
 fn in_sight(reach: Reach, stack: [Entry], sight: Size, lookouts: [Lookout]) -> List<Entry> {
-  if lookouts.is_empty() { return stack[max(stack.size - sight, 0)..] }
+  proved require every entry in stack {
+    not reach.has(entry.screen) or lookouts.any(lookout => lookout.screen == entry.screen)
+  }
+
+  claim every entry in result { stack.has(entry) }
+  claim agree(reach, result, stack, sight)
+  claim every lookout in lookouts {
+    agree_from(reach, result, stack, lookout.screen, lookout.sight)
+  }
+
+  decreases stack.size
+
+  if lookouts.is_empty() {
+    top_entries = stack[max(stack.size - sight, 0)..]
+    proof equal_tops_agree(reach, top_entries, stack, sight)
+    return top_entries
+  }
+
   top = stack.last() else return []
   var here = sight
-  for lookout in lookouts {
+  for done, lookout in lookouts {
+    invariant here >= sight
+      and every seen in lookouts[..done] { seen.screen != top.screen or seen.sight <= here }
+
     if lookout.screen == top.screen { here = max(here, lookout.sight) }
   }
 
@@ -56,21 +82,56 @@ fn in_sight(reach: Reach, stack: [Entry], sight: Size, lookouts: [Lookout]) -> L
   })
 
   var kept = in_sight(reach, below_top(stack), max(here - 1, 0), lower)
+  spec under = kept
   if here > 0 { kept.push(top) }
-  kept
-}
 
-pub proof fn a_tap_keeps_them_alike(
-  flow: Flow,
-  reach: Reach,
-  a: Phone,
-  b: Phone,
-  sight: Int,
-  tap: Tap,
-) {
-  require is_sound(reach, flow) and sight >= 1 and look_alike(reach, a, b, sight)
-  claim a.allows(flow, tap) == b.allows(flow, tap)
-  claim if b.after(flow, tap) is some(next_b) {
-    a.after(flow, tap) is some(next_a) and look_alike(reach, next_a, next_b, sight - 1)
+  prove every i in 0..lookouts.size {
+    agree_from(reach, under, below_top(stack), lookouts[i].screen, lower[i].sight)
   }
+
+  prove every sought, _ in reach {
+    agree_from(
+      reach,
+      under,
+      below_top(stack),
+      sought,
+      here - fewest_taps(reach, top.screen, sought),
+    )
+  } by {
+    if lookouts.find_where(lookout => lookout.screen == sought) is some(i) {
+      less_sight_agrees(
+        reach,
+        down_to(under, sought),
+        down_to(below_top(stack), sought),
+        lower[i].sight,
+        here - fewest_taps(reach, top.screen, sought),
+      )
+    } else {
+      prove down_to(under, sought).is_empty() and down_to(below_top(stack), sought).is_empty()
+    }
+  }
+
+  prove if here > 0 { below_top(kept) == under }
+  prove agree(reach, kept, stack, here)
+  proof less_sight_agrees(reach, kept, stack, here, sight)
+  prove every i in 0..lookouts.size {
+    agree_from(reach, kept, stack, lookouts[i].screen, lookouts[i].sight)
+  } by {
+    sought = lookouts[i].screen
+    the_nearest_is_the_top_or_under_it(kept, sought)
+    the_nearest_is_the_top_or_under_it(stack, sought)
+    if sought == top.screen {
+      less_sight_agrees(reach, kept, stack, here, lookouts[i].sight)
+    } else {
+      less_sight_agrees(
+        reach,
+        down_to(under, sought),
+        down_to(below_top(stack), sought),
+        lower[i].sight,
+        lookouts[i].sight,
+      )
+    }
+  }
+
+  kept
 }

@@ -1,4 +1,5 @@
 import ./fixtures { bank, bill_map, chat_map, fee_map }
+import ./flow { Flow }
 import ./reach { reach_of }
 
 fn kept(flow: Flow, screens: [Id], sight: Size) -> List<Id> {
