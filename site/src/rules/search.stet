@@ -5,8 +5,8 @@ import ./phone { Fault, Phone, Tap, outcome }
 import ./reach { Reach, is_sound, reach_of }
 import ./sight { look_alike, trimmed }
 import ./sight_laws {
-  a_stack_in_full_sight_is_known, a_tap_keeps_them_alike, agreement_carries_over,
-  each_agrees_with_itself, less_sight_agrees, two_that_agree_with_a_third_agree,
+  a_stack_in_full_sight_is_known, a_tap_keeps_them_alike, agreement_carries_over, less_sight_agrees,
+  two_that_agree_with_a_third_agree,
 }
 
 pub data Visit { phone: Phone, taps: List<Tap> }
@@ -66,7 +66,6 @@ pub fn Search.new(flow: Flow, horizon: Size) -> Search {
   var visits = Visits()
   visits[Phone(flow)] = Visit { phone: Phone(flow), taps: [] }
   reach = reach_of(flow, horizon)
-  proof each_agrees_with_itself(reach, Phone(flow).stack, horizon + 1)
   Search { flow: copy flow, reach, horizon, depth: 0, visits }
 }
 
@@ -228,7 +227,6 @@ proof fn a_stand_in_covers_the_next_tap(
   a_tap_keeps_them_alike(search.flow, reach, visit.phone, before, sight + 1, tap)
   next = visit.phone.after(search.flow, tap) else return
   seen = search.horizon - visit.taps.size
-  prove covers(reach, search.horizon, search.visits, next, visit.taps.size + 1)
   prove every _, other in search.visits {
     if look_alike(reach, other.phone, next, seen) { look_alike(reach, other.phone, now, sight) }
   } by {

@@ -4,7 +4,7 @@
 import ./flow { Id }
 import ./phone { Entry, Phone, below_top, down_to }
 import ./reach { Reach, fewest_taps }
-import ./sight_laws { equal_tops_agree, less_sight_agrees, the_nearest_is_the_top_or_under_it }
+import ./sight_laws { equal_tops_agree, less_sight_agrees }
 
 // Whether two phones are the same, but for entries that it takes `sight` taps or more to uncover.
 pub spec fn look_alike(reach: Reach, a: Phone, b: Phone, sight: Int) -> Bool {
@@ -13,6 +13,7 @@ pub spec fn look_alike(reach: Reach, a: Phone, b: Phone, sight: Int) -> Bool {
     and agree(reach, a.stack, b.stack, sight)
 }
 
+// Their tops are the same, and so is what Back, a Return or an Unwind could uncover in time.
 pub spec fn agree(reach: Reach, a: [Entry], b: [Entry], sight: Int) -> Bool {
   decreases a.size
 
@@ -68,10 +69,7 @@ fn in_sight(reach: Reach, stack: [Entry], sight: Size, lookouts: [Lookout]) -> L
 
   top = stack.last() else return []
   var here = sight
-  for done, lookout in lookouts {
-    invariant here >= sight
-      and every seen in lookouts[..done] { seen.screen != top.screen or seen.sight <= here }
-
+  for lookout in lookouts {
     if lookout.screen == top.screen { here = max(here, lookout.sight) }
   }
 
@@ -81,55 +79,37 @@ fn in_sight(reach: Reach, stack: [Entry], sight: Size, lookouts: [Lookout]) -> L
     Lookout { ..lookout, sight: max(from_above, from_here) }
   })
 
-  var kept = in_sight(reach, below_top(stack), max(here - 1, 0), lower)
-  spec under = kept
+  under = below_top(stack)
+  var kept = in_sight(reach, under, max(here - 1, 0), lower)
+  spec seen = kept
   if here > 0 { kept.push(top) }
 
+  // The lower lookouts see all that the top entry has to, and all that the given ones have to.
   prove every i in 0..lookouts.size {
-    agree_from(reach, under, below_top(stack), lookouts[i].screen, lower[i].sight)
+    agree_from(reach, seen, under, lookouts[i].screen, lower[i].sight)
   }
 
   prove every sought, _ in reach {
-    agree_from(
-      reach,
-      under,
-      below_top(stack),
-      sought,
-      here - fewest_taps(reach, top.screen, sought),
-    )
+    agree_from(reach, seen, under, sought, here - fewest_taps(reach, top.screen, sought))
   } by {
     if lookouts.find_where(lookout => lookout.screen == sought) is some(i) {
-      less_sight_agrees(
-        reach,
-        down_to(under, sought),
-        down_to(below_top(stack), sought),
-        lower[i].sight,
-        here - fewest_taps(reach, top.screen, sought),
-      )
+      left = here - fewest_taps(reach, top.screen, sought)
+      less_sight_agrees(reach, down_to(seen, sought), down_to(under, sought), lower[i].sight, left)
     } else {
-      prove down_to(under, sought).is_empty() and down_to(below_top(stack), sought).is_empty()
+      prove down_to(seen, sought).is_empty() and down_to(under, sought).is_empty()
     }
   }
 
-  prove if here > 0 { below_top(kept) == under }
+  prove if here > 0 { below_top(kept) == seen }
   prove agree(reach, kept, stack, here)
-  proof less_sight_agrees(reach, kept, stack, here, sight)
   prove every i in 0..lookouts.size {
     agree_from(reach, kept, stack, lookouts[i].screen, lookouts[i].sight)
   } by {
-    sought = lookouts[i].screen
-    the_nearest_is_the_top_or_under_it(kept, sought)
-    the_nearest_is_the_top_or_under_it(stack, sought)
+    (sought, left) = (lookouts[i].screen, lookouts[i].sight)
     if sought == top.screen {
-      less_sight_agrees(reach, kept, stack, here, lookouts[i].sight)
+      less_sight_agrees(reach, kept, stack, here, left)
     } else {
-      less_sight_agrees(
-        reach,
-        down_to(under, sought),
-        down_to(below_top(stack), sought),
-        lower[i].sight,
-        lookouts[i].sight,
-      )
+      less_sight_agrees(reach, down_to(seen, sought), down_to(under, sought), lower[i].sight, left)
     }
   }
 

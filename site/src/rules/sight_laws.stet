@@ -1,5 +1,5 @@
 // Why one phone can stand in for another that looks alike.
-import ./flow { Arrow, Flow, Id }
+import ./flow { Flow, Id }
 import ./phone { Entry, Phone, Tap, below_top, down_to }
 import ./reach { Hop, Reach, allows_for, fewest_taps, is_hop, is_sound }
 import ./sight { agree, agree_from, look_alike }
@@ -94,11 +94,9 @@ proof fn an_arrow_keeps_them_alike(
   arrow = flow.arrows[id]
   what_an_arrow_leaves(flow, a, id, next_a)
   what_an_arrow_leaves(flow, b, id, next_b)
-  if arrow.move == :clear {
-    prove next_a.stack == next_b.stack
-    each_agrees_with_itself(reach, next_a.stack, sight - 1)
-    return
-  }
+
+  // With the history cleared, the two stacks are equal.
+  if arrow.move == :clear { return }
 
   if arrow.sought() is some(sought) {
     (found_a, found_b) = (down_to(a.stack, sought), down_to(b.stack, sought))
@@ -143,7 +141,6 @@ proof fn an_arrow_keeps_them_alike(
     keeps_from: arrow.move is not :replace | :return_to,
   }
 
-  prove is_hop(flow, hop)
   a_hop_keeps_them_alike(
     reach, a.stack, b.stack, sight, hop, a.completed, arrow.completes, next_a.stack, next_b.stack,
   )
@@ -223,9 +220,7 @@ proof fn a_hop_keeps_them_alike(
     )
   } by {
     the_nearest_is_the_top_or_under_it(a, sought)
-    the_nearest_is_the_top_or_under_it(b, sought)
     marks_leave_the_nearest(under_a, left_a, earlier, latest, sought)
-    marks_leave_the_nearest(under_b, left_b, earlier, latest, sought)
     had = if hop.keeps_from and hop.from == sought {
       sight
     } else {
@@ -243,13 +238,6 @@ proof fn a_hop_keeps_them_alike(
       found_a,
       found_b,
     )
-    less_sight_agrees(
-      reach,
-      found_a,
-      found_b,
-      had,
-      sight - hop.taps - fewest_taps(reach, hop.to, sought),
-    )
   }
 }
 
@@ -259,8 +247,6 @@ proof fn finding_takes_a_tap(reach: Reach, a: [Entry], b: [Entry], sight: Int, s
     and (top.screen == sought or fewest_taps(reach, top.screen, sought) <= 1)
   claim agree_from(reach, a, b, sought, sight - 1)
 
-  the_nearest_is_the_top_or_under_it(a, sought)
-  the_nearest_is_the_top_or_under_it(b, sought)
   from = a[a.size - 1].screen
   had = if from == sought { sight } else { sight - fewest_taps(reach, from, sought) }
   less_sight_agrees(reach, down_to(a, sought), down_to(b, sought), had, sight - 1)
@@ -297,8 +283,6 @@ proof fn marks_keep_them_alike(
   prove every sought, _ in reach {
     agree_from(reach, under_a, under_b, sought, sight - fewest_taps(reach, top.screen, sought))
   } by {
-    marks_leave_the_nearest(under_a, below_top(a), earlier, latest, sought)
-    marks_leave_the_nearest(under_b, below_top(b), earlier, latest, sought)
     marks_keep_them_alike(
       reach,
       down_to(below_top(a), sought),
@@ -323,7 +307,7 @@ proof fn marks_leave_the_nearest(
   claim is_marked(down_to(now, sought), down_to(was, sought), earlier, latest)
 }
 
-pub proof fn the_nearest_is_the_top_or_under_it(stack: [Entry], sought: Id) {
+proof fn the_nearest_is_the_top_or_under_it(stack: [Entry], sought: Id) {
   claim down_to(stack, sought)
     == if stack.last()?.screen == sought { stack } else { down_to(below_top(stack), sought) }
 }
@@ -411,6 +395,7 @@ pub proof fn agreement_carries_over(reach: Reach, a: [Entry], b: [Entry], c: [En
   require agree(reach, a, b, sight) and agree(reach, b, c, sight)
   claim agree(reach, a, c, sight)
 
+  // `b` agrees with `a`, and is then the third that both `a` and `c` agree with.
   each_agrees_with_itself(reach, a, sight)
   two_that_agree_with_a_third_agree(reach, a, b, a, sight)
   two_that_agree_with_a_third_agree(reach, b, a, c, sight)
@@ -435,7 +420,4 @@ pub proof fn equal_tops_agree(reach: Reach, tops: [Entry], stack: [Entry], sight
 
   if sight == 0 or stack.is_empty() { return }
   equal_tops_agree(reach, below_top(tops), below_top(stack), sight - 1)
-  prove every sought, _ in reach {
-    down_to(below_top(tops), sought).is_empty() and down_to(below_top(stack), sought).is_empty()
-  }
 }
