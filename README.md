@@ -14,7 +14,7 @@ It opens on a sample with three planted bugs. **New** has another, and a blank m
 - **Click a problem** to replay its taps in the phone, beside the stack. The map shows the route, and the Back arrow that nobody drew. Many problems offer a one-click repair, and you can copy the steps for a ticket.
 - **Tap the phone** at any point to go your own way.
 - **Click a screen** to mark it private, one-time or opened by a notification. Drag it to move it, and drag from its ⊕ to draw an arrow.
-- **Click an arrow** to say whether it stacks, replaces, opens a dialog or clears the history, and whether it signs in, signs out or completes a confirmation.
+- **Click an arrow** to say whether it stacks, replaces, opens a dialog, clears the history, returns to an earlier screen or unwinds a finished flow, and whether it signs in, signs out or completes a confirmation.
 - **With the keyboard,** Tab goes through the arrows and screens, and brings each into view. The arrow keys move a screen. On the map itself they pan, + and - zoom, and 0 shows it all.
 
 The browser keeps one map, which its tabs share. **Download** and **Open** move it as a JSON file. If another tab has saved a map that this one hasn't seen, a change is refused, and that map is shown. If the map can't be saved, the browser asks before you leave. If the kept one can't be read, the page says so, and offers its text.
@@ -47,7 +47,7 @@ The brief leaves some things open, and they're decided like this.
 - A map gets no green shield while it has a blind spot, such as private screens with no arrow that signs out.
 - An arrow that completes a confirmation or signs out is a blind spot, unless some sequence within the checked depth taps it and then presses Back. That's left out if the screen that it leaves is listed as never reached, or if the check covers taps of any length.
 - Problems are reported only within the chosen depth, and the shield says nothing of longer sequences. A map can have it though a second Back, or a longer way to the same arrow, would show a problem beyond that depth.
-- The depth goes up to 24 taps. A map that branches too much is checked to fewer, and the page says how many, under "Check stopped short" if it found no problem. One of 38 screens with four notifications gets to 12, and one of 242 with twenty gets to 6. The page can stall for up to about a second at a time while they do.
+- The depth goes up to 24 taps. A map that branches too much is checked to fewer, and the page says how many, under "Check stopped short" if it found no problem. One of 38 screens with four notifications gets to 12, and one of 242 with twenty gets to 6, with or without Returns and Unwinds. Those can give the check up to about twice the work on such maps, so one that only just got to its depth may stop a tap sooner. The page can stall for up to about a second at a time while they do.
 - An arrow can complete a one-time screen or start it anew, but not both, and can do neither to anything else. A file that says otherwise is refused. If the browser already holds such a map, it keeps just the effects that the editor showed.
 - Switching off "One-time" doesn't ask first. If arrows lose an effect by it, the page says how many, and that Undo brings them back.
 - A file that has a field the page doesn't know, at any level, is refused, and the message names the field. In the map that the browser keeps, such a field is ignored.
@@ -61,18 +61,19 @@ These hold for every map, given that the code returns, and doesn't panic or run 
 **The phone**
 
 - Back removes exactly the top entry and changes nothing else. It's possible whenever the stack isn't empty. (`phone_laws.stet`)
-- An arrow can be tapped exactly when its source is on top. Each kind leaves its target on top of a stack of the right height, and the entries that remain keep their screens. Only a marked arrow signs in or out. A confirmation stays completed until it's started anew. (`phone_laws.stet`)
+- An arrow can be tapped exactly when its source is on top. Each kind leaves its target on top of a stack of the right height, and the entries that remain keep their screens and their order. Only a marked arrow signs in or out. A confirmation stays completed until it's started anew. (`phone_laws.stet`)
+- A Return or an Unwind removes just the entries above the nearest entry of its screen. A Return leaves that old entry on top, still a dialog if it was one, and an Unwind puts one new entry on it. With no such entry they do just what a Replace and a Stack would, and that's exactly when the screen counts as missing. (`phone_laws.stet`)
 - The app begins closed. It can be opened exactly when it's closed and has a first screen for that session, which is then its only entry. A notification can be tapped at any moment unless it's withdrawn, and opens its screen in the way that it's marked. If it needs a sign-in and there's none, it opens the app afresh, or can't be tapped if there's no first screen. (`phone_laws.stet`)
 - A replay shows the phones that its taps lead to. (`journey.stet`)
 
 **What counts as a fault** (`fault_laws.stet`)
 
 - A private screen on top is at fault exactly when the latest tap to sign in or out signed out, or there was none and the customer began signed out.
-- A confirmation on top is at fault exactly when an earlier tap completed it, and it wasn't started anew between that tap and the opening of the entry that's showing. So a fresh one is never a fault, nor is going forward to a renewed one, and a completed one that was never renewed always is.
+- A confirmation on top is at fault exactly when a tap completed it, and it wasn't started anew between that tap and the opening of the entry that's showing. The latest tap counts only if it's a Return to an old entry. So a fresh one is never a fault, nor is going forward to a renewed one, and a completed one that was never renewed always is.
 
 **From the map to the list of problems**
 
-- Every sequence that's listed can be tapped, and ends at its fault. If any sequence within the depth that was reached ends at a fault, that fault is listed, in as few taps or fewer, as a problem or folded under one. A reopened confirmation is always a problem of its own. When the check says "of any length", that holds with no limit on depth. A map with a fault within the chosen depth never gets the green shield. (`report_laws.stet`, resting on `search.stet` and `sight.stet`)
+- Every sequence that's listed can be tapped, and ends at its fault. If any sequence within the depth that was reached ends at a fault, that fault is listed, in as few taps or fewer, as a problem or folded under one, however far down the stack an arrow reaches. A reopened confirmation is always a problem of its own. When the check says "of any length", that holds with no limit on depth. A map with a fault within the chosen depth never gets the green shield. (`report_laws.stet`, resting on `search.stet`, `sight_laws.stet` and `reach.stet`)
 - Nor does a map get the shield if it has a private screen and no arrow signs out, or a confirmation that no arrow completes. (`report.stet`)
 - If a map gets the shield, then each arrow that completes a confirmation or signs out can be tapped, and Back pressed after it, within the depth that was checked, or at some length if the check covers any. (`report_laws.stet`)
 - A finding is folded exactly when it's a private screen whose taps pass through an earlier fault. (`findings.stet`)
@@ -81,9 +82,9 @@ These hold for every map, given that the code returns, and doesn't panic or run 
 
 **The map** (`flow.stet`, `reading.stet`, `recovery.stet`)
 
-- No arrow leads to or from a screen that isn't on the map, completes or renews anything but a one-time screen on it, or does both to one. That holds after any edit, and for any file that opens. Every other arrow is accepted.
+- No arrow leads to or from a screen that isn't on the map, completes or renews anything but a one-time screen on it, or does both to one. Every Unwind names a screen that's on the map, and no other arrow names one. That holds after any edit, and for any file that opens. Every other arrow is accepted.
 - Adding a screen or an arrow never panics or overwrites another, wherever a file has put the counter of ids.
-- Changing or deleting a screen leaves the other screens as they were, and removes no arrow but a deleted screen's own. Deleting an arrow leaves the screens and the other arrows as they were.
+- Changing or deleting a screen leaves the other screens as they were, and removes no arrow but a deleted screen's own. Any other arrow that unwound to a deleted screen becomes a Stack, and each keeps its label, its ends, its change of session and its effects on other screens. Deleting an arrow leaves the screens and the other arrows as they were.
 - A map's JSON reads back as the same map, from a file or from the browser.
 - A file is accepted only as the map that its text means, with no field skipped.
 
@@ -91,7 +92,7 @@ These hold for every map, given that the code returns, and doesn't panic or run 
 
 The proofs stop at `rules/`. That the page hands the search the current map and depth, starts it again after an edit, and draws the report that comes back is only tested. The search is proved to end as `finished_search`, which is the page's loop without its pauses. The page's own loop takes the same proved steps, and is tested. No proof says how long a search takes, or how deep it gets on a map that branches a lot.
 
-Also only tested are the order of the problems, which one a knock-on is folded under, just which arrows are listed as blind spots, the other blind spots, that a sound map does get the shield, the wording, the reason that a file is refused and that nothing then changes, what else the edits do, mending a kept map, saving, undo, and all that the page draws and handles. No test kills a browser, so one checks only that the map is saved in the area that outlasts that. The phone, the search and the arrows that Back never followed are also compared with a separate brute-force model on random maps.
+Also only tested are the order of the problems, which one a knock-on is folded under, just which arrows are listed as blind spots, the other blind spots, that a sound map does get the shield, which repairs are offered, the wording, that the replay and the copied steps name a missing screen, the count of arrows that a deletion changed, the reason that a file is refused and that nothing then changes, what else the edits do, mending a kept map, saving, undo, and all that the page draws and handles. No test kills a browser, so one checks only that the map is saved in the area that outlasts that. The phone, the search and the arrows that Back never followed are also compared with a separate brute-force model on random maps.
 
 Two things are checked at run time. A map is checked against its rules as it's read from a file or the browser. A suggested repair is checked, each time, to stop the reported taps. It may leave another route, which the next check shows.
 

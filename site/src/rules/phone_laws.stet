@@ -1,5 +1,5 @@
 // What every tap does, on every map, said without looking at how phone.stet does it.
-import ./flow { Arrow, Flow, Id, Move, Notification }
+import ./flow { Arrow, Flow, Id, Move, Notification, Opening }
 import ./phone { Entry, Phone, Tap }
 
 pub proof fn the_app_begins_closed(flow: Flow) {
@@ -139,6 +139,10 @@ pub proof fn a_closed_app_opens_at_its_first_screen(flow: Flow, before: Phone) {
 pub proof fn only_a_marked_screen_has_a_notification(flow: Flow, before: Phone, id: Id) {
   require before.after(flow, :notification(id)) is not none
   claim flow.screens.has(id) and flow.screens[id].notification is not none
+}
+
+pub proof fn a_notification_makes_the_move_of_the_same_name(opening: Opening) {
+  claim opening.as_move.name == opening.name
 }
 
 // The stack has no say in whether it can be tapped, so that holds with the app open or closed.
