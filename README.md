@@ -15,6 +15,7 @@ It opens on a sample with three planted bugs. **New** has another, and a blank m
 - **Tap the phone** at any point to go your own way.
 - **Click a screen** to mark it private, one-time or opened by a notification. Drag it to move it, and drag from its ⊕ to draw an arrow.
 - **Click an arrow** to say whether it stacks, replaces, opens a dialog, clears the history, returns to an earlier screen or unwinds a finished flow, and whether it signs in, signs out or completes a confirmation.
+- **Switch on "From any screen while signed in"** in an arrow's editor to draw it once for every screen, as for a session timeout.
 - **With the keyboard,** Tab goes through the arrows and screens, and brings each into view. The arrow keys move a screen. On the map itself they pan, + and - zoom, and 0 shows it all.
 
 The browser keeps one map, which its tabs share. **Download** and **Open** move it as a JSON file. If another tab has saved a map that this one hasn't seen, a change is refused, and that map is shown. If the map can't be saved, the browser asks before you leave. If the kept one can't be read, the page says so, and offers its text.
@@ -29,6 +30,8 @@ The browser keeps one map, which its tabs share. **Download** and **Open** move 
 6. Return and Unwind remove only entries above the nearest entry of their screen, which is its topmost, and keep the rest in order. With no such entry, they act as Replace and Stack.
 7. Every problem within the checked depth is reported with a shortest sequence of taps, however far down the stack an arrow reaches.
 8. No edit or file leaves an arrow unwinding to a screen that isn't on the map.
+9. An arrow from any screen can be tapped exactly when the app is open and the customer is signed in.
+10. A map with no such arrow gets the same answers as it did before there were any, as deep and about as fast.
 
 The brief leaves some things open, and they're decided like this.
 
@@ -40,18 +43,21 @@ The brief leaves some things open, and they're decided like this.
 - The tap that completes a confirmation may land on that screen, as it would on a receipt. Paying from it again is what's reported.
 - A Return uncovers the old entry of its target, which is judged as if Back had uncovered it. So a completed confirmation is reopened, even if that very tap completes it or starts it anew. An Unwind goes back to the screen that it names, and stacks its target there as a new entry. A notification can do neither.
 - The replay and the copied steps name the screen that a Return or an Unwind didn't find in the history.
-- An arrow that's made an Unwind names the screen that it leaves at first, so it acts as a Stack until another is chosen. If the screen that it names is deleted, it becomes a Stack, and the page says how many did.
-- The first repair for a reopened confirmation makes the arrow that completed it unwind to the screen left by the last arrow to start it anew before that. If several of the taps completed it, that's the last of them, as it is for clearing the history.
+- An arrow from any screen is one tap, of any kind, whatever is on top, even a dialog or its own target. Its From screen says only where it's drawn, and deleting that screen deletes it. The phone lists it after the screen's own arrows, and the check tries it after them, which settles a tie between two sequences.
+- A replay puts such a tap's number on the arrow, and on the screen where it was tapped. If the same arrow was tapped there several times, the screen shows the latest, as a label does.
+- An arrow that's made an Unwind names its From screen at first, so from there it acts as a Stack until another is chosen. If the screen that it names is deleted, it becomes a Stack, and the page says how many did.
+- The first repair for a reopened confirmation makes the arrow that completed it unwind to the screen left by the last arrow to start it anew before that. For an arrow from any screen, that's the screen that was on top in the reported taps. If several of the taps completed it, that's the last of them, as it is for clearing the history.
 - A notification can be tapped at any moment, and any number of times, unless it's withdrawn.
 - Each screen is reported once for each kind of fault, so another route to it shows only once the shortest is mended. Reopened confirmations are listed first, and are never folded. A private screen whose taps pass through an earlier fault is folded under that.
 - A map gets no green shield while it has a blind spot, such as private screens with no arrow that signs out.
-- An arrow that completes a confirmation or signs out is a blind spot, unless some sequence within the checked depth taps it and then presses Back. That's left out if the screen that it leaves is listed as never reached, or if the check covers taps of any length.
+- An arrow that completes a confirmation or signs out is a blind spot, unless some sequence within the checked depth taps it and then presses Back. That's left out if the screen that it leaves is listed as never reached, or if the check covers taps of any length. An arrow from any screen that the customer never got to tap is always a blind spot, since no screen need be missing to show it.
 - Problems are reported only within the chosen depth, and the shield says nothing of longer sequences. A map can have it though a second Back, or a longer way to the same arrow, would show a problem beyond that depth.
 - The depth goes up to 24 taps. A map that branches too much is checked to fewer, and the page says how many, under "Check stopped short" if it found no problem. One of 38 screens with four notifications gets to 12, and one of 242 with twenty gets to 6, with or without Returns and Unwinds. Those can give the check up to about twice the work on such maps, so one that only just got to its depth may stop a tap sooner. The page can stall for up to about a second at a time while they do.
 - An arrow can complete a one-time screen or start it anew, but not both, and can do neither to anything else. A file that says otherwise is refused. If the browser already holds such a map, it keeps just the effects that the editor showed.
 - Switching off "One-time" doesn't ask first. If arrows lose an effect by it, the page says how many, and that Undo brings them back.
 - A file that has a field the page doesn't know, at any level, is refused, and the message names the field. In the map that the browser keeps, such a field is ignored.
 - In a file, an Unwind has `"move": "unwind"` and a screen's id in `unwinds_to`. A file is refused if that's missing or isn't on the map, if another kind of arrow has it, or if a notification returns or unwinds.
+- In a file, an arrow from any screen has `"from_any_screen": "while_signed_in"`. Other arrows leave that out, so a map with none is written as it always was.
 - A screen's name shows whole on its card. One of over six lines makes the card taller, which can cover the ends of its arrows.
 
 ## What's proved
