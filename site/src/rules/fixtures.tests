@@ -1,6 +1,6 @@
 // The maps that the tests share. The constants are those of `bank`.
 import json
-import ./flow { Arrow, Flow, Id, Launch, Move, Notification, Screen }
+import ./flow { Arrow, Condition, Flow, Id, Launch, Move, Notification, Screen }
 import ./phone { Tap }
 
 pub const login = 1
@@ -261,6 +261,59 @@ pub fn five_payments() -> Flow {
     }
   }
 
+  flow.set_launch(Launch { screen: start, is_signed_in: true })
+  flow
+}
+
+// "Timeout" is drawn from Home. The screens are 1 to 3, and the arrows are 4 to 6.
+pub fn idle_map(
+  from_any_screen: Condition? = :while_signed_in,
+  timing_out: Move = :replace,
+) -> Flow {
+  var flow = Flow("Idle")
+  pin = flow.add_screen(Screen { name: "PIN" })
+  start = flow.add_screen(Screen { name: "Home", x: 280, is_private: true })
+  cards = flow.add_screen(Screen { name: "Cards", x: 560, is_private: true })
+  flow.add_arrow(Arrow {
+    from: pin,
+    to: start,
+    label: "Sign in",
+    move: :replace,
+    session: :sign_in,
+  })
+
+  // It's drawn first, so that it comes after "My cards" only by being from any screen.
+  flow.add_arrow(Arrow {
+    from: start,
+    from_any_screen,
+    to: pin,
+    label: "Timeout",
+    move: timing_out,
+    session: :sign_out,
+  })
+
+  flow.add_arrow(Arrow { from: start, to: cards, label: "My cards" })
+  flow.set_launch(Launch { screen: pin, signed_in_screen: start })
+  flow
+}
+
+// "Top up" is drawn from Cards. The screens are 1 to 4, and the arrows are 5 to 7.
+pub fn quick_map() -> Flow {
+  var flow = Flow("Quick")
+  start = flow.add_screen(Screen { name: "Home" })
+  cards = flow.add_screen(Screen { name: "Cards", x: 280 })
+  check = flow.add_screen(Screen { name: "Confirm", x: 280, y: 250, is_one_time: true })
+  sent = flow.add_screen(Screen { name: "Sent", y: 250 })
+  flow.add_arrow(Arrow { from: start, to: cards, label: "My cards" })
+  flow.add_arrow(Arrow {
+    from: cards,
+    from_any_screen: :while_signed_in,
+    to: check,
+    label: "Top up",
+    renews: [check],
+  })
+
+  flow.add_arrow(Arrow { from: check, to: sent, label: "Pay", completes: [check] })
   flow.set_launch(Launch { screen: start, is_signed_in: true })
   flow
 }

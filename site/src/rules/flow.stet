@@ -22,6 +22,10 @@ pub table Opening | as_move: Move {
 
 pub type SessionChange = keep | sign_in | sign_out
 
+// When an arrow can be tapped from any screen. As an optional it's left out of a file while it's
+// off, so a map with no such arrow is written as it was before there were any.
+pub type Condition = while_signed_in
+
 // What the phone draws for a screen. It has no bearing on the check.
 pub type Look = plain | passcode | balance | list | form | summary | success | card | settings
 
@@ -47,6 +51,8 @@ pub data Screen {
 
 pub data Arrow {
   from: Id,
+  // With this, `from` says only where the arrow is drawn.
+  from_any_screen: Condition? = none,
   to: Id,
   label: Text,
   move: Move = :stack,
@@ -59,12 +65,14 @@ pub data Arrow {
   renews: List<Id> = [],
 }
 
+pub fn Arrow.is_from_any_screen(self) -> Bool { @from_any_screen is not none }
+
 // The screen whose nearest entry this arrow goes back to, if it's a kind that does.
 pub fn Arrow.sought(self) -> Id? {
   if @move == :return_to { @to } else { @unwinds_to }
 }
 
-// A new Unwind names the screen that it leaves, and so acts as a Stack until that's changed.
+// A new Unwind names its `from`, and so acts as a Stack from there until that's changed.
 pub fn Arrow.set_move(edit self, move: Move) {
   @move = move
   @unwinds_to = if move == :unwind { @unwinds_to else @from } else { none }

@@ -1,6 +1,6 @@
 import ./fixtures {
-  bank, confirm, home, login, notifying, pay, pay_arrow, receipt, send, send_again, sign_in,
-  sign_out,
+  bank, confirm, home, idle_map, login, notifying, pay, pay_arrow, quick_map, receipt, send,
+  send_again, sign_in, sign_out,
 }
 import ./flow { Arrow, Launch, Notification, Screen }
 
@@ -136,4 +136,33 @@ test "a Return reopens a completed confirmation, even as it completes it or star
   expect faults_after(flow, [:open_app, sign_in, send, pay, send_again]) == [:reopened(confirm)]
   flow.change_arrow(pay_arrow, it => (it.to, it.move) = (confirm, Move.return_to))
   expect faults_after(flow, [:open_app, sign_in, send, pay]) == [:reopened(confirm)]
+}
+
+test "an arrow from any screen comes after the screen's own, while open and signed in" {
+  (enter, timeout, my_cards) = (Tap.arrow(4), Tap.arrow(5), Tap.arrow(6))
+  cases: List<(List<Tap>, List<Tap>)> = [
+    ([:open_app], [:back, enter]),
+    ([:open_app, enter], [:back, my_cards, timeout]),
+    ([:open_app, enter, my_cards], [:back, timeout]),
+    ([:open_app, enter, :back], [:open_app]),
+    ([:open_app, enter, my_cards, timeout, :back], [:back, my_cards]),
+  ]
+  for (taps, offered) in cases { expect replay(idle_map(), taps)?.taps(idle_map()) == offered }
+}
+
+test "each kind of arrow from any screen acts on whatever is on top, even its own target" {
+  (start, cards, check, top_up) = (1, 2, 3, 6)
+  cases: List<(Move, List<Id>)> = [
+    (:stack, [start, cards, check, check]),
+    (:dialog, [start, cards, check, check]),
+    (:replace, [start, check]),
+    (:clear, [check]),
+    (:return_to, [start, check]),
+    (:unwind, [start, cards, check]),
+  ]
+  for (move, expected) in cases {
+    var flow = quick_map()
+    flow.change_arrow(top_up, it => it.set_move(move))
+    expect screens_after(flow, [:open_app, :arrow(5), :arrow(top_up), :arrow(top_up)]) == expected
+  }
 }
