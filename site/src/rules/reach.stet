@@ -16,7 +16,9 @@ pub fn fewest_taps(reach: Reach, top: Id, sought: Id) -> Size { reach.get(sought
 pub spec fn is_sound(reach: Reach, flow: Flow) -> Bool {
   (every _, arrow in flow.arrows {
     if arrow.sought() is some(sought) {
-      reach.has(sought) and (arrow.from == sought or fewest_taps(reach, arrow.from, sought) <= 1)
+      reach.has(sought) and every top: Id {
+        if can_leave(arrow, top) and top != sought { fewest_taps(reach, top, sought) <= 1 }
+      }
     }
   })
     and (every hop: Hop {
@@ -39,10 +41,15 @@ pub spec fn is_hop(flow: Flow, hop: Hop) -> Bool {
       and hop.keeps_from == (move != :replace))
 }
 
+// The session is left out of account, which can only make a bound lower than it need be.
+spec fn can_leave(arrow: Arrow, screen: Id) -> Bool {
+  arrow.is_from_any_screen() or arrow.from == screen
+}
+
 spec fn is_made_by(hop: Hop, arrow: Arrow) -> Bool {
   keeps_from = arrow.move is not :replace | :return_to
   arrow.move != :clear
-    and (hop == Hop { from: arrow.from, to: arrow.to, taps: 1, keeps_from }
+    and ((can_leave(arrow, hop.from) and hop == Hop { ..hop, to: arrow.to, taps: 1, keeps_from })
       or (arrow.unwinds_to is some(from)
         and hop == Hop { from, to: arrow.to, taps: 0, keeps_from: true }))
 }
@@ -51,7 +58,9 @@ spec fn is_made_by(hop: Hop, arrow: Arrow) -> Bool {
 spec fn is_seeded(taps: Map<Id, Size>, flow: Flow, sought: Id) -> Bool {
   (every id: Id { taps.has(id) == flow.screens.has(id) })
     and (every _, arrow in flow.arrows {
-      if arrow.sought() == sought and arrow.from != sought { taps[arrow.from] <= 1 }
+      every top, count in taps {
+        if arrow.sought() == sought and can_leave(arrow, top) and top != sought { count <= 1 }
+      }
     })
 }
 
@@ -86,7 +95,7 @@ fn hops_of(flow: Flow) -> List<Hop> {
     if is_hop(flow, hop) and flow.screens.has(hop.from) { result.has(hop) }
   }
 
-  var hops = flow.arrows.values().flat_map(hops_along)
+  var hops = flow.arrows.values().flat_map(arrow => hops_along(flow, arrow))
   for to, screen in flow.screens {
     invariant every hop: Hop {
       if is_hop(flow, hop) and flow.screens.has(hop.from) and not _rest.has(hop.to) {
@@ -103,12 +112,18 @@ fn hops_of(flow: Flow) -> List<Hop> {
   hops
 }
 
-fn hops_along(arrow: Arrow) -> List<Hop> {
-  claim every hop: Hop { result.has(hop) == is_made_by(hop, arrow) }
+fn sources(flow: Flow, arrow: Arrow) -> List<Id> {
+  if arrow.is_from_any_screen() { flow.screens.keys() } else { [arrow.from] }
+}
+
+fn hops_along(flow: Flow, arrow: Arrow) -> List<Hop> {
+  claim every hop: Hop {
+    if is_made_by(hop, arrow) and flow.screens.has(hop.from) { result.has(hop) }
+  }
 
   if arrow.move == :clear { return [] }
   keeps_from = arrow.move is :stack | :dialog | :unwind
-  var hops: List<Hop> = [Hop { from: arrow.from, to: arrow.to, taps: 1, keeps_from }]
+  var hops = sources(flow, arrow).map(from => Hop { from, to: arrow.to, taps: 1, keeps_from })
 
   // The tap that finds an Unwind's screen stacks its target there too.
   if arrow.unwinds_to is some(from) {
@@ -123,8 +138,8 @@ fn taps_to_find(flow: Flow, hops: [Hop], sought: Id, most: Size) -> Map<Id, Size
   claim is_seeded(result, flow, sought) and is_settled_for(result, hops, sought)
   claim terminates
 
-  seekers = flow.arrows.filter((_, arrow) => arrow.sought() == sought and arrow.from != sought)
-  starts = Set.of(seekers.map((_, arrow) => arrow.from))
+  seekers = flow.arrows.filter((_, arrow) => arrow.sought() == sought).values()
+  starts = Set.of(seekers.flat_map(arrow => sources(flow, arrow)).filter(id => id != sought))
   var taps: Map<Id, Size> =
     Map.of(flow.screens.keys(), id => (id, if starts.has(id) { Size(1) } else { most }))
   loop {

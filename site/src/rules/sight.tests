@@ -31,3 +31,19 @@ test "a dialog's Return keeps no entry older than the one that opened it" {
   expect kept(fee_map(), [confirm, home, home, home, home, confirm, fee], 4)
     == [home, home, confirm, fee]
 }
+
+test "an arrow from any screen seeks its entry at once, wherever it's drawn" {
+  (home, amount, confirm, pay) = (1, 2, 3, 7)
+  var flow = bill_map()
+  flow.change_arrow(pay, it => it.from_any_screen = :while_signed_in)
+  expect kept(flow, [home, confirm, confirm, confirm, amount], 2) == [home, confirm, amount]
+}
+
+test "an arrow from any screen is a short way to one that seeks an entry" {
+  (home, confirm, sent, next) = (1, 3, 4, 6)
+  stack = [home, sent, sent, sent, sent]
+  var flow = bill_map()
+  expect kept(flow, stack, 3) == [sent, sent, sent]
+  flow.change_arrow(next, it => it.from_any_screen = :while_signed_in)
+  expect flow.arrows[next].to == confirm and kept(flow, stack, 3) == [home, sent, sent, sent]
+}
