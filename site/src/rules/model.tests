@@ -70,13 +70,20 @@ fn following(run: Run, arrow: Arrow) -> Run {
   next
 }
 
+fn Run.can_tap(self, arrow: Arrow) -> Bool {
+  match arrow.from_any_screen {
+    some(:while_signed_in) => @opened.size > 0 and @is_signed_in
+    none => @opened.last()?.screen == arrow.from
+  }
+}
+
 fn Run.futures(self, flow: Flow) -> List<Run> {
   var futures = List<Run>(), first = flow.launch.screen
   if @is_signed_in and flow.launch.signed_in_screen is some(other) { first = other }
-  if @opened.last() is some(top) {
+  if not @opened.is_empty() {
     futures.push(Run { ..copy self, time: @time + 1, opened: @opened[..@opened.size - 1] })
     for _, arrow in flow.arrows {
-      if arrow.from == top.screen { futures.push(following(self, arrow)) }
+      if @can_tap(arrow) { futures.push(following(self, arrow)) }
     }
   } else if first is some(screen) {
     futures.push(opening(self, screen, :clear))
@@ -142,6 +149,12 @@ fn random_flow(seed: u32) -> Flow {
 
   signed_in_screen: Id? = if dice.below(2) == 0 { 2 } else { none }
   flow.set_launch(Launch { screen: 1, signed_in_screen, is_signed_in: dice.below(2) == 0 })
+
+  // Each map is tried as it is, and with one or two of its arrows from any screen.
+  for _ in 0..each(0, 2) {
+    flow.change_arrow(5 + dice.below(7), it => it.from_any_screen = :while_signed_in)
+  }
+
   flow
 }
 
@@ -170,12 +183,18 @@ fn note_tries(flow: Flow, run: Run, limit: Int, edit shown: Set<Id>, edit tried:
   if run.opened.last() is some(top) {
     shown.add(top.screen)
     for id, arrow in flow.arrows {
-      if arrow.from == top.screen and following(run, arrow).time < limit { tried.add(id) }
+      if run.can_tap(arrow) and following(run, arrow).time < limit { tried.add(id) }
     }
   }
 
   if run.time == limit { return }
   for next in run.futures(flow) { note_tries(flow, next, limit, edit shown, edit tried) }
+}
+
+// Whether the customer can be signed in, with the app open, within `limit` taps.
+fn signs_in(flow: Flow, run: Run, limit: Int) -> Bool {
+  if run.is_signed_in and not run.opened.is_empty() { return true }
+  run.time < limit and run.futures(flow).any(next => signs_in(flow, next, limit))
 }
 
 test "the arrows that are blind spots are those that the model never went back from" (seed: u32) {
@@ -190,11 +209,14 @@ test "the arrows that are blind spots are those that the model never went back f
       edit shown,
       edit tried,
     )
+    has_session = signs_in(flow, Run { is_signed_in: flow.launch.is_signed_in }, checked.depth)
     for id, arrow in flow.arrows {
       if arrow.completes.is_empty() and arrow.session != :sign_out { continue }
-      if tried.has(id) or checked.coverage == :every_depth { continue }
+      is_anywhere = arrow.from_any_screen is not none
+      is_ever_tapped = not is_anywhere or has_session
+      if tried.has(id) or (checked.coverage == :every_depth and is_ever_tapped) { continue }
       expect not checked.is_all_clear()
-      if shown.has(arrow.from) { expected.push(:back_untried(id)) }
+      if is_anywhere or shown.has(arrow.from) { expected.push(:back_untried(id)) }
     }
 
     expect checked.gaps.filter(gap => gap is :back_untried(_)) == expected

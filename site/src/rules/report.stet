@@ -1,6 +1,7 @@
 // What a search has shown, and just as plainly, what it hasn't.
 import ./findings { Finding, arrange }
-import ./flow { Flow, Id }
+import ./flow { Arrow, Flow, Id }
+import ./phone { Tap }
 import ./search { Search }
 
 pub type Coverage = unfinished | to_depth | every_depth | too_many_states
@@ -98,9 +99,18 @@ spec fn has_an_arrow_for_each_mark(flow: Flow) -> Bool {
 spec fn leaves_room_for_back(search: Search) -> Bool {
   every _, arrow in search.flow.arrows {
     if arrow.completes.size > 0 or arrow.session == :sign_out {
-      search.routes().get(arrow.from) is some(taps)
+      route_to(search, arrow) is some(taps)
         and (taps.size + 2 <= search.depth or search.is_exhausted())
     }
+  }
+}
+
+// The search's way to where an arrow can be tapped.
+pub spec fn route_to(search: Search, arrow: Arrow) -> List<Tap>? {
+  if arrow.is_from_any_screen() {
+    search.route_to_a_session()
+  } else {
+    search.routes().get(arrow.from)
   }
 }
 
@@ -156,13 +166,18 @@ fn gaps_in_search(search: Search) -> List<Gap> {
   flow = search.flow
   routes = search.routes()
   unreached = flow.screens.keys().filter(id => not routes.has(id)).map(id => Gap.unreached(id))
-  if search.is_exhausted() { return unreached }
-
-  // From the screen that an arrow leaves, the arrow and then Back take two more taps.
+  session_route = search.route_to_a_session()
+  is_exhausted = search.is_exhausted()
   untried = flow.arrows.keys().filter(id => {
     arrow = flow.arrows[id]
-    needs_back = arrow.session == :sign_out or not arrow.completes.is_empty()
-    needs_back and routes.get(arrow.from) is some(taps) and taps.size + 2 > search.depth
+    if arrow.session != :sign_out and arrow.completes.is_empty() { return false }
+    route = if arrow.is_from_any_screen() { session_route } else { routes.get(arrow.from) }
+
+    // Any other arrow that was never tapped has its screen listed as unreached.
+    taps = route else return arrow.is_from_any_screen()
+
+    // From where an arrow can be tapped, the arrow and then Back take two more taps.
+    taps.size + 2 > search.depth and not is_exhausted
   })
 
   unreached + untried.map(id => Gap.back_untried(id))

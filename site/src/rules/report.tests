@@ -1,5 +1,5 @@
-import ./fixtures { bank, confirm, home, pay_arrow, receipt, sign_out_arrow }
-import ./flow { Launch }
+import ./fixtures { bank, confirm, home, idle_map, pay_arrow, receipt, sign_out_arrow }
+import ./flow { Launch, Screen }
 
 fn checked(flow: Flow, depth: Int, max_work: Int = 10_000) -> Report {
   Report(finished_search(flow, depth, max_work), depth)
@@ -44,4 +44,21 @@ test "a problem stays on the list when the search settles for fewer taps" {
   expect Report(search, 20).problems().size == 2
   advance(edit search, max_work: 0)
   expect search.horizon < 20 and Report(search, 20).problems().size == 2
+}
+
+test "Back is tried after an arrow from any screen two taps after signing in, wherever it's drawn" {
+  timeout = 5
+  var flow = idle_map(timing_out: :clear)
+  flow.change_arrow(timeout, it => it.from = each(1, 2, 3))
+  for depth in 1..=3 { expect checked(flow, depth).gaps.has(:back_untried(timeout)) }
+  expect checked(flow, 4).is_all_clear()
+}
+
+test "an arrow from any screen is a blind spot if nobody signs in, though every screen is reached" {
+  var flow = idle_map()
+  flow.change_arrow(4, it => it.session = :keep)
+  flow.set_screen(2, Screen { name: "" })
+  flow.set_screen(3, Screen { name: "", is_one_time: true })
+  flow.change_arrow(5, it => it.completes = [3])
+  expect checked(flow, 12) == Report { coverage: :every_depth, depth: 4, gaps: [:back_untried(5)] }
 }

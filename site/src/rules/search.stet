@@ -181,6 +181,25 @@ pub fn Search.routes(self) -> Map<Id, List<Tap>> {
   found
 }
 
+// Whether the customer can make these taps, and then has the app open and is signed in.
+pub spec fn reaches_a_session(flow: Flow, taps: [Tap]) -> Bool {
+  outcome(flow, taps) is some(phone) and phone.is_signed_in and not phone.stack.is_empty()
+}
+
+// A shortest sequence of taps after which an arrow from any screen can be tapped.
+pub fn Search.route_to_a_session(self) -> List<Tap>? {
+  claim if result is some(taps) { taps.size <= @depth and reaches_a_session(@flow, taps) }
+
+  var found: List<Tap>? = none
+  for _, visit in @visits {
+    if not visit.phone.is_signed_in or visit.phone.stack.is_empty() { continue }
+    is_beaten = found is some(best) and best.size <= visit.taps.size
+    if not is_beaten { found = visit.taps }
+  }
+
+  found
+}
+
 // Whatever taps reproduce a fault within the depth, it's reported, in as few taps or fewer.
 pub proof fn every_fault_is_reported_at_its_shortest(search: Search, taps: [Tap], fault: Fault) {
   require taps.size <= search.depth and reproduces(search.flow, taps, fault)
