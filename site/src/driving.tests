@@ -3,6 +3,8 @@ import json
 import test_tabs { BrowserTab, css, open_blank_tab }
 import ./rules/flow { Flow }
 
+pub const any_screen_switch = "From any screen while signed in"
+
 pub fn open_page() -> BrowserTab {
   tab = open_blank_tab()
   tab.resize(1440, 900)
@@ -25,6 +27,9 @@ pub fn start_from(tab: BrowserTab, sample: Str) {
 pub fn tap_through(tab: BrowserTab, labels: [Str]) {
   for label in labels { tab.click(css(".handset .tap", showing: label)) }
 }
+
+// The arrows that the phone offers, in order.
+pub fn offers(tab: BrowserTab) -> List<Text> { tab.texts(css(".app-buttons .tap")) }
 
 // The history stack, from the top down.
 pub fn stack_of(tab: BrowserTab) -> List<Text> { tab.texts(css(".history li")) }

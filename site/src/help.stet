@@ -23,6 +23,10 @@ pub view Help(on.close) {
       "A screen's nearest entry is its topmost one in the stack. Return and Unwind remove every "
       "entry above it. Return then shows that old entry, and is judged as if Back had uncovered it."
     </p>
+    <p>
+      "Switch on " <b>"From any screen while signed in"</b> " to draw an arrow once, as for a "
+      "session timeout. It can then be tapped whenever the app is open and the customer is signed in."
+    </p>
     <h3>"What counts as a problem"</h3>
     <p>
       <b>"A private screen while signed out. "</b>

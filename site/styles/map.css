@@ -202,7 +202,7 @@
 .arrow-label svg { width: 13px; height: 13px }
 .arrow-label small { color: var(--muted-foreground); font-size: 11.5px; font-weight: 400 }
 
-.arrow-label .unwinding {
+.arrow-label :is(.anywhere, .unwinding) {
   max-width: 110px;
   color: inherit;
   text-align: center;

@@ -67,9 +67,9 @@ view AppScreen(id: Id, is_covered: Bool = false) {
     <h3>{screen_name(workspace.flow, id)}</h3>
     <Mockup look={workspace.flow.screens.get(id)?.look else :plain}/>
     <div class="app-buttons">
-      for arrow_id, arrow in workspace.flow.arrows {
-        if arrow.from == id and not is_covered {
-          <TapButton tap={:arrow(arrow_id)}>{arrow_label(workspace.flow, arrow_id)}</TapButton>
+      for tap in player.possible_taps key tap {
+        if tap is :arrow(arrow) and not is_covered {
+          <TapButton tap={tap}>{arrow_label(workspace.flow, arrow)}</TapButton>
         }
       }
     </div>

@@ -70,6 +70,7 @@ view Label(id: Id, arrow: Arrow, curve: Curve, number: Int?) {
   >
     if number is some(step) { <span class="step-number">"{step}"</span> }
     <span class="words"><MoveIcon move={arrow.move}/><span>{@label}</span></span>
+    if arrow.is_from_any_screen() { <small class="anywhere">"from any screen"</small> }
     if unwinding(workspace.flow, arrow) is some(words) { <small class="unwinding">{words}</small> }
     if not @notes.is_empty() { <small>{@notes.join(", ")}</small> }
   </button>
@@ -81,7 +82,8 @@ fn unwinding(flow: Flow, arrow: Arrow) -> Text? {
 
 fn link_for(flow: Flow, arrow: Arrow) -> Link {
   letters = unwinding(flow, arrow)?.char_count() else 0
-  Link { from: arrow.from, to: arrow.to, extra_lines: letters.ceil_div(letters_per_line) }
+  extra_lines = letters.ceil_div(letters_per_line) + if arrow.is_from_any_screen() { 1 } else { 0 }
+  Link { from: arrow.from, to: arrow.to, extra_lines }
 }
 
 fn effects(arrow: Arrow) -> List<Text> {

@@ -2,7 +2,7 @@ import ../rules/flow { Arrow, Id, Move, SessionChange }
 import ../rules/wording { screen_name }
 import ../state/workspace { change_arrow }
 import ../symbols { MoveIcon, move_hint, move_title }
-import ./fields { ScreenSelect }
+import ./fields { ScreenSelect, Switch }
 
 table Effect | title: Str {
   nothing    | "No change"
@@ -38,6 +38,12 @@ pub view ArrowEditor(id: Id, arrow: Arrow) {
       on.choose={change_arrow(id, it => it.to = value else it.to)}
     />
   </div>
+  <Switch
+    label="From any screen while signed in"
+    hint="“From” then says only where it's drawn."
+    is_on={arrow.is_from_any_screen()}
+    on.flip={change_arrow(id, it => it.from_any_screen = if value { :while_signed_in } else { none })}
+  />
   <div class="moves" role="radiogroup" aria-label="What it does to the history">
     for move in Move.all {
       <label class="option move-{move.name}">

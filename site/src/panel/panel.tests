@@ -1,7 +1,9 @@
 import json
 import test_tabs { css }
-import ../driving { alarms, open_page, open_page_with, problems_of, stack_of, tap_through }
-import ../rules/fixtures { bill_map, fee_map, pay_map, wait_map }
+import ../driving {
+  alarms, any_screen_switch, open_page, open_page_with, problems_of, stack_of, tap_through,
+}
+import ../rules/fixtures { bill_map, fee_map, idle_map, pay_map, wait_map }
 import ../rules/flow { Arrow }
 
 with test_tabs
@@ -239,4 +241,34 @@ test "no change is announced if no arrow unwound to the screen, or another tab's
   tab.click("Delete")
   expect tab.has_text(css(".toasts"), "that wasn't done")
   expect not tab.has_text(css(".toasts"), "from Unwind to Stack")
+}
+
+test "switching a timeout to any screen checks the map again, and one Undo takes it back" {
+  tab = open_page_with(idle_map(from_any_screen: none))
+  expect tab.is_visible(css(".all-clear"))
+  tab.click("Arrow Timeout")
+  expect not tab.is_checked(any_screen_switch)
+  tab.click(any_screen_switch)
+  expect tab.texts(css(".arrow-label:has(.anywhere)")) == ["4 Timeout from any screen signs out"]
+  expect problems_of(tab) == ["Back shows “Home” while signed out"]
+  expect tab.texts(css("#steps .action"))
+    == ["Open the app", "Tap “Sign in”", "Tap “My cards”", "Tap “Timeout”", "Press Back"]
+  tab.click(css(".problem summary"))
+  expect tab.texts(css(".problem details strong")) == ["“My cards” shows “Cards” while signed out"]
+  expect tab.texts(css(".finding .length")) == ["Replay 5 taps", "Replay 6 taps"]
+  tab.click("Undo")
+  expect tab.is_visible(css(".all-clear")) and tab.count(css(".anywhere")) == 0
+}
+
+test "a timeout from any screen that stacks exposes each screen, until it's switched off" {
+  tab = open_page_with(idle_map())
+  tab.click("Arrow Timeout")
+  tab.click("Stack")
+  expect problems_of(tab)
+    == ["Back shows “Home” while signed out", "Back shows “Cards” while signed out"]
+  expect tab.texts(css(".finding .length")) == ["Replay 4 taps", "Replay 5 taps"]
+  tab.click("Edit")
+  tab.click(any_screen_switch)
+  expect tab.stored(:unsent, "flow") == json.encode(idle_map(none, timing_out: :stack))
+  expect problems_of(tab) == ["Back shows “Home” while signed out"]
 }

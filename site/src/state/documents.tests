@@ -1,9 +1,11 @@
 import json
 import test_tabs { BrowserTab, css }
-import ../driving { open_page, open_page_with, problems_of, stack_of, start_from }
+import ../driving {
+  any_screen_switch, open_page, open_page_with, problems_of, stack_of, start_from,
+}
 import ../rules/fixtures {
-  bank, bank_file_with, bill_map, bill_with_reminder, fee_map, files_with_hidden_effects, pay_map,
-  wait_map,
+  bank, bank_file_with, bill_map, bill_with_reminder, fee_map, files_with_hidden_effects, idle_map,
+  pay_map, wait_map,
 }
 import ../rules/samples { Sample }
 
@@ -253,6 +255,8 @@ test "an older file or kept map opens, and is downloaded as it was" {
     tab.reload()
   }
 
+  tab.click("Arrow Out")
+  expect not tab.is_checked(any_screen_switch)
   tab.click("Download")
   expect tab.downloads()[0].text() == older_file.replace("\n", "")
 }
@@ -292,4 +296,24 @@ test "a file is refused if an Unwind has no screen on the map, or a notification
   }
 
   expect tab.stored(:unsent, "flow") == json.encode(bill_map()) and tab.is_disabled("Undo")
+}
+
+test "an arrow from any screen survives Download, Open and a reload, but not its From screen" {
+  tab = open_page_with(idle_map())
+  tab.click("Download")
+  saved = tab.downloads()[0].text()
+  expect saved.contains(`"from":2,"from_any_screen":"while_signed_in","to":1`)
+  start_from(tab, "Blank map")
+  tab.click("Replace it")
+  open_text(tab, "Idle.json", saved)
+  for _ in 0..2 {
+    expect tab.stored(:unsent, "flow") == json.encode(idle_map())
+    expect tab.texts(css(".arrow-label .words")) == ["Sign in", "Timeout", "My cards"]
+    expect tab.texts(css(".arrow-label:has(.anywhere)")) == ["4 Timeout from any screen signs out"]
+    tab.reload()
+  }
+
+  tab.click("Screen Home")
+  tab.click("Delete")
+  expect tab.count(css(".arrow-label")) == 0
 }
