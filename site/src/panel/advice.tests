@@ -1,6 +1,6 @@
 import test_tabs { css, wait }
-import ../driving { alarms, open_page, open_page_with, problems_of, stack_of }
-import ../rules/fixtures { bill_with_reminder, pay_map }
+import ../driving { alarms, any_screen_switch, open_page, open_page_with, problems_of, stack_of }
+import ../rules/fixtures { bill_with_reminder, idle_map, pay_map, quick_map }
 
 with test_tabs
 
@@ -70,4 +70,23 @@ test "an Unwind that a notification slips past can be sent to where the payment 
   expect tab.texts(css(".unwinding")) == ["unwinds to Amount"]
   wait(4.2s)
   expect stack_of(tab) == ["Amount"] and alarms(tab) == []
+}
+
+test "a repair and a blind spot name a timeout on any screen, and the repair leaves it so" {
+  tab = open_page_with(idle_map())
+  expect tab.texts(css(".repair")) == ["Make “Timeout” on any screen clear the history"]
+  tab.click(css(".repair"))
+  expect tab.is_visible(css(".all-clear"))
+  tab.type("Depth", "3")
+  expect tab.texts(css(".gaps li")) == ["Back was never tried after “Timeout” on any screen."]
+  tab.click("Arrow Timeout")
+  expect tab.is_checked(any_screen_switch) and tab.is_checked("Clear history")
+}
+
+test "a payment that's begun from any screen unwinds to where it was tapped, not where it's drawn" {
+  tab = open_page_with(quick_map())
+  expect problems_of(tab) == ["Back reopens “Confirm” after completion"]
+  expect tab.texts(css("#steps .action"))
+    == ["Open the app", "Tap “Top up”", "Tap “Pay”", "Press Back"]
+  expect tab.texts(css(".repair")).first() == "Make “Pay” on “Confirm” unwind to “Home”"
 }

@@ -2,7 +2,7 @@
 // the same screen, which the next search will show.
 import ./findings { Finding }
 import ./flow { Flow, Id }
-import ./phone { Fault, replay }
+import ./phone { Fault, Tap, replay }
 
 pub type Repair =
   | unwind(arrow: Id, screen: Id)
@@ -34,14 +34,14 @@ pub fn apply(edit flow: Flow, repair: Repair) {
 
 fn candidates(flow: Flow, finding: Finding) -> List<Repair> {
   var repairs = List<Repair>()
-  arrows = finding.taps.filter_map(tap => if tap is :arrow(id) { some(id) } else { none })
-  if turning_point(flow, finding.fault, arrows) is some(turn) {
+  if turning_point(flow, finding.fault, finding.taps) is some(turn)
+      and finding.taps[turn] is :arrow(id) {
     if finding.fault is :reopened(screen)
-        and beginning(flow, screen, arrows[..turn]) is some(start) {
-      repairs.push(:unwind(arrows[turn], start))
+        and beginning(flow, screen, finding.taps[..turn]) is some(start) {
+      repairs.push(:unwind(id, start))
     }
 
-    repairs.push(:clear_history(arrows[turn]))
+    repairs.push(:clear_history(id))
   }
 
   match (finding.taps.last(), finding.fault) {
@@ -55,18 +55,23 @@ fn candidates(flow: Flow, finding: Finding) -> List<Repair> {
   repairs
 }
 
-// Which of the arrows last put the screen out of bounds, by signing out or by completing it.
-fn turning_point(flow: Flow, fault: Fault, arrows: [Id]) -> Size? {
-  arrows.find_last_where(id => match fault {
-    :exposed(_) => flow.arrows.get(id)?.session == :sign_out
-    :reopened(screen) => completes(flow, id, screen)
-  })
+// Which of the taps last put the screen out of bounds, by signing out or by completing it.
+fn turning_point(flow: Flow, fault: Fault, taps: [Tap]) -> Size? {
+  taps.find_last_where(
+    tap => tap is :arrow(id) and match fault {
+      :exposed(_) => flow.arrows.get(id)?.session == :sign_out
+      :reopened(screen) => completes(flow, id, screen)
+    }
+  )
 }
 
-// Where the payment began: the screen left by the last of the arrows to start it anew.
-fn beginning(flow: Flow, screen: Id, arrows: [Id]) -> Id? {
-  renewal = try arrows.last_where(id => flow.arrows.get(id)?.renews.has(screen) == true)
-  flow.arrows[renewal].from
+// Where the payment began: the screen that was on top for the last of the taps to start it anew.
+fn beginning(flow: Flow, screen: Id, taps: [Tap]) -> Id? {
+  renewal = try taps.find_last_where(tap => {
+    tap is :arrow(id) and flow.arrows.get(id)?.renews.has(screen) == true
+  })
+
+  replay(flow, taps[..renewal])?.top_screen()
 }
 
 fn completes(flow: Flow, arrow: Id, screen: Id) -> Bool {

@@ -1,5 +1,6 @@
 import ./fixtures {
-  bank, bill_with_reminder, confirm, home, notifying, pay, pay_arrow, send, send_again, sign_in,
+  bank, bill_with_reminder, confirm, home, notifying, pay, pay_arrow, quick_map, send, send_again,
+  sign_in,
 }
 import ./flow { Launch, Notification }
 
@@ -72,4 +73,13 @@ test "nor if no arrow started it anew" {
   flow.change_arrow(6, it => it.renews.clear())
   finding = Finding { fault: :reopened(confirm), taps: [:open_app, sign_in, send, pay, :back] }
   expect suggest(flow, finding) == [:clear_history(pay_arrow)]
+}
+
+test "a payment that's begun from any screen began on the one that was on top" {
+  (start, cards, my_cards, top_up) = (1, 2, Tap.arrow(5), Tap.arrow(6))
+  cases: List<(List<Tap>, Id)> = [([:open_app], start), ([:open_app, my_cards], cards)]
+  for (way, began) in cases {
+    finding = Finding { fault: :reopened(confirm), taps: way + [top_up, pay, Tap.back] }
+    expect suggest(quick_map(), finding) == [:unwind(pay_arrow, began), :clear_history(pay_arrow)]
+  }
 }

@@ -14,7 +14,12 @@ pub fn label_text(label: Str) -> Text { or_if_blank(label, "Untitled tap") }
 
 // Many arrows can share a label, so this names the screen that it leaves too.
 pub fn arrow_text(flow: Flow, id: Id) -> Text {
-  source = (flow.arrows.get(id)?.from).map(screen => " on “{screen_name(flow, screen)}”") else ""
+  source: Text = match flow.arrows.get(id) {
+    some(arrow) if arrow.is_from_any_screen() => " on any screen"
+    some(arrow) => " on “{screen_name(flow, arrow.from)}”"
+    none => ""
+  }
+
   "“{arrow_label(flow, id)}”{source}"
 }
 
