@@ -110,7 +110,15 @@
   font-size: 14px;
 }
 
-.screen-card .step-number { position: absolute; bottom: -6px; left: -6px }
+/* They wrap downward, clear of the name and the ⊕. */
+.step-numbers {
+  position: absolute;
+  inset: calc(100% - 14px) 18px auto -6px;
+  display: flex;
+  flex-wrap: wrap;
+  gap: 2px;
+  pointer-events: none;
+}
 
 .screen-card .sketch {
   contain: size;

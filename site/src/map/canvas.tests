@@ -1,6 +1,6 @@
 import test_tabs { css }
-import ../driving { open_page, open_page_with }
-import ../rules/fixtures { bill_map }
+import ../driving { open_page, open_page_with, tap_through }
+import ../rules/fixtures { bill_map, idle_map, quick_map }
 import ../rules/flow { Arrow }
 
 with test_tabs
@@ -47,4 +47,25 @@ test "an Unwind's label shows a long name whole, clear of its own head and the n
   for other in [".move-unwind .head", ".move-return_to .arrow-label"] {
     expect not tab.bounding_box("Arrow Pay").overlaps(tab.bounding_box(css(other)))
   }
+}
+
+test "a tap from any screen is numbered on its arrow, and on the screen where it was made" {
+  tab = open_page_with(idle_map())
+  expect tab.texts(css(".screen-card:has(.step-number)")) == ["PIN Start 1", "Cards 4"]
+  expect tab.texts(css(".arrow:has(.anywhere) .step-number")) == ["4"]
+  for _ in 0..2 { tab.click("Previous tap") }
+  expect tab.texts(css(".screen-card:has(.step-number)")) == ["PIN Start 1"]
+}
+
+test "a screen shows the way in, and the latest tap there of each arrow from any screen" {
+  var flow = quick_map()
+  flow.change_arrow(5, it => it.from_any_screen = :while_signed_in)
+  tab = open_page_with(flow)
+  tab.click("Start over")
+  tap_through(tab, ["Open the app", "Top up", "Top up", "My cards", "Top up", "Top up"])
+  expect tab.texts(css(".screen-card:has(.step-number) .name")) == ["Home", "Cards", "Confirm"]
+  expect tab.texts(css(".step-numbers:has(.step-number)")) == ["1 2", "5", "4 6"]
+  numbers = ".screen-card:has(.first-screen) .step-number"
+  expect not tab.bounding_box(css("{numbers}:first-child"))
+    .overlaps(tab.bounding_box(css("{numbers}:last-child")))
 }

@@ -9,7 +9,7 @@ import ../state/workspace
 import ./camera
 import ./drawing
 import ./geometry { Point, card_height, card_width, grid }
-import ./trail { entry_number }
+import ./trail { numbers_on }
 
 pub view Card(id: Id, screen: Screen, at: Point) {
   live name = screen_name(workspace.flow, id)
@@ -66,9 +66,11 @@ pub view Card(id: Id, screen: Screen, at: Point) {
     if checker.problems.any(problem => problem.fault.screen() == id) {
       <span class="mark alarm" role="img" aria-label="Has a problem">"!"</span>
     }
-    if entry_number(player.steps_taken, id) is some(step) {
-      <span class="step-number">"{step}"</span>
-    }
+    <div class="step-numbers">
+      for step in numbers_on(workspace.flow, player.steps_taken, id) {
+        <span class="step-number">"{step}"</span>
+      }
+    </div>
   </div>
 }
 

@@ -28,8 +28,24 @@ pub fn last_number(steps: [Step], tap: Tap) -> Int? {
   1 + try steps.find_last_where(step => step.tap == tap)
 }
 
+// The taps that no drawn arrow ties to this screen: the latest way in from outside the app, and the
+// latest tap here of each arrow from any screen.
+pub fn numbers_on(flow: Flow, steps: [Step], screen: Id) -> List<Int> {
+  var latest = Map<Id, Int>()
+  for i, step in steps {
+    :arrow(id) = step.tap else continue
+    if step.before.top_screen() == screen and flow.arrows.get(id)?.is_from_any_screen() == true {
+      latest[id] = i + 1
+    }
+  }
+
+  var numbers = latest.values()
+  if entry_number(steps, screen) is some(number) { numbers.push(number) }
+  numbers.sorted()
+}
+
 // The latest tap that came to this screen from outside the app.
-pub fn entry_number(steps: [Step], screen: Id) -> Int? {
+fn entry_number(steps: [Step], screen: Id) -> Int? {
   1 + try steps.find_last_where(step => {
     (step.tap is :open_app | :notification(_)) and step.after.top_screen() == screen
   })
