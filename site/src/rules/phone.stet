@@ -57,15 +57,15 @@ pub fn Phone.faults_of(self, flow: Flow, entry: Entry) -> List<Fault> {
 pub fn Phone.allows(self, flow: Flow, tap: Tap) -> Bool {
   match tap {
     :open_app => @stack.is_empty() and @first_screen(flow) is not none
-    :arrow(id) => flow.arrows.get(id) is some(arrow) and @offers(arrow)
+    :arrow(id) => flow.arrows.get(id) is some(arrow) and @offers(arrow, @top_screen())
     :notification(screen) => @landing(flow, screen) is not none
     :back => not @stack.is_empty()
   }
 }
 
-fn Phone.offers(self, arrow: Arrow) -> Bool {
-  top = @top_screen() else return false
-  if arrow.is_from_any_screen() { @is_signed_in } else { arrow.from == top }
+// It's asked of every arrow at every step of a search, so the caller looks up the top screen.
+fn Phone.offers(self, arrow: Arrow, top: Id?) -> Bool {
+  if arrow.is_from_any_screen() { top is not none and @is_signed_in } else { arrow.from == top }
 }
 
 // Returns none for a tap that the customer can't make from here.
@@ -95,7 +95,8 @@ pub fn Phone.missing_screen(self, flow: Flow, tap: Tap) -> Id? {
 pub fn Phone.taps(self, flow: Flow) -> List<Tap> {
   claim every tap: Tap { result.has(tap) == @allows(flow, tap) }
 
-  offered = flow.arrows.filter((_, arrow) => @offers(arrow))
+  top = @top_screen()
+  offered = flow.arrows.filter((_, arrow) => @offers(arrow, top))
   arrows = offered.keys().sorted_by(id => offered[id].is_from_any_screen())
   notified = flow.screens.filter((_, screen) => screen.notification is not none).keys()
   var taps: List<Tap> = [:open_app, :back]

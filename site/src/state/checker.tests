@@ -1,7 +1,8 @@
 import json
 import test_tabs { css, wait }
 import ../driving { open_page, problems_of }
-import ../rules/fixtures { five_payments, large_bank, large_bank_with_returns }
+import ../rules/fixtures { five_payments, home, large_bank, large_bank_with_returns, login }
+import ../rules/flow { Arrow }
 
 with test_tabs
 
@@ -97,4 +98,23 @@ test "unwinding to screens that notifications pile up doesn't cost a large map i
   // A payment that's begun again from its notification unwinds only to the newer menu.
   expect problems_of(tab) == [8, 0, 1, 2, 3].map(i => "Back reopens “Confirm {i}” after completion")
   expect tab.texts(css(".finding .length")) == [7, 11, 11, 11, 11].map(n => "Replay {n} taps")
+}
+
+test "a timeout that replaces any screen doesn't cost a large map its depth" {
+  set_time_limit(120s)
+  var flow = large_bank()
+  flow.add_arrow(Arrow {
+    from: home,
+    from_any_screen: :while_signed_in,
+    to: login,
+    label: "Timeout",
+    move: :replace,
+    session: :sign_out,
+  })
+
+  tab = open_page()
+  tab.store(:unsent, "flow", json.encode(flow))
+  wait(20s)
+  expect tab.texts(css(".verdict p")) == ["Checked every sequence of up to 12 taps."]
+  expect problems_of(tab).has("Back shows “Home” while signed out")
 }
