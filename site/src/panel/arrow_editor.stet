@@ -42,7 +42,10 @@ pub view ArrowEditor(id: Id, arrow: Arrow) {
     label="From any screen while signed in"
     hint="“From” then says only where it's drawn."
     is_on={arrow.is_from_any_screen()}
-    on.flip={change_arrow(id, it => it.from_any_screen = if value { :while_signed_in } else { none })}
+    on.flip={change_arrow(
+      id,
+      it => it.from_any_screen = if value { :while_signed_in } else { none },
+    )}
   />
   <div class="moves" role="radiogroup" aria-label="What it does to the history">
     for move in Move.all {

@@ -17,16 +17,38 @@ pub proof fn back_removes_exactly_the_top_entry(flow: Flow, before: Phone) {
 }
 
 pub proof fn the_top_screens_arrows_can_be_tapped(flow: Flow, before: Phone, id: Id) {
-  require flow.arrows.has(id)
+  require flow.arrows.has(id) and flow.arrows[id].from_any_screen is none
   claim (before.after(flow, :arrow(id)) is not none)
     == (before.top_screen() == flow.arrows[id].from)
+}
+
+pub proof fn an_arrow_from_any_screen_needs_just_a_session(flow: Flow, before: Phone, id: Id) {
+  require flow.arrows.has(id) and flow.arrows[id].from_any_screen is not none
+  claim (before.after(flow, :arrow(id)) is not none)
+    == (before.stack.size > 0 and before.is_signed_in)
+}
+
+// `drawn` is a map in which it's an ordinary arrow, drawn from the screen that's on top. So drawing
+// it once loses nothing that drawing it there would show, and its own From screen has no say.
+pub proof fn it_does_what_one_drawn_there_would(
+  flow: Flow,
+  drawn: Flow,
+  before: Phone,
+  id: Id,
+  top: Id,
+) {
+  require flow.arrows.has(id) and flow.arrows[id].from_any_screen is not none
+  require before.is_signed_in and before.top_screen() == top
+  require drawn.arrows.get(id) == Arrow { ..flow.arrows[id], from: top, from_any_screen: none }
+  claim before.after(flow, :arrow(id)) == before.after(drawn, :arrow(id))
 }
 
 pub proof fn an_arrow_does_what_it_says(flow: Flow, before: Phone, id: Id, now: Phone) {
   require flow.arrows.has(id) and before.after(flow, :arrow(id)) == now
 
   spec arrow = flow.arrows[id]
-  claim before.top_screen() == arrow.from and now.top_screen() == arrow.to
+  claim before.top_screen() == arrow.from or arrow.from_any_screen is not none
+  claim now.top_screen() == arrow.to
   claim if not finds_an_entry(before, arrow) { lands(before, now, arrow.to, arrow.move) }
 
   claim if arrow.session != :keep { now.is_signed_in == (arrow.session == :sign_in) }

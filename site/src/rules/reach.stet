@@ -42,7 +42,7 @@ pub spec fn is_hop(flow: Flow, hop: Hop) -> Bool {
 }
 
 // The session is left out of account, which can only make a bound lower than it need be.
-spec fn can_leave(arrow: Arrow, screen: Id) -> Bool {
+fn can_leave(arrow: Arrow, screen: Id) -> Bool {
   arrow.is_from_any_screen() or arrow.from == screen
 }
 
@@ -112,10 +112,6 @@ fn hops_of(flow: Flow) -> List<Hop> {
   hops
 }
 
-fn sources(flow: Flow, arrow: Arrow) -> List<Id> {
-  if arrow.is_from_any_screen() { flow.screens.keys() } else { [arrow.from] }
-}
-
 fn hops_along(flow: Flow, arrow: Arrow) -> List<Hop> {
   claim every hop: Hop {
     if is_made_by(hop, arrow) and flow.screens.has(hop.from) { result.has(hop) }
@@ -123,7 +119,8 @@ fn hops_along(flow: Flow, arrow: Arrow) -> List<Hop> {
 
   if arrow.move == :clear { return [] }
   keeps_from = arrow.move is :stack | :dialog | :unwind
-  var hops = sources(flow, arrow).map(from => Hop { from, to: arrow.to, taps: 1, keeps_from })
+  sources = flow.screens.keys().filter(id => can_leave(arrow, id))
+  var hops = sources.map(from => Hop { from, to: arrow.to, taps: 1, keeps_from })
 
   // The tap that finds an Unwind's screen stacks its target there too.
   if arrow.unwinds_to is some(from) {
@@ -138,10 +135,12 @@ fn taps_to_find(flow: Flow, hops: [Hop], sought: Id, most: Size) -> Map<Id, Size
   claim is_seeded(result, flow, sought) and is_settled_for(result, hops, sought)
   claim terminates
 
-  seekers = flow.arrows.filter((_, arrow) => arrow.sought() == sought).values()
-  starts = Set.of(seekers.flat_map(arrow => sources(flow, arrow)).filter(id => id != sought))
-  var taps: Map<Id, Size> =
-    Map.of(flow.screens.keys(), id => (id, if starts.has(id) { Size(1) } else { most }))
+  seekers = flow.arrows.filter((_, arrow) => arrow.sought() == sought)
+  var taps: Map<Id, Size> = Map.of(flow.screens.keys(), id => {
+    is_start = id != sought and seekers.any((_, arrow) => can_leave(arrow, id))
+    (id, if is_start { Size(1) } else { most })
+  })
+
   loop {
     invariant is_seeded(taps, flow, sought)
     decreases taps.values().sum()

@@ -3,7 +3,7 @@
 import ./findings { Finding }
 import ./flow { Arrow, Flow, Id }
 import ./phone { Fault, Tap, outcome }
-import ./report { Report }
+import ./report { Report, route_to }
 import ./search {
   Search, an_exhausted_search_is_final, every_fault_is_reported_at_its_shortest, reaches,
   reproduces,
@@ -128,10 +128,10 @@ pub proof fn the_all_clear_waits_for_back(flow: Flow, search: Search, wanted_dep
   }
 
   equal_skeletons_are_wired_alike(flow, search.flow)
-  shortest = search.routes()[flow.arrows[id].from]
+  shortest = route_to(search, search.flow.arrows[id]) else return
   the_same_taps_lead_to_the_same_phone(flow, search.flow, shortest)
 
-  // The search's own way to the arrow's screen is such a route.
+  // The search's own way to the arrow is such a route.
   prove leads_back_from(flow, shortest, id)
 }
 

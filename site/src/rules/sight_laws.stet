@@ -135,7 +135,7 @@ proof fn an_arrow_keeps_them_alike(
   }
 
   hop = Hop {
-    from: arrow.from,
+    from: a.stack[a.stack.size - 1].screen,
     to: arrow.to,
     taps: 1,
     keeps_from: arrow.move is not :replace | :return_to,
