@@ -52,7 +52,7 @@ The brief leaves some things open, and they're decided like this.
 - A map gets no green shield while it has a blind spot, such as private screens with no arrow that signs out.
 - An arrow that completes a confirmation or signs out is a blind spot, unless some sequence within the checked depth taps it and then presses Back. That's left out if the screen that it leaves is listed as never reached, or if the check covers taps of any length. An arrow from any screen that the customer never got to tap is always a blind spot, since no screen need be missing to show it.
 - Problems are reported only within the chosen depth, and the shield says nothing of longer sequences. A map can have it though a second Back, or a longer way to the same arrow, would show a problem beyond that depth.
-- The depth goes up to 24 taps. A map that branches too much is checked to fewer, and the page says how many, under "Check stopped short" if it found no problem. One of 38 screens with four notifications gets to 12, and one of 242 with twenty gets to 6, with or without Returns and Unwinds. Those can give the check up to about twice the work on such maps, so one that only just got to its depth may stop a tap sooner. The page can stall for up to about a second at a time while they do.
+- The depth goes up to 24 taps. A map that branches too much is checked to fewer, and the page says how many, under "Check stopped short" if it found no problem. One of 38 screens with four notifications gets to 12, and one of 242 with twenty gets to 6, with or without Returns and Unwinds. Those can give the check up to about twice the work on such maps, so one that only just got to its depth may stop a tap sooner. An arrow from any screen branches as much as drawing it on every screen would. The map of 38 still gets to 12 with a timeout that replaces or clears, but to 10 or 11 with an arrow from any screen that stacks. The page can stall for up to about a second at a time while they do.
 - An arrow can complete a one-time screen or start it anew, but not both, and can do neither to anything else. A file that says otherwise is refused. If the browser already holds such a map, it keeps just the effects that the editor showed.
 - Switching off "One-time" doesn't ask first. If arrows lose an effect by it, the page says how many, and that Undo brings them back.
 - A file that has a field the page doesn't know, at any level, is refused, and the message names the field. In the map that the browser keeps, such a field is ignored.
@@ -67,7 +67,8 @@ These hold for every map, given that the code returns, and doesn't panic or run 
 **The phone**
 
 - Back removes exactly the top entry and changes nothing else. It's possible whenever the stack isn't empty. (`phone_laws.stet`)
-- An arrow can be tapped exactly when its source is on top. Each kind leaves its target on top of a stack of the right height, and the entries that remain keep their screens and their order. Only a marked arrow signs in or out. A confirmation stays completed until it's started anew. (`phone_laws.stet`)
+- An arrow from any screen can be tapped exactly when the app is open and the customer is signed in, and then does just what the same arrow would if it were drawn from the screen on top. (`phone_laws.stet`)
+- Any other arrow can be tapped exactly when its source is on top. Each kind leaves its target on top of a stack of the right height, and the entries that remain keep their screens and their order. Only a marked arrow signs in or out. A confirmation stays completed until it's started anew. (`phone_laws.stet`)
 - A Return or an Unwind removes just the entries above the nearest entry of its screen. A Return leaves that old entry on top, still a dialog if it was one, and an Unwind puts one new entry on it. With no such entry they do just what a Replace and a Stack would, and that's exactly when the screen counts as missing. (`phone_laws.stet`)
 - The app begins closed. It can be opened exactly when it's closed and has a first screen for that session, which is then its only entry. A notification can be tapped at any moment unless it's withdrawn, and opens its screen in the way that it's marked. If it needs a sign-in and there's none, it opens the app afresh, or can't be tapped if there's no first screen. (`phone_laws.stet`)
 - A replay shows the phones that its taps lead to. (`journey.stet`)
@@ -98,7 +99,7 @@ These hold for every map, given that the code returns, and doesn't panic or run 
 
 The proofs stop at `rules/`. That the page hands the search the current map and depth, starts it again after an edit, and draws the report that comes back is only tested. The search is proved to end as `finished_search`, which is the page's loop without its pauses. The page's own loop takes the same proved steps, and is tested. No proof says how long a search takes, or how deep it gets on a map that branches a lot.
 
-Also only tested are the order of the problems, which one a knock-on is folded under, just which arrows are listed as blind spots, the other blind spots, that a sound map does get the shield, which repairs are offered, the wording, that the replay and the copied steps name a missing screen, the count of arrows that a deletion changed, the reason that a file is refused and that nothing then changes, what else the edits do, mending a kept map, saving, undo, and all that the page draws and handles. No test kills a browser, so one checks only that the map is saved in the area that outlasts that. The phone, the search and the arrows that Back never followed are also compared with a separate brute-force model on random maps.
+Also only tested are the order of the problems, which one a knock-on is folded under, just which arrows are listed as blind spots, the other blind spots, that a sound map does get the shield, which repairs are offered, the order of the phone's arrows, the numbers on the map, the wording, that the replay and the copied steps name a missing screen, the count of arrows that a deletion changed, the reason that a file is refused and that nothing then changes, what else the edits do, mending a kept map, saving, undo, and all that the page draws and handles. No test kills a browser, so one checks only that the map is saved in the area that outlasts that. The phone, the search and the arrows that Back never followed are also compared with a separate brute-force model on random maps, with and without arrows from any screen. That a map with none gets its old answers, depth and speed isn't proved. Tests hold its answers and depth, and its speed was measured by hand.
 
 Two things are checked at run time. A map is checked against its rules as it's read from a file or the browser. A suggested repair is checked, each time, to stop the reported taps. It may leave another route, which the next check shows.
 
