@@ -230,8 +230,15 @@ pub fn Flow.remove_screen(edit self, id: Id) {
 
   @forget_confirmation(id)
   @arrows.retain((_, arrow) => arrow.from != id and arrow.to != id)
+  spec remaining = @arrows
   for _, edit arrow in @arrows {
     if arrow.unwinds_to == id { arrow.set_move(:stack) }
+  }
+
+  // The loop changes nothing but the kind of an arrow that unwound to the screen.
+  prove every other, was in remaining {
+    @arrows.get(other)
+      == if was.unwinds_to == id { Arrow { ..was, move: :stack, unwinds_to: none } } else { was }
   }
 
   if @launch.screen == id { @launch.screen = none }
