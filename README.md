@@ -52,7 +52,7 @@ The brief leaves some things open, and they're decided like this.
 - A map gets no green shield while it has a blind spot, such as private screens with no arrow that signs out.
 - An arrow that completes a confirmation or signs out is a blind spot, unless some sequence within the checked depth taps it and then presses Back. That's left out if the screen that it leaves is listed as never reached, or if the check covers taps of any length. An arrow from any screen that the customer never got to tap is always a blind spot, since no screen need be missing to show it.
 - Problems are reported only within the chosen depth, and the shield says nothing of longer sequences. A map can have it though a second Back, or a longer way to the same arrow, would show a problem beyond that depth.
-- The depth goes up to 24 taps. A map that branches too much is checked to fewer, and the page says how many, under "Check stopped short" if it found no problem. One of 38 screens with four notifications gets to 12, and one of 242 with twenty gets to 6, with or without Returns and Unwinds. Those can give the check up to about twice the work on such maps, so one that only just got to its depth may stop a tap sooner. An arrow from any screen branches as much as drawing it on every screen would. The map of 38 still gets to 12 with a timeout that replaces or clears, but to 10 or 11 with an arrow from any screen that stacks. The page can stall for up to about a second at a time while they do.
+- The depth goes up to 24 taps. A map that branches too much is checked to fewer, and the page says how many, under "Check stopped short" if it found no problem. One of 38 screens with four notifications gets to 12, and one of 242 with twenty gets to 6, with or without Returns and Unwinds. Those can give the check up to about twice the work on such maps, so one that only just got to its depth may stop a tap sooner. An arrow from any screen branches about as much as drawing it on every screen would. The map of 38 still gets to 12 with a timeout that replaces or clears, but to 10 or 11 with an arrow from any screen that stacks. The page can stall for up to about a second at a time while they do.
 - An arrow can complete a one-time screen or start it anew, but not both, and can do neither to anything else. A file that says otherwise is refused. If the browser already holds such a map, it keeps just the effects that the editor showed.
 - Switching off "One-time" doesn't ask first. If arrows lose an effect by it, the page says how many, and that Undo brings them back.
 - A file that has a field the page doesn't know, at any level, is refused, and the message names the field. In the map that the browser keeps, such a field is ignored.
