@@ -62,34 +62,36 @@ The brief leaves some things open, and they're decided like this.
 
 ## What's proved
 
-These hold for every map, given that the code returns, and doesn't panic or run out of memory.
+These hold for every map, given that the code returns, and doesn't panic or run out of memory. A *fault* is a private screen that shows while signed out, or a confirmation that's reopened.
 
 **The phone**
 
 - Back removes exactly the top entry and changes nothing else. It's possible whenever the stack isn't empty. (`phone_laws.stet`)
 - An arrow from any screen can be tapped exactly when the app is open and the customer is signed in, and then does just what the same arrow would if it were drawn from the screen on top. (`phone_laws.stet`)
-- Any other arrow can be tapped exactly when its source is on top. Each kind leaves its target on top of a stack of the right height, and the entries that remain keep their screens and their order. Only a marked arrow signs in or out. A confirmation stays completed until it's started anew. (`phone_laws.stet`)
-- A Return or an Unwind removes just the entries above the nearest entry of its screen. A Return leaves that old entry on top, still a dialog if it was one, and an Unwind puts one new entry on it. With no such entry they do just what a Replace and a Stack would, and that's exactly when the screen counts as missing. (`phone_laws.stet`)
-- The app begins closed. It can be opened exactly when it's closed and has a first screen for that session, which is then its only entry. A notification can be tapped at any moment unless it's withdrawn, and opens its screen in the way that it's marked. If it needs a sign-in and there's none, it opens the app afresh, or can't be tapped if there's no first screen. (`phone_laws.stet`)
-- A replay shows the phones that its taps lead to. (`journey.stet`)
+- Any other arrow can be tapped exactly when its source is on top. (`phone_laws.stet`)
+- Every arrow leaves its target on top. A Stack or a dialog removes no entry, a Replace removes the top one, and clearing the history removes them all. The entries that remain keep their screens and their order. Only a marked arrow signs in or out. A confirmation stays completed until it's started anew. (`phone_laws.stet`)
+- A Return or an Unwind removes just the entries above the nearest entry of its screen. A Return leaves that old entry on top, still a dialog if it was one, and an Unwind puts one new entry on it. With no such entry they do just what a Replace and a Stack would, and only then is the screen counted as not in the history. (`phone_laws.stet`)
+- The app begins closed. It can be opened exactly when it's closed and has a first screen for that session, which is then its only entry. (`phone_laws.stet`)
+- A notification can be tapped at any moment unless it's withdrawn, and opens its screen in the way that it's marked. If it needs a sign-in and there's none, it opens the app afresh, or can't be tapped if there's no first screen. (`phone_laws.stet`)
+- Each step of a replay has the stack and the session that its taps lead to. A replay stops early only at a tap that can't be made. (`journey.stet`)
 
 **What counts as a fault** (`fault_laws.stet`)
 
 - A private screen on top is at fault exactly when the latest tap to sign in or out signed out, or there was none and the customer began signed out.
-- A confirmation on top is at fault exactly when a tap completed it, and it wasn't started anew between that tap and the opening of the entry that's showing. The latest tap counts only if it's a Return to an old entry. So a fresh one is never a fault, nor is going forward to a renewed one, and a completed one that was never renewed always is.
+- A confirmation on top is at fault exactly when a tap completed it, and it wasn't started anew between then and the opening of this entry. The one exception is a receipt: the tap that completes it may open a new entry of it. So a first payment is never a fault, nor is going forward to one that was started anew.
 
 **From the map to the list of problems**
 
-- Every sequence that's listed can be tapped, and ends at its fault. If any sequence within the depth that was reached ends at a fault, that fault is listed, in as few taps or fewer, as a problem or folded under one, however far down the stack an arrow reaches. A reopened confirmation is always a problem of its own. When the check says "of any length", that holds with no limit on depth. A map with a fault within the chosen depth never gets the green shield. (`report_laws.stet`, resting on `search.stet`, `sight_laws.stet` and `reach.stet`)
-- Nor does a map get the shield if it has a private screen and no arrow signs out, or a confirmation that no arrow completes. (`report.stet`)
-- If a map gets the shield, then each arrow that completes a confirmation or signs out can be tapped, and Back pressed after it, within the depth that was checked, or at some length if the check covers any. (`report_laws.stet`)
-- A finding is folded exactly when it's a private screen whose taps pass through an earlier fault. (`findings.stet`)
-- Two maps with the same skeleton, which is what the page watches to check again, have the same faults by the same taps. So the list stays true after an edit that starts no search. (`skeleton_laws.stet`)
-- A search keeps its map, and comes to an end. It settles for fewer taps only when the next would take too much work, and the depth that it has checked never goes down. (`report.stet`)
+- Every sequence that's listed can be tapped, and ends at its fault. If any sequence within the depth that was reached ends at a fault, that fault is listed, in as few taps or fewer, as a problem or folded under one. That's so however far down the stack an arrow reaches. A reopened confirmation is always a problem of its own. When the check says "of any length", all this holds with no limit on depth. (`report_laws.stet`, resting on `search.stet`, `sight_laws.stet` and `reach.stet`)
+- A map never gets the green shield if it has a fault within the chosen depth, a private screen and no arrow that signs out, or a confirmation that no arrow completes. (`report_laws.stet`, `report.stet`)
+- If a map gets the shield, then for each arrow that completes a confirmation or signs out, at least one checked sequence taps it and then presses Back. That's one way to the arrow, and not every way. An arrow from any screen may have been tried on just one screen. (`report_laws.stet`)
+- A fault is folded under a problem exactly when it's a private screen whose taps pass through an earlier fault. (`findings.stet`)
+- An edit that starts no new check, such as renaming or moving a screen, changes no fault and no sequence of taps. So the list stays true. (`skeleton_laws.stet`)
+- A search keeps its map, and comes to an end. The depth that it has checked never goes down. It settles for fewer taps only when its own count of the work ahead is over a limit. That count, and how many fewer it settles for, aren't proved. (`report.stet`)
 
 **The map** (`flow.stet`, `reading.stet`, `recovery.stet`)
 
-- No arrow leads to or from a screen that isn't on the map, completes or renews anything but a one-time screen on it, or does both to one. Every Unwind names a screen that's on the map, and no other arrow names one. That holds after any edit, and for any file that opens. Every other arrow is accepted.
+- Every arrow leads from and to screens that are on the map. It can complete or start anew only a one-time screen on the map, and never does both to the same one. Every Unwind names a screen that's on the map, and no other arrow names one. That holds after any edit, and for any file that opens. An edit never refuses an arrow that keeps to those rules.
 - Adding a screen or an arrow never panics or overwrites another, wherever a file has put the counter of ids.
 - Changing or deleting a screen leaves the other screens as they were, and removes no arrow but a deleted screen's own. Any other arrow that unwound to a deleted screen becomes a Stack, and each keeps its label, its ends, its change of session and its effects on other screens. Deleting an arrow leaves the screens and the other arrows as they were.
 - A map's JSON reads back as the same map, from a file or from the browser.
@@ -99,9 +101,9 @@ These hold for every map, given that the code returns, and doesn't panic or run 
 
 The proofs stop at `rules/`. That the page hands the search the current map and depth, starts it again after an edit, and draws the report that comes back is only tested. The search is proved to end as `finished_search`, which is the page's loop without its pauses. The page's own loop takes the same proved steps, and is tested. No proof says how long a search takes, or how deep it gets on a map that branches a lot.
 
-Also only tested are the order of the problems, which one a knock-on is folded under, just which arrows are listed as blind spots, the other blind spots, that a sound map does get the shield, which repairs are offered, the order of the phone's arrows, the numbers on the map, the wording, that the replay and the copied steps name a missing screen, the count of arrows that a deletion changed, the reason that a file is refused and that nothing then changes, what else the edits do, mending a kept map, saving, undo, and all that the page draws and handles. No test kills a browser, so one checks only that the map is saved in the area that outlasts that. The phone, the search and the arrows that Back never followed are also compared with a separate brute-force model on random maps, with and without arrows from any screen. That a map with none gets its old answers, depth and speed isn't proved. Tests hold its answers and depth, and its speed was measured by hand.
+Also only tested are the order of the problems, which one a fault is folded under, just which arrows are listed as blind spots, the other blind spots, that a sound map does get the shield, which repairs are offered, the order of the phone's arrows, the numbers on the map, the wording, that the replay and the copied steps name a missing screen, the count of arrows that a deletion changed, the reason that a file is refused and that nothing then changes, what else the edits do, mending a kept map, saving, undo, and all that the page draws and handles. No test kills a browser, so one checks only that the map is saved in the area that outlasts that. The phone, the search and the arrows that Back never followed are also compared with a separate brute-force model on random maps, with and without arrows from any screen. That a map with none gets its old answers, depth and speed isn't proved. Tests hold its answers and depth, and its speed was measured by hand.
 
-Two things are checked at run time. A map is checked against its rules as it's read from a file or the browser. A suggested repair is checked, each time, to stop the reported taps. It may leave another route, which the next check shows.
+Two things are checked at run time. A map is checked against its rules as it's read from a file or the browser. A repair is meant to stop the reported taps, but all that's checked is that they no longer *end* at that fault. They may still pass through it, or it may be just one more Back away. The next check shows what's left only if that's within the depth. REVIEWS.md has a case of each.
 
 ## The code
 
