@@ -1,6 +1,8 @@
 import test_tabs { css, wait }
-import ../driving { alarms, any_screen_switch, open_page, open_page_with, problems_of, stack_of }
-import ../rules/fixtures { bill_with_reminder, idle_map, pay_map, quick_map }
+import ../driving {
+  alarms, any_screen_switch, open_page, open_page_with, problems_of, stack_of, tap_through,
+}
+import ../rules/fixtures { bill_with_reminder, code_map, idle_map, pay_map, quick_map }
 
 with test_tabs
 
@@ -89,4 +91,22 @@ test "a payment that's begun from any screen unwinds to where it was tapped, not
   expect tab.texts(css("#steps .action"))
     == ["Open the app", "Tap “Top up”", "Tap “Pay”", "Press Back"]
   expect tab.texts(css(".repair")).first() == "Make “Pay” on “Confirm” unwind to “Home”"
+}
+
+test "either repair of a second payment earns the shield, and a new payment raises no alarm" {
+  repairs: List<Text> = [
+    "Make “Enter code” on “Code” unwind to “Home”",
+    "Make “Enter code” on “Code” clear the history",
+  ]
+  chosen = each(0, 1)
+  tab = open_page_with(code_map())
+  expect tab.texts(css(".repair")) == repairs
+  tab.click(repairs[chosen])
+  expect tab.is_visible(css(".all-clear"))
+  if chosen == 1 { return }
+
+  tab.click("Start over")
+  tap_through(tab, ["Open the app", "Send", "Pay", "Enter code"])
+  tap_through(tab, ["Back", "Send", "Pay", "Enter code"])
+  expect tab.is_visible("Tap 8 of 8") and tab.count(css(".stage .at-fault")) == 0
 }

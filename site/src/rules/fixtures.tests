@@ -317,3 +317,36 @@ pub fn quick_map() -> Flow {
   flow.set_launch(Launch { screen: start, is_signed_in: true })
   flow
 }
+
+// Back from the receipt shows Code, which pays. The screens are 1 to 4, and the arrows are 5 to 7.
+pub fn code_map() -> Flow {
+  var flow = Flow("Code")
+  start = flow.add_screen(Screen { name: "Home" })
+  check = flow.add_screen(Screen { name: "Confirm", x: 280, is_one_time: true })
+  code = flow.add_screen(Screen { name: "Code", x: 280, y: 250 })
+  sent = flow.add_screen(Screen { name: "Sent", y: 250 })
+  flow.add_arrow(Arrow { from: start, to: check, label: "Send", renews: [check] })
+  flow.add_arrow(Arrow { from: check, to: code, label: "Pay", move: :replace })
+  flow.add_arrow(Arrow { from: code, to: sent, label: "Enter code", completes: [check] })
+  flow.set_launch(Launch { screen: start, is_signed_in: true })
+  flow
+}
+
+// Its one-time screen is the receipt. The screens are 1 to 4, and the arrows are 5 to 7.
+pub fn receipt_map() -> Flow {
+  var flow = Flow("Receipt")
+  start = flow.add_screen(Screen { name: "Home" })
+  amount = flow.add_screen(Screen { name: "Amount", x: 280 })
+  paid = flow.add_screen(Screen { name: "Receipt", x: 280, y: 250, is_one_time: true })
+  sent = flow.add_screen(Screen { name: "Sent", y: 250 })
+  for arrow in [
+    Arrow { from: start, to: amount, label: "Send", renews: [paid] },
+    Arrow { from: amount, to: paid, label: "Pay", move: :replace, completes: [paid] },
+    Arrow { from: paid, to: sent, label: "Pay again", move: :replace, completes: [paid] },
+  ] {
+    flow.add_arrow(arrow)
+  }
+
+  flow.set_launch(Launch { screen: start, is_signed_in: true })
+  flow
+}
