@@ -67,7 +67,7 @@ pub proof fn a_renewed_confirmation_may_be_opened(
   reopened_means_shown_after_completion(flow, taps, now, screen)
 }
 
-// However the customer comes to it again, a payment that could be made twice is never missed.
+// However the customer comes to it again, a finished payment's confirmation is never missed.
 pub proof fn a_finished_payment_is_always_reported(
   flow: Flow,
   taps: [Tap],
@@ -81,6 +81,24 @@ pub proof fn a_finished_payment_is_always_reported(
   claim reproduces(flow, taps, :reopened(screen))
 
   reopened_means_shown_after_completion(flow, taps, now, screen)
+}
+
+// Whether the customer can make these taps, of which the last completes a confirmation that an
+// earlier one completed, and none between them starts it anew.
+pub spec fn pays_twice(flow: Flow, taps: [Tap], screen: Id) -> Bool {
+  outcome(flow, taps) is not none
+    and taps.last() is some(last)
+    and completes(flow, last, screen)
+    and was_completed(flow, taps, screen, taps.size - 1, taps.size - 2)
+}
+
+// Nor is paying twice, wherever the second payment is tapped and wherever it leads.
+pub proof fn a_second_payment_is_always_reported(flow: Flow, taps: [Tap], screen: Id) {
+  require pays_twice(flow, taps, screen)
+  claim reproduces(flow, taps, :reopened(screen))
+
+  before = outcome(flow, taps[..taps.size - 1]) else return
+  completion_follows_the_taps(flow, taps, taps.size - 1, before, screen)
 }
 
 spec fn completes(flow: Flow, tap: Tap, screen: Id) -> Bool {

@@ -36,6 +36,12 @@ fn Run.faults(self, flow: Flow) -> List<Fault> {
     faults.push(:reopened(top.screen))
   }
 
+  for done in @completions {
+    if done.time == @time and @was_done(done.screen, @time, @time) {
+      faults.push(:reopened(done.screen))
+    }
+  }
+
   faults
 }
 

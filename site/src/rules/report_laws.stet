@@ -1,5 +1,6 @@
 // The brief's second rule, all the way from the map to the list of problems. `flow` is the map as
 // it's now drawn, whose words, positions and looks may have changed since the search began.
+import ./fault_laws { a_second_payment_is_always_reported, pays_twice }
 import ./findings { Finding }
 import ./flow { Arrow, Flow, Id }
 import ./phone { Fault, Tap, outcome }
@@ -70,6 +71,26 @@ pub proof fn every_reopened_confirmation_is_a_problem(
   }
 
   every_fault_is_listed_at_its_shortest(flow, search, wanted_depth, taps, :reopened(screen))
+}
+
+pub proof fn every_second_payment_is_a_problem(
+  flow: Flow,
+  search: Search,
+  wanted_depth: Int,
+  taps: [Tap],
+  screen: Id,
+) {
+  spec checked = Report(search, wanted_depth)
+
+  require flow.skeleton() == search.flow.skeleton()
+  require vouches_for(checked, taps) and pays_twice(flow, taps, screen)
+
+  claim any problem in checked.problems() {
+    problem.fault == :reopened(screen) and problem.taps.size <= taps.size
+  }
+
+  a_second_payment_is_always_reported(flow, taps, screen)
+  every_reopened_confirmation_is_a_problem(flow, search, wanted_depth, taps, screen)
 }
 
 pub proof fn all_that_is_listed_can_be_reproduced(
