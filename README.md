@@ -32,6 +32,8 @@ The browser keeps one map, which its tabs share. **Download** and **Open** move 
 8. No edit or file leaves an arrow unwinding to a screen that isn't on the map.
 9. An arrow from any screen can be tapped exactly when the app is open and the customer is signed in.
 10. A map with no such arrow gets the same answers as it did before there were any, as deep and about as fast.
+11. If a confirmation can be completed a second time within the checked depth, without being started anew between, it's listed as a problem with a shortest sequence of taps.
+12. A map where nothing can be completed twice gets the same problems and blind spots as it did before that was checked, as deep and about as fast.
 
 The brief leaves some things open, and they're decided like this.
 
@@ -40,13 +42,14 @@ The brief leaves some things open, and they're decided like this.
 - Only the top entry counts as reached. A private screen behind a dialog is reported when Back uncovers it.
 - The customer begins signed out, unless the map says otherwise, and that counts as having signed out. Signing in again makes old private entries acceptable, since there's only one customer.
 - A confirmation stays completed until an arrow *starts it anew*, so a forward arrow or a notification can revisit it too. Its old entries in the stack stay completed even then.
-- The tap that completes a confirmation may land on that screen, as it would on a receipt. Paying from it again is what's reported.
+- The tap that first completes a confirmation may land on that screen, as it would on a receipt.
+- A tap that completes a confirmation which stands completed is a problem, wherever it's tapped and wherever it leads. That counts as reopening it, so each confirmation is one problem, by its shortest sequence of either sort. It reads “Enter code” completes “Confirm” a second time, and the phone raises the alarm on that tap alone. If the same tap also shows the confirmation, it reads and is repaired as any other that shows it.
 - A Return uncovers the old entry of its target, which is judged as if Back had uncovered it. So a completed confirmation is reopened, even if that very tap completes it or starts it anew. An Unwind goes back to the screen that it names, and stacks its target there as a new entry. A notification can do neither.
 - The replay and the copied steps name the screen that a Return or an Unwind didn't find in the history.
 - An arrow from any screen is one tap, of any kind, whatever is on top, even a dialog or its own target. Its From screen says only where it's drawn, and deleting that screen deletes it. The phone lists it after the screen's own arrows, and the check tries it after them, which settles a tie between two sequences.
 - A replay puts such a tap's number on the arrow, and on the screen where it was tapped. If the same arrow was tapped there several times, the screen shows the latest, as a label does.
 - An arrow that's made an Unwind names its From screen at first, so from there it acts as a Stack until another is chosen. If the screen that it names is deleted, it becomes a Stack, and the page says how many did.
-- The first repair for a reopened confirmation makes the arrow that completed it unwind to the screen left by the last arrow to start it anew before that. For an arrow from any screen, that's the screen that was on top in the reported taps. If several of the taps completed it, that's the last of them, as it is for clearing the history.
+- The first repair for a reopened confirmation makes the arrow that completed it unwind to the screen left by the last arrow to start it anew before that. For an arrow from any screen, that's the screen that was on top in the reported taps. If several of the taps completed it, that's the last of them, as it is for clearing the history. For a second payment that doesn't show its confirmation, it's the payment before.
 - A notification can be tapped at any moment, and any number of times, unless it's withdrawn.
 - Each screen is reported once for each kind of fault, so another route to it shows only once the shortest is mended. Reopened confirmations are listed first, and are never folded. A private screen whose taps pass through an earlier fault is folded under that.
 - A map gets no green shield while it has a blind spot, such as private screens with no arrow that signs out.
@@ -62,11 +65,11 @@ The brief leaves some things open, and they're decided like this.
 
 ## What's proved
 
-These hold for every map, given that the code returns, and doesn't panic or run out of memory. A *fault* is a private screen that shows while signed out, or a confirmation that's reopened.
+These hold for every map, given that the code returns, and doesn't panic or run out of memory. A *fault* is a private screen that shows while signed out, or a confirmation that's reopened, by being shown after completion or by being completed a second time.
 
 **The phone**
 
-- Back removes exactly the top entry and changes nothing else. It's possible whenever the stack isn't empty. (`phone_laws.stet`)
+- Back removes exactly the top entry, and leaves the session and what's completed as they were. It's possible whenever the stack isn't empty. (`phone_laws.stet`)
 - An arrow from any screen can be tapped exactly when the app is open and the customer is signed in, and then does just what the same arrow would if it were drawn from the screen on top. (`phone_laws.stet`)
 - Any other arrow can be tapped exactly when its source is on top. (`phone_laws.stet`)
 - Every arrow leaves its target on top. A Stack or a dialog removes no entry, a Replace removes the top one, and clearing the history removes them all. The entries that remain keep their screens and their order. Only a marked arrow signs in or out. A confirmation stays completed until it's started anew. (`phone_laws.stet`)
@@ -78,11 +81,12 @@ These hold for every map, given that the code returns, and doesn't panic or run 
 **What counts as a fault** (`fault_laws.stet`)
 
 - A private screen on top is at fault exactly when the latest tap to sign in or out signed out, or there was none and the customer began signed out.
-- A confirmation on top is at fault exactly when a tap completed it, and it wasn't started anew between then and the opening of this entry. The one exception is a receipt: the tap that completes it may open a new entry of it. So a first payment is never a fault, nor is going forward to one that was started anew.
+- A confirmation on top is at fault exactly when a tap completed it, and it wasn't started anew between then and the opening of this entry. The one exception is a receipt: the tap that completes it may open a new entry of it.
+- A confirmation is also at fault, whatever is on top, when the latest tap completed it, an earlier tap did too, and none between them started it anew. It's at fault in no other way. So a first payment is never a fault, unless it's a Return to the confirmation's old entry. Nor is going forward to one that was started anew, or paying that once.
 
 **From the map to the list of problems**
 
-- Every sequence that's listed can be tapped, and ends at its fault. If any sequence within the depth that was reached ends at a fault, that fault is listed, in as few taps or fewer, as a problem or folded under one. That's so however far down the stack an arrow reaches. A reopened confirmation is always a problem of its own. When the check says "of any length", all this holds with no limit on depth. (`report_laws.stet`, resting on `search.stet`, `sight_laws.stet` and `reach.stet`)
+- Every sequence that's listed can be tapped, and ends at its fault. If any sequence within the depth that was reached ends at a fault, that fault is listed, in as few taps or fewer, as a problem or folded under one. That's so however far down the stack an arrow reaches. A reopened confirmation, which includes one that's paid twice, is always a problem of its own. When the check says "of any length", all this holds with no limit on depth. (`report_laws.stet`, resting on `search.stet`, `sight_laws.stet` and `reach.stet`)
 - A map never gets the green shield if it has a fault within the chosen depth, a private screen and no arrow that signs out, or a confirmation that no arrow completes. (`report_laws.stet`, `report.stet`)
 - If a map gets the shield, then for each arrow that completes a confirmation or signs out, at least one checked sequence taps it and then presses Back. That's one way to the arrow, and not every way. An arrow from any screen may have been tried on just one screen. (`report_laws.stet`)
 - A fault is folded under a problem exactly when it's a private screen whose taps pass through an earlier fault. (`findings.stet`)
@@ -101,7 +105,7 @@ These hold for every map, given that the code returns, and doesn't panic or run 
 
 The proofs stop at `rules/`. That the page hands the search the current map and depth, starts it again after an edit, and draws the report that comes back is only tested. The search is proved to end as `finished_search`, which is the page's loop without its pauses. The page's own loop takes the same proved steps, and is tested. No proof says how long a search takes, or how deep it gets on a map that branches a lot.
 
-Also only tested are the order of the problems, which one a fault is folded under, just which arrows are listed as blind spots, the other blind spots, that a sound map does get the shield, which repairs are offered, the order of the phone's arrows, the numbers on the map, the wording, that the replay and the copied steps name a missing screen, the count of arrows that a deletion changed, the reason that a file is refused and that nothing then changes, what else the edits do, mending a kept map, saving, undo, and all that the page draws and handles. No test kills a browser, so one checks only that the map is saved in the area that outlasts that. The phone, the search and the arrows that Back never followed are also compared with a separate brute-force model on random maps, with and without arrows from any screen. That a map with none gets its old answers, depth and speed isn't proved. Tests hold its answers and depth, and its speed was measured by hand.
+Also only tested are the order of the problems, which one a fault is folded under, just which arrows are listed as blind spots, the other blind spots, that a sound map does get the shield, which repairs are offered, the order of the phone's arrows, the numbers on the map, the wording, that the replay and the copied steps name a missing screen, the count of arrows that a deletion changed, the reason that a file is refused and that nothing then changes, what else the edits do, mending a kept map, saving, undo, and all that the page draws and handles. No test kills a browser, so one checks only that the map is saved in the area that outlasts that. The phone, the search and the arrows that Back never followed are also compared with a separate brute-force model on random maps, with and without arrows from any screen. That a map with none, or one where nothing can be completed twice, gets its old answers, depth and speed isn't proved. Tests hold its answers and depth, and its speed was measured by hand.
 
 Two things are checked at run time. A map is checked against its rules as it's read from a file or the browser. A repair is meant to stop the reported taps, but all that's checked is that they no longer *end* at that fault. They may still pass through it, or it may be just one more Back away. The next check shows what's left only if that's within the depth. REVIEWS.md has a case of each.
 

@@ -35,7 +35,8 @@ pub view Help(on.close) {
     <p>
       <b>"A one-time confirmation after completion. "</b>
       "Mark the screen, and the arrow that completes it. So that a second payment isn't taken for "
-      "the first, mark the arrow that starts it anew."
+      "the first, mark the arrow that starts it anew. Until then, a tap that completes it a second "
+      "time is a problem too, wherever it's tapped and wherever it leads."
     </p>
     <p>
       "Each comes with a shortest sequence of taps. Opening the app and pressing Back count as "

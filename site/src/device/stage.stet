@@ -25,7 +25,9 @@ view Outcome() {
   <div class="outcome" class.at-fault={@is_at_fault} class.at-risk={@is_at_risk} role="status">
     if @is_at_fault {
       for fault in player.faults key fault {
-        <p><Icon name={icons.triangle_alert}/>{fault_title(fault)}</p>
+        <p>
+          <Icon name={icons.triangle_alert}/>{fault_title(workspace.flow, fault, player.last_tap)}
+        </p>
       }
     } else if @is_at_risk {
       <p>"Careful: Back can still reach a red entry."</p>

@@ -81,7 +81,7 @@ view FindingButton(finding: Finding) {
       Window.scroll_into_view("devices")
     }
   >
-    <span class="kind">{fault_title(finding.fault)}</span>
+    <span class="kind">{fault_title(workspace.flow, finding.fault, finding.taps.last())}</span>
     <strong>{finding_text(workspace.flow, finding)}</strong>
     <span class="length">
       <Icon name={icons.play}/>"Replay {finding.taps.size.with_noun("tap", "taps")}"

@@ -20,24 +20,21 @@ pub proof fn exposed_means_shown_after_signing_out(
   the_session_follows_the_taps(flow, taps)
 }
 
-// A confirmation is at fault just when some tap completed it, and it wasn't started anew between
-// that tap and the opening of the entry that's showing. The last tap counts only if it shows an old
-// entry.
-pub proof fn reopened_means_shown_after_completion(
-  flow: Flow,
-  taps: [Tap],
-  now: Phone,
-  screen: Id,
-) {
+// A confirmation is at fault just when it's paid twice, or when it's showing, some tap completed
+// it, and it wasn't started anew between that tap and the opening of this entry. There the last tap
+// counts only if it shows an old entry.
+pub proof fn reopened_means_shown_or_paid_again(flow: Flow, taps: [Tap], now: Phone, screen: Id) {
   require outcome(flow, taps) == now
 
   spec opened = opening_tap(flow, taps, now.stack.size - 1)
   spec counted = if ends_on_an_old_entry(flow, taps) { taps.size } else { taps.size - 1 }
   claim reproduces(flow, taps, :reopened(screen))
-    == (now.top_screen() == screen
-      and flow.is_one_time(screen)
-      and was_completed(flow, taps, screen, counted, opened))
+    == (pays_twice(flow, taps, screen)
+      or (now.top_screen() == screen
+        and flow.is_one_time(screen)
+        and was_completed(flow, taps, screen, counted, opened)))
 
+  repeats_follow_the_taps(flow, taps, now, screen)
   the_marks_follow_the_taps(flow, taps, taps.size, now, now.stack.size - 1)
 }
 
@@ -48,7 +45,7 @@ pub proof fn a_fresh_confirmation_is_never_reported(flow: Flow, taps: [Tap], scr
   claim not reproduces(flow, taps, :reopened(screen))
 
   now = outcome(flow, taps) else return
-  reopened_means_shown_after_completion(flow, taps, now, screen)
+  reopened_means_shown_or_paid_again(flow, taps, now, screen)
 }
 
 // Nor does going forward to a second payment, from the tap that starts it until it's completed.
@@ -64,7 +61,7 @@ pub proof fn a_renewed_confirmation_may_be_opened(
   claim not reproduces(flow, taps, :reopened(screen))
 
   now = outcome(flow, taps) else return
-  reopened_means_shown_after_completion(flow, taps, now, screen)
+  reopened_means_shown_or_paid_again(flow, taps, now, screen)
 }
 
 // However the customer comes to it again, a finished payment's confirmation is never missed.
@@ -80,7 +77,7 @@ pub proof fn a_finished_payment_is_always_reported(
   require outcome(flow, taps) == now and now.top_screen() == screen
   claim reproduces(flow, taps, :reopened(screen))
 
-  reopened_means_shown_after_completion(flow, taps, now, screen)
+  reopened_means_shown_or_paid_again(flow, taps, now, screen)
 }
 
 // Whether the customer can make these taps, of which the last completes a confirmation that an
@@ -97,8 +94,8 @@ pub proof fn a_second_payment_is_always_reported(flow: Flow, taps: [Tap], screen
   require pays_twice(flow, taps, screen)
   claim reproduces(flow, taps, :reopened(screen))
 
-  before = outcome(flow, taps[..taps.size - 1]) else return
-  completion_follows_the_taps(flow, taps, taps.size - 1, before, screen)
+  now = outcome(flow, taps) else return
+  repeats_follow_the_taps(flow, taps, now, screen)
 }
 
 spec fn completes(flow: Flow, tap: Tap, screen: Id) -> Bool {
@@ -162,6 +159,15 @@ proof fn completion_follows_the_taps(flow: Flow, taps: [Tap], count: Int, now: P
   before = outcome(flow, taps[..count - 1]) else return
   completion_follows_the_taps(flow, taps, count - 1, before, screen)
   one_tap_on_completion(flow, before, taps[count - 1], now, screen)
+}
+
+proof fn repeats_follow_the_taps(flow: Flow, taps: [Tap], now: Phone, screen: Id) {
+  require outcome(flow, taps) == now
+  claim now.repeated.has(screen) == pays_twice(flow, taps, screen)
+
+  if taps.is_empty() { return }
+  before = outcome(flow, taps[..taps.size - 1]) else return
+  completion_follows_the_taps(flow, taps, taps.size - 1, before, screen)
 }
 
 // The tap that opens an entry doesn't count against it until another has been made.

@@ -11,16 +11,25 @@ pub data Phone {
   is_signed_in: Bool,
   // The confirmations that stand completed. They're sorted, so that equal phones compare equal.
   completed: List<Id> = [],
+  // Those that the latest tap completed, though they stood completed already.
+  repeated: List<Id> = [],
 }
 
 pub type Tap = open_app | arrow(Id) | notification(screen: Id) | back
 
+// A confirmation is reopened by showing it after completion, or by completing it a second time.
 pub type Fault = exposed(screen: Id) | reopened(screen: Id)
 
 pub fn Fault.screen(self) -> Id {
   match self {
     :exposed(screen) | :reopened(screen) => screen
   }
+}
+
+// Whether the tap that caused this fault completed the confirmation again without showing it.
+pub fn Fault.is_unseen_repeat(self, flow: Flow, cause: Tap?) -> Bool {
+  (:reopened(screen), some(:arrow(id))) = (self, cause) else return false
+  flow.arrows.get(id) is some(arrow) and arrow.completes.has(screen) and arrow.to != screen
 }
 
 // The phone before the first tap.
@@ -32,18 +41,21 @@ pub fn Phone.top_screen(self) -> Id? {
   @stack.last()?.screen
 }
 
-// What's wrong with the screen that the customer is looking at.
+// What's wrong with the screen that the customer is looking at, or with the tap that led to it.
 pub fn Phone.faults(self, flow: Flow) -> List<Fault> {
   claim every id: Id {
     result.has(:exposed(id)) == (@top_screen() == id and flow.is_private(id) and not @is_signed_in)
   }
 
   claim every id: Id {
-    result.has(:reopened(id))
-      == (@top_screen() == id and flow.is_one_time(id) and @stack.last()?.is_spent == true)
+    is_shown_spent = @top_screen() == id and @stack.last()?.is_spent == true
+    result.has(:reopened(id)) == (flow.is_one_time(id) and (is_shown_spent or @repeated.has(id)))
   }
 
-  @faults_of(flow, @stack.last() else return [])
+  shown: List<Fault> = if @stack.last() is some(top) { @faults_of(flow, top) } else { [] }
+  if @repeated.is_empty() { return shown }
+  repeats = flow.screens.keys().filter(id => flow.is_one_time(id) and @repeated.has(id))
+  shown + repeats.map(id => Fault.reopened(id)).filter(fault => not shown.has(fault))
 }
 
 // What would be wrong if Back were to uncover this entry.
@@ -80,7 +92,7 @@ pub fn Phone.after(self, flow: Flow, tap: Tap) -> Phone? {
       (screen, move) = try @landing(flow, source)
       @showing(screen, move)
     }
-    :back => Phone { ..copy self, stack: below_top(@stack) }
+    :back => Phone { ..copy self, stack: below_top(@stack), repeated: [] }
   }
 }
 
@@ -168,7 +180,8 @@ fn Phone.along(self, arrow: Arrow) -> Phone {
   }
 
   completed = leaving.completed + arrow.completes.filter(id => not leaving.completed.has(id))
-  Phone { ..leaving.moved_by(arrow), completed: completed.sorted() }
+  repeated = arrow.completes.filter(id => @completed.has(id))
+  Phone { ..leaving.moved_by(arrow), completed: completed.sorted(), repeated }
 }
 
 fn Phone.moved_by(self, arrow: Arrow) -> Phone {
@@ -188,7 +201,7 @@ fn Phone.showing(self, screen: Id, move: Move) -> Phone {
   }
 
   stack.push(Entry { screen, is_dialog: move == :dialog, is_spent: @completed.has(screen) })
-  Phone { ..copy self, stack }
+  Phone { ..copy self, stack, repeated: [] }
 }
 
 pub fn below_top(stack: [Entry]) -> [Entry] { stack[..max(stack.size - 1, 0)] }

@@ -1,6 +1,6 @@
 import ./fixtures {
-  bank, confirm, home, idle_map, login, notifying, pay, pay_arrow, quick_map, receipt, send,
-  send_again, sign_in, sign_out,
+  bank, code_map, confirm, home, idle_map, login, notifying, pay, pay_arrow, quick_map, receipt,
+  send, send_again, sign_in, sign_out,
 }
 import ./flow { Arrow, Launch, Notification, Screen }
 
@@ -165,4 +165,12 @@ test "each kind of arrow from any screen acts on whatever is on top, even its ow
     flow.change_arrow(top_up, it => it.set_move(move))
     expect screens_after(flow, [:open_app, :arrow(5), :arrow(top_up), :arrow(top_up)]) == expected
   }
+}
+
+test "a second payment is one fault, even if a file lists its confirmation twice" {
+  (check, enter_code) = (2, 7)
+  var flow = code_map()
+  flow.change_arrow(enter_code, it => it.completes = [check, check])
+  taps: List<Tap> = [:open_app, :arrow(5), :arrow(6), :arrow(enter_code), :back, :arrow(enter_code)]
+  expect faults_after(flow, taps) == [:reopened(check)]
 }

@@ -55,9 +55,11 @@ fn candidates(flow: Flow, finding: Finding) -> List<Repair> {
   repairs
 }
 
-// Which of the taps last put the screen out of bounds, by signing out or by completing it.
+// Which of the taps last put the screen out of bounds, by signing out or by completing it. If the
+// fault is just a second payment, that's the payment before.
 fn turning_point(flow: Flow, fault: Fault, taps: [Tap]) -> Size? {
-  taps.find_last_where(
+  count = if fault.is_unseen_repeat(flow, taps.last()) { taps.size - 1 } else { taps.size }
+  taps[..count].find_last_where(
     tap => tap is :arrow(id) and match fault {
       :exposed(_) => flow.arrows.get(id)?.session == :sign_out
       :reopened(screen) => completes(flow, id, screen)

@@ -1,8 +1,8 @@
 import ./fixtures {
-  bank, bill_with_reminder, confirm, home, notifying, pay, pay_arrow, quick_map, send, send_again,
-  sign_in,
+  bank, bill_with_reminder, code_map, confirm, home, notifying, pay, pay_arrow, quick_map, send,
+  send_again, sign_in,
 }
-import ./flow { Launch, Notification }
+import ./flow { Arrow, Launch, Notification }
 
 test "Back into a finished payment is mended where it was paid" {
   finding = Finding { fault: :reopened(confirm), taps: [:open_app, sign_in, send, pay, :back] }
@@ -82,4 +82,13 @@ test "a payment that's begun from any screen began on the one that was on top" {
     finding = Finding { fault: :reopened(confirm), taps: way + [top_up, pay, Tap.back] }
     expect suggest(quick_map(), finding) == [:unwind(pay_arrow, began), :clear_history(pay_arrow)]
   }
+}
+
+test "a second payment is mended at the payment before, and not where it's made again" {
+  (start, check, code, sent, enter_code) = (1, 2, 3, 4, 7)
+  var flow = code_map()
+  flow.add_arrow(Arrow { from: code, to: sent, label: "Use a call", completes: [check] })
+  taps: List<Tap> = [:open_app, :arrow(5), :arrow(6), :arrow(enter_code), :back, :arrow(8)]
+  expect suggest(flow, Finding { fault: :reopened(check), taps })
+    == [:unwind(enter_code, start), :clear_history(enter_code)]
 }

@@ -137,7 +137,7 @@ pub fn Search.is_exhausted(self) -> Bool {
   )
 }
 
-// Whether the customer can make these taps, and is then looking at this fault.
+// Whether the customer can make these taps, and the last of them causes this fault.
 pub spec fn reproduces(flow: Flow, taps: [Tap], fault: Fault) -> Bool {
   outcome(flow, taps) is some(phone) and phone.faults(flow).has(fault)
 }

@@ -48,9 +48,12 @@ pub fn missing_text(flow: Flow, step: Step) -> Text? {
   "“{screen_name(flow, screen)}” wasn't in the history"
 }
 
-pub table fault_title(fault: Fault) -> Str {
-  :exposed(_)  => "Private screen while signed out"
-  :reopened(_) => "Completed confirmation reopened"
+pub fn fault_title(flow: Flow, fault: Fault, cause: Tap?) -> Text {
+  match fault {
+    :exposed(_) => "Private screen while signed out"
+    :reopened(_) if fault.is_unseen_repeat(flow, cause) => "Confirmation completed again"
+    :reopened(_) => "Completed confirmation reopened"
+  }
 }
 
 pub fn finding_text(flow: Flow, finding: Finding) -> Text {
@@ -63,6 +66,8 @@ pub fn finding_text(flow: Flow, finding: Finding) -> Text {
 
   match finding.fault {
     :exposed(screen) => "{cause} shows “{screen_name(flow, screen)}” while signed out"
+    :reopened(screen) if finding.fault.is_unseen_repeat(flow, finding.taps.last()) =>
+      "{cause} completes “{screen_name(flow, screen)}” a second time"
     :reopened(screen) => "{cause} reopens “{screen_name(flow, screen)}” after completion"
   }
 }

@@ -15,6 +15,7 @@ live tape: Tape = @chosen else wound([])
 pub live steps = walk(workspace.flow, @tape.taps)
 pub live position = min(@tape.position, @steps.size)
 pub live steps_taken: List<Step> = @steps[..@position]
+pub live last_tap: Tap? = @steps_taken.last()?.tap
 pub live next_tap: Tap? = @steps.get(@position)?.tap
 pub live is_cut_short = @steps.size < @tape.taps.size
 
