@@ -2,7 +2,7 @@ import test_tabs { css, wait }
 import ../driving {
   alarms, any_screen_switch, open_page, open_page_with, problems_of, stack_of, tap_through,
 }
-import ../rules/fixtures { bill_with_reminder, code_map, idle_map, pay_map, quick_map }
+import ../rules/fixtures { bill_with_reminder, code_map, idle_map, pay_map, quick_map, repeat_map }
 
 with test_tabs
 
@@ -109,4 +109,12 @@ test "either repair of a second payment earns the shield, and a new payment rais
   tap_through(tab, ["Open the app", "Send", "Pay", "Enter code"])
   tap_through(tab, ["Back", "Send", "Pay", "Enter code"])
   expect tab.is_visible("Tap 8 of 8") and tab.count(css(".stage .at-fault")) == 0
+}
+
+test "an arrow that reopens a payment whatever the history has one repair, which earns the shield" {
+  tab = open_page_with(repeat_map())
+  expect tab.texts(css(".repair"))
+    == ["If it's a new one, have “Repeat last” on “Home” start it anew"]
+  tab.click(css(".repair"))
+  expect tab.is_visible(css(".all-clear"))
 }

@@ -350,3 +350,37 @@ pub fn receipt_map() -> Flow {
   flow.set_launch(Launch { screen: start, is_signed_in: true })
   flow
 }
+
+// Adds "Step 1" to "Step 7" in a row after this screen, and returns the last.
+fn add_seven_steps(edit flow: Flow, after: Id) -> Id {
+  var from = after
+  for number in 1..=7 {
+    to = flow.add_screen(Screen { name: "Step {number}", x: -280, y: number * 210 })
+    flow.add_arrow(Arrow { from, to, label: "On to {number}" })
+    from = to
+  }
+
+  from
+}
+
+// The screen where its payment begins leaves the history, and Back finds Confirm at the 12th tap.
+pub fn far_map() -> Flow {
+  var flow = code_map()
+  last_step = add_seven_steps(edit flow, after: 1)
+  flow.change_arrow(5, it => (it.from, it.move) = (last_step, Move.replace))
+  flow.change_arrow(6, it => it.move = :dialog)
+  flow.change_arrow(7, it => it.move = :replace)
+  flow
+}
+
+// "Repeat last" opens Confirm without starting it anew. "Pay" is 5, and "Repeat last" is 6.
+pub fn repeat_map(is_long: Bool = false) -> Flow {
+  var flow = pay_map(paying: :clear)
+  flow.add_arrow(Arrow { from: 1, to: 2, label: "Repeat last" })
+  if is_long {
+    last_step = add_seven_steps(edit flow, after: 1)
+    flow.change_arrow(6, it => it.from = last_step)
+  }
+
+  flow
+}

@@ -1,8 +1,10 @@
 import ./fixtures {
-  bank, bill_with_reminder, code_map, confirm, home, notifying, pay, pay_arrow, quick_map, send,
-  send_again, sign_in,
+  bank, bill_map, bill_with_reminder, code_map, confirm, far_map, pay_map, repeat_map, home,
+  notifying, pay, pay_arrow, quick_map, send, send_again, sign_in,
 }
-import ./flow { Arrow, Launch, Notification }
+import ./flow { Arrow, Launch, Move, Notification, Screen }
+import ./report { Report, finished_search }
+import ./samples { Sample }
 
 test "Back into a finished payment is mended where it was paid" {
   finding = Finding { fault: :reopened(confirm), taps: [:open_app, sign_in, send, pay, :back] }
@@ -91,4 +93,99 @@ test "a second payment is mended at the payment before, and not where it's made 
   taps: List<Tap> = [:open_app, :arrow(5), :arrow(6), :arrow(enter_code), :back, :arrow(8)]
   expect suggest(flow, Finding { fault: :reopened(check), taps })
     == [:unwind(enter_code, start), :clear_history(enter_code)]
+}
+
+fn checked(flow: Flow, depth: Size = 12) -> Report {
+  Report(finished_search(flow, depth, 120_000), depth)
+}
+
+// How many taps each problem takes, and its repairs.
+fn advice(flow: Flow) -> List<(Int, List<Repair>)> {
+  checked(flow).problems().map(problem => (Int(problem.taps.size), suggest(flow, problem)))
+}
+
+test "unwinding to a screen that has left the history isn't offered, at the very depth either" {
+  enter_code = 7
+  var flow = far_map()
+  expect advice(flow) == [(12, [:clear_history(enter_code)])]
+  apply(edit flow, :clear_history(enter_code))
+  expect checked(flow, 24).is_all_clear()
+}
+
+test "the sample's transfer can be unwound only while Home stays in the history" {
+  (send_money, enter_code) = (13, 16)
+  var flow = Sample.everyday.flow()
+  expect advice(flow).size == 3 and checked(flow).problems()[0].taps.last() == Tap.back
+  expect advice(flow)[0] == (7, [:unwind(enter_code, home), :clear_history(enter_code)])
+  flow.change_arrow(send_money, it => it.move = :replace)
+  expect advice(flow)[0] == (7, [:clear_history(enter_code)])
+}
+
+test "an arrow that reopens a payment from Home is mended only by starting it anew" {
+  (start, check, paying, repeat_last) = (1, 2, 5, 6)
+  var flow = repeat_map()
+  expect checked(flow).problems().map(problem => problem.taps)
+    == [[:open_app, :arrow(4), :arrow(paying), :back, :open_app, :arrow(repeat_last)]]
+  expect advice(flow) == [(6, [:renew(repeat_last, check)])]
+  apply(edit flow, :unwind(paying, start))
+  expect advice(flow) == [(5, [:renew(repeat_last, check)])]
+
+  flow = repeat_map()
+  apply(edit flow, :renew(repeat_last, check))
+  expect checked(flow).is_all_clear()
+}
+
+test "a repair isn't offered for moving the problem past the depth" {
+  (start, check, paying, repeat_last) = (1, 2, 5, 6)
+  var flow = repeat_map(is_long: true)
+  apply(edit flow, :unwind(paying, start))
+  expect advice(flow) == [(12, [:renew(repeat_last, check)])]
+}
+
+test "a repair is offered if only another arrow could lead back to the problem" {
+  (start, check, next) = (1, 3, 6)
+  var flow = bill_map()
+  flow.change_arrow(5, it => it.renews = [check])
+  flow.change_arrow(next, it => it.renews.clear())
+  flow.change_arrow(pay_arrow, it => it.set_move(:replace))
+  expect advice(flow)
+    == [(6, [:unwind(pay_arrow, start), :clear_history(pay_arrow), :renew(next, check)])]
+}
+
+test "a sign-out is made to clear the history only if that stops the problem's own last tap" {
+  var flow = Flow("Menu")
+  menu = flow.add_screen(Screen { name: "Menu" })
+  cards = flow.add_screen(Screen { name: "Cards", is_private: true })
+  bye = flow.add_screen(Screen { name: "Bye" })
+  (my_cards, leave) = (4, 5)
+  flow.add_arrow(Arrow { from: menu, to: cards, label: "My cards" })
+  flow.add_arrow(Arrow { from: menu, to: bye, label: "Sign out", session: :sign_out })
+  flow.set_launch(Launch { screen: menu, is_signed_in: true })
+  expect checked(flow).problems().map(problem => problem.taps)
+    == [[:open_app, :arrow(leave), :back, :arrow(my_cards)]]
+  expect advice(flow) == [(4, [])]
+
+  flow.change_screen(menu, it => it.is_private = true)
+  expect advice(flow) == [(3, [:clear_history(leave)])]
+  apply(edit flow, :clear_history(leave))
+  expect checked(flow).problems().map(problem => problem.taps)
+    == [[:open_app, :arrow(leave), :back, :open_app]]
+}
+
+test "unwinding to the very confirmation isn't offered" {
+  (check, enter_code) = (2, 7)
+  var flow = code_map()
+  flow.change_arrow(5, it => it.renews.clear())
+  flow.change_arrow(6, it => (it.move, it.renews) = (Move.stack, [check]))
+  expect advice(flow) == [(6, [:clear_history(enter_code)])]
+}
+
+test "an arrow that's tapped twice is tried from the first time, where the change first shows" {
+  (start, check, paying) = (1, 2, 5)
+  var flow = pay_map()
+  flow.remove_arrow(4)
+  flow.change_arrow(paying, it => (it.from, it.to) = (start, check))
+  expect checked(flow).problems().map(problem => problem.taps)
+    == [[:open_app, :arrow(paying), :back, :arrow(paying)]]
+  expect advice(flow) == [(4, [])]
 }
