@@ -114,7 +114,7 @@ fn try_everything(flow: Flow, run: Run, edit fewest: Map<Fault, Int>) {
   for next in run.futures(flow) { try_everything(flow, next, edit fewest) }
 }
 
-fn random_flow(seed: u32) -> Flow {
+pub fn random_flow(seed: u32) -> Flow {
   var dice = random.new(seed), flow = Flow("Random")
   for _ in 0..4 {
     push = Notification {

@@ -13,10 +13,15 @@ pub type Repair =
 
 pub fn suggest(flow: Flow, finding: Finding) -> List<Repair> {
   candidates(flow, finding).filter(repair => {
-    var repaired = copy flow
-    apply(edit repaired, repair)
-    not (replay(repaired, finding.taps) is some(end) and end.faults(repaired).has(finding.fault))
+    mended = repaired(flow, repair)
+    not (replay(mended, finding.taps) is some(end) and end.faults(mended).has(finding.fault))
   })
+}
+
+pub fn repaired(flow: Flow, repair: Repair) -> Flow {
+  var mended = copy flow
+  apply(edit mended, repair)
+  mended
 }
 
 pub fn apply(edit flow: Flow, repair: Repair) {

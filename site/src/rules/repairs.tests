@@ -3,6 +3,8 @@ import ./fixtures {
   notifying, pay, pay_arrow, quick_map, send, send_again, sign_in,
 }
 import ./flow { Arrow, Launch, Move, Notification, Screen }
+import ./model { random_flow }
+import ./phone { Phone }
 import ./report { Report, finished_search }
 import ./samples { Sample }
 
@@ -188,4 +190,47 @@ test "an arrow that's tapped twice is tried from the first time, where the chang
   expect checked(flow).problems().map(problem => problem.taps)
     == [[:open_app, :arrow(paying), :back, :arrow(paying)]]
   expect advice(flow) == [(4, [])]
+}
+
+// Whether the last of `rest` can cause the fault. Before each tap, it tries every run of up to
+// `spare` Backs and openings, which is enough to close the app from any stack and open it again.
+fn causes_it_somehow(flow: Flow, phone: Phone, rest: [Tap], fault: Fault, spare: Int) -> Bool {
+  if phone.after(flow, rest[0]) is some(next) {
+    if rest.size == 1 and next.faults(flow).has(fault) { return true }
+    if rest.size > 1 and causes_it_somehow(flow, next, rest[1..], fault, next.stack.size + 3) {
+      return true
+    }
+  }
+
+  if rest.size > 1 and rest[0] is :back | :open_app {
+    return causes_it_somehow(flow, phone, rest[1..], fault, phone.stack.size + 3)
+  }
+
+  spare > 0 and [Tap.back, Tap.open_app].any(tap => {
+    phone.after(flow, tap) is some(next) and causes_it_somehow(flow, next, rest, fault, spare - 1)
+  })
+}
+
+// The ticket's rule, tried by brute force from each tap of the changed arrow.
+fn mends(flow: Flow, finding: Finding, repair: Repair) -> Bool {
+  var mended = copy flow
+  apply(edit mended, repair)
+  if replay(mended, finding.taps)?.faults(mended).has(finding.fault) == true { return false }
+  (:unwind(id, _) | :clear_history(id)) = repair else return true
+  for changed, tap in finding.taps[..finding.taps.size - 1] {
+    if tap != :arrow(id) { continue }
+    phone = replay(mended, finding.taps[..changed + 1]) else continue
+    rest = finding.taps[changed + 1..]
+    if causes_it_somehow(mended, phone, rest, finding.fault, phone.stack.size + 3) { return false }
+  }
+
+  true
+}
+
+test "on random maps, just the repairs that mend are offered" (seed: u32) {
+  flow = random_flow(seed)
+  for finding in checked(flow, 7).findings {
+    expect suggest(flow, finding)
+      == candidates(flow, finding).filter(repair => mends(flow, finding, repair))
+  }
 }
