@@ -34,6 +34,7 @@ The browser keeps one map, which its tabs share. **Download** and **Open** move 
 10. A map with no such arrow gets the same answers as it did before there were any, as deep and about as fast.
 11. If a confirmation can be completed a second time within the checked depth, without being started anew between, it's listed as a problem with a shortest sequence of taps.
 12. A map where nothing can be completed twice gets the same problems and blind spots as it did before that was checked, as deep and about as fast.
+13. After a repair that unwinds or clears, the tap that caused the problem can't cause it again just by more or fewer Backs and openings of the app, once the changed arrow has been tapped.
 
 The brief leaves some things open, and they're decided like this.
 
@@ -50,6 +51,9 @@ The brief leaves some things open, and they're decided like this.
 - A replay puts such a tap's number on the arrow, and on the screen where it was tapped. If the same arrow was tapped there several times, the screen shows the latest, as a label does.
 - An arrow that's made an Unwind names its From screen at first, so from there it acts as a Stack until another is chosen. If the screen that it names is deleted, it becomes a Stack, and the page says how many did.
 - The first repair for a reopened confirmation makes the arrow that completed it unwind to the screen left by the last arrow to start it anew before that. For an arrow from any screen, that's the screen that was on top in the reported taps. If several of the taps completed it, that's the last of them, as it is for clearing the history. For a second payment that doesn't show its confirmation, it's the payment before.
+- Unwinding or clearing the history is tried before it's offered, for confirmations and private screens alike. The reported taps are made up to and including the changed one. The rest are then made in order, with any number of Backs and openings of the app added or left out, however far past the depth that goes. If the problem's last tap can still cause that problem, the repair isn't offered, so a problem may have none. If the arrow is tapped more than once, the changed tap is its first.
+- Any other repair is offered if the reported taps no longer end at the problem.
+- A repair vouches only for that route. A different route to the same screen may still show in the next check, as when clearing the history stops Back from showing a private screen, and opening the app shows it instead.
 - A notification can be tapped at any moment, and any number of times, unless it's withdrawn.
 - Each screen is reported once for each kind of fault, so another route to it shows only once the shortest is mended. Reopened confirmations are listed first, and are never folded. A private screen whose taps pass through an earlier fault is folded under that.
 - A map gets no green shield while it has a blind spot, such as private screens with no arrow that signs out.
@@ -93,6 +97,10 @@ These hold for every map, given that the code returns, and doesn't panic or run 
 - An edit that starts no new check, such as renaming or moving a screen, changes no fault and no sequence of taps. So the list stays true. (`skeleton_laws.stet`)
 - A search keeps its map, and comes to an end. The depth that it has checked never goes down. It settles for fewer taps only when its own count of the work ahead is over a limit. That count, and how many fewer it settles for, aren't proved. (`report.stet`)
 
+**Repairs** (`repair_laws.stet`, resting on `detours.stet`)
+
+- Once an offered repair has made an arrow unwind or clear the history, no sequence of any length ends at that fault if it has the reported taps up to that arrow, ends with the same tap, and otherwise differs only in Backs and openings of the app. That a repair which does mend is offered is only tested.
+
 **The map** (`flow.stet`, `reading.stet`, `recovery.stet`)
 
 - Every arrow leads from and to screens that are on the map. It can complete or start anew only a one-time screen on the map, and never does both to the same one. Every Unwind names a screen that's on the map, and no other arrow names one. That holds after any edit, and for any file that opens. An edit never refuses an arrow that keeps to those rules.
@@ -105,9 +113,9 @@ These hold for every map, given that the code returns, and doesn't panic or run 
 
 The proofs stop at `rules/`. That the page hands the search the current map and depth, starts it again after an edit, and draws the report that comes back is only tested. The search is proved to end as `finished_search`, which is the page's loop without its pauses. The page's own loop takes the same proved steps, and is tested. No proof says how long a search takes, or how deep it gets on a map that branches a lot.
 
-Also only tested are the order of the problems, which one a fault is folded under, just which arrows are listed as blind spots, the other blind spots, that a sound map does get the shield, which repairs are offered, the order of the phone's arrows, the numbers on the map, the wording, that the replay and the copied steps name a missing screen, the count of arrows that a deletion changed, the reason that a file is refused and that nothing then changes, what else the edits do, mending a kept map, saving, undo, and all that the page draws and handles. No test kills a browser, so one checks only that the map is saved in the area that outlasts that. The phone, the search and the arrows that Back never followed are also compared with a separate brute-force model on random maps, with and without arrows from any screen. That a map with none, or one where nothing can be completed twice, gets its old answers, depth and speed isn't proved. Tests hold its answers and depth, and its speed was measured by hand.
+Also only tested are the order of the problems, which one a fault is folded under, just which arrows are listed as blind spots, the other blind spots, that a sound map does get the shield, which repairs are offered and that working them out comes to an end, the order of the phone's arrows, the numbers on the map, the wording, that the replay and the copied steps name a missing screen, the count of arrows that a deletion changed, the reason that a file is refused and that nothing then changes, what else the edits do, mending a kept map, saving, undo, and all that the page draws and handles. No test kills a browser, so one checks only that the map is saved in the area that outlasts that. The phone, the search and the arrows that Back never followed are also compared with a separate brute-force model on random maps, with and without arrows from any screen. On the same maps, the repairs are compared with trying each by brute force. That a map with none, or one where nothing can be completed twice, gets its old answers, depth and speed isn't proved. Tests hold its answers and depth, and its speed was measured by hand.
 
-Two things are checked at run time. A map is checked against its rules as it's read from a file or the browser. A repair is meant to stop the reported taps, but all that's checked is that they no longer *end* at that fault. They may still pass through it, or it may be just one more Back away. The next check shows what's left only if that's within the depth. REVIEWS.md has a case of each.
+Two things are checked at run time. A map is checked against its rules as it's read from a file or the browser. Each repair is tried before it's offered. For one that starts a confirmation anew or changes a notification, all that's checked is that the reported taps no longer *end* at that fault. After any repair, the next check shows another route only if that's within the depth.
 
 ## The code
 

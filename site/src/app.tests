@@ -9,6 +9,7 @@ test "the help explains Back, and lists the keys" {
   expect tab.has_text(css(".help"), "Back always removes exactly the top entry")
   expect tab.has_text(css(".help"), "From any screen while signed in")
   expect tab.has_text(css(".help"), "a tap that completes it a second time is a problem too")
+  expect tab.has_text(css(".help"), "a different route to the same screen may still show")
   expect tab.has_text(css(".help .shortcuts"), "Redo")
   tab.click("Close")
   expect not tab.is_visible(css(".help"))

@@ -42,6 +42,13 @@ pub view Help(on.close) {
       "Each comes with a shortest sequence of taps. Opening the app and pressing Back count as "
       "taps, and a notification can be tapped at any moment."
     </p>
+    <h3>"Repairs"</h3>
+    <p>
+      "Unwinding or clearing the history is offered only if the problem's last tap can then no "
+      "longer cause it, with any number of Backs and openings of the app after the changed tap. So "
+      "a problem may have no repair, and a different route to the same screen may still show in "
+      "the next check."
+    </p>
     <h3>"Keys"</h3>
     <shortcuts.Sheet commands={commands.all}/>
     <p>"The arrow keys move the screen that has the focus, or pan if the map itself has it."</p>

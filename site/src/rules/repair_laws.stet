@@ -1,8 +1,9 @@
 // A repair that unwinds or clears the history mends its problem, and doesn't just move it.
+import ./detours { Place, is_closed, leads, places, without_detours }
 import ./findings { Finding }
 import ./flow { Flow, Id }
-import ./phone { Tap }
-import ./repairs { Repair, repaired, suggest }
+import ./phone { Phone, Tap, outcome }
+import ./repairs { Repair, recurs_by_detours, repaired, suggest }
 import ./search { reproduces }
 
 // Whether they're the same up to and including tap number `changed`, end in the same tap, and
@@ -30,4 +31,102 @@ pub proof fn no_back_or_opening_undoes_a_repair(
   require 0 <= changed < finding.taps.size and finding.taps[changed] == :arrow(arrow)
   require is_variation(other, finding.taps, changed)
   claim not reproduces(repaired(flow, repair), other, finding.fault)
+
+  mended = repaired(flow, repair)
+  prove not recurs_by_detours(mended, finding, arrow)
+  if reproduces(mended, other, finding.fault) {
+    every_variation_is_tried(mended, finding, arrow, changed, other)
+  }
+}
+
+proof fn every_variation_is_tried(
+  flow: Flow,
+  finding: Finding,
+  arrow: Id,
+  changed: Int,
+  other: [Tap],
+) {
+  require 0 <= changed < finding.taps.size and finding.taps[changed] == :arrow(arrow)
+  require is_variation(other, finding.taps, changed) and reproduces(flow, other, finding.fault)
+  claim recurs_by_detours(flow, finding, arrow)
+
+  (way, other_way) = (finding.taps[..finding.taps.size - 1], other[..other.size - 1])
+  exact = if way.find(:arrow(arrow)) is some(first) { first + 1 } else { way.size }
+  prove exact <= changed + 1 and exact <= way.size
+  the_same_taps_are_needed(finding.taps, other, changed, exact)
+  needed = without_detours(way[exact..])
+  prove needed == forward_taps(way[exact..])
+  prove other[..exact] == way[..exact]
+  a_way_begins_somewhere(flow, other, exact)
+  start = outcome(flow, other[..exact]) else return
+  found = places(flow, start, needed)
+  every_way_is_found(flow, found, needed, other_way, exact, other_way.size)
+  before = outcome(flow, other_way) else return
+  prove found.has(Place { phone: before, made: needed.size })
+}
+
+proof fn a_way_begins_somewhere(flow: Flow, taps: [Tap], count: Int) {
+  require 0 <= count <= taps.size and outcome(flow, taps) is not none
+  claim outcome(flow, taps[..count]) is not none
+
+  if count < taps.size { a_way_begins_somewhere(flow, taps[..taps.size - 1], count) }
+}
+
+proof fn the_same_taps_are_needed(reported: [Tap], other: [Tap], changed: Int, exact: Int) {
+  require 0 <= changed < reported.size and reported[changed] is :arrow(_)
+  require is_variation(other, reported, changed)
+  require 0 <= exact <= changed + 1 and exact < reported.size
+  claim exact < other.size
+  claim forward_taps(other[exact..other.size - 1])
+    == forward_taps(reported[exact..reported.size - 1])
+
+  in_three_parts(reported, exact)
+  prove other[..exact] == reported[..exact]
+  if other.size == exact {
+    prove other == reported[..exact]
+    return
+  }
+
+  in_three_parts(other, exact)
+  prove other[other.size - 1..] == reported[reported.size - 1..]
+}
+
+proof fn in_three_parts(taps: [Tap], at: Int) {
+  require 0 <= at < taps.size
+  claim forward_taps(taps)
+    == forward_taps(taps[..at])
+      + forward_taps(taps[at..taps.size - 1])
+      + forward_taps(taps[taps.size - 1..])
+
+  prove taps == taps[..at] + taps[at..taps.size - 1] + taps[taps.size - 1..]
+}
+
+proof fn every_way_is_found(
+  flow: Flow,
+  found: Set<Place>,
+  needed: [Tap],
+  taps: [Tap],
+  exact: Int,
+  count: Int,
+) {
+  require 0 <= exact <= count <= taps.size and needed == forward_taps(taps[exact..])
+  require is_closed(flow, needed, found)
+  require outcome(flow, taps[..exact]) is some(start) and found.has(Place { phone: start, made: 0 })
+  claim if outcome(flow, taps[..count]) is some(phone) {
+    found.has(Place { phone, made: forward_taps(taps[exact..count]).size })
+  }
+
+  if count == exact { return }
+  every_way_is_found(flow, found, needed, taps, exact, count - 1)
+  tap = taps[count - 1]
+  prove taps[exact..count] == taps[exact..count - 1] + [tap]
+  prove taps[exact..] == taps[exact..count] + taps[count..]
+  made = forward_taps(taps[exact..count - 1]).size
+  prove tap is :back | :open_app or needed.get(made) == tap
+  before = outcome(flow, taps[..count - 1]) else return
+  now = before.after(flow, tap) else return
+  prove outcome(flow, taps[..count]) == now
+  now_made = if tap is :back | :open_app { made } else { made + 1 }
+  prove forward_taps(taps[exact..count]).size == now_made
+  prove leads(flow, needed, Place { phone: before, made }, Place { phone: now, made: now_made })
 }

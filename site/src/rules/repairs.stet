@@ -1,5 +1,6 @@
 // Suggests single edits that stop a finding's taps from reproducing it. Other taps may still reach
 // the same screen, which the next search will show.
+import ./detours { places, without_detours }
 import ./findings { Finding }
 import ./flow { Flow, Id }
 import ./phone { Fault, Tap, replay }
@@ -14,7 +15,27 @@ pub type Repair =
 pub fn suggest(flow: Flow, finding: Finding) -> List<Repair> {
   candidates(flow, finding).filter(repair => {
     mended = repaired(flow, repair)
-    not (replay(mended, finding.taps) is some(end) and end.faults(mended).has(finding.fault))
+    match repair {
+      :unwind(id, _) | :clear_history(id) => not recurs_by_detours(mended, finding, id)
+      else =>
+        not (replay(mended, finding.taps) is some(end) and end.faults(mended).has(finding.fault))
+    }
+  })
+}
+
+// Whether the last tap can still cause the fault, with any Backs and openings of the app added or
+// left out once the changed arrow has been tapped. A change to the history alters how many of those
+// it takes, so the reported taps alone would show little.
+pub fn recurs_by_detours(flow: Flow, finding: Finding, changed: Id) -> Bool {
+  last = finding.taps.last() else return false
+  way = finding.taps[..finding.taps.size - 1]
+  exact = if way.find(:arrow(changed)) is some(first) { first + 1 } else { way.size }
+  start = replay(flow, way[..exact]) else return false
+  needed = without_detours(way[exact..])
+  places(flow, start, needed).any(place => {
+    place.made == needed.size
+      and place.phone.after(flow, last) is some(end)
+      and end.faults(flow).has(finding.fault)
   })
 }
 
