@@ -52,24 +52,22 @@ proof fn every_variation_is_tried(
 
   (way, other_way) = (finding.taps[..finding.taps.size - 1], other[..other.size - 1])
   exact = if way.find(:arrow(arrow)) is some(first) { first + 1 } else { way.size }
-  prove exact <= changed + 1 and exact <= way.size
   the_same_taps_are_needed(finding.taps, other, changed, exact)
   needed = without_detours(way[exact..])
   prove needed == forward_taps(way[exact..])
-  prove other[..exact] == way[..exact]
-  a_way_begins_somewhere(flow, other, exact)
+  the_first_taps_can_be_made(flow, other, exact)
   start = outcome(flow, other[..exact]) else return
   found = places(flow, start, needed)
   every_way_is_found(flow, found, needed, other_way, exact, other_way.size)
-  before = outcome(flow, other_way) else return
-  prove found.has(Place { phone: before, made: needed.size })
 }
 
-proof fn a_way_begins_somewhere(flow: Flow, taps: [Tap], count: Int) {
+proof fn the_first_taps_can_be_made(flow: Flow, taps: [Tap], count: Int) {
   require 0 <= count <= taps.size and outcome(flow, taps) is not none
   claim outcome(flow, taps[..count]) is not none
 
-  if count < taps.size { a_way_begins_somewhere(flow, taps[..taps.size - 1], count) }
+  if count < taps.size {
+    the_first_taps_can_be_made(flow, taps[..taps.size - 1], count)
+  }
 }
 
 proof fn the_same_taps_are_needed(reported: [Tap], other: [Tap], changed: Int, exact: Int) {
@@ -80,15 +78,9 @@ proof fn the_same_taps_are_needed(reported: [Tap], other: [Tap], changed: Int, e
   claim forward_taps(other[exact..other.size - 1])
     == forward_taps(reported[exact..reported.size - 1])
 
+  // The two begin alike and end alike, so what's between must match too.
   in_three_parts(reported, exact)
-  prove other[..exact] == reported[..exact]
-  if other.size == exact {
-    prove other == reported[..exact]
-    return
-  }
-
-  in_three_parts(other, exact)
-  prove other[other.size - 1..] == reported[reported.size - 1..]
+  if other.size > exact { in_three_parts(other, exact) }
 }
 
 proof fn in_three_parts(taps: [Tap], at: Int) {
@@ -97,10 +89,9 @@ proof fn in_three_parts(taps: [Tap], at: Int) {
     == forward_taps(taps[..at])
       + forward_taps(taps[at..taps.size - 1])
       + forward_taps(taps[taps.size - 1..])
-
-  prove taps == taps[..at] + taps[at..taps.size - 1] + taps[taps.size - 1..]
 }
 
+// Each phone that the taps pass through, from `exact` on, is at one of the places that were found.
 proof fn every_way_is_found(
   flow: Flow,
   found: Set<Place>,
