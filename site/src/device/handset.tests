@@ -1,8 +1,8 @@
-import test_tabs { css }
+import test_tabs { BoundingBox, css, wait }
 import ../driving {
   alarms, any_screen_switch, offers, open_page, open_page_with, stack_of, tap_through,
 }
-import ../rules/fixtures { idle_map, quick_map }
+import ../rules/fixtures { crowded_map, idle_map, quick_map }
 
 with test_tabs
 
@@ -77,4 +77,32 @@ test "an arrow from any screen can be tapped on its own target" {
   tab.click("Start over")
   tap_through(tab, ["Open the app", "Top up", "Top up"])
   expect stack_of(tab) == ["Confirm", "Confirm", "Home"] and offers(tab) == ["Pay", "Top up"]
+}
+
+test "each of 14 labels has a button of its own size, and the last can be scrolled to" {
+  (width, is_dialog) = (each(1440, 360), each(false, true))
+  tab = open_page_with(crowded_map(14, is_dialog))
+  tab.resize(width, 900)
+  tap_through(tab, ["Open the app"])
+  if is_dialog { tap_through(tab, ["Open"]) }
+  wait(1s)
+
+  // Two lines of 12 pixels, and 6 above and below them.
+  buttons = tab.bounding_boxes(css(".app-buttons .tap"))
+  expect buttons.size == 14 and buttons.all(button => button.height >= 36.0)
+  expect not tab.overflows_horizontally(css(".app-buttons, .app-buttons .tap"))
+
+  last = css(".app-buttons .tap:last-child")
+  tab.scroll_by(css(".app-buttons:has(.tap)"), 0.0, 2000.0)
+  expect is_inside(tab.bounding_box(last), tab.bounding_box(css(".glass")))
+  expect is_inside(tab.bounding_box("Back"), tab.bounding_box(css(".handset")))
+  tab.click(last)
+  expect stack_of(tab).first() == "Last"
+}
+
+fn is_inside(inner: BoundingBox, outer: BoundingBox) -> Bool {
+  outer.x <= inner.x
+    and inner.x + inner.width <= outer.x + outer.width
+    and outer.y <= inner.y
+    and inner.y + inner.height <= outer.y + outer.height
 }

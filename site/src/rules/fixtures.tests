@@ -384,3 +384,26 @@ pub fn repeat_map(is_long: Bool = false) -> Flow {
 
   flow
 }
+
+pub const long_labels: List<Text> = ["Переказ на картку іншого банку", "Поповнення мобільного телефону"]
+
+// Menu has `count` arrows with labels of two lines, of which the last leads to Last. The app opens
+// at Menu, or else at Start, whose "Open" shows Menu as a dialog.
+pub fn crowded_map(count: Int, is_dialog: Bool = false) -> Flow {
+  var flow = Flow("Crowded")
+  menu = flow.add_screen(Screen { name: "Menu", look: :balance })
+  other = flow.add_screen(Screen { name: "Other", x: 280 })
+  last = flow.add_screen(Screen { name: "Last", y: 250 })
+  for i in 0..count {
+    to = if i == count - 1 { last } else { other }
+    flow.add_arrow(Arrow { from: menu, to, label: long_labels[i % 2] })
+  }
+
+  if is_dialog {
+    start = flow.add_screen(Screen { name: "Start", x: -280 })
+    flow.add_arrow(Arrow { from: start, to: menu, label: "Open", move: :dialog })
+    flow.set_launch(Launch { screen: start })
+  }
+
+  flow
+}
