@@ -3,6 +3,7 @@ import ../driving {
   alarms, any_screen_switch, offers, open_page, open_page_with, stack_of, tap_through,
 }
 import ../rules/fixtures { crowded_map, idle_map, quick_map }
+import ../rules/flow { Arrow, Flow, Move, Notification, Screen }
 
 with test_tabs
 
@@ -105,4 +106,45 @@ fn is_inside(inner: BoundingBox, outer: BoundingBox) -> Bool {
     and inner.x + inner.width <= outer.x + outer.width
     and outer.y <= inner.y
     and inner.y + inner.height <= outer.y + outer.height
+}
+
+type PhoneList = arrows | dialog_arrows | notifications | history
+
+// How high each row is, once one of the lists in or beside the phone holds this label `count`
+// times.
+fn row_heights(list: PhoneList, label: Str, count: Int) -> List<F64> {
+  var flow = Flow("Rows")
+  first = flow.add_screen(Screen { name: label, look: :list })
+  move: Move = if list == :dialog_arrows { :dialog } else { :stack }
+  for _ in 0..count {
+    flow.add_arrow(Arrow { from: first, to: first, label, move })
+    flow.add_screen(Screen { name: "", notification: Notification { text: label } })
+  }
+
+  tab = open_page_with(flow)
+  if list != :notifications { tab.press_in(css(".wallpaper .tap"), "enter") }
+  taps = match list {
+    :history => count - 1
+    :dialog_arrows => 1
+    else => 0
+  }
+
+  for _ in 0..taps { tab.click(css(".app-buttons .tap:first-child")) }
+  wait(1s)
+  rows = match list {
+    :arrows | :dialog_arrows => css(".app-buttons .tap")
+    :notifications => css(".shade .tap")
+    :history => css(".history li")
+  }
+
+  tab.bounding_boxes(rows).map(row => row.height.round())
+}
+
+test "no row in or beside the phone is squeezed by how many others there are" {
+  set_time_limit(120s)
+  list = each(PhoneList.all)
+  label = "Поповнення мобільного телефону ".repeat(2)
+  alone = row_heights(list, label, 1)[0]
+  crowd = row_heights(list, label, 16)
+  expect crowd.size == 16 and crowd.all(height => height >= alone)
 }
