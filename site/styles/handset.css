@@ -65,7 +65,15 @@
   overflow-wrap: anywhere;
 }
 
-.app-buttons { display: grid; gap: 5px; margin: -5px; padding: 5px; overflow-y: auto }
+/* Each button is as high as its label needs, and the list scrolls once they don't all fit. */
+.app-buttons {
+  display: grid;
+  grid-auto-rows: max-content;
+  gap: 5px;
+  margin: -5px;
+  padding: 5px;
+  overflow-y: auto;
+}
 
 .tap {
   position: relative;
@@ -168,7 +176,10 @@
 }
 
 .mockup { flex: 1 1 0; overflow: hidden }
-.scrim .mockup { flex-basis: auto }
+
+/* The made-up contents give up all their room before a dialog's buttons lose any. */
+.scrim .mockup { flex: 1 100000 auto }
+
 .mockup p { margin: 0 }
 
 .mockup .figure {

@@ -137,7 +137,9 @@ fn row_heights(list: PhoneList, label: Str, count: Int) -> List<F64> {
     :history => css(".history li")
   }
 
-  tab.bounding_boxes(rows).map(row => row.height.round())
+  heights = tab.bounding_boxes(rows).map(row => row.height.round())
+  tab.close()
+  heights
 }
 
 test "no row in or beside the phone is squeezed by how many others there are" {
