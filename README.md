@@ -65,7 +65,7 @@ The brief leaves some things open, and they're decided like this.
 - A file that has a field the page doesn't know, at any level, is refused, and the message names the field. In the map that the browser keeps, such a field is ignored.
 - In a file, an Unwind has `"move": "unwind"` and a screen's id in `unwinds_to`. A file is refused if that's missing or isn't on the map, if another kind of arrow has it, or if a notification returns or unwinds.
 - In a file, an arrow from any screen has `"from_any_screen": "while_signed_in"`. Other arrows leave that out, so a map with none is written as it always was.
-- On the phone, each arrow's label shows whole on its own button. A list of them that doesn't fit scrolls inside the phone.
+- On the phone, each arrow's label shows whole on its own button. A list of them that doesn't fit scrolls inside the phone, and a replay scrolls it to the next tap.
 - A screen's name shows whole on its card. One of over six lines makes the card taller, which can cover the ends of its arrows.
 
 ## What's proved

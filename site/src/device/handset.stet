@@ -1,5 +1,6 @@
 // The phone frame. Everything that the customer could tap can be tapped here.
 import icons { Icon }
+import page
 import ../rules/flow { Id }
 import ../rules/phone { Tap }
 import ../rules/wording { arrow_label, notification_text, screen_name }
@@ -7,12 +8,25 @@ import ../state/player
 import ../state/workspace
 import ./mockups { Mockup }
 
+const room_above_next_tap = 56.0
+
 pub view Handset() {
   var is_shade_open = false
   live stack = player.phone.stack
   live notifications = player.possible_taps.filter_map(tap => {
     if tap is :notification(screen) { some(screen) } else { none }
   })
+
+  // In a long list, the fingertip of a replay could otherwise rest on a button that's out of sight.
+  task keep_next_tap_in_view {
+    restart on player.position, player.next_tap
+
+    await next_draw()
+    first = page.rect("#app-buttons .tap") else return
+    next = page.rect("#app-buttons .next") else return
+    top = next.y - first.y - room_above_next_tap
+    Window.scroll("app-buttons", 0, top.to_int_clamped(0, 1_000_000))
+  }
 
   <div
     class="handset light"
@@ -66,7 +80,7 @@ view AppScreen(id: Id, is_covered: Bool = false) {
   <div class="app-screen" inert={is_covered}>
     <h3>{screen_name(workspace.flow, id)}</h3>
     <Mockup look={workspace.flow.screens.get(id)?.look else :plain}/>
-    <div class="app-buttons">
+    <div class="app-buttons" id={if is_covered { none } else { "app-buttons" }}>
       for tap in player.possible_taps key tap {
         if tap is :arrow(arrow) and not is_covered {
           <TapButton tap={tap}>{arrow_label(workspace.flow, arrow)}</TapButton>

@@ -101,6 +101,18 @@ test "each of 14 labels has a button of its own size, and the last can be scroll
   expect stack_of(tab).first() == "Last"
 }
 
+test "a replay scrolls a long list to the button that it will tap next" {
+  is_dialog = each(false, true)
+  tab = open_page_with(crowded_map(14, is_dialog))
+  tap_through(tab, ["Open the app"])
+  if is_dialog { tap_through(tab, ["Open"]) }
+  tab.click(css(".app-buttons .tap:last-child"))
+  tab.click("Previous tap")
+  wait(1s)
+  list = tab.bounding_box(css(".app-buttons:has(.tap)"))
+  expect is_inside(tab.bounding_box(css(".tap.next")), list)
+}
+
 fn is_inside(inner: BoundingBox, outer: BoundingBox) -> Bool {
   outer.x <= inner.x
     and inner.x + inner.width <= outer.x + outer.width
