@@ -1,6 +1,6 @@
 # Back Button Flow Checker
 
-A map of a banking app's screens that models the history stack. You draw the way forward, and it finds where going back reopens a finished payment or a private screen. It runs in the browser, with no server. It's written in Stet, whose pages are experimental, and has been tried only in Chromium.
+A map of a banking app's screens that models the history stack. You draw the way forward, and it finds where going back reopens a finished payment or a private screen, or lets a customer pay twice. It runs in the browser, with no server. It's written in Stet, whose pages are experimental, and has been tried only in Chromium.
 
     stet run --watch    # serves the page, with Node 22.15 or later
     stet test           # runs the tests, many of them in Chromium
@@ -31,7 +31,7 @@ The browser keeps one map, which its tabs share. **Download** and **Open** move 
 7. Every problem within the checked depth is reported with a shortest sequence of taps, however far down the stack an arrow reaches.
 8. No edit or file leaves an arrow unwinding to a screen that isn't on the map.
 9. An arrow from any screen can be tapped exactly when the app is open and the customer is signed in.
-10. A map with no such arrow gets the same answers as it did before there were any, as deep and about as fast.
+10. A map with no such arrow gets the answers that it would if there were no such kind, as deep and about as fast.
 11. If a confirmation can be completed a second time within the checked depth, without being started anew between, it's listed as a problem with a shortest sequence of taps.
 12. A map where nothing can be completed twice gets the same problems and blind spots as it did before that was checked, as deep and about as fast.
 13. After a repair that unwinds or clears, the tap that caused the problem can't cause it again just by more or fewer Backs and openings of the app, once the changed arrow has been tapped.
@@ -86,7 +86,7 @@ These hold for every map, given that the code returns, and doesn't panic or run 
 **What counts as a fault** (`fault_laws.stet`)
 
 - A private screen on top is at fault exactly when the latest tap to sign in or out signed out, or there was none and the customer began signed out.
-- A confirmation on top is at fault exactly when a tap completed it, and it wasn't started anew between then and the opening of this entry. The one exception is a receipt: the tap that completes it may open a new entry of it.
+- A confirmation on top is at fault exactly when a tap completed it, and it wasn't started anew between then and the opening of this entry. The one exception is a receipt: the tap that first completes it may open a new entry of it.
 - A confirmation is also at fault, whatever is on top, when the latest tap completed it, an earlier tap did too, and none between them started it anew. It's at fault in no other way. So a first payment is never a fault, unless it's a Return to the confirmation's old entry. Nor is going forward to one that was started anew, or paying that once.
 
 **From the map to the list of problems**
@@ -100,7 +100,7 @@ These hold for every map, given that the code returns, and doesn't panic or run 
 
 **Repairs** (`repair_laws.stet`, resting on `detours.stet`)
 
-- Once an offered repair has made an arrow unwind or clear the history, no sequence of any length ends at that fault if it has the reported taps up to that arrow, ends with the same tap, and otherwise differs only in Backs and openings of the app. That a repair which does mend is offered is only tested.
+- Once an offered repair has made an arrow unwind or clear the history, no sequence of any length ends at that fault if it has the reported taps up to and including that arrow, ends with the same tap, and otherwise differs only in Backs and openings of the app. That a repair which does mend is offered is only tested.
 
 **The map** (`flow.stet`, `reading.stet`, `recovery.stet`)
 
@@ -114,7 +114,7 @@ These hold for every map, given that the code returns, and doesn't panic or run 
 
 The proofs stop at `rules/`. That the page hands the search the current map and depth, starts it again after an edit, and draws the report that comes back is only tested. The search is proved to end as `finished_search`, which is the page's loop without its pauses. The page's own loop takes the same proved steps, and is tested. No proof says how long a search takes, or how deep it gets on a map that branches a lot.
 
-Also only tested are the order of the problems, which one a fault is folded under, just which arrows are listed as blind spots, the other blind spots, that a sound map does get the shield, which repairs are offered and that working them out comes to an end, the order of the phone's arrows, the numbers on the map, the wording, that the replay and the copied steps name a missing screen, the count of arrows that a deletion changed, the reason that a file is refused and that nothing then changes, what else the edits do, mending a kept map, saving, undo, and all that the page draws and handles. No test kills a browser, so one checks only that the map is saved in the area that outlasts that. The phone, the search and the arrows that Back never followed are also compared with a separate brute-force model on random maps, with and without arrows from any screen. On the same maps, the repairs are compared with trying each by brute force. That a map with none, or one where nothing can be completed twice, gets its old answers, depth and speed isn't proved. Tests hold its answers and depth, and its speed was measured by hand.
+Also only tested are the order of the problems, which one a fault is folded under, just which arrows are listed as blind spots, the other blind spots, that a sound map does get the shield, which repairs are offered and that working them out comes to an end, the order of the phone's arrows, the numbers on the map, the wording, that the replay and the copied steps name a missing screen, the count of arrows that a deletion changed, the reason that a file is refused and that nothing then changes, what else the edits do, mending a kept map, saving, undo, and all that the page draws and handles. No test kills a browser, so one checks only that the map is saved in the area that outlasts that. The phone, the search and the arrows that Back never followed are also compared with a separate brute-force model on random maps, with and without arrows from any screen. On the same maps, the repairs are compared with trying each by brute force. Rules 10 and 12 aren't proved. Tests hold the answers and depth of such maps, and their speed was measured by hand.
 
 Two things are checked at run time. A map is checked against its rules as it's read from a file or the browser. Each repair is tried before it's offered. For one that starts a confirmation anew or changes a notification, all that's checked is that the reported taps no longer *end* at that fault. After any repair, the next check shows another route only if that's within the depth.
 

@@ -385,7 +385,10 @@ pub fn repeat_map(is_long: Bool = false) -> Flow {
   flow
 }
 
-pub const long_labels: List<Text> = ["Переказ на картку іншого банку", "Поповнення мобільного телефону"]
+pub const long_labels: List<Text> = [
+  "Переказ на картку іншого банку",
+  "Поповнення мобільного телефону",
+]
 
 // Menu has `count` arrows with labels of two lines, of which the last leads to Last. The app opens
 // at Menu, or else at Start, whose "Open" shows Menu as a dialog.
