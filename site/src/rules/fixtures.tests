@@ -1,6 +1,7 @@
 // The maps that the tests share. The constants are those of `bank`.
 import json
 import ./flow { Arrow, Condition, Flow, Id, Launch, Move, Notification, Screen }
+import ./naming { screen_id }
 import ./phone { Tap }
 
 pub const login = 1
@@ -36,9 +37,8 @@ pub fn bank(paying: Move = :stack, signing_out: Move = :stack) -> Flow {
   flow
 }
 
-pub fn notifying(take flow: Flow, id: Id, notification: Notification) -> Flow {
-  screen = flow.screens.get(id) else panic("the test names a screen of the bank")
-  flow.set_screen(id, Screen { ..screen, notification })
+pub fn notifying(take flow: Flow, screen: Str, notification: Notification) -> Flow {
+  flow.change_screen(screen_id(flow, screen), it => it.notification = copy notification)
   flow
 }
 
@@ -154,7 +154,9 @@ pub fn bill_map() -> Flow {
 }
 
 // Its notification skips Home.
-pub fn bill_with_reminder() -> Flow { notifying(bill_map(), 2, Notification { text: "Bill due" }) }
+pub fn bill_with_reminder() -> Flow {
+  notifying(bill_map(), "Amount", Notification { text: "Bill due" })
+}
 
 // There are two ways to Help, and "End" returns to it from three screens further on. So which way
 // the customer came lies deeper in the stack than the taps that are left could reach by Back alone.

@@ -1,176 +1,184 @@
-import ./fixtures {
-  bank, code_map, confirm, home, idle_map, login, notifying, pay, pay_arrow, quick_map, receipt,
-  send, send_again, sign_in, sign_out,
-}
+import ./fixtures { bank, code_map, idle_map, notifying, quick_map }
 import ./flow { Arrow, Launch, Notification, Screen }
+import ./naming { arrow_id, screen_id, taps_named }
 
-fn screens_after(flow: Flow, taps: [Tap]) -> List<Id>? {
-  replay(flow, taps).map(phone => phone.stack.map(entry => entry.screen))
+fn phone_after(flow: Flow, labels: [Str]) -> Phone? { replay(flow, taps_named(flow, labels)) }
+
+// The names in the history, from the bottom up.
+fn screens_after(flow: Flow, labels: [Str]) -> List<Text>? {
+  phone_after(flow, labels)?.stack.map(entry => flow.screens[entry.screen].name)
 }
 
-fn faults_after(flow: Flow, taps: [Tap]) -> List<Fault>? { replay(flow, taps)?.faults(flow) }
+fn faults_after(flow: Flow, labels: [Str]) -> List<Fault>? {
+  phone_after(flow, labels)?.faults(flow)
+}
+
+const paid: List<Str> = ["Open the app", "Sign in", "Send", "Pay"]
 
 test "each kind of arrow leaves its own history" {
-  taps: List<Tap> = [:open_app, sign_in, send, pay]
-  expect screens_after(bank(paying: :stack), taps) == [home, confirm, receipt]
-  expect screens_after(bank(paying: :dialog), taps) == [home, confirm, receipt]
-  expect screens_after(bank(paying: :replace), taps) == [home, receipt]
-  expect screens_after(bank(paying: :clear), taps) == [receipt]
+  expect screens_after(bank(paying: :stack), paid) == ["Home", "Confirm", "Receipt"]
+  expect screens_after(bank(paying: :dialog), paid) == ["Home", "Confirm", "Receipt"]
+  expect screens_after(bank(paying: :replace), paid) == ["Home", "Receipt"]
+  expect screens_after(bank(paying: :clear), paid) == ["Receipt"]
 }
 
 test "Back from the last entry closes the app, and then there is no Back" {
-  expect screens_after(bank(), [:open_app, :back]) == []
-  expect replay(bank(), [:open_app, :back, :back]) is none
+  expect screens_after(bank(), ["Open the app", "Back"]) == []
+  expect phone_after(bank(), ["Open the app", "Back", "Back"]) is none
 }
 
 test "only the top screen's arrows can be tapped" {
-  expect Phone(bank()).taps(bank()) == [:open_app]
-  expect replay(bank(), [:open_app, sign_in])?.taps(bank()) == [:back, send, sign_out]
+  flow = bank()
+  expect Phone(flow).taps(flow) == [:open_app]
+  expect phone_after(flow, ["Open the app", "Sign in"])?.taps(flow)
+    == taps_named(flow, ["Back", "Send", "Sign out"])
 }
 
 test "a private screen is a fault only while signed out" {
-  expect faults_after(bank(), [:open_app, sign_in, sign_out]) == []
-  expect faults_after(bank(), [:open_app, sign_in, sign_out, :back]) == [:exposed(home)]
-  expect faults_after(bank(), [:open_app, sign_in, sign_out, sign_in, :back]) == []
+  flow = bank()
+  expect faults_after(flow, ["Open the app", "Sign in", "Sign out"]) == []
+  expect faults_after(flow, ["Open the app", "Sign in", "Sign out", "Back"])
+    == [:exposed(screen_id(flow, "Home"))]
+  expect faults_after(flow, ["Open the app", "Sign in", "Sign out", "Sign in", "Back"]) == []
 }
 
 test "a new payment is fine, but the old one is still spent beneath it" {
-  again: List<Tap> = [:open_app, sign_in, send, pay, send_again]
-  expect faults_after(bank(), again) == []
-  expect faults_after(bank(), again + [Tap.back, Tap.back]) == [:reopened(confirm)]
+  flow = bank()
+  expect faults_after(flow, paid + ["Send again"]) == []
+  expect faults_after(flow, paid + ["Send again", "Back", "Back"])
+    == [:reopened(screen_id(flow, "Confirm"))]
 }
 
 test "a one-time receipt may be seen once, by the tap that completes it" {
   var flow = bank()
-  flow.set_screen(receipt, Screen { name: "Receipt", is_one_time: true })
-  flow.set_arrow(pay_arrow, Arrow {
-    from: confirm,
-    to: receipt,
-    label: "Pay",
-    completes: [receipt],
-  })
-
-  paid: List<Tap> = [:open_app, sign_in, send, pay]
+  receipt = screen_id(flow, "Receipt")
+  flow.change_screen(receipt, it => it.is_one_time = true)
+  flow.change_arrow(arrow_id(flow, "Pay"), it => it.completes = [receipt])
   expect faults_after(flow, paid) == []
-  expect faults_after(flow, paid + [send_again, Tap.back]) == [:reopened(receipt)]
-  interrupted = notifying(flow, home, Notification { text: "Hi" })
-  expect faults_after(interrupted, paid + [Tap.notification(home), Tap.back])
-    == [:reopened(receipt)]
+  expect faults_after(flow, paid + ["Send again", "Back"]) == [:reopened(receipt)]
+  interrupted = notifying(flow, "Home", Notification { text: "Hi" })
+  expect faults_after(interrupted, paid + ["Hi", "Back"]) == [:reopened(receipt)]
 }
 
 test "a notification opens its screen from anywhere, unless it asks for a sign-in" {
-  open = notifying(bank(), home, Notification { text: "Hi" })
-  expect faults_after(open, [:notification(home)]) == [:exposed(home)]
-  guarded = notifying(bank(), home, Notification { text: "Hi", needs_sign_in: true })
-  expect screens_after(guarded, [:notification(home)]) == [login]
-  expect screens_after(guarded, [:open_app, sign_in, :notification(home)]) == [home, home]
+  open = notifying(bank(), "Home", Notification { text: "Hi" })
+  expect faults_after(open, ["Hi"]) == [:exposed(screen_id(open, "Home"))]
+  guarded = notifying(bank(), "Home", Notification { text: "Hi", needs_sign_in: true })
+  expect screens_after(guarded, ["Hi"]) == ["Login"]
+  expect screens_after(guarded, ["Open the app", "Sign in", "Hi"]) == ["Home", "Home"]
 }
 
 test "a notification reopens a completed confirmation, unless it is withdrawn" {
-  taps: List<Tap> = [:notification(confirm), pay, :notification(confirm)]
-  kept = Notification { text: "Approve" }
-  expect faults_after(notifying(bank(), confirm, kept), taps) == [:reopened(confirm)]
-  withdrawn = Notification { ..kept, is_withdrawn_when_done: true }
-  expect replay(notifying(bank(), confirm, withdrawn), taps) is none
+  var flow = notifying(bank(), "Confirm", Notification { text: "Approve" })
+  confirm = screen_id(flow, "Confirm")
+  expect faults_after(flow, ["Approve", "Pay", "Approve"]) == [:reopened(confirm)]
+  flow.change_notification(confirm, it => it.is_withdrawn_when_done = true)
+  expect phone_after(flow, ["Approve", "Pay", "Approve"]) is none
 }
 
 test "the session outlasts closing the app, and picks the screen that it opens at" {
   var flow = bank()
-  flow.set_launch(Launch { screen: login, signed_in_screen: home })
-  expect screens_after(flow, [:open_app]) == [login]
-  expect screens_after(flow, [:open_app, sign_in, :back, :open_app]) == [home]
+  flow.set_launch(Launch { ..flow.launch, signed_in_screen: screen_id(flow, "Home") })
+  expect screens_after(flow, ["Open the app"]) == ["Login"]
+  expect screens_after(flow, ["Open the app", "Sign in", "Back", "Open the app"]) == ["Home"]
 }
 
-const list = 2
-const item = 3
+// These leave Home, List, Item, List and Item in the shop's history, and then tap "Leave".
+const browsing: List<Str> = ["Open the app", "Browse", "Open", "Similar", "Open", "Leave"]
 
-// The stack after one more arrow from the top of Home, List, Item, List, Item.
-fn after_browsing(last: Arrow, opens_list_as: Move = :stack) -> List<Entry> {
-  var flow = Flow("Shop"), taps: List<Tap> = [:open_app]
-  for name in ["Home", "List", "Item", "Cart"] { flow.add_screen(Screen { name }) }
-  browse = flow.add_arrow(Arrow { from: 1, to: list, label: "Browse" })
-  open = flow.add_arrow(Arrow { from: list, to: item, label: "Open" })
-  similar = flow.add_arrow(Arrow { from: item, to: list, label: "Similar", move: opens_list_as })
-  for id in [browse, open, similar, open, flow.add_arrow(last)] {
-    taps.push(:arrow(id else panic("each arrow fits the map")))
-  }
+// "Leave" returns from Item to the screen `to`, or goes there by an Unwind if that names a screen.
+fn shop(to: Str, unwinds_to: Str? = none) -> Flow {
+  var flow = Flow("Shop")
+  home = flow.add_screen(Screen { name: "Home" })
+  list = flow.add_screen(Screen { name: "List" })
+  item = flow.add_screen(Screen { name: "Item" })
+  flow.add_screen(Screen { name: "Cart" })
+  flow.add_arrow(Arrow { from: home, to: list, label: "Browse" })
+  flow.add_arrow(Arrow { from: list, to: item, label: "Open" })
+  flow.add_arrow(Arrow { from: item, to: list, label: "Similar" })
+  flow.add_arrow(Arrow {
+    from: item,
+    to: screen_id(flow, to),
+    label: "Leave",
+    move: if unwinds_to is none { :return_to } else { :unwind },
+    unwinds_to: unwinds_to.map(name => screen_id(flow, name)),
+  })
 
-  replay(flow, taps)?.stack else panic("each tap can be made")
+  flow
 }
 
 test "a Return goes back to the nearest entry of its target, or else replaces" {
-  cases: List<(Id, List<Id>)> = [
-    (list, [1, list, item, list]),
-    (item, [1, list, item, list, item]),
-    (1, [1]),
-    (4, [1, list, item, list, 4]),
+  cases: List<(Text, List<Text>)> = [
+    ("List", ["Home", "List", "Item", "List"]),
+    ("Item", ["Home", "List", "Item", "List", "Item"]),
+    ("Home", ["Home"]),
+    ("Cart", ["Home", "List", "Item", "List", "Cart"]),
   ]
-  for (to, expected) in cases {
-    stack = after_browsing(Arrow { from: item, to, label: "", move: :return_to })
-    expect stack.map(entry => entry.screen) == expected
-  }
+  for (to, expected) in cases { expect screens_after(shop(to), browsing) == expected }
 }
 
 test "an Unwind stacks its target on the nearest entry of its screen, or else on top" {
-  cases: List<(Id, List<Id>)> = [
-    (list, [1, list, item, list, 1]),
-    (item, [1, list, item, list, item, 1]),
-    (1, [1, 1]),
-    (4, [1, list, item, list, item, 1]),
+  cases: List<(Text, List<Text>)> = [
+    ("List", ["Home", "List", "Item", "List", "Home"]),
+    ("Item", ["Home", "List", "Item", "List", "Item", "Home"]),
+    ("Home", ["Home", "Home"]),
+    ("Cart", ["Home", "List", "Item", "List", "Item", "Home"]),
   ]
   for (unwinds_to, expected) in cases {
-    stack = after_browsing(Arrow { from: item, to: 1, label: "", move: :unwind, unwinds_to })
-    expect stack.map(entry => entry.screen) == expected
+    expect screens_after(shop(to: "Home", unwinds_to: unwinds_to), browsing) == expected
   }
 }
 
 test "a dialog that a Return uncovers is still a dialog" {
-  close = Arrow { from: item, to: list, label: "", move: :return_to }
-  expect after_browsing(close, opens_list_as: :dialog).last()
-    == Entry { screen: list, is_dialog: true }
+  var flow = shop(to: "List")
+  flow.change_arrow(arrow_id(flow, "Similar"), it => it.move = :dialog)
+  expect phone_after(flow, browsing)?.stack.last()
+    == Entry { screen: screen_id(flow, "List"), is_dialog: true }
 }
 
 test "a Return reopens a completed confirmation, even as it completes it or starts it anew" {
   var flow = bank()
-  flow.change_arrow(8, it => it.move = :return_to)
-  expect faults_after(flow, [:open_app, sign_in, send, pay, send_again]) == [:reopened(confirm)]
-  flow.change_arrow(pay_arrow, it => (it.to, it.move) = (confirm, Move.return_to))
-  expect faults_after(flow, [:open_app, sign_in, send, pay]) == [:reopened(confirm)]
+  confirm = screen_id(flow, "Confirm")
+  flow.change_arrow(arrow_id(flow, "Send again"), it => it.move = :return_to)
+  expect faults_after(flow, paid + ["Send again"]) == [:reopened(confirm)]
+  flow.change_arrow(arrow_id(flow, "Pay"), it => (it.to, it.move) = (confirm, Move.return_to))
+  expect faults_after(flow, paid) == [:reopened(confirm)]
 }
 
 test "an arrow from any screen comes after the screen's own, while open and signed in" {
-  (enter, timeout, my_cards) = (Tap.arrow(4), Tap.arrow(5), Tap.arrow(6))
-  cases: List<(List<Tap>, List<Tap>)> = [
-    ([:open_app], [:back, enter]),
-    ([:open_app, enter], [:back, my_cards, timeout]),
-    ([:open_app, enter, my_cards], [:back, timeout]),
-    ([:open_app, enter, :back], [:open_app]),
-    ([:open_app, enter, my_cards, timeout, :back], [:back, my_cards]),
+  flow = idle_map()
+  cases: List<(List<Str>, List<Str>)> = [
+    (["Open the app"], ["Back", "Sign in"]),
+    (["Open the app", "Sign in"], ["Back", "My cards", "Timeout"]),
+    (["Open the app", "Sign in", "My cards"], ["Back", "Timeout"]),
+    (["Open the app", "Sign in", "Back"], ["Open the app"]),
+    (["Open the app", "Sign in", "My cards", "Timeout", "Back"], ["Back", "My cards"]),
   ]
-  for (taps, offered) in cases { expect replay(idle_map(), taps)?.taps(idle_map()) == offered }
+  for (made, offered) in cases {
+    expect phone_after(flow, made)?.taps(flow) == taps_named(flow, offered)
+  }
 }
 
 test "each kind of arrow from any screen acts on whatever is on top, even its own target" {
-  (start, cards, check, top_up) = (1, 2, 3, 6)
-  cases: List<(Move, List<Id>)> = [
-    (:stack, [start, cards, check, check]),
-    (:dialog, [start, cards, check, check]),
-    (:replace, [start, check]),
-    (:clear, [check]),
-    (:return_to, [start, check]),
-    (:unwind, [start, cards, check]),
+  cases: List<(Move, List<Text>)> = [
+    (:stack, ["Home", "Cards", "Confirm", "Confirm"]),
+    (:dialog, ["Home", "Cards", "Confirm", "Confirm"]),
+    (:replace, ["Home", "Confirm"]),
+    (:clear, ["Confirm"]),
+    (:return_to, ["Home", "Confirm"]),
+    (:unwind, ["Home", "Cards", "Confirm"]),
   ]
   for (move, expected) in cases {
     var flow = quick_map()
-    flow.change_arrow(top_up, it => it.set_move(move))
-    expect screens_after(flow, [:open_app, :arrow(5), :arrow(top_up), :arrow(top_up)]) == expected
+    flow.change_arrow(arrow_id(flow, "Top up"), it => it.set_move(move))
+    expect screens_after(flow, ["Open the app", "My cards", "Top up", "Top up"]) == expected
   }
 }
 
 test "a second payment is one fault, even if a file lists its confirmation twice" {
-  (check, enter_code) = (2, 7)
   var flow = code_map()
-  flow.change_arrow(enter_code, it => it.completes = [check, check])
-  taps: List<Tap> = [:open_app, :arrow(5), :arrow(6), :arrow(enter_code), :back, :arrow(enter_code)]
-  expect faults_after(flow, taps) == [:reopened(check)]
+  confirm = screen_id(flow, "Confirm")
+  flow.change_arrow(arrow_id(flow, "Enter code"), it => it.completes = [confirm, confirm])
+  expect faults_after(flow, ["Open the app", "Send", "Pay", "Enter code", "Back", "Enter code"])
+    == [:reopened(confirm)]
 }

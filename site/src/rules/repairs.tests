@@ -14,7 +14,7 @@ test "Back into a finished payment is mended where it was paid" {
 }
 
 test "clearing the history isn't offered for a stale notification, which it wouldn't stop" {
-  flow = notifying(bank(), confirm, Notification { text: "Approve" })
+  flow = notifying(bank(), "Confirm", Notification { text: "Approve" })
   finding = Finding {
     fault: :reopened(confirm),
     taps: [:notification(confirm), pay, :notification(confirm)],

@@ -1,5 +1,6 @@
-import ./fixtures { bank, confirm, home, notifying, pay, send, sign_in, sign_out }
+import ./fixtures { bank, notifying }
 import ./flow { Notification }
+import ./naming { screen_id, taps_named }
 
 fn searched(flow: Flow, depth: Int) -> Search {
   var search = Search(flow, depth)
@@ -8,15 +9,20 @@ fn searched(flow: Flow, depth: Int) -> Search {
 }
 
 test "a fault is found at exactly the depth that it needs" {
-  expect searched(bank(), 3).faults().is_empty()
-  expect searched(bank(), 4).faults().keys() == [:exposed(home)]
-  found = searched(bank(), 5).faults()
-  expect found.get(:exposed(home)) == [:open_app, sign_in, sign_out, :back]
-  expect found.get(:reopened(confirm)) == [:open_app, sign_in, send, pay, :back]
+  flow = bank()
+  (home, confirm) = (screen_id(flow, "Home"), screen_id(flow, "Confirm"))
+  expect searched(flow, 3).faults().is_empty()
+  expect searched(flow, 4).faults().keys() == [:exposed(home)]
+  found = searched(flow, 5).faults()
+  expect found.get(:exposed(home))
+    == taps_named(flow, ["Open the app", "Sign in", "Sign out", "Back"])
+  expect found.get(:reopened(confirm))
+    == taps_named(flow, ["Open the app", "Sign in", "Send", "Pay", "Back"])
 }
 
 test "a notification can be the shortest way in" {
-  flow = notifying(bank(), home, Notification { text: "Hi" })
+  flow = notifying(bank(), "Home", Notification { text: "Hi" })
+  home = screen_id(flow, "Home")
   expect searched(flow, 6).faults().get(:exposed(home)) == [:notification(home)]
 }
 
