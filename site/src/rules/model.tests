@@ -132,7 +132,8 @@ pub fn random_flow(seed: u32) -> Flow {
     })
   }
 
-  confirmations = flow.screens.keys().filter(id => flow.is_one_time(id))
+  screens = flow.screens.keys()
+  confirmations = screens.filter(id => flow.is_one_time(id))
 
   // A third of the maps have only the four kinds that never reach down the stack.
   moves = if dice.below(3) == 0 { Move.all[..4] } else { Move.all[..] }
@@ -140,11 +141,11 @@ pub fn random_flow(seed: u32) -> Flow {
     completes = confirmations.filter(_ => dice.below(4) == 0)
     move = moves[dice.below(moves.size)]
     added = flow.add_arrow(Arrow {
-      from: 1 + dice.below(4),
-      to: 1 + dice.below(4),
+      from: screens[dice.below(screens.size)],
+      to: screens[dice.below(screens.size)],
       label: "",
       move,
-      unwinds_to: if move == :unwind { 1 + dice.below(4) } else { none },
+      unwinds_to: if move == :unwind { screens[dice.below(screens.size)] } else { none },
       session: SessionChange.all[dice.below(3)],
       completes,
       renews: confirmations.filter(id => not completes.has(id) and dice.below(3) == 0),
@@ -153,12 +154,13 @@ pub fn random_flow(seed: u32) -> Flow {
     expect added is not none
   }
 
-  signed_in_screen: Id? = if dice.below(2) == 0 { 2 } else { none }
-  flow.set_launch(Launch { screen: 1, signed_in_screen, is_signed_in: dice.below(2) == 0 })
+  signed_in_screen: Id? = if dice.below(2) == 0 { screens[1] } else { none }
+  flow.set_launch(Launch { screen: screens[0], signed_in_screen, is_signed_in: dice.below(2) == 0 })
 
   // Each map is tried as it is, and with one or two of its arrows from any screen.
+  arrows = flow.arrows.keys()
   for _ in 0..each(0, 2) {
-    flow.change_arrow(5 + dice.below(7), it => it.from_any_screen = :while_signed_in)
+    flow.change_arrow(arrows[dice.below(arrows.size)], it => it.from_any_screen = :while_signed_in)
   }
 
   flow
