@@ -1,157 +1,157 @@
 import ./fixtures {
-  bank, bill_map, bill_with_reminder, code_map, confirm, far_map, pay_map, repeat_map, home,
-  notifying, pay, pay_arrow, quick_map, send, send_again, sign_in,
+  bank, bill_map, bill_with_reminder, code_map, far_map, notifying, pay_map, quick_map, repeat_map,
 }
 import ./flow { Arrow, Launch, Move, Notification, Screen }
 import ./model { random_flow }
+import ./naming { arrow_id, screen_id, taps_named }
 import ./phone { Phone }
 import ./report { Report, finished_search }
 import ./samples { Sample }
-
-test "Back into a finished payment is mended where it was paid" {
-  finding = Finding { fault: :reopened(confirm), taps: [:open_app, sign_in, send, pay, :back] }
-  expect suggest(bank(), finding) == [:unwind(pay_arrow, home), :clear_history(pay_arrow)]
-}
-
-test "clearing the history isn't offered for a stale notification, which it wouldn't stop" {
-  flow = notifying(bank(), "Confirm", Notification { text: "Approve" })
-  finding = Finding {
-    fault: :reopened(confirm),
-    taps: [:notification(confirm), pay, :notification(confirm)],
-  }
-
-  expect suggest(flow, finding) == [:withdraw(confirm)]
-}
-
-test "going forward again can be prevented, or declared a new payment" {
-  var flow = bank(paying: :replace)
-  flow.change_arrow(6, it => it.renews.clear())
-  finding = Finding {
-    fault: :reopened(confirm),
-    taps: [:open_app, sign_in, send, pay, :back, send],
-  }
-
-  expect suggest(flow, finding) == [:clear_history(pay_arrow), :renew(6, confirm)]
-}
-
-test "nothing is suggested when no such edit helps" {
-  var flow = bank()
-  flow.set_launch(Launch { screen: home })
-  expect suggest(flow, Finding { fault: :exposed(home), taps: [:open_app] }) == []
-}
-
-test "an Unwind can be made to clear the history" {
-  var flow = bill_with_reminder()
-  apply(edit flow, :clear_history(pay_arrow))
-  expect flow.arrows[pay_arrow].move == :clear
-}
-
-test "a payment began where it was last started anew before it was completed" {
-  var flow = bill_with_reminder()
-  flow.change_arrow(5, it => it.renews = [confirm])
-  flow.change_arrow(pay_arrow, it => it.set_move(:stack))
-  finding = Finding {
-    fault: :reopened(confirm),
-    taps: [:open_app, :arrow(5), :arrow(6), pay, :back],
-  }
-
-  expect suggest(flow, finding).first() == Repair.unwind(pay_arrow, 2)
-}
-
-test "an arrow that starts it anew after it was completed isn't where it began" {
-  var flow = bank()
-  flow.change_arrow(8, it => it.move = :return_to)
-  finding = Finding { fault: :reopened(confirm), taps: [:open_app, sign_in, send, pay, send_again] }
-  expect suggest(flow, finding) == [:unwind(pay_arrow, home), :clear_history(pay_arrow)]
-}
-
-test "unwinding isn't offered if the screen where the payment began has left the history" {
-  var flow = bank()
-  flow.change_arrow(6, it => it.move = :replace)
-  finding = Finding { fault: :reopened(confirm), taps: [:open_app, sign_in, send, pay, :back] }
-  expect suggest(flow, finding) == [:clear_history(pay_arrow)]
-}
-
-test "nor if no arrow started it anew" {
-  var flow = bank()
-  flow.change_arrow(6, it => it.renews.clear())
-  finding = Finding { fault: :reopened(confirm), taps: [:open_app, sign_in, send, pay, :back] }
-  expect suggest(flow, finding) == [:clear_history(pay_arrow)]
-}
-
-test "a payment that's begun from any screen began on the one that was on top" {
-  (start, cards, my_cards, top_up) = (1, 2, Tap.arrow(5), Tap.arrow(6))
-  cases: List<(List<Tap>, Id)> = [([:open_app], start), ([:open_app, my_cards], cards)]
-  for (way, began) in cases {
-    finding = Finding { fault: :reopened(confirm), taps: way + [top_up, pay, Tap.back] }
-    expect suggest(quick_map(), finding) == [:unwind(pay_arrow, began), :clear_history(pay_arrow)]
-  }
-}
-
-test "a second payment is mended at the payment before, and not where it's made again" {
-  (start, check, code, sent, enter_code) = (1, 2, 3, 4, 7)
-  var flow = code_map()
-  flow.add_arrow(Arrow { from: code, to: sent, label: "Use a call", completes: [check] })
-  taps: List<Tap> = [:open_app, :arrow(5), :arrow(6), :arrow(enter_code), :back, :arrow(8)]
-  expect suggest(flow, Finding { fault: :reopened(check), taps })
-    == [:unwind(enter_code, start), :clear_history(enter_code)]
-}
 
 fn checked(flow: Flow, depth: Size = 12) -> Report {
   Report(finished_search(flow, depth, 120_000), depth)
 }
 
+// The repairs that are offered, with names in place of ids.
+fn offered(flow: Flow, finding: Finding) -> List<Text> {
+  suggest(flow, finding).map(repair => match repair {
+    :unwind(arrow, screen) => "{flow.arrows[arrow].label} unwinds to {flow.screens[screen].name}"
+    :clear_history(arrow) => "{flow.arrows[arrow].label} clears"
+    :renew(arrow, screen) => "{flow.arrows[arrow].label} renews {flow.screens[screen].name}"
+    :need_sign_in(screen) => "{flow.screens[screen].name} needs a sign-in"
+    :withdraw(screen) => "{flow.screens[screen].name} is withdrawn"
+  })
+}
+
+// The repairs that are offered for taps that reopen the screen named Confirm.
+fn for_reopening(flow: Flow, labels: [Str]) -> List<Text> {
+  fault = Fault.reopened(screen_id(flow, "Confirm"))
+  offered(flow, Finding { fault, taps: taps_named(flow, labels) })
+}
+
 // How many taps each problem takes, and its repairs.
-fn advice(flow: Flow) -> List<(Int, List<Repair>)> {
-  checked(flow).problems().map(problem => (Int(problem.taps.size), suggest(flow, problem)))
+fn advice(flow: Flow) -> List<(Int, List<Text>)> {
+  checked(flow).problems().map(problem => (Int(problem.taps.size), offered(flow, problem)))
+}
+
+// Whether the map has one problem, which these taps reproduce.
+fn fails_only_by(flow: Flow, labels: [Str]) -> Bool {
+  checked(flow).problems().map(problem => problem.taps) == [taps_named(flow, labels)]
+}
+
+const paid: List<Str> = ["Open the app", "Sign in", "Send", "Pay"]
+
+test "Back into a finished payment is mended where it was paid" {
+  expect for_reopening(bank(), paid + ["Back"]) == ["Pay unwinds to Home", "Pay clears"]
+}
+
+test "clearing the history isn't offered for a stale notification, which it wouldn't stop" {
+  flow = notifying(bank(), "Confirm", Notification { text: "Approve" })
+  expect for_reopening(flow, ["Approve", "Pay", "Approve"]) == ["Confirm is withdrawn"]
+}
+
+test "going forward again can be prevented, or declared a new payment" {
+  var flow = bank(paying: :replace)
+  flow.change_arrow(arrow_id(flow, "Send"), it => it.renews.clear())
+  expect for_reopening(flow, paid + ["Back", "Send"]) == ["Pay clears", "Send renews Confirm"]
+}
+
+test "nothing is suggested when no such edit helps" {
+  var flow = bank()
+  home = screen_id(flow, "Home")
+  flow.set_launch(Launch { screen: home })
+  expect offered(flow, Finding { fault: :exposed(home), taps: [:open_app] }) == []
+}
+
+test "an Unwind can be made to clear the history" {
+  var flow = bill_with_reminder()
+  pay = arrow_id(flow, "Pay")
+  apply(edit flow, :clear_history(pay))
+  expect flow.arrows[pay].move == :clear
+}
+
+test "a payment began where it was last started anew before it was completed" {
+  var flow = bill_with_reminder()
+  confirm = screen_id(flow, "Confirm")
+  flow.change_arrow(arrow_id(flow, "Send"), it => it.renews = [confirm])
+  flow.change_arrow(arrow_id(flow, "Pay"), it => it.set_move(:stack))
+  expect for_reopening(flow, ["Open the app", "Send", "Next", "Pay", "Back"]).first()
+    == "Pay unwinds to Amount"
+}
+
+test "an arrow that starts it anew after it was completed isn't where it began" {
+  var flow = bank()
+  flow.change_arrow(arrow_id(flow, "Send again"), it => it.move = :return_to)
+  expect for_reopening(flow, paid + ["Send again"]) == ["Pay unwinds to Home", "Pay clears"]
+}
+
+test "unwinding isn't offered if the screen where the payment began has left the history" {
+  var flow = bank()
+  flow.change_arrow(arrow_id(flow, "Send"), it => it.move = :replace)
+  expect for_reopening(flow, paid + ["Back"]) == ["Pay clears"]
+}
+
+test "nor if no arrow started it anew" {
+  var flow = bank()
+  flow.change_arrow(arrow_id(flow, "Send"), it => it.renews.clear())
+  expect for_reopening(flow, paid + ["Back"]) == ["Pay clears"]
+}
+
+test "a payment that's begun from any screen began on the one that was on top" {
+  expect for_reopening(quick_map(), ["Open the app", "Top up", "Pay", "Back"])
+    == ["Pay unwinds to Home", "Pay clears"]
+  expect for_reopening(quick_map(), ["Open the app", "My cards", "Top up", "Pay", "Back"])
+    == ["Pay unwinds to Cards", "Pay clears"]
+}
+
+test "a second payment is mended at the payment before, and not where it's made again" {
+  var flow = code_map()
+  flow.add_arrow(Arrow { ..flow.arrows[arrow_id(flow, "Enter code")], label: "Use a call" })
+  expect for_reopening(flow, ["Open the app", "Send", "Pay", "Enter code", "Back", "Use a call"])
+    == ["Enter code unwinds to Home", "Enter code clears"]
 }
 
 test "unwinding to a screen that has left the history isn't offered, at the very depth either" {
-  enter_code = 7
   var flow = far_map()
-  expect advice(flow) == [(12, [:clear_history(enter_code)])]
+  enter_code = arrow_id(flow, "Enter code")
+  expect advice(flow) == [(12, ["Enter code clears"])]
   apply(edit flow, :clear_history(enter_code))
   expect checked(flow, 24).is_all_clear()
 }
 
 test "the sample's transfer can be unwound only while Home stays in the history" {
-  (send_money, enter_code) = (13, 16)
   var flow = Sample.everyday.flow()
   expect advice(flow).size == 3 and checked(flow).problems()[0].taps.last() == Tap.back
-  expect advice(flow)[0] == (7, [:unwind(enter_code, home), :clear_history(enter_code)])
-  flow.change_arrow(send_money, it => it.move = :replace)
-  expect advice(flow)[0] == (7, [:clear_history(enter_code)])
+  expect advice(flow)[0] == (7, ["Enter code unwinds to Home", "Enter code clears"])
+  flow.change_arrow(arrow_id(flow, "Send money"), it => it.move = :replace)
+  expect advice(flow)[0] == (7, ["Enter code clears"])
 }
 
 test "an arrow that reopens a payment from Home is mended only by starting it anew" {
-  (start, check, paying, repeat_last) = (1, 2, 5, 6)
-  var flow = repeat_map()
-  expect checked(flow).problems().map(problem => problem.taps)
-    == [[:open_app, :arrow(4), :arrow(paying), :back, :open_app, :arrow(repeat_last)]]
-  expect advice(flow) == [(6, [:renew(repeat_last, check)])]
-  apply(edit flow, :unwind(paying, start))
-  expect advice(flow) == [(5, [:renew(repeat_last, check)])]
-
   flow = repeat_map()
-  apply(edit flow, :renew(repeat_last, check))
-  expect checked(flow).is_all_clear()
+  expect fails_only_by(flow, ["Open the app", "Send", "Pay", "Back", "Open the app", "Repeat last"])
+  expect advice(flow) == [(6, ["Repeat last renews Confirm"])]
+
+  unwound = repaired(flow, :unwind(arrow_id(flow, "Pay"), screen_id(flow, "Home")))
+  expect advice(unwound) == [(5, ["Repeat last renews Confirm"])]
+
+  renewed = repaired(flow, :renew(arrow_id(flow, "Repeat last"), screen_id(flow, "Confirm")))
+  expect checked(renewed).is_all_clear()
 }
 
 test "a repair isn't offered for moving the problem past the depth" {
-  (start, check, paying, repeat_last) = (1, 2, 5, 6)
-  var flow = repeat_map(is_long: true)
-  apply(edit flow, :unwind(paying, start))
-  expect advice(flow) == [(12, [:renew(repeat_last, check)])]
+  flow = repeat_map(is_long: true)
+  unwound = repaired(flow, :unwind(arrow_id(flow, "Pay"), screen_id(flow, "Home")))
+  expect advice(unwound) == [(12, ["Repeat last renews Confirm"])]
 }
 
 test "a repair is offered if only another arrow could lead back to the problem" {
-  (start, check, next) = (1, 3, 6)
   var flow = bill_map()
-  flow.change_arrow(5, it => it.renews = [check])
-  flow.change_arrow(next, it => it.renews.clear())
-  flow.change_arrow(pay_arrow, it => it.set_move(:replace))
-  expect advice(flow)
-    == [(6, [:unwind(pay_arrow, start), :clear_history(pay_arrow), :renew(next, check)])]
+  confirm = screen_id(flow, "Confirm")
+  flow.change_arrow(arrow_id(flow, "Send"), it => it.renews = [confirm])
+  flow.change_arrow(arrow_id(flow, "Next"), it => it.renews.clear())
+  flow.change_arrow(arrow_id(flow, "Pay"), it => it.set_move(:replace))
+  expect advice(flow) == [(6, ["Pay unwinds to Home", "Pay clears", "Next renews Confirm"])]
 }
 
 test "a sign-out is made to clear the history only if that stops the problem's own last tap" {
@@ -159,36 +159,32 @@ test "a sign-out is made to clear the history only if that stops the problem's o
   menu = flow.add_screen(Screen { name: "Menu" })
   cards = flow.add_screen(Screen { name: "Cards", is_private: true })
   bye = flow.add_screen(Screen { name: "Bye" })
-  (my_cards, leave) = (4, 5)
   flow.add_arrow(Arrow { from: menu, to: cards, label: "My cards" })
   flow.add_arrow(Arrow { from: menu, to: bye, label: "Sign out", session: :sign_out })
   flow.set_launch(Launch { screen: menu, is_signed_in: true })
-  expect checked(flow).problems().map(problem => problem.taps)
-    == [[:open_app, :arrow(leave), :back, :arrow(my_cards)]]
+  expect fails_only_by(flow, ["Open the app", "Sign out", "Back", "My cards"])
   expect advice(flow) == [(4, [])]
 
   flow.change_screen(menu, it => it.is_private = true)
-  expect advice(flow) == [(3, [:clear_history(leave)])]
-  apply(edit flow, :clear_history(leave))
-  expect checked(flow).problems().map(problem => problem.taps)
-    == [[:open_app, :arrow(leave), :back, :open_app]]
+  expect advice(flow) == [(3, ["Sign out clears"])]
+  cleared = repaired(flow, :clear_history(arrow_id(flow, "Sign out")))
+  expect fails_only_by(cleared, ["Open the app", "Sign out", "Back", "Open the app"])
 }
 
 test "unwinding to the very confirmation isn't offered" {
-  (check, enter_code) = (2, 7)
   var flow = code_map()
-  flow.change_arrow(5, it => it.renews.clear())
-  flow.change_arrow(6, it => (it.move, it.renews) = (Move.stack, [check]))
-  expect advice(flow) == [(6, [:clear_history(enter_code)])]
+  confirm = screen_id(flow, "Confirm")
+  flow.change_arrow(arrow_id(flow, "Send"), it => it.renews.clear())
+  flow.change_arrow(arrow_id(flow, "Pay"), it => (it.move, it.renews) = (Move.stack, [confirm]))
+  expect advice(flow) == [(6, ["Enter code clears"])]
 }
 
 test "an arrow that's tapped twice is tried from the first time, where the change first shows" {
-  (start, check, paying) = (1, 2, 5)
   var flow = pay_map()
-  flow.remove_arrow(4)
-  flow.change_arrow(paying, it => (it.from, it.to) = (start, check))
-  expect checked(flow).problems().map(problem => problem.taps)
-    == [[:open_app, :arrow(paying), :back, :arrow(paying)]]
+  (home, confirm) = (screen_id(flow, "Home"), screen_id(flow, "Confirm"))
+  flow.remove_arrow(arrow_id(flow, "Send"))
+  flow.change_arrow(arrow_id(flow, "Pay"), it => (it.from, it.to) = (home, confirm))
+  expect fails_only_by(flow, ["Open the app", "Pay", "Back", "Pay"])
   expect advice(flow) == [(4, [])]
 }
 
