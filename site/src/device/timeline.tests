@@ -2,6 +2,7 @@ import test_tabs { css, wait }
 import ../driving { alarms, open_page, open_page_with, stack_of, tap_through }
 import ../rules/fixtures { bill_map, bill_with_reminder }
 import ../rules/flow { Arrow }
+import ../rules/naming { screen_id }
 
 with test_tabs
 
@@ -66,7 +67,15 @@ test "the replay and the copied steps say which screen an Unwind didn't find" {
 
 test "a Return that finds no entry says so and opens a new one, but one that does reopens it" {
   var flow = bill_map()
-  flow.add_arrow(Arrow { from: 4, to: 3, label: "Repeat", move: :return_to, renews: [3] })
+  (sent, confirm) = (screen_id(flow, "Sent"), screen_id(flow, "Confirm"))
+  flow.add_arrow(Arrow {
+    from: sent,
+    to: confirm,
+    label: "Repeat",
+    move: :return_to,
+    renews: [confirm],
+  })
+
   tab = open_page_with(flow)
   expect tab.is_visible(css(".all-clear"))
   tap_through(tab, ["Open the app", "Send", "Next", "Pay", "Repeat"])

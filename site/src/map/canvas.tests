@@ -2,6 +2,7 @@ import test_tabs { css }
 import ../driving { open_page, open_page_with, tap_through }
 import ../rules/fixtures { bill_map, idle_map, quick_map }
 import ../rules/flow { Arrow }
+import ../rules/naming { arrow_id, screen_id }
 
 with test_tabs
 
@@ -38,9 +39,10 @@ test "the map numbers the replay's taps, and draws its Back" {
 
 test "an Unwind's label shows a long name whole, clear of its own head and the next label" {
   var flow = bill_map()
-  flow.change_screen(1, it => it.name = "Комуналка: підтвердження")
-  flow.add_arrow(Arrow { from: 4, to: 3, label: "Repeat", move: :return_to })
-  if each(false, true) { flow.change_screen(4, it => (it.x, it.y) = (280, 420)) }
+  (sent, confirm) = (screen_id(flow, "Sent"), screen_id(flow, "Confirm"))
+  flow.change_screen(screen_id(flow, "Home"), it => it.name = "Комуналка: підтвердження")
+  flow.add_arrow(Arrow { from: sent, to: confirm, label: "Repeat", move: :return_to })
+  if each(false, true) { flow.change_screen(sent, it => (it.x, it.y) = (280, 420)) }
   tab = open_page_with(flow)
   expect tab.texts(css(".unwinding")) == ["unwinds to Комуналка: підтвердження"]
   expect not tab.overflows_horizontally(css(".unwinding"))
@@ -59,7 +61,7 @@ test "a tap from any screen is numbered on its arrow, and on the screen where it
 
 test "a screen shows the way in, and the latest tap there of each arrow from any screen" {
   var flow = quick_map()
-  flow.change_arrow(5, it => it.from_any_screen = :while_signed_in)
+  flow.change_arrow(arrow_id(flow, "My cards"), it => it.from_any_screen = :while_signed_in)
   tab = open_page_with(flow)
   tab.click("Start over")
   tap_through(tab, ["Open the app", "Top up", "Top up", "My cards", "Top up", "Top up"])

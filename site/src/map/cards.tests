@@ -2,6 +2,7 @@ import test_tabs { BoundingBox, BrowserTab, css }
 import ../driving { open_page_with }
 import ../rules/fixtures { pay_map }
 import ../rules/flow { Launch }
+import ../rules/naming { screen_id }
 
 with test_tabs
 
@@ -15,7 +16,9 @@ test "a long Ukrainian name keeps clear of the ⊕" {
 test "a name of any length shows whole on its card, with nothing over it" {
   set_time_limit(120s)
   var flow = pay_map()
-  flow.set_launch(Launch { screen: 2 })  // So Confirm has a badge at each corner.
+
+  // So Confirm has a badge at each corner.
+  flow.set_launch(Launch { screen: screen_id(flow, "Confirm") })
   tab = open_page_with(flow)
   tab.click("Screen Confirm")
   for words in ["Код ", "Комуналка: підтвердження ", "ЩЖШЮЩЖШЮЩ"] {

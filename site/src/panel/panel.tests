@@ -5,6 +5,7 @@ import ../driving {
 }
 import ../rules/fixtures { bill_map, fee_map, idle_map, pay_map, wait_map }
 import ../rules/flow { Arrow }
+import ../rules/naming { screen_id }
 
 with test_tabs
 
@@ -222,8 +223,10 @@ test "deleting the screen that an arrow unwinds to makes it a Stack, and one Und
 
 test "an Unwind that's deleted with its screen isn't counted as changed" {
   var flow = bill_map()
-  for (from, to) in [(1, 4), (4, 1), (4, 2)] {
-    flow.add_arrow(Arrow { from, to, label: "", move: :unwind, unwinds_to: 1 })
+  home = screen_id(flow, "Home")
+  (amount, sent) = (screen_id(flow, "Amount"), screen_id(flow, "Sent"))
+  for (from, to) in [(home, sent), (sent, home), (sent, amount)] {
+    flow.add_arrow(Arrow { from, to, label: "", move: :unwind, unwinds_to: home })
   }
 
   tab = open_page_with(flow)

@@ -3,6 +3,7 @@ import ../driving { alarms, open_page, open_page_with, problems_of, stack_of }
 import ../rules/fixtures {
   bill_map, bill_with_reminder, chat_map, code_map, pay_map, receipt_map, shortcut_map, wait_map,
 }
+import ../rules/naming { arrow_id }
 
 with test_tabs
 
@@ -149,13 +150,13 @@ test "paying again from a receipt is a problem, which no repair mends" {
     == ["Open the app", "Tap “Send”", "Tap “Pay”", "Tap “Pay again”"]
   expect tab.is_visible("Copy the steps") and tab.count(css(".repair")) == 0
 
-  flow.change_arrow(7, it => it.completes.clear())
+  flow.change_arrow(arrow_id(flow, "Pay again"), it => it.completes.clear())
   expect open_page_with(flow).is_visible(css(".all-clear"))
 }
 
 test "a second payment that shows its confirmation reads as reopening it" {
   var flow = receipt_map()
-  flow.change_arrow(7, it => it.to = it.from)
+  flow.change_arrow(arrow_id(flow, "Pay again"), it => it.to = it.from)
   tab = open_page_with(flow)
   expect problems_of(tab) == ["“Pay again” reopens “Receipt” after completion"]
   expect alarms(tab) == ["Completed confirmation reopened"]

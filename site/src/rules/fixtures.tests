@@ -1,5 +1,4 @@
 // The maps that the tests share. The constants are those of `bank`.
-import json
 import ./flow { Arrow, Condition, Flow, Id, Launch, Move, Notification, Screen }
 import ./naming { screen_id }
 import ./phone { Tap }
@@ -40,24 +39,6 @@ pub fn bank(paying: Move = :stack, signing_out: Move = :stack) -> Flow {
 pub fn notifying(take flow: Flow, screen: Str, notification: Notification) -> Flow {
   flow.change_screen(screen_id(flow, screen), it => it.notification = copy notification)
   flow
-}
-
-// The bank's file, after someone has edited it by hand.
-pub fn bank_file_with(original: Str, replacement: Str) -> Text {
-  text = json.encode(bank())
-  expect text.contains(original)
-  text.replace(original, replacement)
-}
-
-// Their arrows affect a missing screen, one that isn't one-time, or a confirmation in both ways.
-pub fn files_with_hidden_effects() -> List<Text> {
-  [
-    bank_file_with(`"completes":[3]`, `"completes":[3,99]`),
-    bank_file_with(`"renews":[3]`, `"renews":[99,3]`),
-    bank_file_with(`"completes":[3]`, `"completes":[2,3]`),
-    bank_file_with(`"renews":[3]`, `"renews":[3,2]`),
-    bank_file_with(`"completes":[3],"renews":[]`, `"completes":[3],"renews":[3]`),
-  ]
 }
 
 // Home, Confirm and Sent, with the payment at the third tap.

@@ -4,9 +4,10 @@ import ../driving {
   any_screen_switch, open_page, open_page_with, problems_of, stack_of, start_from,
 }
 import ../rules/fixtures {
-  bank, bank_file_with, bill_map, bill_with_reminder, fee_map, files_with_hidden_effects, idle_map,
-  pay_map, wait_map,
+  bank, bill_map, bill_with_reminder, fee_map, idle_map, pay_map, wait_map,
 }
+import ../rules/hand_edits { bank_file_with, file_with, files_with_hidden_effects }
+import ../rules/naming { screen_id }
 import ../rules/samples { Sample }
 
 with test_tabs
@@ -85,7 +86,7 @@ test "a downloaded map opens again, and a damaged one is refused" {
 
 test "a map whose counter of ids has run out can still be added to, and saved" {
   tab = open_page()
-  open_text(tab, "full.json", bank_file_with(`"next_id":10`, `"next_id":72057594037927936`))
+  open_text(tab, "full.json", bank_file_with(`"next_id":<next>`, `"next_id":72057594037927936`))
   tab.click("Add screen")
   expect tab.count(css(".screen-card")) == 5
   tab.type("Name", "Savings")
@@ -179,7 +180,7 @@ test "each kind of damage is refused with its own reason, and changes nothing" {
       bank_file_with(`"is_private":true`, `"is_private":true,"is_private":false`),
       "A screen has the field “is_private” twice.",
     ),
-    (bank_file_with(`[6,{`, `[5,{`), "Two arrows have the same id."),
+    (bank_file_with(`[<Send>,{`, `[<Sign in>,{`), "Two arrows have the same id."),
     (
       bank_file_with(`"is_private":true`, `"is_private":"yes"`),
       "A screen has a wrong value: “is_private” must be true or false.",
@@ -189,19 +190,19 @@ test "each kind of damage is refused with its own reason, and changes nothing" {
       "An arrow has a wrong value: “session” must be keep, sign_in or sign_out.",
     ),
     (
-      bank_file_with(`"to":4`, `"to":99`),
+      bank_file_with(`"to":<Receipt>`, `"to":99`),
       "The arrow “Pay” leads to a screen that isn't on the map.",
     ),
     (
-      bank_file_with(`"from":3`, `"from":99`),
+      bank_file_with(`"from":<Confirm>`, `"from":99`),
       "The arrow “Pay” leaves a screen that isn't on the map.",
     ),
     (
-      bank_file_with(`"screen":1`, `"screen":99`),
+      bank_file_with(`"screen":<Login>`, `"screen":99`),
       "The app opens at a screen that isn't on the map.",
     ),
     (
-      bank_file_with(`"next_id":10`, `"next_id":9`),
+      bank_file_with(`"next_id":<next>`, `"next_id":<Sign out>`),
       "Its “next_id” must be higher than every screen's and arrow's id.",
     ),
   ]
@@ -282,15 +283,15 @@ test "a file is refused if an Unwind has no screen on the map, or a notification
   stray = "The arrow “Pay” has an “unwinds_to”, but isn't an Unwind."
   kind = "A screen has a wrong value: “notification.move” must be stack, replace, dialog or clear."
   for i, (original, replacement, reason) in [
-    (`"unwinds_to":1`, `"unwinds_to":99`, lost),
-    (`"unwinds_to":1`, `"unwinds_to":5`, lost),
-    (`"unwinds_to":1`, `"unwinds_to":null`, nameless),
-    (`"unwinds_to":1,`, "", nameless),
+    (`"unwinds_to":<Home>`, `"unwinds_to":99`, lost),
+    (`"unwinds_to":<Home>`, `"unwinds_to":<Send>`, lost),
+    (`"unwinds_to":<Home>`, `"unwinds_to":null`, nameless),
+    (`"unwinds_to":<Home>,`, "", nameless),
     (`"move":"unwind"`, `"move":"return"`, stray),
     (`due","move":"stack"`, `due","move":"return"`, kind),
     (`due","move":"stack"`, `due","move":"unwind"`, kind),
   ] {
-    open_text(tab, "{i}.json", json.encode(bill_with_reminder()).replace(original, replacement))
+    open_text(tab, "{i}.json", file_with(bill_with_reminder(), original, replacement))
     expect tab.is_visible("“{i}.json” wasn't opened. {reason}")
     tab.click("Dismiss")
   }
@@ -302,7 +303,8 @@ test "an arrow from any screen survives Download, Open and a reload, but not its
   tab = open_page_with(idle_map())
   tab.click("Download")
   saved = tab.downloads()[0].text()
-  expect saved.contains(`"from":2,"from_any_screen":"while_signed_in","to":1`)
+  (home, pin) = (screen_id(idle_map(), "Home"), screen_id(idle_map(), "PIN"))
+  expect saved.contains("\"from\":{home},\"from_any_screen\":\"while_signed_in\",\"to\":{pin}")
   start_from(tab, "Blank map")
   tab.click("Replace it")
   open_text(tab, "Idle.json", saved)

@@ -1,7 +1,8 @@
 import json
 import test_tabs { BrowserTab, css, open_tab, wait }
 import ../driving { open_page, start_from }
-import ../rules/fixtures { bank, bank_file_with }
+import ../rules/fixtures { bank }
+import ../rules/hand_edits { bank_file_with }
 
 with test_tabs
 
@@ -102,7 +103,7 @@ test "a kept map that can't be read doesn't just vanish" {
 test "whatever the browser has kept is either shown, or can be downloaded as it was" {
   set_time_limit(120s)
   whole = json.encode(bank())
-  kept = [whole, whole.first_bytes(200), bank_file_with(`"to":3`, `"to":99`)][each(0..3)]
+  kept = [whole, whole.first_bytes(200), bank_file_with(`"to":<Confirm>`, `"to":99`)][each(0..3)]
   tab = open_page()
   tab.store(if each(true, false) { :unsent } else { :local }, "flow", kept)
   tab.reload()
