@@ -2,8 +2,8 @@ import test_tabs { BoundingBox, css, wait }
 import ../driving {
   alarms, any_screen_switch, offers, open_page, open_page_with, stack_of, tap_through,
 }
-import ../rules/fixtures { crowded_map, idle_map, quick_map }
-import ../rules/flow { Arrow, Flow, Move, Notification, Screen }
+import ../rules/fixtures { idle_map, quick_map }
+import ../rules/flow { Arrow, Flow, Launch, Move, Notification, Screen }
 
 with test_tabs
 
@@ -78,6 +78,29 @@ test "an arrow from any screen can be tapped on its own target" {
   tab.click("Start over")
   tap_through(tab, ["Open the app", "Top up", "Top up"])
   expect stack_of(tab) == ["Confirm", "Confirm", "Home"] and offers(tab) == ["Pay", "Top up"]
+}
+
+const long_labels: List<Text> = ["Переказ на картку іншого банку", "Поповнення мобільного телефону"]
+
+// Menu has `count` arrows with labels of two lines, of which the last leads to Last. The app opens
+// at Menu, or else at Start, whose "Open" shows Menu as a dialog.
+fn crowded_map(count: Int, is_dialog: Bool = false) -> Flow {
+  var flow = Flow("Crowded")
+  menu = flow.add_screen(Screen { name: "Menu", look: :balance })
+  other = flow.add_screen(Screen { name: "Other", x: 280 })
+  last = flow.add_screen(Screen { name: "Last", y: 250 })
+  for i in 0..count {
+    to = if i == count - 1 { last } else { other }
+    flow.add_arrow(Arrow { from: menu, to, label: long_labels[i % 2] })
+  }
+
+  if is_dialog {
+    start = flow.add_screen(Screen { name: "Start", x: -280 })
+    flow.add_arrow(Arrow { from: start, to: menu, label: "Open", move: :dialog })
+    flow.set_launch(Launch { screen: start })
+  }
+
+  flow
 }
 
 test "each of 14 labels has a button of its own size, and the last can be scrolled to" {

@@ -1,8 +1,9 @@
 import json
 import test_tabs { css, wait }
 import ../driving { open_page, problems_of }
-import ../rules/fixtures { five_payments, home, large_bank, large_bank_with_returns, login }
 import ../rules/flow { Arrow }
+import ../rules/naming { arrow_id, screen_id }
+import ./large_maps { five_payments, large_bank, large_bank_with_returns }
 
 with test_tabs
 
@@ -40,11 +41,8 @@ test "an edit in the middle of a search leaves none of the old map's problems" {
   expect tab.has_text(css(".verdict"), "Still exploring")
 
   // The payment is mended, and the sign-out is broken.
-  for id, arrow in large_bank().arrows {
-    if arrow.label == "Pay" { flow.change_arrow(id, it => it.move = :clear) }
-    if arrow.label == "Out" { flow.change_arrow(id, it => it.move = :stack) }
-  }
-
+  flow.change_arrow(arrow_id(flow, "Pay 8"), it => it.move = :clear)
+  flow.change_arrow(arrow_id(flow, "Out"), it => it.move = :stack)
   tab.store(:unsent, "flow", json.encode(flow))
   expect problems_of(tab) == ["Back shows “Home” while signed out"]
   wait(20s)
@@ -55,10 +53,7 @@ test "an edit in the middle of a search leaves none of the old map's problems" {
 test "a check that stops short with no problem doesn't seem to be still running" {
   set_time_limit(120s)
   var flow = large_bank()
-  for id, arrow in large_bank().arrows {
-    if arrow.label == "Pay" { flow.change_arrow(id, it => it.move = :clear) }
-  }
-
+  flow.change_arrow(arrow_id(flow, "Pay 8"), it => it.move = :clear)
   tab = open_page()
   tab.type("Depth", "24")
   tab.store(:unsent, "flow", json.encode(flow))
@@ -104,9 +99,9 @@ test "a timeout that replaces any screen doesn't cost a large map its depth" {
   set_time_limit(120s)
   var flow = large_bank()
   flow.add_arrow(Arrow {
-    from: home,
+    from: screen_id(flow, "Home"),
     from_any_screen: :while_signed_in,
-    to: login,
+    to: screen_id(flow, "Login"),
     label: "Timeout",
     move: :replace,
     session: :sign_out,
