@@ -1,15 +1,9 @@
+import ./checking { checked }
 import ./samples { Sample }
-import ./search { Search }
 import ./wording { bug_report, finding_text, screen_name }
 
-fn findings_of(flow: Flow) -> List<Finding> {
-  var search = Search(flow, 8)
-  for _ in 0..8 { search.deepen() }
-  arrange(search)
-}
-
 fn summary(flow: Flow) -> List<Text> {
-  findings_of(flow).map(finding => {
+  checked(flow, 8).findings.map(finding => {
     root = finding.follows.map(fault => ", past {screen_name(flow, fault.screen())}") else ""
     "{finding.taps.size}: {finding_text(flow, finding)}{root}"
   })
@@ -36,7 +30,7 @@ test "the purchase map has a stale notification, and a dialog that Back dismisse
 
 test "a bug report numbers its taps" {
   flow = Sample.purchase.flow()
-  expect bug_report(flow, findings_of(flow)[1]).lines() == [
+  expect bug_report(flow, checked(flow, 8).findings[1]).lines() == [
     "Approving a purchase: Back shows “Home” while signed out",
     "",
     "1. Open the app",

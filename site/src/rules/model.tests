@@ -1,11 +1,10 @@
 // Compares the search with a slow model on random maps. The model tries every sequence, merges
 // nothing, and keeps a log of when things happened where the real phone keeps marks.
 import random
-import ./findings { arrange }
+import ./checking { checked, searched }
 import ./flow { Arrow, Flow, Id, Launch, Move, Notification, Opening, Screen, SessionChange }
 import ./phone { Fault }
-import ./report { Gap, Report, finished_search }
-import ./search { Search }
+import ./report { Gap }
 
 const depth = 6
 
@@ -18,6 +17,8 @@ data Run {
   completions: List<Event> = [],
   renewals: List<Event> = [],
 }
+
+fn Run.new(flow: Flow) -> Run { Run { is_signed_in: flow.launch.is_signed_in } }
 
 // Whether it was completed at some tap before `until`, and not renewed after that by `since`.
 fn Run.was_done(self, screen: Id, since: Int, until: Int) -> Bool {
@@ -114,6 +115,12 @@ fn try_everything(flow: Flow, run: Run, edit fewest: Map<Fault, Int>) {
   for next in run.futures(flow) { try_everything(flow, next, edit fewest) }
 }
 
+fn fewest_taps_to_each_fault(flow: Flow) -> Map<Fault, Int> {
+  var fewest = Map<Fault, Int>()
+  try_everything(flow, Run(flow), edit fewest)
+  fewest
+}
+
 pub fn random_flow(seed: u32) -> Flow {
   var dice = random.new(seed), flow = Flow("Random")
   for _ in 0..4 {
@@ -168,18 +175,14 @@ pub fn random_flow(seed: u32) -> Flow {
 
 test "the search finds the model's faults, in as few taps" (seed: u32) {
   flow = random_flow(seed)
-  var expected = Map<Fault, Int>(), search = Search(flow, depth)
-  try_everything(flow, Run { is_signed_in: flow.launch.is_signed_in }, edit expected)
-  for _ in 0..depth { search.deepen() }
-  found = search.faults()
+  expected = fewest_taps_to_each_fault(flow)
+  found = searched(flow, depth).faults()
   expect found.size == expected.size
   for fault, taps in found { expect expected.get(fault) == taps.size }
 }
 
 test "every knock-on is listed under a problem that follows no other" (seed: u32) {
-  var search = Search(random_flow(seed), depth)
-  for _ in 0..depth { search.deepen() }
-  listed = arrange(search)
+  listed = checked(random_flow(seed), depth).findings
   for finding in listed {
     root = finding.follows else continue
     expect listed.any(other => other.fault == root and other.follows is none)
@@ -208,35 +211,27 @@ fn signs_in(flow: Flow, run: Run, limit: Int) -> Bool {
 test "the arrows that are blind spots are those that the model never went back from" (seed: u32) {
   flow = random_flow(seed)
   for (wanted, max_work) in [(1, 999), (2, 999), (3, 999), (4, 999), (depth, 999), (depth, 6)] {
-    checked = Report(finished_search(flow, wanted, max_work), wanted)
+    found = checked(flow, wanted, max_work)
     var shown = Set<Id>(), tried = Set<Id>(), expected = List<Gap>()
-    note_tries(
-      flow,
-      Run { is_signed_in: flow.launch.is_signed_in },
-      checked.depth,
-      edit shown,
-      edit tried,
-    )
-    has_session = signs_in(flow, Run { is_signed_in: flow.launch.is_signed_in }, checked.depth)
+    note_tries(flow, Run(flow), found.depth, edit shown, edit tried)
+    has_session = signs_in(flow, Run(flow), found.depth)
     for id, arrow in flow.arrows {
       if arrow.completes.is_empty() and arrow.session != :sign_out { continue }
       is_anywhere = arrow.from_any_screen is not none
       is_ever_tapped = not is_anywhere or has_session
-      if tried.has(id) or (checked.coverage == :every_depth and is_ever_tapped) { continue }
-      expect not checked.is_all_clear()
+      if tried.has(id) or (found.coverage == :every_depth and is_ever_tapped) { continue }
+      expect not found.is_all_clear()
       if is_anywhere or shown.has(arrow.from) { expected.push(:back_untried(id)) }
     }
 
-    expect checked.gaps.filter(gap => gap is :back_untried(_)) == expected
+    expect found.gaps.filter(gap => gap is :back_untried(_)) == expected
   }
 }
 
 test "the problems begin with every confirmation that the model reopens" (seed: u32) {
   flow = random_flow(seed)
-  var expected = Map<Fault, Int>()
-  try_everything(flow, Run { is_signed_in: flow.launch.is_signed_in }, edit expected)
-  expected.retain((fault, _) => fault is :reopened(_))
-  problems = Report(finished_search(flow, depth, 100_000), depth).problems()
+  expected = fewest_taps_to_each_fault(flow).filter((fault, _) => fault is :reopened(_))
+  problems = checked(flow, depth).problems()
   expect problems.size >= expected.size
   for problem in problems[..expected.size] {
     expect expected.get(problem.fault) == problem.taps.size

@@ -1,3 +1,4 @@
+import ./checking { checked }
 import ./fixtures {
   bank, bill_map, bill_with_reminder, code_map, far_map, notifying, pay_map, quick_map, repeat_map,
 }
@@ -5,12 +6,7 @@ import ./flow { Arrow, Launch, Move, Notification, Screen }
 import ./model { random_flow }
 import ./naming { arrow_id, screen_id, taps_named }
 import ./phone { Phone }
-import ./report { Report, finished_search }
 import ./samples { Sample }
-
-fn checked(flow: Flow, depth: Size = 12) -> Report {
-  Report(finished_search(flow, depth, 120_000), depth)
-}
 
 // The repairs that are offered, with names in place of ids.
 fn offered(flow: Flow, finding: Finding) -> List<Text> {

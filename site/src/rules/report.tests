@@ -1,10 +1,7 @@
+import ./checking { checked }
 import ./fixtures { bank, idle_map }
 import ./flow { Launch, Screen }
 import ./naming { arrow_id, screen_id }
-
-fn checked(flow: Flow, depth: Int, max_work: Int = 10_000) -> Report {
-  Report(finished_search(flow, depth, max_work), depth)
-}
 
 test "a report says how far it looked" {
   flow = bank()

@@ -1,12 +1,7 @@
+import ./checking { searched }
 import ./fixtures { bank, notifying }
 import ./flow { Notification }
 import ./naming { screen_id, taps_named }
-
-fn searched(flow: Flow, depth: Int) -> Search {
-  var search = Search(flow, depth)
-  while search.depth < depth and not search.is_exhausted() { search.deepen() }
-  search
-}
 
 test "a fault is found at exactly the depth that it needs" {
   flow = bank()
