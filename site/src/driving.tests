@@ -1,6 +1,6 @@
 // Steps that the page's tests share.
 import json
-import test_tabs { BrowserTab, css, open_blank_tab }
+import test_tabs { BoundingBox, BrowserTab, TabStorageArea, css, open_blank_tab }
 import ./rules/flow { Flow }
 
 pub const any_screen_switch = "From any screen while signed in"
@@ -14,10 +14,28 @@ pub fn open_page() -> BrowserTab {
 
 pub fn open_page_with(flow: Flow) -> BrowserTab {
   tab = open_page()
-  tab.store(:unsent, "flow", json.encode(flow))
+  store_map(tab, flow)
   tab.reload()
   tab
 }
+
+// Saves a map as another tab would. A tab that's frozen, or in the back/forward cache, doesn't
+// hear.
+pub fn store_map(tab: BrowserTab, flow: Flow, is_heard: Bool = true) {
+  store_text(tab, json.encode(flow), is_heard: is_heard)
+}
+
+// Earlier versions of the page kept the map in the area `:local`.
+pub fn store_text(
+  tab: BrowserTab,
+  text: Str?,
+  area: TabStorageArea = :unsent,
+  is_heard: Bool = true,
+) {
+  tab.store(area, "flow", text, is_heard: is_heard)
+}
+
+pub fn stored_text(tab: BrowserTab) -> Text? { tab.stored(:unsent, "flow") }
 
 pub fn start_from(tab: BrowserTab, sample: Str) {
   tab.click("New")
@@ -40,4 +58,10 @@ pub fn alarms(tab: BrowserTab) -> List<Text> { tab.texts(css(".outcome.at-fault 
 pub fn problems_of(tab: BrowserTab) -> List<Text> {
   tab.click(css("[role=tab]", showing: "Problems"))
   tab.texts(css(".problem > .finding strong"))
+}
+
+// The inner box may stick out by `slack` pixels at the top or the bottom.
+pub fn is_inside(inner: BoundingBox, outer: BoundingBox, slack: F64 = 0.0) -> Bool {
+  outer.x <= inner.x <= outer.x + outer.width - inner.width
+    and outer.y - slack <= inner.y <= outer.y + outer.height - inner.height + slack
 }

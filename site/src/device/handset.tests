@@ -1,6 +1,6 @@
-import test_tabs { BoundingBox, css, wait }
+import test_tabs { css, wait }
 import ../driving {
-  alarms, any_screen_switch, offers, open_page, open_page_with, stack_of, tap_through,
+  alarms, any_screen_switch, is_inside, offers, open_page, open_page_with, stack_of, tap_through,
 }
 import ../rules/fixtures { idle_map, quick_map }
 import ../rules/flow { Arrow, Flow, Launch, Move, Notification, Screen }
@@ -134,13 +134,6 @@ test "a replay scrolls a long list to the button that it will tap next" {
   wait(1s)
   list = tab.bounding_box(css(".app-buttons:has(.tap)"))
   expect is_inside(tab.bounding_box(css(".tap.next")), list)
-}
-
-fn is_inside(inner: BoundingBox, outer: BoundingBox) -> Bool {
-  outer.x <= inner.x
-    and inner.x + inner.width <= outer.x + outer.width
-    and outer.y <= inner.y
-    and inner.y + inner.height <= outer.y + outer.height
 }
 
 type PhoneList = arrows | dialog_arrows | notifications | history

@@ -1,12 +1,9 @@
-import json
 import test_tabs { BrowserTab, css }
-import ../driving { open_page }
+import ../driving { is_inside, open_page, store_map }
 import ../rules/flow { Coordinate, Flow, Screen }
 
 fn is_in_view(tab: BrowserTab, target: Str) -> Bool {
-  (box, map) = (tab.bounding_box(target), tab.bounding_box(css("#map")))
-  map.x <= box.x <= map.x + map.width - box.width
-    and map.y <= box.y <= map.y + map.height - box.height
+  is_inside(tab.bounding_box(target), tab.bounding_box(css("#map")))
 }
 
 test "Show all shows both ends of a long journey on a small laptop" with test_tabs {
@@ -14,7 +11,7 @@ test "Show all shows both ends of a long journey on a small laptop" with test_ta
   for i in 0..16 { flow.add_screen(Screen { name: "Step {i}", x: i * 280 }) }
   tab = open_page()
   tab.resize(1100, 800)
-  tab.store(:unsent, "flow", json.encode(flow))
+  store_map(tab, flow)
   tab.click("Show all")
   expect is_in_view(tab, "Screen Step 0") and is_in_view(tab, "Screen Step 15")
   tab.click("Zoom out")

@@ -1,5 +1,5 @@
 import test_tabs { BoundingBox, BrowserTab, css }
-import ../driving { open_page_with }
+import ../driving { is_inside, open_page_with }
 import ../rules/fixtures { pay_map }
 import ../rules/flow { Launch }
 import ../rules/naming { screen_id }
@@ -25,18 +25,15 @@ test "a name of any length shows whole on its card, with nothing over it" {
     for times in [1, 2, 3, 6] {
       tab.type("Name", words.repeat(times))
       (letters, name) = (part(tab, ".name span"), part(tab, ".name"))
-      expect is_inside(letters, name) and is_inside(name, part(tab, ".face"))
+
+      // A font's own box can be a pixel taller than its line.
+      expect is_inside(letters, name, slack: 1.0)
+        and is_inside(name, part(tab, ".face"), slack: 1.0)
       for other in [".handle", ".step-number", ".marks", ".alarm", ".sketch"] {
         expect not letters.overlaps(part(tab, other))
       }
     }
   }
-}
-
-// A font's own box can be a pixel taller than its line.
-fn is_inside(inner: BoundingBox, outer: BoundingBox) -> Bool {
-  outer.x <= inner.x <= outer.x + outer.width - inner.width
-    and outer.y - 1.0 <= inner.y <= outer.y + outer.height - inner.height + 1.0
 }
 
 // A part of the card that's picked.

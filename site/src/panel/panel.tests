@@ -1,7 +1,8 @@
 import json
 import test_tabs { css }
 import ../driving {
-  alarms, any_screen_switch, open_page, open_page_with, problems_of, stack_of, tap_through,
+  alarms, any_screen_switch, open_page, open_page_with, problems_of, stack_of, store_map,
+  stored_text, tap_through,
 }
 import ../rules/fixtures { bill_map, fee_map, idle_map, pay_map, wait_map }
 import ../rules/flow { Arrow }
@@ -166,7 +167,7 @@ test "switching off One-time says how many arrows lost an effect, and one Undo m
 test "no loss is announced if another tab's map stops the switch" {
   tab = open_page_with(pay_map())
   tab.click("Screen Confirm")
-  tab.store(:unsent, "flow", json.encode(wait_map()), is_heard: false)
+  store_map(tab, wait_map(), is_heard: false)
   tab.click("One-time confirmation")
   expect tab.has_text(css(".toasts"), "that wasn't done")
   expect not tab.has_text(css(".toasts"), "lost an effect")
@@ -218,7 +219,7 @@ test "deleting the screen that an arrow unwinds to makes it a Stack, and one Und
   expect tab.texts(css(".arrow-label")) == ["Next starts anew", "Pay completes"]
   expect tab.count(css(".arrow.move-stack")) == 2
   tab.click("Undo")
-  expect tab.stored(:unsent, "flow") == json.encode(bill_map())
+  expect stored_text(tab) == json.encode(bill_map())
 }
 
 test "an Unwind that's deleted with its screen isn't counted as changed" {
@@ -240,7 +241,7 @@ test "no change is announced if no arrow unwound to the screen, or another tab's
   tab.click("Screen Amount")
   tab.click("Delete")
   tab.click("Screen Home")
-  tab.store(:unsent, "flow", json.encode(bill_map()), is_heard: false)
+  store_map(tab, bill_map(), is_heard: false)
   tab.click("Delete")
   expect tab.has_text(css(".toasts"), "that wasn't done")
   expect not tab.has_text(css(".toasts"), "from Unwind to Stack")
@@ -272,6 +273,6 @@ test "a timeout from any screen that stacks exposes each screen, until it's swit
   expect tab.texts(css(".finding .length")) == ["Replay 4 taps", "Replay 5 taps"]
   tab.click("Edit")
   tab.click(any_screen_switch)
-  expect tab.stored(:unsent, "flow") == json.encode(idle_map(none, timing_out: :stack))
+  expect stored_text(tab) == json.encode(idle_map(none, timing_out: :stack))
   expect problems_of(tab) == ["Back shows “Home” while signed out"]
 }

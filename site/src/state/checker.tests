@@ -1,6 +1,5 @@
-import json
 import test_tabs { css, wait }
-import ../driving { open_page, problems_of }
+import ../driving { open_page, problems_of, store_map }
 import ../rules/flow { Arrow }
 import ../rules/naming { arrow_id, screen_id }
 import ./large_maps { five_payments, large_bank, large_bank_with_returns }
@@ -10,7 +9,7 @@ with test_tabs
 test "a large map is checked in stages, to the depth that was chosen" {
   set_time_limit(120s)
   tab = open_page()
-  tab.store(:unsent, "flow", json.encode(large_bank()))
+  store_map(tab, large_bank())
   expect tab.has_text(css(".verdict"), "Still exploring")
   wait(20s)
   expect problems_of(tab) == ["Back reopens “Confirm 8” after completion"]
@@ -27,7 +26,7 @@ test "a depth that's out of reach is never passed off as checked" {
   set_time_limit(120s)
   tab = open_page()
   tab.type("Depth", "24")
-  tab.store(:unsent, "flow", json.encode(large_bank()))
+  store_map(tab, large_bank())
   wait(60s)
   expect problems_of(tab) == ["Back reopens “Confirm 8” after completion"]
   expect tab.has_text(css(".verdict"), "Checked only up to")
@@ -37,13 +36,13 @@ test "an edit in the middle of a search leaves none of the old map's problems" {
   set_time_limit(120s)
   tab = open_page()
   var flow = large_bank()
-  tab.store(:unsent, "flow", json.encode(flow))
+  store_map(tab, flow)
   expect tab.has_text(css(".verdict"), "Still exploring")
 
   // The payment is mended, and the sign-out is broken.
   flow.change_arrow(arrow_id(flow, "Pay 8"), it => it.move = :clear)
   flow.change_arrow(arrow_id(flow, "Out"), it => it.move = :stack)
-  tab.store(:unsent, "flow", json.encode(flow))
+  store_map(tab, flow)
   expect problems_of(tab) == ["Back shows “Home” while signed out"]
   wait(20s)
   expect problems_of(tab) == ["Back shows “Home” while signed out"]
@@ -56,7 +55,7 @@ test "a check that stops short with no problem doesn't seem to be still running"
   flow.change_arrow(arrow_id(flow, "Pay 8"), it => it.move = :clear)
   tab = open_page()
   tab.type("Depth", "24")
-  tab.store(:unsent, "flow", json.encode(flow))
+  store_map(tab, flow)
   expect tab.texts(css(".verdict h2")) == ["No problems so far"]
   wait(60s)
   expect tab.texts(css(".verdict h2")) == ["Check stopped short"]
@@ -67,7 +66,7 @@ test "a check that stops short with no problem doesn't seem to be still running"
 test "five payments that unwind to Home are checked to the full depth" {
   set_time_limit(120s)
   tab = open_page()
-  tab.store(:unsent, "flow", json.encode(five_payments()))
+  store_map(tab, five_payments())
   wait(20s)
   expect tab.texts(css(".verdict p")) == ["Checked every sequence of up to 12 taps."]
   expect problems_of(tab) == List.filled_by(3, i => "Back reopens “Confirm {i}” after completion")
@@ -86,7 +85,7 @@ test "five payments that unwind to Home are checked to the full depth" {
 test "unwinding to screens that notifications pile up doesn't cost a large map its depth" {
   set_time_limit(120s)
   tab = open_page()
-  tab.store(:unsent, "flow", json.encode(large_bank_with_returns()))
+  store_map(tab, large_bank_with_returns())
   wait(20s)
   expect tab.texts(css(".verdict p")) == ["Checked every sequence of up to 12 taps."]
 
@@ -108,7 +107,7 @@ test "a timeout that replaces any screen doesn't cost a large map its depth" {
   })
 
   tab = open_page()
-  tab.store(:unsent, "flow", json.encode(flow))
+  store_map(tab, flow)
   wait(20s)
   expect tab.texts(css(".verdict p")) == ["Checked every sequence of up to 12 taps."]
   expect problems_of(tab).has("Back shows “Home” while signed out")

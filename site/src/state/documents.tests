@@ -1,7 +1,8 @@
 import json
 import test_tabs { BrowserTab, css }
 import ../driving {
-  any_screen_switch, open_page, open_page_with, problems_of, stack_of, start_from,
+  any_screen_switch, open_page, open_page_with, problems_of, stack_of, start_from, store_map,
+  store_text, stored_text,
 }
 import ../rules/fixtures {
   bank, bill_map, bill_with_reminder, fee_map, idle_map, pay_map, wait_map,
@@ -112,7 +113,7 @@ test "a file is refused if an arrow has an effect that the editor can't show" {
 
 test "a map that the browser already kept with such an effect isn't lost" {
   tab = open_page()
-  tab.store(:local, "flow", files_with_hidden_effects()[0])
+  store_text(tab, files_with_hidden_effects()[0], area: :local)
   tab.reload()
   expect problems_of(tab)
     == ["Back reopens “Confirm” after completion", "Back shows “Home” while signed out"]
@@ -122,11 +123,11 @@ test "a file with a misspelt mark is refused, and the one that was downloaded op
   tab = open_page_with(wait_map())
   tab.click("Download")
   saved = tab.downloads()[0].text()
-  tab.store(:unsent, "flow", json.encode(pay_map()))
+  store_map(tab, pay_map())
   open_text(tab, "typo.json", saved.replace(`"is_private":true`, `"isPrivate":true`))
   expect tab.has_text(css(".toasts"), "isPrivate") and not tab.is_visible("Replace it")
   expect tab.texts(css(".map-name")) == ["Pay"] and tab.is_disabled("Undo")
-  expect tab.stored(:unsent, "flow") == json.encode(pay_map())
+  expect stored_text(tab) == json.encode(pay_map())
 
   open_text(tab, "Wait.json", saved)
   tab.click("Replace it")
@@ -216,19 +217,19 @@ test "each kind of damage is refused with its own reason, and changes nothing" {
   tab.type(css("input[type=file]"), "wide.json")
   expect tab.is_visible("“wide.json” wasn't opened. It can't be read as UTF-8 text.")
   expect tab.texts(css(".map-name")) == ["Pay"] and tab.is_disabled("Undo")
-  expect tab.stored(:unsent, "flow") == json.encode(pay_map())
+  expect stored_text(tab) == json.encode(pay_map())
 }
 
 test "a file that another tool has rewritten opens as the same map" {
   tab = open_page()
   rewritten = bank_file_with(`"x":0`, `"x":0.0,"notification":null`).replace("[]", "null")
   open_text(tab, "tidy.json", "\u{feff}{json.pretty(rewritten)}\r\n")
-  expect tab.stored(:unsent, "flow") == json.encode(bank())
+  expect stored_text(tab) == json.encode(bank())
 }
 
 test "a kept map with a stray field and half an emoji is shown, and its download opens" {
   tab = open_page()
-  tab.store(:unsent, "flow", bank_file_with(`"Login"`, `"Login \ud83d","notes":""`))
+  store_text(tab, bank_file_with(`"Login"`, `"Login \ud83d","notes":""`))
   tab.reload()
   tab.click("Download")
   saved = tab.downloads()[0].text()
@@ -252,7 +253,7 @@ test "an older file or kept map opens, and is downloaded as it was" {
   if each(true, false) {
     open_text(tab, "Old.json", older_file)
   } else {
-    tab.store(:unsent, "flow", older_file)
+    store_text(tab, older_file)
     tab.reload()
   }
 
@@ -270,7 +271,7 @@ test "a Return and an Unwind survive Download, Open and a reload" {
   tab.click("Replace it")
   open_text(tab, "map.json", tab.downloads()[0].text())
   tab.reload()
-  expect tab.stored(:unsent, "flow") == json.encode(flow) and tab.is_visible(css(".all-clear"))
+  expect stored_text(tab) == json.encode(flow) and tab.is_visible(css(".all-clear"))
   expect tab.texts(css(":is(.move-return_to, .move-unwind) .arrow-label"))
     == [if flow.name == "Bill" { "Pay unwinds to Home completes" } else { "Close" }]
 }
@@ -296,7 +297,7 @@ test "a file is refused if an Unwind has no screen on the map, or a notification
     tab.click("Dismiss")
   }
 
-  expect tab.stored(:unsent, "flow") == json.encode(bill_map()) and tab.is_disabled("Undo")
+  expect stored_text(tab) == json.encode(bill_map()) and tab.is_disabled("Undo")
 }
 
 test "an arrow from any screen survives Download, Open and a reload, but not its From screen" {
@@ -309,7 +310,7 @@ test "an arrow from any screen survives Download, Open and a reload, but not its
   tab.click("Replace it")
   open_text(tab, "Idle.json", saved)
   for _ in 0..2 {
-    expect tab.stored(:unsent, "flow") == json.encode(idle_map())
+    expect stored_text(tab) == json.encode(idle_map())
     expect tab.texts(css(".arrow-label .words")) == ["Sign in", "Timeout", "My cards"]
     expect tab.texts(css(".arrow-label:has(.anywhere)")) == ["4 Timeout from any screen signs out"]
     tab.reload()

@@ -1,29 +1,24 @@
 import json
-import test_tabs { BrowserTab, css, open_tab, wait }
-import ../driving { open_page, start_from }
+import test_tabs { css, open_tab, wait }
+import ../driving { open_page, start_from, store_map, store_text, stored_text }
 import ../rules/fixtures { bank }
 import ../rules/hand_edits { bank_file_with }
 
 with test_tabs
-
-// A tab misses another's save while it's frozen, or in the back/forward cache.
-fn save_unheard(tab: BrowserTab) {
-  tab.store(:unsent, "flow", json.encode(bank()), is_heard: false)
-}
 
 // A test can't kill its browser, so this gives another one all that's sure to outlast that.
 test "the latest edit outlasts a browser that's killed" {
   tab = open_page()
   tab.click("Add screen")
   restarted = open_tab("/", browser: "restarted")
-  restarted.store(:unsent, "flow", tab.stored(:unsent, "flow"))
+  store_text(restarted, stored_text(tab))
   restarted.reload()
   expect restarted.count(css(".screen-card")) == 12
 }
 
 test "a map that an earlier version of the page kept is carried on" {
   tab = open_page()
-  tab.store(:local, "flow", json.encode(bank()))
+  store_text(tab, json.encode(bank()), area: :local)
   tab.reload()
   expect tab.count(css(".screen-card")) == 4
   tab.click("Add screen")
@@ -33,7 +28,7 @@ test "a map that an earlier version of the page kept is carried on" {
 
 test "a tab that missed another's save doesn't erase it" {
   tab = open_page()
-  save_unheard(tab)
+  store_map(tab, bank(), is_heard: false)
   tab.click("Add screen")
   tab.reload()
   expect tab.texts(css(".map-name")) == ["Bank"]
@@ -48,7 +43,7 @@ test "however the map is changed, a newer one that this tab hasn't seen is kept,
   tab.click("Private")
   tab.click("Undo")
   attempt = Change.all[each(0..Change.all.size)]
-  if attempt != :replace_after_asking { save_unheard(tab) }
+  if attempt != :replace_after_asking { store_map(tab, bank(), is_heard: false) }
   match attempt {
     :repair => {
       tab.click(css("[role=tab]", showing: "Problems"))
@@ -62,12 +57,12 @@ test "however the map is changed, a newer one that this tab hasn't seen is kept,
       start_from(tab, "Blank map")
 
       // This save is heard, but the question was about the map before it.
-      if attempt == :replace_after_asking { tab.store(:unsent, "flow", json.encode(bank())) }
+      if attempt == :replace_after_asking { store_map(tab, bank()) }
       tab.click("Replace it")
     }
   }
 
-  expect tab.stored(:unsent, "flow") == json.encode(bank())
+  expect stored_text(tab) == json.encode(bank())
   expect tab.texts(css(".map-name")) == ["Bank"]
   expect tab.has_text(css(".toasts"), "that wasn't done")
   expect not tab.has_text(css(".toasts"), "Changed.")
@@ -95,7 +90,7 @@ test "the browser asks before leaving edits that couldn't be saved" {
 
 test "a kept map that can't be read doesn't just vanish" {
   tab = open_page()
-  tab.store(:unsent, "flow", bank_file_with(`"plain"`, `"chat"`))
+  store_text(tab, bank_file_with(`"plain"`, `"chat"`))
   tab.reload()
   expect tab.has_text(css("body"), "couldn't be read")
 }
@@ -105,7 +100,7 @@ test "whatever the browser has kept is either shown, or can be downloaded as it 
   whole = json.encode(bank())
   kept = [whole, whole.first_bytes(200), bank_file_with(`"to":<Confirm>`, `"to":99`)][each(0..3)]
   tab = open_page()
-  tab.store(if each(true, false) { :unsent } else { :local }, "flow", kept)
+  store_text(tab, kept, area: if each(true, false) { :unsent } else { :local })
   tab.reload()
   tab.click("Add screen")
   wait(10m)
@@ -144,10 +139,10 @@ test "each visit to a field or a card is one step to undo" {
       tab.press_in(target, pressed)
       tab.press(pressed)
       tab.focus("Help")
-      after_visit.push(tab.stored(:unsent, "flow"))
+      after_visit.push(stored_text(tab))
     }
 
     tab.click("Undo")
-    expect after_visit[0] != after_visit[1] and tab.stored(:unsent, "flow") == after_visit[0]
+    expect after_visit[0] != after_visit[1] and stored_text(tab) == after_visit[0]
   }
 }
