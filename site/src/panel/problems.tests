@@ -48,6 +48,16 @@ test "a shallow check finds less, and says what it never reached" {
   expect tab.texts(css(".verdict p")) == ["Checked every sequence of up to 1 tap."]
 }
 
+test "a map whose stack can't grow forever is checked at every length" {
+  tab = open_page()
+  tab.click("Screen Income")
+  tab.click("Opened by a notification")
+  tab.click("Arrow Sign in")
+  tab.click("Delete")
+  expect tab.texts(css(".verdict p")) == ["Checked every sequence of taps, of any length."]
+  expect tab.count(css(".gaps li")) == 10
+}
+
 test "the shield waits until Back has been tried after a payment" {
   is_sound = each(false, true)
   tab = open_page_with(pay_map(paying: if is_sound { :replace } else { :stack }))

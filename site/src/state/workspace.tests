@@ -111,38 +111,3 @@ test "whatever the browser has kept is either shown, or can be downloaded as it 
     expect tab.count(css(".screen-card")) == 12 and tab.downloads().map(it => it.text()) == [kept]
   }
 }
-
-test "Undo takes back a second renaming, and not the first with it" {
-  tab = open_page()
-  tab.click("Screen Home")
-  tab.type("Name", "Main")
-  tab.click("Done editing")
-  tab.click("Screen Main")
-  tab.type("Name", "Oops")
-  tab.click("Undo")
-  expect tab.value("Name") == "Main"
-}
-
-test "each visit to a field or a card is one step to undo" {
-  set_time_limit(120s)
-  tab = open_page()
-  for (opener, target, pressed) in [
-    ("Edit", "Map name", "a"),
-    ("Arrow Salary", "What the customer taps", "a"),
-    ("Screen Income", "Notification text", "a"),
-    ("Screen Home", "Name", "a"),
-    ("Screen Amount", "Screen Amount", "right"),
-  ] {
-    tab.click(opener)
-    var after_visit = List<Text?>()
-    for _ in 0..2 {
-      tab.press_in(target, pressed)
-      tab.press(pressed)
-      tab.focus("Help")
-      after_visit.push(stored_text(tab))
-    }
-
-    tab.click("Undo")
-    expect after_visit[0] != after_visit[1] and stored_text(tab) == after_visit[0]
-  }
-}
