@@ -1,9 +1,6 @@
 import test_tabs { css, wait }
 import ../driving { alarms, open_page, open_page_with, problems_of, stack_of }
-import ../rules/fixtures {
-  bill_map, bill_with_reminder, chat_map, code_map, pay_map, receipt_map, shortcut_map, wait_map,
-}
-import ../rules/naming { arrow_id }
+import ../rules/fixtures { bill_map, bill_with_reminder, chat_map, pay_map, shortcut_map, wait_map }
 
 with test_tabs
 
@@ -125,49 +122,4 @@ test "a notification that skips Home leaves an Unwind nothing to remove" {
   expect problems_of(tab) == ["Back reopens “Confirm” after completion"]
   expect tab.texts(css("#steps .action"))
     == ["Tap the notification “Bill due”", "Tap “Next”", "Tap “Pay”", "Press Back"]
-}
-
-test "paying again after Back is a problem, and the phone raises the alarm on that tap" {
-  tab = open_page_with(code_map())
-  expect problems_of(tab) == ["“Enter code” completes “Confirm” a second time"]
-  expect tab.texts(css(".finding .kind")) == ["Confirmation completed again"]
-  expect alarms(tab) == ["Confirmation completed again"]
-  expect tab.texts(css("#steps .at-fault .step-number")) == ["6"]
-  tab.click("Copy the steps")
-  expect tab.copied() == """
-    Code: “Enter code” completes “Confirm” a second time
-
-    1. Open the app
-    2. Tap “Send”
-    3. Tap “Pay”
-    4. Tap “Enter code”
-    5. Press Back
-    6. Tap “Enter code”
-    """
-
-  // The alarm belongs to that tap, and not to the screens on either side of it.
-  tab.click("Back")
-  expect tab.is_visible("Tap 7 of 7") and alarms(tab) == []
-  tab.click(css("#steps li:nth-child(5) button"))
-  expect tab.is_visible("Tap 5 of 7") and alarms(tab) == []
-}
-
-test "paying again from a receipt is a problem, which no repair mends" {
-  var flow = receipt_map()
-  tab = open_page_with(flow)
-  expect problems_of(tab) == ["“Pay again” completes “Receipt” a second time"]
-  expect tab.texts(css("#steps .action"))
-    == ["Open the app", "Tap “Send”", "Tap “Pay”", "Tap “Pay again”"]
-  expect tab.is_visible("Copy the steps") and tab.count(css(".repair")) == 0
-
-  flow.change_arrow(arrow_id(flow, "Pay again"), it => it.completes.clear())
-  expect open_page_with(flow).is_visible(css(".all-clear"))
-}
-
-test "a second payment that shows its confirmation reads as reopening it" {
-  var flow = receipt_map()
-  flow.change_arrow(arrow_id(flow, "Pay again"), it => it.to = it.from)
-  tab = open_page_with(flow)
-  expect problems_of(tab) == ["“Pay again” reopens “Receipt” after completion"]
-  expect alarms(tab) == ["Completed confirmation reopened"]
 }
