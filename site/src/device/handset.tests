@@ -37,6 +37,35 @@ test "the session shows beside the stack, and a notification can be tapped at an
   expect tab.count(css(".shade .tap")) == 0
 }
 
+fn request_map() -> Flow {
+  var flow = Flow("Request")
+  notification = Notification { text: "Approve it?", is_withdrawn_when_done: true }
+  home = flow.add_screen(Screen { name: "Home" })
+  approve = flow.add_screen(Screen { name: "Approve", x: 280, is_one_time: true, notification })
+  done = flow.add_screen(Screen { name: "Done", y: 250 })
+  for arrow in [
+    Arrow { from: approve, to: done, label: "Yes", move: :clear, completes: [approve] },
+    Arrow { from: done, to: home, label: "New request", move: :replace, renews: [approve] },
+  ] {
+    flow.add_arrow(arrow)
+  }
+
+  flow.set_launch(Launch { screen: home, is_signed_in: true })
+  flow
+}
+
+test "a withdrawn notification comes back once its confirmation is started anew" {
+  tab = open_page_with(request_map())
+  expect tab.is_visible(css(".all-clear"))
+  tap_through(tab, ["Approve it?", "Yes"])
+  expect tab.texts("Phone notifications") == ["0"]
+  tap_through(tab, ["New request"])
+  expect tab.texts("Phone notifications") == ["1"]
+  tab.click("Phone notifications")
+  tap_through(tab, ["Approve it?"])
+  expect stack_of(tab) == ["Approve", "Home"] and alarms(tab) == []
+}
+
 test "an arrow from any screen is offered after the screen's own, and only while signed in" {
   tab = open_page_with(idle_map())
   tab.click("Start over")

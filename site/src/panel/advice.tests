@@ -1,8 +1,10 @@
 import test_tabs { css, wait }
 import ../driving {
-  alarms, any_screen_switch, open_page, open_page_with, problems_of, stack_of, tap_through,
+  alarms, any_screen_switch, open_page, open_page_with, problems_of, stack_of, start_from,
+  tap_through,
 }
 import ../rules/fixtures { bill_with_reminder, code_map, idle_map, pay_map, quick_map, repeat_map }
+import ../rules/flow { Flow, Notification, Screen }
 
 with test_tabs
 
@@ -24,6 +26,19 @@ test "the three suggested repairs clear the sample" {
   expect tab.is_visible("No problems found") and not tab.is_visible(css(".all-clear"))
 }
 
+test "each of the purchase's two problems has one repair, and together they earn the shield" {
+  tab = open_page()
+  start_from(tab, "Approving a purchase")
+  expect tab.texts(css(".repair")) == ["Withdraw the notification once completed"]
+  tab.click(css(".repair"))
+  expect problems_of(tab) == ["Back shows “Home” while signed out"]
+  expect tab.texts(css(".problem > .finding .length")) == ["Replay 3 taps"]
+  tab.click(css(".problem > .finding"))
+  expect tab.texts(css(".repair")) == ["Make “Wait 5 minutes” on “Home” clear the history"]
+  tab.click(css(".repair"))
+  expect tab.is_visible(css(".all-clear"))
+}
+
 test "the steps that are copied are those of the chosen problem" {
   tab = open_page()
   tab.click(css(".finding", showing: "“Income”"))
@@ -33,6 +48,22 @@ test "the steps that are copied are those of the chosen problem" {
 
     1. Tap the notification “+₴18,500 salary received”
     """
+}
+
+test "a blank name reads as untitled in the copied steps, and in the download" {
+  var flow = Flow("  ")
+  flow.add_screen(Screen { name: "Start" })
+  notification = Notification { text: "" }
+  flow.add_screen(Screen { name: "  ", x: 280, is_private: true, notification })
+  tab = open_page_with(flow)
+  tab.click("Copy the steps")
+  expect tab.copied() == """
+    Untitled map: A notification shows “Untitled screen” while signed out
+
+    1. Tap the notification “Untitled screen”
+    """
+  tab.click("Download")
+  expect tab.downloads().map(file => file.name) == ["Untitled map.json"]
 }
 
 test "a repair names its arrow, and the screen that the arrow leaves" {

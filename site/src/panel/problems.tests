@@ -1,6 +1,7 @@
 import test_tabs { css, wait }
-import ../driving { alarms, open_page, open_page_with, problems_of, stack_of }
+import ../driving { open_page, open_page_with, problems_of, stack_of }
 import ../rules/fixtures { bill_map, bill_with_reminder, chat_map, pay_map, shortcut_map, wait_map }
+import ../rules/flow { Flow, Launch, Notification, Screen }
 
 with test_tabs
 
@@ -43,6 +44,22 @@ test "a shallow check finds less, and says what it never reached" {
   ]
   tab.type("Depth", "1")
   expect tab.texts(css(".verdict p")) == ["Checked every sequence of up to 1 tap."]
+}
+
+test "an app that can't be opened at all has no problem, but only blind spots" {
+  var flow = Flow("No way in")
+  notification = Notification { text: "Salary", needs_sign_in: true }
+  flow.add_screen(Screen { name: "Income", is_private: true, notification })
+  flow.set_launch(Launch {})
+  tab = open_page_with(flow)
+  expect tab.texts("Phone notifications") == ["0"]
+  expect tab.is_disabled(css(".handset .tap", showing: "Open the app")) and tab.is_disabled("Back")
+  expect problems_of(tab) == [] and not tab.is_visible(css(".all-clear"))
+  expect tab.texts(css(".gaps li")) == [
+    "The app has no screen to open at.",
+    "No arrow signs out, so going back after a sign-out is never tried.",
+    "“Income” was never reached.",
+  ]
 }
 
 test "a map whose stack can't grow forever is checked at every length" {
