@@ -1,14 +1,12 @@
 // The phone frame. Everything that the customer could tap can be tapped here.
 import icons { Icon }
-import page
 import ../rules/flow { Id }
 import ../rules/phone { Tap }
 import ../rules/wording { arrow_label, notification_text, screen_name }
 import ../state/player
 import ../state/workspace
 import ./mockups { Mockup }
-
-const room_above_next_tap = 56.0
+import ./scrolling { scroll_to_row }
 
 pub view Handset() {
   var is_shade_open = false
@@ -21,11 +19,7 @@ pub view Handset() {
   task keep_next_tap_in_view {
     restart on player.position, player.next_tap
 
-    await next_draw()
-    first = page.rect("#app-buttons .tap") else return
-    next = page.rect("#app-buttons .next") else return
-    top = next.y - first.y - room_above_next_tap
-    Window.scroll("app-buttons", 0, top.to_int_clamped(0, 1_000_000))
+    await scroll_to_row("app-buttons", ".next")
   }
 
   <div

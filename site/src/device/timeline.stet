@@ -1,22 +1,17 @@
 // The taps of a replay, and the buttons that move through them.
 import icons { Icon }
-import page
 import ../rules/journey { Step }
 import ../rules/wording { missing_text, screen_name, tap_text }
 import ../state/player
 import ../state/workspace
-
-const room_above_step = 56.0
+import ./scrolling { scroll_to_row }
 
 pub view Timeline() {
-  // Only the list is scrolled, so that the phone stays in view.
   task keep_step_in_view {
     restart on player.position
 
-    await next_draw()
-    first = page.rect("#steps li") else return
-    current = page.rect("#steps [aria-current=step]") else first
-    Window.scroll("steps", 0, (current.y - first.y - room_above_step).to_int_clamped(0, 1_000_000))
+    // Before the first tap no step is current, and the list goes to its top.
+    await scroll_to_row("steps", if player.position == 0 { "li" } else { "[aria-current=step]" })
   }
 
   <Transport/>

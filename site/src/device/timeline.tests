@@ -1,5 +1,5 @@
 import test_tabs { css, wait }
-import ../driving { alarms, open_page, open_page_with, stack_of, tap_through }
+import ../driving { alarms, is_inside, open_page, open_page_with, stack_of, tap_through }
 import ../rules/fixtures { bill_map, bill_with_reminder }
 import ../rules/flow { Arrow }
 import ../rules/naming { screen_id }
@@ -87,6 +87,20 @@ test "a Return that finds no entry says so and opens a new one, but one that doe
   tab.click("Stack")
   expect stack_of(tab) == ["Confirm completed", "Amount", "Home"]
   expect alarms(tab) == ["Completed confirmation reopened"] and tab.count(css(".missing")) == 0
+}
+
+test "a long list of taps scrolls to the current one, and to the top when it's played again" {
+  tab = open_page()
+  tab.click("Start over")
+  for _ in 0..10 { tap_through(tab, ["Open the app", "Back"]) }
+  wait(1s)
+  (first, last) = (css("#steps li:first-child"), css("#steps li:last-child"))
+  expect tab.bounding_box(last).overlaps(tab.bounding_box(css("#steps")))
+  expect not tab.bounding_box(first).overlaps(tab.bounding_box(css("#steps")))
+  tab.click("Play")
+  wait(500ms)
+  expect tab.is_visible("Tap 0 of 20")
+  expect is_inside(tab.bounding_box(first), tab.bounding_box(css("#steps")))
 }
 
 test "the list of taps shows a name of any length whole" {
