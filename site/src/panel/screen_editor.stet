@@ -1,4 +1,3 @@
-import widgets/toasts
 import ../rules/flow { Id, Look, Notification, Opening, Screen }
 import ../state/selection
 import ../state/workspace { change_notification, change_screen }
@@ -63,13 +62,7 @@ pub view ScreenEditor(id: Id, screen: Screen) {
 fn set_one_time(id: Id, is_on: Bool) {
   affected = workspace.flow.arrows.count((_, it) => it.completes.has(id) or it.renews.has(id))
   is_made = workspace.change(flow => flow.change_screen(id, it => it.is_one_time = is_on))
-  if is_on or not is_made or affected == 0 { return }
-  them = if affected == 1 { "it" } else { "them" }
-  toasts.show(
-    "{affected.with_noun("arrow", "arrows")} lost an effect. Undo brings {them} back.",
-    kind: :warning,
-    duration: 10s,
-  )
+  if is_made and not is_on { workspace.tell_of_changed_arrows(affected, "lost an effect") }
 }
 
 view NotificationEditor(id: Id, notification: Notification, is_one_time: Bool) {

@@ -1,5 +1,4 @@
 // What the designer has picked on the map, and the edits that change what's picked.
-import widgets/toasts
 import ../rules/flow { Arrow, Id, Screen }
 import ./workspace
 
@@ -62,11 +61,5 @@ fn delete_screen(id: Id) {
   unwinds = workspace.flow.arrows.filter((_, arrow) => arrow.unwinds_to == id).keys()
   if not workspace.change(it => it.remove_screen(id)) { return }
   changed = unwinds.count(arrow => workspace.flow.arrows.has(arrow))
-  if changed == 0 { return }
-  them = if changed == 1 { "it" } else { "them" }
-  toasts.show(
-    "{changed.with_noun("arrow", "arrows")} changed from Unwind to Stack. Undo brings {them} back.",
-    kind: :warning,
-    duration: 10s,
-  )
+  workspace.tell_of_changed_arrows(changed, "changed from Unwind to Stack")
 }

@@ -86,6 +86,17 @@ pub fn tell_of_newer_map() {
   toasts.show("Another tab has changed the map, so that wasn't done. Try again.", kind: :warning)
 }
 
+// Warns that an edit also did something to `count` arrows, such as that they "lost an effect".
+pub fn tell_of_changed_arrows(count: Int, what_happened: Str) {
+  if count == 0 { return }
+  them = if count == 1 { "it" } else { "them" }
+  toasts.show(
+    "{count.with_noun("arrow", "arrows")} {what_happened}. Undo brings {them} back.",
+    kind: :warning,
+    duration: 10s,
+  )
+}
+
 // A change isn't carried over to a newer map, in which its ids may stand for other things.
 fn keep(changed: Flow, burst: Burst? = none) -> ignorable Bool {
   seen = copy @flow
