@@ -30,6 +30,10 @@ pub view Card(id: Id, screen: Screen, at: Point) {
   }
 
   // The pointer's clicks are told from its drags in drawing.stet, so `on.click` takes only a key's.
+  //
+  // Stet follows a drag outside an element's edges if it has both `on.pointerdown` and
+  // `on.pointermove` (`stet doc PAGES.animation`). The face's and the handle's `on.pointermove` are
+  // empty because the moves bubble to the map, whose own handler does the dragging.
   <div
     class="screen-card"
     class.showing={@is_showing}
