@@ -24,7 +24,7 @@ pub view Handset() {
 
   <div
     class="handset light"
-    class.at-fault={not player.faults.is_empty()}
+    class.at-fault={not player.alarms.is_empty()}
     role="group"
     aria-label="Phone"
     tabindex="-1"

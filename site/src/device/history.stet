@@ -25,12 +25,12 @@ pub view History() {
 }
 
 view Layer(entry: Entry) {
-  live faults = player.phone.faults_of(workspace.flow, entry)
+  live alarms = player.phone.alarms_if_shown(workspace.flow, entry)
 
-  <li class.hazard={not @faults.is_empty()} class.move-dialog={entry.is_dialog}>
+  <li class.hazard={not @alarms.is_empty()} class.move-dialog={entry.is_dialog}>
     <b>{screen_name(workspace.flow, entry.screen)}</b>
     if entry.is_dialog { <small>"dialog"</small> }
-    if @faults.has(:reopened(entry.screen)) { <small>"completed"</small> }
-    if @faults.has(:exposed(entry.screen)) { <small>"private"</small> }
+    if @alarms.has(:reopened(entry.screen)) { <small>"completed"</small> }
+    if @alarms.has(:exposed(entry.screen)) { <small>"private"</small> }
   </li>
 }

@@ -1,6 +1,6 @@
 // The phone beside its stack.
 import icons { Icon }
-import ../rules/wording { fault_title }
+import ../rules/wording { alarm_title }
 import ../state/player
 import ../state/workspace
 import ./handset { Handset }
@@ -16,18 +16,16 @@ pub view Stage() {
 }
 
 view Outcome() {
-  live is_at_fault = not player.faults.is_empty()
+  live is_at_fault = not player.alarms.is_empty()
   live is_at_risk = not @is_at_fault
     and player.phone.stack.any(
-      entry => not player.phone.faults_of(workspace.flow, entry).is_empty()
+      entry => not player.phone.alarms_if_shown(workspace.flow, entry).is_empty()
     )
 
   <div class="outcome" class.at-fault={@is_at_fault} class.at-risk={@is_at_risk} role="status">
     if @is_at_fault {
-      for fault in player.faults key fault {
-        <p>
-          <Icon name={icons.triangle_alert}/>{fault_title(workspace.flow, fault, player.last_tap)}
-        </p>
+      for alarm in player.alarms key alarm {
+        <p><Icon name={icons.triangle_alert}/>{alarm_title(alarm)}</p>
       }
     } else if @is_at_risk {
       <p>"Careful: Back can still reach a red entry."</p>

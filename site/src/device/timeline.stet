@@ -68,7 +68,7 @@ view Transport() {
 view StepRow(step: Step, number: Size) {
   <li
     class.ahead={number > player.position}
-    class.at-fault={not step.after.faults(workspace.flow).is_empty()}
+    class.at-fault={not step.after.alarms(workspace.flow).is_empty()}
   >
     <button
       class="plain"

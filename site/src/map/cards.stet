@@ -37,7 +37,7 @@ pub view Card(id: Id, screen: Screen, at: Point) {
   <div
     class="screen-card"
     class.showing={@is_showing}
-    class.at-fault={@is_showing and not player.faults.is_empty()}
+    class.at-fault={@is_showing and not player.alarms.is_empty()}
     style.left="{at.x}px"
     style.top="{at.y}px"
     style.width="{card_width}px"
@@ -67,7 +67,7 @@ pub view Card(id: Id, screen: Screen, at: Point) {
       <Icon name={icons.plus}/>
     </span>
     <Marks screen={screen} is_first={workspace.flow.launch.screen == id}/>
-    if checker.problems.any(problem => problem.fault.screen() == id) {
+    if checker.problems.any(problem => problem.fault().screen() == id) {
       <span class="mark alarm" role="img" aria-label="Has a problem">"!"</span>
     }
     <div class="step-numbers">

@@ -17,7 +17,7 @@ pub fn back_presses(flow: Flow, steps: [Step]) -> List<BackPress> {
     presses[link] = BackPress {
       link,
       number: i + 1,
-      is_at_fault: not step.after.faults(flow).is_empty(),
+      is_at_fault: not step.after.alarms(flow).is_empty(),
     }
   }
 

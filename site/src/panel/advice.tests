@@ -124,7 +124,7 @@ test "a payment that's begun from any screen unwinds to where it was tapped, not
   expect tab.texts(css(".repair")).first() == "Make “Pay” on “Confirm” unwind to “Home”"
 }
 
-test "either repair of a second payment earns the shield, and a new payment raises no alarm" {
+test "either repair of paying twice earns the shield, and a new payment raises no alarm" {
   repairs: List<Text> = [
     "Make “Enter code” on “Code” unwind to “Home”",
     "Make “Enter code” on “Code” clear the history",

@@ -3,7 +3,7 @@ import icons { Icon }
 import ../rules/findings { Finding }
 import ../rules/flow { Flow }
 import ../rules/report { Gap, Report }
-import ../rules/wording { arrow_text, fault_title, finding_text, screen_name }
+import ../rules/wording { alarm_title, arrow_text, finding_text, screen_name }
 import ../state/checker
 import ../state/player
 import ../state/workspace
@@ -23,7 +23,7 @@ pub view Problems() {
       />
     </label>
     <Verdict/>
-    for problem in checker.problems { <Problem problem={problem}/> }
+    for problem in checker.problems key problem.fault() { <Problem problem={problem}/> }
     if checker.report.coverage != :unfinished and not checker.report.gaps.is_empty() {
       <section class="gaps">
         <h3><Icon name={icons.eye_off}/>"Blind spots"</h3>
@@ -66,7 +66,7 @@ view Problem(problem: Finding) {
     if not @knock_ons.is_empty() {
       <details>
         <summary>"It leads to {@knock_ons.size} more"</summary>
-        for finding in @knock_ons { <FindingButton finding={finding}/> }
+        for finding in @knock_ons key finding.fault() { <FindingButton finding={finding}/> }
       </details>
     }
   </article>
@@ -81,7 +81,7 @@ view FindingButton(finding: Finding) {
       Window.scroll_into_view("devices")
     }
   >
-    <span class="kind">{fault_title(workspace.flow, finding.fault, finding.taps.last())}</span>
+    <span class="kind">{alarm_title(finding.alarm)}</span>
     <strong>{finding_text(workspace.flow, finding)}</strong>
     <span class="length">
       <Icon name={icons.play}/>"Replay {finding.taps.size.with_noun("tap", "taps")}"

@@ -1,7 +1,7 @@
 // What each fault means in terms of the taps that were made, with no mention of the marks that the
 // phone keeps. The taps are numbered from 0.
 import ./flow { Flow, Id }
-import ./phone { Phone, Tap, outcome }
+import ./phone { Phone, Tap, outcome, raises }
 import ./phone_laws { uncovers }
 import ./search { reproduces }
 
@@ -20,21 +20,24 @@ pub proof fn exposed_means_shown_after_signing_out(
   the_session_follows_the_taps(flow, taps)
 }
 
-// A confirmation is at fault just when it's paid twice, or when it's showing, some tap completed
-// it, and it wasn't started anew between that tap and the opening of this entry. There the last tap
-// counts only if it shows an old entry.
-pub proof fn reopened_means_shown_or_paid_again(flow: Flow, taps: [Tap], now: Phone, screen: Id) {
+// A confirmation is reopened just when it's showing, some tap completed it, and it wasn't started
+// anew between that tap and the opening of this entry. The last tap counts as completing it only if
+// it shows an old entry. It's at fault just when it's reopened or paid twice, and a tap that does
+// both raises the alarm for reopening it.
+pub proof fn reused_means_reopened_or_paid_twice(flow: Flow, taps: [Tap], now: Phone, screen: Id) {
   require outcome(flow, taps) == now
 
   spec opened = opening_tap(flow, taps, now.stack.size - 1)
   spec counted = if ends_on_an_old_entry(flow, taps) { taps.size } else { taps.size - 1 }
-  claim reproduces(flow, taps, :reopened(screen))
-    == (pays_twice(flow, taps, screen)
-      or (now.top_screen() == screen
-        and flow.is_one_time(screen)
-        and was_completed(flow, taps, screen, counted, opened)))
+  spec is_reopened = now.top_screen() == screen
+    and flow.is_one_time(screen)
+    and was_completed(flow, taps, screen, counted, opened)
+  claim reproduces(flow, taps, :reused(screen)) == (is_reopened or pays_twice(flow, taps, screen))
+  claim raises(flow, taps, :reopened(screen)) == is_reopened
+  claim raises(flow, taps, :paid_twice(screen))
+    == (pays_twice(flow, taps, screen) and now.top_screen() != screen)
 
-  repeats_follow_the_taps(flow, taps, now, screen)
+  paying_twice_follows_the_taps(flow, taps, now, screen)
   the_marks_follow_the_taps(flow, taps, taps.size, now, now.stack.size - 1)
 }
 
@@ -42,13 +45,13 @@ pub proof fn reopened_means_shown_or_paid_again(flow: Flow, taps: [Tap], now: Ph
 pub proof fn a_fresh_confirmation_is_never_reported(flow: Flow, taps: [Tap], screen: Id) {
   require every i in 0..taps.size - 1 { not completes(flow, taps[i], screen) }
   require not (ends_on_an_old_entry(flow, taps) and completes(flow, taps[taps.size - 1], screen))
-  claim not reproduces(flow, taps, :reopened(screen))
+  claim not reproduces(flow, taps, :reused(screen))
 
   now = outcome(flow, taps) else return
-  reopened_means_shown_or_paid_again(flow, taps, now, screen)
+  reused_means_reopened_or_paid_twice(flow, taps, now, screen)
 }
 
-// Nor does going forward to a second payment, from the tap that starts it until it's completed.
+// Nor does going forward to a new payment, from the tap that starts it until it's completed.
 pub proof fn a_renewed_confirmation_may_be_opened(
   flow: Flow,
   taps: [Tap],
@@ -58,10 +61,10 @@ pub proof fn a_renewed_confirmation_may_be_opened(
   require 0 <= renewal < taps.size and renews(flow, taps[renewal], screen)
   require every i in renewal + 1..taps.size - 1 { not completes(flow, taps[i], screen) }
   require not ends_on_an_old_entry(flow, taps)
-  claim not reproduces(flow, taps, :reopened(screen))
+  claim not reproduces(flow, taps, :reused(screen))
 
   now = outcome(flow, taps) else return
-  reopened_means_shown_or_paid_again(flow, taps, now, screen)
+  reused_means_reopened_or_paid_twice(flow, taps, now, screen)
 }
 
 // However the customer comes to it again, a finished payment's confirmation is never missed.
@@ -75,9 +78,9 @@ pub proof fn a_finished_payment_is_always_reported(
   require 0 <= done < taps.size - 1 and completes(flow, taps[done], screen)
   require every i in done + 1..taps.size { not renews(flow, taps[i], screen) }
   require outcome(flow, taps) == now and now.top_screen() == screen
-  claim reproduces(flow, taps, :reopened(screen))
+  claim reproduces(flow, taps, :reused(screen))
 
-  reopened_means_shown_or_paid_again(flow, taps, now, screen)
+  reused_means_reopened_or_paid_twice(flow, taps, now, screen)
 }
 
 // Whether the customer can make these taps, of which the last completes a confirmation that an
@@ -89,13 +92,13 @@ pub spec fn pays_twice(flow: Flow, taps: [Tap], screen: Id) -> Bool {
     and was_completed(flow, taps, screen, taps.size - 1, taps.size - 2)
 }
 
-// Nor is paying twice, wherever the second payment is tapped and wherever it leads.
-pub proof fn a_second_payment_is_always_reported(flow: Flow, taps: [Tap], screen: Id) {
+// Nor is paying twice, wherever it's tapped and wherever it leads.
+pub proof fn paying_twice_is_always_reported(flow: Flow, taps: [Tap], screen: Id) {
   require pays_twice(flow, taps, screen)
-  claim reproduces(flow, taps, :reopened(screen))
+  claim reproduces(flow, taps, :reused(screen))
 
   now = outcome(flow, taps) else return
-  repeats_follow_the_taps(flow, taps, now, screen)
+  paying_twice_follows_the_taps(flow, taps, now, screen)
 }
 
 spec fn completes(flow: Flow, tap: Tap, screen: Id) -> Bool {
@@ -161,9 +164,9 @@ proof fn completion_follows_the_taps(flow: Flow, taps: [Tap], count: Int, now: P
   one_tap_on_completion(flow, before, taps[count - 1], now, screen)
 }
 
-proof fn repeats_follow_the_taps(flow: Flow, taps: [Tap], now: Phone, screen: Id) {
+proof fn paying_twice_follows_the_taps(flow: Flow, taps: [Tap], now: Phone, screen: Id) {
   require outcome(flow, taps) == now
-  claim now.repeated.has(screen) == pays_twice(flow, taps, screen)
+  claim now.paid_twice.has(screen) == pays_twice(flow, taps, screen)
 
   if taps.is_empty() { return }
   before = outcome(flow, taps[..taps.size - 1]) else return

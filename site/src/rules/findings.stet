@@ -1,24 +1,30 @@
 // Puts a search's faults in the order that a designer should read them.
+import ./faults { Alarm, Fault }
 import ./flow { Flow }
-import ./phone { Fault, Phone, Tap, outcome }
+import ./phone { Phone, Tap, outcome, raises, replay }
 import ./search { Search, every_fault_is_reported_at_its_shortest, reproduces }
 
+// The last of the taps raises the alarm.
+//
 // One slip, such as a sign-out that keeps the history, can expose every screen behind it. So a
 // private screen whose taps pass through an earlier fault names the one that it `follows`.
-pub data Finding { key fault: Fault, taps: List<Tap>, follows: Fault? = none }
+pub data Finding { alarm: Alarm, taps: List<Tap>, follows: Fault? = none }
 
-// Reopened confirmations come first, since they can cost money, and then the quickest to reproduce.
+pub fn Finding.fault(self) -> Fault { @alarm.fault() }
+
+// Reused confirmations come first, since they can cost money, and then the quickest to reproduce.
 pub fn arrange(search: Search) -> List<Finding> {
-  claim every finding in result { search.faults().get(finding.fault) == finding.taps }
-  claim every fault, _ in search.faults() { result.any(finding => finding.fault == fault) }
+  claim every finding in result { search.faults().get(finding.fault()) == finding.taps }
+  claim every finding in result { raises(search.flow, finding.taps, finding.alarm) }
+  claim every fault, _ in search.faults() { result.any(finding => finding.fault() == fault) }
   claim every finding in result {
     if finding.follows is some(root) {
-      result.any(other => other.fault == root and other.follows is none)
+      result.any(other => other.fault() == root and other.follows is none)
     }
   }
 
   claim every finding in result {
-    (finding.follows is not none) == is_folded(search.flow, finding.fault, finding.taps)
+    (finding.follows is not none) == is_folded(search.flow, finding.fault(), finding.taps)
   }
 
   claim terminates
@@ -29,16 +35,25 @@ pub fn arrange(search: Search) -> List<Finding> {
   }
 
   findings = faults.keys().map(fault => {
-    Finding { fault, taps: faults[fault], follows: root_cause(search.flow, faults, fault) }
+    alarm = alarm_for(search.flow, faults[fault], fault)
+    Finding { alarm, taps: faults[fault], follows: root_cause(search.flow, faults, fault) }
   })
 
-  ordered = findings.sorted_by(finding => (finding.fault is :exposed(_), finding.taps.size))
+  ordered = findings.sorted_by(finding => (finding.fault() is :exposed(_), finding.taps.size))
   prove every fault, taps in faults {
     is_folded(search.flow, fault, taps)
-      or ordered.any(other => other.fault == fault and other.follows is none)
+      or ordered.any(other => other.fault() == fault and other.follows is none)
   }
 
   ordered
+}
+
+fn alarm_for(flow: Flow, taps: [Tap], fault: Fault) -> Alarm {
+  proved require reproduces(flow, taps, fault)
+  claim result.fault() == fault and raises(flow, taps, result)
+
+  replay(flow, taps)?.alarms(flow).first_where(alarm => alarm.fault() == fault)
+    else panic("these taps reproduce the fault")
 }
 
 spec fn is_folded(flow: Flow, fault: Fault, taps: [Tap]) -> Bool {
@@ -86,7 +101,7 @@ fn root_cause(flow: Flow, faults: Map<Fault, List<Tap>>, fault: Fault) -> Fault?
   claim if result is some(root) { faults.has(root) and not is_folded(flow, root, faults[root]) }
   decreases faults[fault].size
 
-  if fault is :reopened(_) { return none }
+  if fault is :reused(_) { return none }
   earlier = try first_fault_on_the_way(flow, faults[fault])
   root_cause(flow, faults, earlier) else earlier
 }

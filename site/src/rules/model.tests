@@ -2,8 +2,8 @@
 // nothing, and keeps a log of when things happened where the real phone keeps marks.
 import random
 import ./checking { checked, searched }
+import ./faults { Fault }
 import ./flow { Arrow, Flow, Id, Launch, Move, Notification, Opening, Screen, SessionChange }
-import ./phone { Fault }
 import ./report { Gap }
 
 const depth = 6
@@ -34,12 +34,12 @@ fn Run.faults(self, flow: Flow) -> List<Fault> {
   var faults = List<Fault>()
   if flow.is_private(top.screen) and not @is_signed_in { faults.push(:exposed(top.screen)) }
   if flow.is_one_time(top.screen) and @was_done(top.screen, top.time, until) {
-    faults.push(:reopened(top.screen))
+    faults.push(:reused(top.screen))
   }
 
   for done in @completions {
     if done.time == @time and @was_done(done.screen, @time, @time) {
-      faults.push(:reopened(done.screen))
+      faults.push(:reused(done.screen))
     }
   }
 
@@ -185,7 +185,7 @@ test "every knock-on is listed under a problem that follows no other" (seed: u32
   listed = checked(random_flow(seed), depth).findings
   for finding in listed {
     root = finding.follows else continue
-    expect listed.any(other => other.fault == root and other.follows is none)
+    expect listed.any(other => other.fault() == root and other.follows is none)
   }
 }
 
@@ -228,12 +228,12 @@ test "the arrows that are blind spots are those that the model never went back f
   }
 }
 
-test "the problems begin with every confirmation that the model reopens" (seed: u32) {
+test "the problems begin with every confirmation that the model reuses" (seed: u32) {
   flow = random_flow(seed)
-  expected = fewest_taps_to_each_fault(flow).filter((fault, _) => fault is :reopened(_))
+  expected = fewest_taps_to_each_fault(flow).filter((fault, _) => fault is :reused(_))
   problems = checked(flow, depth).problems()
   expect problems.size >= expected.size
   for problem in problems[..expected.size] {
-    expect expected.get(problem.fault) == problem.taps.size
+    expect expected.get(problem.fault()) == problem.taps.size
   }
 }

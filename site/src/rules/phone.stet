@@ -1,4 +1,5 @@
 // The customer's phone: its history stack, what each tap does to it, and what must never show.
+import ./faults { Alarm, Fault }
 import ./flow { Arrow, Flow, Id, Move }
 
 // `is_spent` marks a confirmation that has been completed. It stays on the entry, so an old
@@ -12,25 +13,10 @@ pub data Phone {
   // The confirmations that stand completed. They're sorted, so that equal phones compare equal.
   completed: List<Id> = [],
   // Those that the latest tap completed, though they stood completed already.
-  repeated: List<Id> = [],
+  paid_twice: List<Id> = [],
 }
 
 pub type Tap = open_app | arrow(Id) | notification(screen: Id) | back
-
-// A confirmation is reopened by showing it after completion, or by completing it a second time.
-pub type Fault = exposed(screen: Id) | reopened(screen: Id)
-
-pub fn Fault.screen(self) -> Id {
-  match self {
-    :exposed(screen) | :reopened(screen) => screen
-  }
-}
-
-// Whether the tap that caused this fault completed the confirmation again without showing it.
-pub fn Fault.is_unseen_repeat(self, flow: Flow, cause: Tap?) -> Bool {
-  (:reopened(screen), some(:arrow(id))) = (self, cause) else return false
-  flow.arrows.get(id) is some(arrow) and arrow.completes.has(screen) and arrow.to != screen
-}
 
 // The phone before the first tap.
 pub fn Phone.new(flow: Flow) -> Phone { Phone { is_signed_in: flow.launch.is_signed_in } }
@@ -41,29 +27,56 @@ pub fn Phone.top_screen(self) -> Id? {
   @stack.last()?.screen
 }
 
-// What's wrong with the screen that the customer is looking at, or with the tap that led to it.
+// What's wrong with the screen that the customer is looking at, and then with the tap that led to
+// it.
+pub fn Phone.alarms(self, flow: Flow) -> List<Alarm> {
+  claim every id: Id {
+    result.has(:exposed(id)) == (@top_screen() == id and flow.is_private(id) and not @is_signed_in)
+  }
+
+  claim every id: Id {
+    result.has(:reopened(id)) == (flow.is_one_time(id) and @shows_spent(id))
+  }
+
+  claim every id: Id {
+    result.has(:paid_twice(id))
+      == (flow.is_one_time(id) and @paid_twice.has(id) and not @shows_spent(id))
+  }
+
+  shown: List<Alarm> = if @stack.last() is some(top) { @alarms_if_shown(flow, top) } else { [] }
+  if @paid_twice.is_empty() { return shown }
+
+  // Going through the map's screens gives each confirmation once, and in the map's order, however
+  // a file has listed them on the arrow. That order settles which of two problems comes first.
+  paid = flow.screens.keys().filter(id => flow.is_one_time(id) and @paid_twice.has(id))
+  unshown = paid.filter(id => not shown.has(:reopened(id)))
+  prove every id: Id { shown.has(:reopened(id)) == (flow.is_one_time(id) and @shows_spent(id)) }
+  shown + unshown.map(id => Alarm.paid_twice(id))
+}
+
+spec fn Phone.shows_spent(self, screen: Id) -> Bool {
+  @top_screen() == screen and @stack.last()?.is_spent == true
+}
+
+// What would be wrong if this entry were on top, as when Back uncovers it.
+pub fn Phone.alarms_if_shown(self, flow: Flow, entry: Entry) -> List<Alarm> {
+  var alarms = List<Alarm>()
+  if not @is_signed_in and flow.is_private(entry.screen) { alarms.push(:exposed(entry.screen)) }
+  if entry.is_spent and flow.is_one_time(entry.screen) { alarms.push(:reopened(entry.screen)) }
+  alarms
+}
+
+// The fault behind each of the alarms.
 pub fn Phone.faults(self, flow: Flow) -> List<Fault> {
   claim every id: Id {
     result.has(:exposed(id)) == (@top_screen() == id and flow.is_private(id) and not @is_signed_in)
   }
 
   claim every id: Id {
-    is_shown_spent = @top_screen() == id and @stack.last()?.is_spent == true
-    result.has(:reopened(id)) == (flow.is_one_time(id) and (is_shown_spent or @repeated.has(id)))
+    result.has(:reused(id)) == (flow.is_one_time(id) and (@shows_spent(id) or @paid_twice.has(id)))
   }
 
-  shown: List<Fault> = if @stack.last() is some(top) { @faults_of(flow, top) } else { [] }
-  if @repeated.is_empty() { return shown }
-  repeats = flow.screens.keys().filter(id => flow.is_one_time(id) and @repeated.has(id))
-  shown + repeats.map(id => Fault.reopened(id)).filter(fault => not shown.has(fault))
-}
-
-// What would be wrong if Back were to uncover this entry.
-pub fn Phone.faults_of(self, flow: Flow, entry: Entry) -> List<Fault> {
-  var faults = List<Fault>()
-  if not @is_signed_in and flow.is_private(entry.screen) { faults.push(:exposed(entry.screen)) }
-  if entry.is_spent and flow.is_one_time(entry.screen) { faults.push(:reopened(entry.screen)) }
-  faults
+  @alarms(flow).map(alarm => alarm.fault())
 }
 
 pub fn Phone.allows(self, flow: Flow, tap: Tap) -> Bool {
@@ -92,7 +105,7 @@ pub fn Phone.after(self, flow: Flow, tap: Tap) -> Phone? {
       (screen, move) = try @landing(flow, source)
       @showing(screen, move)
     }
-    :back => Phone { ..copy self, stack: below_top(@stack), repeated: [] }
+    :back => Phone { ..copy self, stack: below_top(@stack), paid_twice: [] }
   }
 }
 
@@ -148,6 +161,11 @@ pub spec fn outcome(flow: Flow, taps: [Tap]) -> Phone? {
   before.after(flow, last)
 }
 
+// Whether the customer can make these taps, and the last of them raises this alarm.
+pub spec fn raises(flow: Flow, taps: [Tap], alarm: Alarm) -> Bool {
+  outcome(flow, taps) is some(phone) and phone.alarms(flow).has(alarm)
+}
+
 fn Phone.first_screen(self, flow: Flow) -> Id? {
   preferred = if @is_signed_in { flow.launch.signed_in_screen } else { none }
   preferred else try flow.launch.screen
@@ -180,8 +198,8 @@ fn Phone.along(self, arrow: Arrow) -> Phone {
   }
 
   completed = leaving.completed + arrow.completes.filter(id => not leaving.completed.has(id))
-  repeated = arrow.completes.filter(id => @completed.has(id))
-  Phone { ..leaving.moved_by(arrow), completed: completed.sorted(), repeated }
+  paid_twice = arrow.completes.filter(id => @completed.has(id))
+  Phone { ..leaving.moved_by(arrow), completed: completed.sorted(), paid_twice }
 }
 
 fn Phone.moved_by(self, arrow: Arrow) -> Phone {
@@ -201,7 +219,7 @@ fn Phone.showing(self, screen: Id, move: Move) -> Phone {
   }
 
   stack.push(Entry { screen, is_dialog: move == :dialog, is_spent: @completed.has(screen) })
-  Phone { ..copy self, stack, repeated: [] }
+  Phone { ..copy self, stack, paid_twice: [] }
 }
 
 pub fn below_top(stack: [Entry]) -> [Entry] { stack[..max(stack.size - 1, 0)] }

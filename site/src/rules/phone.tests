@@ -9,8 +9,8 @@ fn screens_after(flow: Flow, labels: [Str]) -> List<Text>? {
   phone_after(flow, labels)?.stack.map(entry => flow.screens[entry.screen].name)
 }
 
-fn faults_after(flow: Flow, labels: [Str]) -> List<Fault>? {
-  phone_after(flow, labels)?.faults(flow)
+fn alarms_after(flow: Flow, labels: [Str]) -> List<Alarm>? {
+  phone_after(flow, labels)?.alarms(flow)
 }
 
 const paid: List<Str> = ["Open the app", "Sign in", "Send", "Pay"]
@@ -34,18 +34,18 @@ test "only the top screen's arrows can be tapped" {
     == taps_named(flow, ["Back", "Send", "Sign out"])
 }
 
-test "a private screen is a fault only while signed out" {
+test "a private screen raises the alarm only while signed out" {
   flow = bank()
-  expect faults_after(flow, ["Open the app", "Sign in", "Sign out"]) == []
-  expect faults_after(flow, ["Open the app", "Sign in", "Sign out", "Back"])
+  expect alarms_after(flow, ["Open the app", "Sign in", "Sign out"]) == []
+  expect alarms_after(flow, ["Open the app", "Sign in", "Sign out", "Back"])
     == [:exposed(screen_id(flow, "Home"))]
-  expect faults_after(flow, ["Open the app", "Sign in", "Sign out", "Sign in", "Back"]) == []
+  expect alarms_after(flow, ["Open the app", "Sign in", "Sign out", "Sign in", "Back"]) == []
 }
 
 test "a new payment is fine, but the old one is still spent beneath it" {
   flow = bank()
-  expect faults_after(flow, paid + ["Send again"]) == []
-  expect faults_after(flow, paid + ["Send again", "Back", "Back"])
+  expect alarms_after(flow, paid + ["Send again"]) == []
+  expect alarms_after(flow, paid + ["Send again", "Back", "Back"])
     == [:reopened(screen_id(flow, "Confirm"))]
 }
 
@@ -54,15 +54,15 @@ test "a one-time receipt may be seen once, by the tap that completes it" {
   receipt = screen_id(flow, "Receipt")
   flow.change_screen(receipt, it => it.is_one_time = true)
   flow.change_arrow(arrow_id(flow, "Pay"), it => it.completes = [receipt])
-  expect faults_after(flow, paid) == []
-  expect faults_after(flow, paid + ["Send again", "Back"]) == [:reopened(receipt)]
+  expect alarms_after(flow, paid) == []
+  expect alarms_after(flow, paid + ["Send again", "Back"]) == [:reopened(receipt)]
   interrupted = notifying(flow, "Home", Notification { text: "Hi" })
-  expect faults_after(interrupted, paid + ["Hi", "Back"]) == [:reopened(receipt)]
+  expect alarms_after(interrupted, paid + ["Hi", "Back"]) == [:reopened(receipt)]
 }
 
 test "a notification opens its screen from anywhere, unless it asks for a sign-in" {
   open = notifying(bank(), "Home", Notification { text: "Hi" })
-  expect faults_after(open, ["Hi"]) == [:exposed(screen_id(open, "Home"))]
+  expect alarms_after(open, ["Hi"]) == [:exposed(screen_id(open, "Home"))]
   guarded = notifying(bank(), "Home", Notification { text: "Hi", needs_sign_in: true })
   expect screens_after(guarded, ["Hi"]) == ["Login"]
   expect screens_after(guarded, ["Open the app", "Sign in", "Hi"]) == ["Home", "Home"]
@@ -71,7 +71,7 @@ test "a notification opens its screen from anywhere, unless it asks for a sign-i
 test "a notification reopens a completed confirmation, unless it is withdrawn" {
   var flow = notifying(bank(), "Confirm", Notification { text: "Approve" })
   confirm = screen_id(flow, "Confirm")
-  expect faults_after(flow, ["Approve", "Pay", "Approve"]) == [:reopened(confirm)]
+  expect alarms_after(flow, ["Approve", "Pay", "Approve"]) == [:reopened(confirm)]
   flow.change_notification(confirm, it => it.is_withdrawn_when_done = true)
   expect phone_after(flow, ["Approve", "Pay", "Approve"]) is none
 }
@@ -140,9 +140,9 @@ test "a Return reopens a completed confirmation, even as it completes it or star
   var flow = bank()
   confirm = screen_id(flow, "Confirm")
   flow.change_arrow(arrow_id(flow, "Send again"), it => it.move = :return_to)
-  expect faults_after(flow, paid + ["Send again"]) == [:reopened(confirm)]
+  expect alarms_after(flow, paid + ["Send again"]) == [:reopened(confirm)]
   flow.change_arrow(arrow_id(flow, "Pay"), it => (it.to, it.move) = (confirm, Move.return_to))
-  expect faults_after(flow, paid) == [:reopened(confirm)]
+  expect alarms_after(flow, paid) == [:reopened(confirm)]
 }
 
 test "an arrow from any screen comes after the screen's own, while open and signed in" {
@@ -175,10 +175,10 @@ test "each kind of arrow from any screen acts on whatever is on top, even its ow
   }
 }
 
-test "a second payment is one fault, even if a file lists its confirmation twice" {
+test "paying twice raises one alarm, even if a file lists its confirmation twice" {
   var flow = code_map()
   confirm = screen_id(flow, "Confirm")
   flow.change_arrow(arrow_id(flow, "Enter code"), it => it.completes = [confirm, confirm])
-  expect faults_after(flow, ["Open the app", "Send", "Pay", "Enter code", "Back", "Enter code"])
-    == [:reopened(confirm)]
+  expect alarms_after(flow, ["Open the app", "Send", "Pay", "Enter code", "Back", "Enter code"])
+    == [:paid_twice(confirm)]
 }

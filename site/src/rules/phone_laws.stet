@@ -239,6 +239,6 @@ pub proof fn a_confirmation_stays_completed_until_renewed(
   }
 
   claim if tap != :back and now.top_screen() == screen and flow.is_one_time(screen) {
-    now.faults(flow).has(:reopened(screen))
+    now.faults(flow).has(:reused(screen))
   }
 }

@@ -30,11 +30,11 @@ pub proof fn no_back_or_opening_undoes_a_repair(
   require (repair is :unwind(id, _) | :clear_history(id)) and id == arrow
   require 0 <= changed < finding.taps.size and finding.taps[changed] == :arrow(arrow)
   require is_variation(other, finding.taps, changed)
-  claim not reproduces(repaired(flow, repair), other, finding.fault)
+  claim not reproduces(repaired(flow, repair), other, finding.fault())
 
   mended = repaired(flow, repair)
   prove not recurs_by_detours(mended, finding, arrow)
-  if reproduces(mended, other, finding.fault) {
+  if reproduces(mended, other, finding.fault()) {
     every_variation_is_tried(mended, finding, arrow, changed, other)
   }
 }
@@ -47,7 +47,7 @@ proof fn every_variation_is_tried(
   other: [Tap],
 ) {
   require 0 <= changed < finding.taps.size and finding.taps[changed] == :arrow(arrow)
-  require is_variation(other, finding.taps, changed) and reproduces(flow, other, finding.fault)
+  require is_variation(other, finding.taps, changed) and reproduces(flow, other, finding.fault())
   claim recurs_by_detours(flow, finding, arrow)
 
   (way, other_way) = (finding.taps[..finding.taps.size - 1], other[..other.size - 1])

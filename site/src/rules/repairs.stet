@@ -1,9 +1,10 @@
 // Suggests single edits that stop a finding's taps from reproducing it. Other taps may still reach
 // the same screen, which the next search will show.
 import ./detours { places, without_detours }
+import ./faults { Alarm }
 import ./findings { Finding }
 import ./flow { Flow, Id }
-import ./phone { Fault, Tap, replay }
+import ./phone { Tap, replay }
 
 pub type Repair =
   | unwind(arrow: Id, screen: Id)
@@ -18,7 +19,7 @@ pub fn suggest(flow: Flow, finding: Finding) -> List<Repair> {
     match repair {
       :unwind(id, _) | :clear_history(id) => not recurs_by_detours(mended, finding, id)
       else =>
-        not (replay(mended, finding.taps) is some(end) and end.faults(mended).has(finding.fault))
+        not (replay(mended, finding.taps) is some(end) and end.faults(mended).has(finding.fault()))
     }
   })
 }
@@ -35,7 +36,7 @@ pub fn recurs_by_detours(flow: Flow, finding: Finding, changed: Id) -> Bool {
   places(flow, start, needed).any(place => {
     place.made == needed.size
       and place.phone.after(flow, last) is some(end)
-      and end.faults(flow).has(finding.fault)
+      and end.faults(flow).has(finding.fault())
   })
 }
 
@@ -60,9 +61,9 @@ pub fn apply(edit flow: Flow, repair: Repair) {
 
 fn candidates(flow: Flow, finding: Finding) -> List<Repair> {
   var repairs = List<Repair>()
-  if turning_point(flow, finding.fault, finding.taps) is some(turn)
+  if turning_point(flow, finding.alarm, finding.taps) is some(turn)
       and finding.taps[turn] is :arrow(id) {
-    if finding.fault is :reopened(screen)
+    if finding.fault() is :reused(screen)
         and beginning(flow, screen, finding.taps[..turn]) is some(start) {
       repairs.push(:unwind(id, start))
     }
@@ -70,10 +71,10 @@ fn candidates(flow: Flow, finding: Finding) -> List<Repair> {
     repairs.push(:clear_history(id))
   }
 
-  match (finding.taps.last(), finding.fault) {
+  match (finding.taps.last(), finding.fault()) {
     (some(:notification(screen)), :exposed(_)) => repairs.push(:need_sign_in(screen))
-    (some(:notification(screen)), :reopened(_)) => repairs.push(:withdraw(screen))
-    (some(:arrow(id)), :reopened(screen)) if not completes(flow, id, screen) =>
+    (some(:notification(screen)), :reused(_)) => repairs.push(:withdraw(screen))
+    (some(:arrow(id)), :reused(screen)) if not completes(flow, id, screen) =>
       repairs.push(:renew(id, screen))
     else => {}
   }
@@ -81,14 +82,14 @@ fn candidates(flow: Flow, finding: Finding) -> List<Repair> {
   repairs
 }
 
-// Which of the taps last put the screen out of bounds, by signing out or by completing it. If the
-// fault is just a second payment, that's the payment before.
-fn turning_point(flow: Flow, fault: Fault, taps: [Tap]) -> Size? {
-  count = if fault.is_unseen_repeat(flow, taps.last()) { taps.size - 1 } else { taps.size }
+// Which of the taps last put the screen out of bounds, by signing out or by completing it. A tap
+// that pays twice completes it too, but there it's the payment before that counts.
+fn turning_point(flow: Flow, alarm: Alarm, taps: [Tap]) -> Size? {
+  count = if alarm is :paid_twice(_) { taps.size - 1 } else { taps.size }
   taps[..count].find_last_where(
-    tap => tap is :arrow(id) and match fault {
+    tap => tap is :arrow(id) and match alarm {
       :exposed(_) => flow.arrows.get(id)?.session == :sign_out
-      :reopened(screen) => completes(flow, id, screen)
+      :reopened(screen) | :paid_twice(screen) => completes(flow, id, screen)
     }
   )
 }

@@ -1,4 +1,5 @@
 import ./checking { checked }
+import ./faults { Fault }
 import ./fixtures {
   bank, bill_map, bill_with_reminder, code_map, far_map, notifying, pay_map, quick_map, repeat_map,
 }
@@ -21,8 +22,8 @@ fn offered(flow: Flow, finding: Finding) -> List<Text> {
 
 // The repairs that are offered for taps that reopen the screen named Confirm.
 fn for_reopening(flow: Flow, labels: [Str]) -> List<Text> {
-  fault = Fault.reopened(screen_id(flow, "Confirm"))
-  offered(flow, Finding { fault, taps: taps_named(flow, labels) })
+  alarm = Alarm.reopened(screen_id(flow, "Confirm"))
+  offered(flow, Finding { alarm, taps: taps_named(flow, labels) })
 }
 
 // How many taps each problem takes, and its repairs.
@@ -56,7 +57,7 @@ test "nothing is suggested when no such edit helps" {
   var flow = bank()
   home = screen_id(flow, "Home")
   flow.set_launch(Launch { screen: home })
-  expect offered(flow, Finding { fault: :exposed(home), taps: [:open_app] }) == []
+  expect offered(flow, Finding { alarm: :exposed(home), taps: [:open_app] }) == []
 }
 
 test "an Unwind can be made to clear the history" {
@@ -100,10 +101,11 @@ test "a payment that's begun from any screen began on the one that was on top" {
     == ["Pay unwinds to Cards", "Pay clears"]
 }
 
-test "a second payment is mended at the payment before, and not where it's made again" {
+test "paying twice is mended at the payment before, and not where it's made again" {
   var flow = code_map()
   flow.add_arrow(Arrow { ..flow.arrows[arrow_id(flow, "Enter code")], label: "Use a call" })
-  expect for_reopening(flow, ["Open the app", "Send", "Pay", "Enter code", "Back", "Use a call"])
+  taps = taps_named(flow, ["Open the app", "Send", "Pay", "Enter code", "Back", "Use a call"])
+  expect offered(flow, Finding { alarm: :paid_twice(screen_id(flow, "Confirm")), taps })
     == ["Enter code unwinds to Home", "Enter code clears"]
 }
 
@@ -207,13 +209,15 @@ fn causes_it_somehow(flow: Flow, phone: Phone, rest: [Tap], fault: Fault, spare:
 fn mends(flow: Flow, finding: Finding, repair: Repair) -> Bool {
   var mended = copy flow
   apply(edit mended, repair)
-  if replay(mended, finding.taps)?.faults(mended).has(finding.fault) == true { return false }
+  if replay(mended, finding.taps)?.faults(mended).has(finding.fault()) == true { return false }
   (:unwind(id, _) | :clear_history(id)) = repair else return true
   for changed, tap in finding.taps[..finding.taps.size - 1] {
     if tap != :arrow(id) { continue }
     phone = replay(mended, finding.taps[..changed + 1]) else continue
     rest = finding.taps[changed + 1..]
-    if causes_it_somehow(mended, phone, rest, finding.fault, phone.stack.size + 3) { return false }
+    if causes_it_somehow(mended, phone, rest, finding.fault(), phone.stack.size + 3) {
+      return false
+    }
   }
 
   true

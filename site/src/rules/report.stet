@@ -125,10 +125,10 @@ pub fn Report.problems(self) -> List<Finding> {
 // The findings that are folded under a problem.
 pub fn Report.knock_ons(self, problem: Finding) -> List<Finding> {
   claim every finding: Finding {
-    result.has(finding) == (@findings.has(finding) and finding.follows == problem.fault)
+    result.has(finding) == (@findings.has(finding) and finding.follows == problem.fault())
   }
 
-  @findings.filter(finding => finding.follows == problem.fault)
+  @findings.filter(finding => finding.follows == problem.fault())
 }
 
 pub fn Report.is_finished(self) -> Bool { @coverage is :to_depth | :every_depth }

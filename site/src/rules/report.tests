@@ -19,7 +19,7 @@ test "a search that grows too large settles for fewer taps, and says so" {
   (home, confirm) = (screen_id(flow, "Home"), screen_id(flow, "Confirm"))
   report = checked(flow, 20, max_work: 30)
   expect report.coverage == :too_many_states and 5 <= report.depth < 20
-  expect report.problems().map(finding => finding.fault) == [:reopened(confirm), :exposed(home)]
+  expect report.problems().map(finding => finding.fault()) == [:reused(confirm), :exposed(home)]
 }
 
 test "a search that can't afford its first tap ends, and claims nothing" {

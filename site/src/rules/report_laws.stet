@@ -1,9 +1,10 @@
 // The brief's second rule, all the way from the map to the list of problems. `flow` is the map as
 // it's now drawn, whose words, positions and looks may have changed since the search began.
-import ./fault_laws { a_second_payment_is_always_reported, pays_twice }
+import ./fault_laws { paying_twice_is_always_reported, pays_twice }
+import ./faults { Fault }
 import ./findings { Finding }
 import ./flow { Arrow, Flow, Id }
-import ./phone { Fault, Tap, outcome }
+import ./phone { Tap, outcome }
 import ./report { Report, route_to }
 import ./search {
   Search, an_exhausted_search_is_final, every_fault_is_reported_at_its_shortest, reaches,
@@ -39,7 +40,7 @@ pub proof fn every_fault_is_listed_at_its_shortest(
   require vouches_for(checked, taps) and reproduces(flow, taps, fault)
 
   claim any finding in checked.findings {
-    finding.fault == fault and finding.taps.size <= taps.size and is_listed(checked, finding)
+    finding.fault() == fault and finding.taps.size <= taps.size and is_listed(checked, finding)
   }
 
   the_same_skeleton_has_the_same_faults(flow, search.flow, taps, fault)
@@ -54,7 +55,7 @@ pub proof fn every_fault_is_listed_at_its_shortest(
   }
 }
 
-pub proof fn every_reopened_confirmation_is_a_problem(
+pub proof fn every_reused_confirmation_is_a_problem(
   flow: Flow,
   search: Search,
   wanted_depth: Int,
@@ -64,16 +65,16 @@ pub proof fn every_reopened_confirmation_is_a_problem(
   spec checked = Report(search, wanted_depth)
 
   require flow.skeleton() == search.flow.skeleton()
-  require vouches_for(checked, taps) and reproduces(flow, taps, :reopened(screen))
+  require vouches_for(checked, taps) and reproduces(flow, taps, :reused(screen))
 
   claim any problem in checked.problems() {
-    problem.fault == :reopened(screen) and problem.taps.size <= taps.size
+    problem.fault() == :reused(screen) and problem.taps.size <= taps.size
   }
 
-  every_fault_is_listed_at_its_shortest(flow, search, wanted_depth, taps, :reopened(screen))
+  every_fault_is_listed_at_its_shortest(flow, search, wanted_depth, taps, :reused(screen))
 }
 
-pub proof fn every_second_payment_is_a_problem(
+pub proof fn paying_twice_is_always_a_problem(
   flow: Flow,
   search: Search,
   wanted_depth: Int,
@@ -86,11 +87,11 @@ pub proof fn every_second_payment_is_a_problem(
   require vouches_for(checked, taps) and pays_twice(flow, taps, screen)
 
   claim any problem in checked.problems() {
-    problem.fault == :reopened(screen) and problem.taps.size <= taps.size
+    problem.fault() == :reused(screen) and problem.taps.size <= taps.size
   }
 
-  a_second_payment_is_always_reported(flow, taps, screen)
-  every_reopened_confirmation_is_a_problem(flow, search, wanted_depth, taps, screen)
+  paying_twice_is_always_reported(flow, taps, screen)
+  every_reused_confirmation_is_a_problem(flow, search, wanted_depth, taps, screen)
 }
 
 pub proof fn all_that_is_listed_can_be_reproduced(
@@ -101,11 +102,11 @@ pub proof fn all_that_is_listed_can_be_reproduced(
 ) {
   require flow.skeleton() == search.flow.skeleton()
   require is_listed(Report(search, wanted_depth), finding)
-  claim reproduces(flow, finding.taps, finding.fault)
+  claim reproduces(flow, finding.taps, finding.fault())
 
-  prove search.faults().get(finding.fault) == finding.taps
+  prove search.faults().get(finding.fault()) == finding.taps
 
-  the_same_skeleton_has_the_same_faults(flow, search.flow, finding.taps, finding.fault)
+  the_same_skeleton_has_the_same_faults(flow, search.flow, finding.taps, finding.fault())
 }
 
 // No map gets the green shield while it has a fault within the depth that the designer chose.
@@ -162,7 +163,7 @@ proof fn no_finding_is_hidden(search: Search, wanted_depth: Int, finding: Findin
 
   checked = Report(search, wanted_depth)
   prove every problem in checked.findings {
-    if problem.follows is none and finding.follows == problem.fault {
+    if problem.follows is none and finding.follows == problem.fault() {
       checked.problems().has(problem) and checked.knock_ons(problem).has(finding)
     }
   }

@@ -1,7 +1,8 @@
 // Explores every sequence of taps, one more tap at a time. Of the sequences that leave the phone
 // looking alike, as far as the remaining taps could tell, only the first is carried on.
+import ./faults { Fault }
 import ./flow { Flow, Id }
-import ./phone { Fault, Phone, Tap, outcome }
+import ./phone { Phone, Tap, outcome }
 import ./reach { Reach, is_sound, reach_of }
 import ./sight { look_alike, trimmed }
 import ./sight_laws {

@@ -11,7 +11,7 @@ test "a fault is found at exactly the depth that it needs" {
   found = searched(flow, 5).faults()
   expect found.get(:exposed(home))
     == taps_named(flow, ["Open the app", "Sign in", "Sign out", "Back"])
-  expect found.get(:reopened(confirm))
+  expect found.get(:reused(confirm))
     == taps_named(flow, ["Open the app", "Sign in", "Send", "Pay", "Back"])
 }
 

@@ -10,7 +10,7 @@ import ./sight_laws { equal_tops_agree, less_sight_agrees }
 pub spec fn look_alike(reach: Reach, a: Phone, b: Phone, sight: Int) -> Bool {
   a.is_signed_in == b.is_signed_in
     and a.completed == b.completed
-    and a.repeated == b.repeated
+    and a.paid_twice == b.paid_twice
     and agree(reach, a.stack, b.stack, sight)
 }
 
@@ -45,7 +45,7 @@ pub fn trimmed(reach: Reach, whole: Phone, sight: Size) -> Phone {
     stack: in_sight(reach, whole.stack, sight, lookouts),
     is_signed_in: whole.is_signed_in,
     completed: whole.completed,
-    repeated: whole.repeated,
+    paid_twice: whole.paid_twice,
   }
 }
 

@@ -1,8 +1,9 @@
-// The page's words for screens, taps and faults.
+// The page's words for screens, taps and alarms.
+import ./faults { Alarm }
 import ./findings { Finding }
 import ./flow { Flow, Id }
 import ./journey { Step, walk }
-import ./phone { Fault, Tap }
+import ./phone { Tap }
 
 pub fn screen_name(flow: Flow, id: Id) -> Text {
   or_if_blank(flow.screens.get(id)?.name else "", "Untitled screen")
@@ -48,11 +49,11 @@ pub fn missing_text(flow: Flow, step: Step) -> Text? {
   "“{screen_name(flow, screen)}” wasn't in the history"
 }
 
-pub fn fault_title(flow: Flow, fault: Fault, cause: Tap?) -> Text {
-  match fault {
+pub fn alarm_title(alarm: Alarm) -> Text {
+  match alarm {
     :exposed(_) => "Private screen while signed out"
-    :reopened(_) if fault.is_unseen_repeat(flow, cause) => "Confirmation completed again"
     :reopened(_) => "Completed confirmation reopened"
+    :paid_twice(_) => "Confirmation completed again"
   }
 }
 
@@ -64,11 +65,10 @@ pub fn finding_text(flow: Flow, finding: Finding) -> Text {
     else => "Opening the app"
   }
 
-  match finding.fault {
+  match finding.alarm {
     :exposed(screen) => "{cause} shows “{screen_name(flow, screen)}” while signed out"
-    :reopened(screen) if finding.fault.is_unseen_repeat(flow, finding.taps.last()) =>
-      "{cause} completes “{screen_name(flow, screen)}” a second time"
     :reopened(screen) => "{cause} reopens “{screen_name(flow, screen)}” after completion"
+    :paid_twice(screen) => "{cause} completes “{screen_name(flow, screen)}” a second time"
   }
 }
 

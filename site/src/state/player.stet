@@ -15,13 +15,12 @@ live tape: Tape = @chosen else wound([])
 pub live steps = walk(workspace.flow, @tape.taps)
 pub live position = min(@tape.position, @steps.size)
 pub live steps_taken: List<Step> = @steps[..@position]
-pub live last_tap: Tap? = @steps_taken.last()?.tap
 pub live next_tap: Tap? = @steps.get(@position)?.tap
 pub live is_cut_short = @steps.size < @tape.taps.size
 
 pub live phone: Phone = @steps_taken.last()?.after else Phone(workspace.flow)
 pub live possible_taps = @phone.taps(workspace.flow)
-pub live faults = @phone.faults(workspace.flow)
+pub live alarms = @phone.alarms(workspace.flow)
 
 // If nobody has chosen a tape, the phone shows how the first problem ends.
 task cue_first_problem {
