@@ -1,9 +1,8 @@
 // What each fault means in terms of the taps that were made, with no mention of the marks that the
 // phone keeps. The taps are numbered from 0.
 import ./flow { Flow, Id }
-import ./phone { Phone, Tap, outcome, raises }
+import ./phone { Phone, Tap, outcome, raises, reproduces }
 import ./phone_laws { uncovers }
-import ./search { reproduces }
 
 // A private screen is at fault just when the latest tap to change the session signed out, or none
 // has changed it and the customer began signed out.

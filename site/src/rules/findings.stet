@@ -1,8 +1,10 @@
 // Puts a search's faults in the order that a designer should read them.
 import ./faults { Alarm, Fault }
 import ./flow { Flow }
-import ./phone { Phone, Tap, outcome, raises, replay }
-import ./search { Search, every_fault_is_reported_at_its_shortest, reproduces }
+import ./phone { Phone, Tap, outcome, raises, replay, reproduces }
+import ./routes { routes_to_faults }
+import ./search { Search }
+import ./search_laws { every_fault_is_reported_at_its_shortest }
 
 // The last of the taps raises the alarm.
 //
@@ -14,9 +16,15 @@ pub fn Finding.fault(self) -> Fault { @alarm.fault() }
 
 // Reused confirmations come first, since they can cost money, and then the quickest to reproduce.
 pub fn arrange(search: Search) -> List<Finding> {
-  claim every finding in result { search.faults().get(finding.fault()) == finding.taps }
+  claim every finding in result {
+    routes_to_faults(search).get(finding.fault()) == finding.taps
+  }
+
   claim every finding in result { raises(search.flow, finding.taps, finding.alarm) }
-  claim every fault, _ in search.faults() { result.any(finding => finding.fault() == fault) }
+  claim every fault, _ in routes_to_faults(search) {
+    result.any(finding => finding.fault() == fault)
+  }
+
   claim every finding in result {
     if finding.follows is some(root) {
       result.any(other => other.fault() == root and other.follows is none)
@@ -29,7 +37,7 @@ pub fn arrange(search: Search) -> List<Finding> {
 
   claim terminates
 
-  faults = search.faults()
+  faults = routes_to_faults(search)
   prove every _, taps in faults { are_listed_on_the_way(search.flow, faults, taps) } by {
     faults_on_the_way_are_found(search, taps)
   }
@@ -80,12 +88,12 @@ spec fn are_listed_on_the_way(flow: Flow, faults: Map<Fault, List<Tap>>, taps: [
 
 proof fn faults_on_the_way_are_found(search: Search, taps: [Tap]) {
   require taps.size <= search.depth
-  claim are_listed_on_the_way(search.flow, search.faults(), taps)
+  claim are_listed_on_the_way(search.flow, routes_to_faults(search), taps)
 
   prove every count in 0..taps.size {
     every fault: Fault {
       if reproduces(search.flow, taps[..count], fault) {
-        search.faults().get(fault) is some(fewer) and fewer.size < taps.size
+        routes_to_faults(search).get(fault) is some(fewer) and fewer.size < taps.size
       }
     }
   } by {

@@ -5,6 +5,7 @@ import ./checking { checked, searched }
 import ./faults { Fault }
 import ./flow { Arrow, Flow, Id, Launch, Move, Notification, Opening, Screen, SessionChange }
 import ./report { Gap }
+import ./routes { routes_to_faults }
 
 const depth = 6
 
@@ -176,7 +177,7 @@ pub fn random_flow(seed: u32) -> Flow {
 test "the search finds the model's faults, in as few taps" (seed: u32) {
   flow = random_flow(seed)
   expected = fewest_taps_to_each_fault(flow)
-  found = searched(flow, depth).faults()
+  found = routes_to_faults(searched(flow, depth))
   expect found.size == expected.size
   for fault, taps in found { expect expected.get(fault) == taps.size }
 }

@@ -50,7 +50,10 @@ pub fn Phone.alarms(self, flow: Flow) -> List<Alarm> {
   // a file has listed them on the arrow. That order settles which of two problems comes first.
   paid = flow.screens.keys().filter(id => flow.is_one_time(id) and @paid_twice.has(id))
   unshown = paid.filter(id => not shown.has(:reopened(id)))
-  prove every id: Id { shown.has(:reopened(id)) == (flow.is_one_time(id) and @shows_spent(id)) }
+  prove every id: Id {
+    shown.has(:reopened(id)) == (flow.is_one_time(id) and @shows_spent(id))
+  }
+
   shown + unshown.map(id => Alarm.paid_twice(id))
 }
 
@@ -164,6 +167,11 @@ pub spec fn outcome(flow: Flow, taps: [Tap]) -> Phone? {
 // Whether the customer can make these taps, and the last of them raises this alarm.
 pub spec fn raises(flow: Flow, taps: [Tap], alarm: Alarm) -> Bool {
   outcome(flow, taps) is some(phone) and phone.alarms(flow).has(alarm)
+}
+
+// Whether the customer can make these taps, and the last of them causes this fault.
+pub spec fn reproduces(flow: Flow, taps: [Tap], fault: Fault) -> Bool {
+  outcome(flow, taps) is some(phone) and phone.faults(flow).has(fault)
 }
 
 fn Phone.first_screen(self, flow: Flow) -> Id? {

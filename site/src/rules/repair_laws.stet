@@ -2,9 +2,8 @@
 import ./detours { Place, is_closed, leads, places, without_detours }
 import ./findings { Finding }
 import ./flow { Flow, Id }
-import ./phone { Phone, Tap, outcome }
+import ./phone { Phone, Tap, outcome, reproduces }
 import ./repairs { Repair, recurs_by_detours, repaired, suggest }
-import ./search { reproduces }
 
 // Whether they're the same up to and including tap number `changed`, end in the same tap, and
 // otherwise differ only in Backs and openings of the app.

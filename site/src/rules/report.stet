@@ -2,6 +2,7 @@
 import ./findings { Finding, arrange }
 import ./flow { Arrow, Flow, Id }
 import ./phone { Tap }
+import ./routes { route_to_a_session, routes_to_screens }
 import ./search { Search }
 
 pub type Coverage = unfinished | to_depth | every_depth | too_many_states
@@ -108,9 +109,9 @@ spec fn leaves_room_for_back(search: Search) -> Bool {
 // The search's way to where an arrow can be tapped.
 pub spec fn route_to(search: Search, arrow: Arrow) -> List<Tap>? {
   if arrow.is_from_any_screen() {
-    search.route_to_a_session()
+    route_to_a_session(search)
   } else {
-    search.routes().get(arrow.from)
+    routes_to_screens(search).get(arrow.from)
   }
 }
 
@@ -164,14 +165,15 @@ fn gaps_in_marks(flow: Flow) -> List<Gap> {
 
 fn gaps_in_search(search: Search) -> List<Gap> {
   flow = search.flow
-  routes = search.routes()
-  unreached = flow.screens.keys().filter(id => not routes.has(id)).map(id => Gap.unreached(id))
-  session_route = search.route_to_a_session()
+  screen_routes = routes_to_screens(search)
+  unreached =
+    flow.screens.keys().filter(id => not screen_routes.has(id)).map(id => Gap.unreached(id))
+  session_route = route_to_a_session(search)
   is_exhausted = search.is_exhausted()
   untried = flow.arrows.keys().filter(id => {
     arrow = flow.arrows[id]
     if arrow.session != :sign_out and arrow.completes.is_empty() { return false }
-    route = if arrow.is_from_any_screen() { session_route } else { routes.get(arrow.from) }
+    route = if arrow.is_from_any_screen() { session_route } else { screen_routes.get(arrow.from) }
 
     // Any other arrow that was never tapped has its screen listed as unreached.
     taps = route else return arrow.is_from_any_screen()

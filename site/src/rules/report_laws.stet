@@ -4,12 +4,11 @@ import ./fault_laws { paying_twice_is_always_reported, pays_twice }
 import ./faults { Fault }
 import ./findings { Finding }
 import ./flow { Arrow, Flow, Id }
-import ./phone { Tap, outcome }
+import ./phone { Tap, outcome, reproduces }
 import ./report { Report, route_to }
-import ./search {
-  Search, an_exhausted_search_is_final, every_fault_is_reported_at_its_shortest, reaches,
-  reproduces,
-}
+import ./routes { routes_to_faults }
+import ./search { Search }
+import ./search_laws { an_exhausted_search_is_final, every_fault_is_reported_at_its_shortest }
 import ./skeleton_laws {
   equal_skeletons_are_wired_alike, the_same_skeleton_has_the_same_faults,
   the_same_taps_lead_to_the_same_phone,
@@ -104,7 +103,7 @@ pub proof fn all_that_is_listed_can_be_reproduced(
   require is_listed(Report(search, wanted_depth), finding)
   claim reproduces(flow, finding.taps, finding.fault())
 
-  prove search.faults().get(finding.fault()) == finding.taps
+  prove routes_to_faults(search).get(finding.fault()) == finding.taps
 
   the_same_skeleton_has_the_same_faults(flow, search.flow, finding.taps, finding.fault())
 }

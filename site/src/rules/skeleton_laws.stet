@@ -1,8 +1,7 @@
 // The page searches again only when the map's skeleton changes. These show that it needn't before.
 import ./faults { Fault }
 import ./flow { Flow, Id, are_wired_alike }
-import ./phone { Phone, Tap, outcome }
-import ./search { reproduces }
+import ./phone { Phone, Tap, outcome, reproduces }
 
 pub proof fn the_same_skeleton_has_the_same_faults(a: Flow, b: Flow, taps: [Tap], fault: Fault) {
   require a.skeleton() == b.skeleton()
