@@ -35,7 +35,7 @@ pub fn coverage(search: Search, wanted_depth: Int) -> Coverage {
 }
 
 // Takes an unfinished search one tap deeper. If that would mean trying over `max_work` taps, it
-// redoes the taps so far with a nearer horizon, which leaves fewer entries within reach, and so
+// redoes the taps so far with a nearer horizon, which leaves fewer entries in sight, and so
 // fewer phones to tell apart. They're most numerous about halfway to the horizon.
 pub fn advance(edit search: Search, max_work: Int) {
   require search.depth < search.horizon

@@ -2,7 +2,7 @@
 import ./faults { Fault }
 import ./phone { Phone, Tap, outcome, reproduces }
 import ./routes { routes_to_faults }
-import ./search { Search, covers }
+import ./search { Search, covers, sight_after }
 import ./sight { look_alike }
 import ./sight_laws {
   a_stack_in_full_sight_is_known, a_tap_keeps_them_alike, agreement_carries_over, less_sight_agrees,
@@ -28,7 +28,12 @@ proof fn every_phone_is_covered(search: Search, taps: [Tap]) {
   now = before.after(search.flow, last) else return
   prove every filed, visit in search.visits {
     if visit.taps.size < taps.size
-        and look_alike(search.reach, visit.phone, before, search.horizon - taps.size + 2) {
+        and look_alike(
+          search.reach,
+          visit.phone,
+          before,
+          sight_after(taps.size - 1, search.horizon),
+        ) {
       covers(search.reach, search.horizon, search.visits, now, taps.size)
     }
   } by {
@@ -45,15 +50,20 @@ proof fn a_stand_in_covers_the_next_tap(
   count: Int,
 ) {
   require search.visits.has(filed) and search.visits[filed].taps.size < count <= search.depth
-  require look_alike(search.reach, search.visits[filed].phone, before, search.horizon - count + 2)
+  require look_alike(
+    search.reach,
+    search.visits[filed].phone,
+    before,
+    sight_after(count - 1, search.horizon),
+  )
   require before.after(search.flow, tap) == now
   claim covers(search.reach, search.horizon, search.visits, now, count)
 
   visit = search.visits[filed]
-  (reach, sight) = (search.reach, search.horizon - count + 1)
+  (reach, sight) = (search.reach, sight_after(count, search.horizon))
   a_tap_keeps_them_alike(search.flow, reach, visit.phone, before, sight + 1, tap)
   next = visit.phone.after(search.flow, tap) else return
-  seen = search.horizon - visit.taps.size
+  seen = sight_after(visit.taps.size + 1, search.horizon)
   prove every _, other in search.visits {
     if look_alike(reach, other.phone, next, seen) { look_alike(reach, other.phone, now, sight) }
   } by {
@@ -80,7 +90,7 @@ proof fn every_phone_is_visited(search: Search, taps: [Tap]) {
   now = outcome(search.flow, taps) else return
   prove every _, visit in search.visits {
     every count in 0..=search.depth {
-      if look_alike(search.reach, visit.phone, now, search.horizon - count + 1) {
+      if look_alike(search.reach, visit.phone, now, sight_after(count, search.horizon)) {
         visit.phone == now
       }
     }
@@ -89,7 +99,7 @@ proof fn every_phone_is_visited(search: Search, taps: [Tap]) {
       search.reach,
       visit.phone.stack,
       now.stack,
-      search.horizon - count + 1,
+      sight_after(count, search.horizon),
     )
   }
 }

@@ -1,6 +1,5 @@
-// With few taps left, most of a stack is out of reach. Back removes one entry at a time, and it
-// takes some taps to come to a Return or an Unwind. Phones that differ only in entries that are out
-// of reach have the same future, and the search need follow only one.
+// When two phones look alike, and how one is trimmed to the entries that are in sight. The top of
+// search.stet says what sight, reach and a lookout are.
 import ./flow { Id }
 import ./phone { Entry, Phone, below_top, down_to }
 import ./reach { Reach, fewest_taps }
