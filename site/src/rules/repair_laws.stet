@@ -49,15 +49,15 @@ proof fn every_variation_is_tried(
   require is_variation(other, finding.taps, changed) and reproduces(flow, other, finding.fault())
   claim recurs_by_detours(flow, finding, arrow)
 
-  (way, other_way) = (finding.taps[..finding.taps.size - 1], other[..other.size - 1])
-  exact = if way.find(:arrow(arrow)) is some(first) { first + 1 } else { way.size }
-  the_same_taps_are_needed(finding.taps, other, changed, exact)
-  needed = without_detours(way[exact..])
-  prove needed == forward_taps(way[exact..])
-  the_first_taps_can_be_made(flow, other, exact)
-  start = outcome(flow, other[..exact]) else return
+  (lead_up, other_lead_up) = (finding.taps[..finding.taps.size - 1], other[..other.size - 1])
+  detours_from = if lead_up.find(:arrow(arrow)) is some(first) { first + 1 } else { lead_up.size }
+  the_same_taps_are_needed(finding.taps, other, changed, detours_from)
+  needed = without_detours(lead_up[detours_from..])
+  prove needed == forward_taps(lead_up[detours_from..])
+  the_first_taps_can_be_made(flow, other, detours_from)
+  start = outcome(flow, other[..detours_from]) else return
   found = places(flow, start, needed)
-  every_way_is_found(flow, found, needed, other_way, exact, other_way.size)
+  every_place_is_found(flow, found, needed, other_lead_up, detours_from, other_lead_up.size)
 }
 
 proof fn the_first_taps_can_be_made(flow: Flow, taps: [Tap], count: Int) {
@@ -69,17 +69,17 @@ proof fn the_first_taps_can_be_made(flow: Flow, taps: [Tap], count: Int) {
   }
 }
 
-proof fn the_same_taps_are_needed(reported: [Tap], other: [Tap], changed: Int, exact: Int) {
+proof fn the_same_taps_are_needed(reported: [Tap], other: [Tap], changed: Int, detours_from: Int) {
   require 0 <= changed < reported.size and reported[changed] is :arrow(_)
   require is_variation(other, reported, changed)
-  require 0 <= exact <= changed + 1 and exact < reported.size
-  claim exact < other.size
-  claim forward_taps(other[exact..other.size - 1])
-    == forward_taps(reported[exact..reported.size - 1])
+  require 0 <= detours_from <= changed + 1 and detours_from < reported.size
+  claim detours_from < other.size
+  claim forward_taps(other[detours_from..other.size - 1])
+    == forward_taps(reported[detours_from..reported.size - 1])
 
   // The two begin alike and end alike, so what's between must match too.
-  in_three_parts(reported, exact)
-  if other.size > exact { in_three_parts(other, exact) }
+  in_three_parts(reported, detours_from)
+  if other.size > detours_from { in_three_parts(other, detours_from) }
 }
 
 proof fn in_three_parts(taps: [Tap], at: Int) {
@@ -90,33 +90,35 @@ proof fn in_three_parts(taps: [Tap], at: Int) {
       + forward_taps(taps[taps.size - 1..])
 }
 
-// Each phone that the taps pass through, from `exact` on, is at one of the places that were found.
-proof fn every_way_is_found(
+// Each phone that the taps pass through, from `detours_from` on, is at one of the places that were
+// found.
+proof fn every_place_is_found(
   flow: Flow,
   found: Set<Place>,
   needed: [Tap],
   taps: [Tap],
-  exact: Int,
+  detours_from: Int,
   count: Int,
 ) {
-  require 0 <= exact <= count <= taps.size and needed == forward_taps(taps[exact..])
+  require 0 <= detours_from <= count <= taps.size and needed == forward_taps(taps[detours_from..])
   require is_closed(flow, needed, found)
-  require outcome(flow, taps[..exact]) is some(start) and found.has(Place { phone: start, made: 0 })
+  require outcome(flow, taps[..detours_from]) is some(start)
+    and found.has(Place { phone: start, made: 0 })
   claim if outcome(flow, taps[..count]) is some(phone) {
-    found.has(Place { phone, made: forward_taps(taps[exact..count]).size })
+    found.has(Place { phone, made: forward_taps(taps[detours_from..count]).size })
   }
 
-  if count == exact { return }
-  every_way_is_found(flow, found, needed, taps, exact, count - 1)
+  if count == detours_from { return }
+  every_place_is_found(flow, found, needed, taps, detours_from, count - 1)
   tap = taps[count - 1]
-  prove taps[exact..count] == taps[exact..count - 1] + [tap]
-  prove taps[exact..] == taps[exact..count] + taps[count..]
-  made = forward_taps(taps[exact..count - 1]).size
+  prove taps[detours_from..count] == taps[detours_from..count - 1] + [tap]
+  prove taps[detours_from..] == taps[detours_from..count] + taps[count..]
+  made = forward_taps(taps[detours_from..count - 1]).size
   prove tap is :back | :open_app or needed.get(made) == tap
   before = outcome(flow, taps[..count - 1]) else return
   now = before.after(flow, tap) else return
   prove outcome(flow, taps[..count]) == now
   now_made = if tap is :back | :open_app { made } else { made + 1 }
-  prove forward_taps(taps[exact..count]).size == now_made
+  prove forward_taps(taps[detours_from..count]).size == now_made
   prove leads(flow, needed, Place { phone: before, made }, Place { phone: now, made: now_made })
 }

@@ -1,5 +1,12 @@
-// Suggests single edits that stop a finding's taps from reproducing it. Other taps may still reach
-// the same screen, which the next search will show.
+// Suggests single edits that mend a finding. Each is tried on a copy of the map, and is offered
+// only if the fault doesn't recur there. How it's tried depends on what it changes.
+//
+// - Unwinding or clearing the history changes how many Backs it takes to get anywhere, so the
+//   reported taps could miss a fault that has only moved. They're tried with every *detour*: any
+//   Backs and openings of the app added or left out, once the changed arrow has been tapped.
+// - Any other repair is tried with just the reported taps.
+//
+// Either way, a different route may still lead to the same screen. The next search will show that.
 import ./detours { places, without_detours }
 import ./faults { Alarm }
 import ./findings { Finding }
@@ -14,25 +21,33 @@ pub type Repair =
   | withdraw(screen: Id)
 
 pub fn suggest(flow: Flow, finding: Finding) -> List<Repair> {
-  candidates(flow, finding).filter(repair => {
-    mended = repaired(flow, repair)
-    match repair {
-      :unwind(id, _) | :clear_history(id) => not recurs_by_detours(mended, finding, id)
-      else =>
-        not (replay(mended, finding.taps) is some(end) and end.faults(mended).has(finding.fault()))
-    }
-  })
+  candidates(flow, finding).filter(repair => not recurs_after(repair, flow, finding))
 }
 
-// Whether the last tap can still cause the fault, with any Backs and openings of the app added or
-// left out once the changed arrow has been tapped. A change to the history alters how many of those
-// it takes, so the reported taps alone would show little.
+fn recurs_after(repair: Repair, flow: Flow, finding: Finding) -> Bool {
+  mended = repaired(flow, repair)
+  match repair {
+    :unwind(arrow, _) | :clear_history(arrow) => recurs_by_detours(mended, finding, arrow)
+    :renew(_, _) | :need_sign_in(_) | :withdraw(_) => recurs_by_the_same_taps(mended, finding)
+  }
+}
+
+fn recurs_by_the_same_taps(flow: Flow, finding: Finding) -> Bool {
+  replay(flow, finding.taps) is some(end) and end.faults(flow).has(finding.fault())
+}
+
+// Whether the last tap can still cause the fault, with any detours after the changed arrow.
+//
+// If that arrow is tapped more than once, the detours begin after its first tap, though
+// `turning_point` picked it for its last. A repair changes the arrow for all of its taps, so the
+// history is different from the first of them on. Take "Open the app, Pay, Back, Pay": if Pay
+// cleared the history, that Back would close the app, and one more opening would pay twice.
 pub fn recurs_by_detours(flow: Flow, finding: Finding, changed: Id) -> Bool {
   last = finding.taps.last() else return false
-  way = finding.taps[..finding.taps.size - 1]
-  exact = if way.find(:arrow(changed)) is some(first) { first + 1 } else { way.size }
-  start = replay(flow, way[..exact]) else return false
-  needed = without_detours(way[exact..])
+  lead_up = finding.taps[..finding.taps.size - 1]
+  detours_from = if lead_up.find(:arrow(changed)) is some(first) { first + 1 } else { lead_up.size }
+  start = replay(flow, lead_up[..detours_from]) else return false
+  needed = without_detours(lead_up[detours_from..])
   places(flow, start, needed).any(place => {
     place.made == needed.size
       and place.phone.after(flow, last) is some(end)
@@ -59,6 +74,7 @@ pub fn apply(edit flow: Flow, repair: Repair) {
   }
 }
 
+// The edits that are worth trying, in the order that they're offered.
 fn candidates(flow: Flow, finding: Finding) -> List<Repair> {
   var repairs = List<Repair>()
   if turning_point(flow, finding.alarm, finding.taps) is some(turn)
@@ -82,8 +98,10 @@ fn candidates(flow: Flow, finding: Finding) -> List<Repair> {
   repairs
 }
 
-// Which of the taps last put the screen out of bounds, by signing out or by completing it. A tap
-// that pays twice completes it too, but there it's the payment before that counts.
+// Which of the taps put the screen out of bounds, by signing out or by completing it. Its arrow is
+// the one to change. Of several it's the last, since a sign-in or a new payment may have undone the
+// earlier ones. A tap that pays twice completes it too, but there it's the payment before that
+// counts.
 fn turning_point(flow: Flow, alarm: Alarm, taps: [Tap]) -> Size? {
   count = if alarm is :paid_twice(_) { taps.size - 1 } else { taps.size }
   taps[..count].find_last_where(

@@ -205,7 +205,9 @@ fn causes_it_somehow(flow: Flow, phone: Phone, rest: [Tap], fault: Fault, spare:
   })
 }
 
-// The ticket's rule, tried by brute force from each tap of the changed arrow.
+// Whether the reported taps no longer end at the fault. After an unwind or a clear, no Backs or
+// openings that follow any tap of the changed arrow may bring it back either. This tries them by
+// brute force, and is kept apart from the code that it checks.
 fn mends(flow: Flow, finding: Finding, repair: Repair) -> Bool {
   var mended = copy flow
   apply(edit mended, repair)
