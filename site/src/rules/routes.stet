@@ -35,9 +35,12 @@ pub fn route_to_a_session(search: Search) -> List<Tap>? {
     taps.size <= search.depth and ends_in_a_session(search.flow, taps)
   }
 
-  by_session: Map<Bool, List<Tap>> =
-    shortest_routes(search, phone => [phone.is_signed_in and not phone.stack.is_empty()])
-  by_session.get(true)
+  // Visits are added a depth at a time, so the first one that will do has the fewest taps.
+  for _, visit in search.visits {
+    if visit.phone.is_signed_in and not visit.phone.stack.is_empty() { return visit.taps }
+  }
+
+  none
 }
 
 // A route to each thing that `found_on` finds on some phone. Of two that tie, the one that the
