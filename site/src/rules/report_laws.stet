@@ -4,7 +4,7 @@ import ./fault_laws { paying_twice_is_always_reported, pays_twice }
 import ./faults { Fault }
 import ./findings { Finding }
 import ./flow { Arrow, Flow, Id }
-import ./phone { Tap, outcome, reproduces }
+import ./phone { Tap, outcome, raises, reproduces }
 import ./report { Report, route_to }
 import ./routes { routes_to_faults }
 import ./search { Search }
@@ -102,10 +102,12 @@ pub proof fn all_that_is_listed_can_be_reproduced(
   require flow.skeleton() == search.flow.skeleton()
   require is_listed(Report(search, wanted_depth), finding)
   claim reproduces(flow, finding.taps, finding.fault())
+  claim raises(flow, finding.taps, finding.alarm)
 
   prove routes_to_faults(search).get(finding.fault()) == finding.taps
 
   the_same_skeleton_has_the_same_faults(flow, search.flow, finding.taps, finding.fault())
+  equal_skeletons_are_wired_alike(flow, search.flow)
 }
 
 // No map gets the green shield while it has a fault within the depth that the designer chose.
