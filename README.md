@@ -1,125 +1,138 @@
 # Back Button Flow Checker
 
-A map of a banking app's screens that models the history stack. You draw the way forward, and it finds where going back reopens a finished payment or a private screen, or lets a customer pay twice. It runs in the browser, with no server. It's written in Stet, whose pages are experimental, and has been tried only in Chromium.
+Designers draw the way forward through a banking app, and its bugs appear when customers go back. On this page you draw a map of the app's screens, and it finds where a customer can see a private screen while signed out, reopen a finished payment or pay twice. It replays each problem in a small phone, and often offers a repair. It runs in the browser, with no server.
 
-    stet run --watch    # serves the page, with Node 22.15 or later
-    stet test           # runs the tests, many of them in Chromium
-    stet prove          # proves the claims
-    stet release        # writes the site to site/dist
+## Getting started
 
-## Using it
+You need Stet, and Node 22.15 or later. Run this in the project's folder, and open http://127.0.0.1:8080.
 
-It opens on a sample with three planted bugs. **New** has another, and a blank map.
+    stet run --watch
 
-- **Click a problem** to replay its taps in the phone, beside the stack. The map shows the route, and the Back arrow that nobody drew. Many problems offer a one-click repair, and you can copy the steps for a ticket.
-- **Tap the phone** at any point to go your own way.
-- **Click a screen** to mark it private, one-time or opened by a notification. Drag it to move it, and drag from its ⊕ to draw an arrow.
-- **Click an arrow** to say whether it stacks, replaces, opens a dialog, clears the history, returns to an earlier screen or unwinds a finished flow, and whether it signs in, signs out or completes a confirmation.
-- **Switch on "From any screen while signed in"** in an arrow's editor to draw it once for every screen, as for a session timeout.
-- **With the keyboard,** Tab goes through the arrows and screens, and brings each into view. The arrow keys move a screen. On the map itself they pan, + and - zoom, and 0 shows it all.
+The page opens on the sample "Everyday banking", which has three planted bugs. If you've used the page before, choose that sample under **New**. Here is how to mend its transfer.
 
-The browser keeps one map, which its tabs share. **Download** and **Open** move it as a JSON file. If another tab has saved a map that this one hasn't seen, a change is refused, and that map is shown. If the map can't be saved, the browser asks before you leave. If the kept one can't be read, the page says so, and offers its text.
+1. Click the first problem, which reads: Back reopens “Confirm transfer” after completion.
+2. Watch the phone make 7 taps. It opens the app, signs in, sends money, continues, pays and enters the code. Then it presses Back, and raises the alarm "Completed confirmation reopened".
+3. Under the problem, click the repair that reads: Make “Enter code” on “SMS code” unwind to “Home”.
+4. Watch the same taps again. Back now leads to Home, and the list says "2 problems".
+
+To check your own app, choose **New** and then "Blank map".
+
+- **Add screen** adds a screen. Click a screen to mark it as private, as a one-time confirmation or as opened by a notification. Drag it to move it, and drag from its ⊕ to draw an arrow.
+- Click an arrow's label to say what it does to the history, whether it signs in or out, and whether it completes a confirmation or starts it anew.
+- Tap the phone at any point to go your own way. **Copy the steps** copies a problem's taps for a bug report.
+- Tab goes through the arrows and screens, and brings each into view. The arrow keys move a screen. On the map itself they pan, + and - zoom, and 0 fits all the screens in view.
+- **Download** and **Open** move a map as a JSON file.
 
 ## The rules
 
-1. Back always removes exactly the top entry of the stack.
-2. A private screen reached while signed out, or a confirmation revisited after completion, is reported with a shortest sequence of taps that reproduces it.
-3. There's no green shield until Back has been tried after every arrow that completes a confirmation or signs out.
-4. Every confirmation that can be reopened within the checked depth is counted as a problem, with a shortest sequence of taps.
-5. A file opens with every mark that it holds, or is refused with a reason and changes nothing.
-6. Return and Unwind remove only entries above the nearest entry of their screen, which is its topmost, and keep the rest in order. With no such entry, they act as Replace and Stack.
-7. Every problem within the checked depth is reported with a shortest sequence of taps, however far down the stack an arrow reaches.
-8. No edit or file leaves an arrow unwinding to a screen that isn't on the map.
-9. An arrow from any screen can be tapped exactly when the app is open and the customer is signed in.
-10. A map with no such arrow gets the answers that it would if there were no such kind, as deep and about as fast.
-11. If a confirmation can be completed a second time within the checked depth, without being started anew between, it's listed as a problem with a shortest sequence of taps.
-12. A map where nothing can be completed twice gets the same problems and blind spots as it did before that was checked, as deep and about as fast.
-13. After a repair that unwinds or clears, the tap that caused the problem can't cause it again just by more or fewer Backs and openings of the app, once the changed arrow has been tapped.
+### Taps and the history
 
-The brief leaves some things open, and they're decided like this.
+The history is a stack of entries, and the customer sees the top one. Opening the app, tapping an arrow or a notification, and pressing Back each count as one tap.
 
-- Opening the app, tapping a notification and pressing Back each count as a tap. Back from the last entry closes the app. The session and what's completed outlast that.
-- A dialog is an entry like any other, so an arrow that replaces it leaves the screen beneath.
-- Only the top entry counts as reached. A private screen behind a dialog is reported when Back uncovers it.
-- The customer begins signed out, unless the map says otherwise, and that counts as having signed out. Signing in again makes old private entries acceptable, since there's only one customer.
-- A confirmation stays completed until an arrow *starts it anew*, so a forward arrow or a notification can revisit it too. Its old entries in the stack stay completed even then.
-- The tap that first completes a confirmation may land on that screen, as it would on a receipt.
-- A tap that completes a confirmation which stands completed is a problem, wherever it's tapped and wherever it leads. That counts as reopening it, so each confirmation is one problem, by its shortest sequence of either sort. It reads “Enter code” completes “Confirm” a second time, and the phone raises the alarm on that tap alone. If the same tap also shows the confirmation, it reads and is repaired as any other that shows it.
-- A Return uncovers the old entry of its target, which is judged as if Back had uncovered it. So a completed confirmation is reopened, even if that very tap completes it or starts it anew. An Unwind goes back to the screen that it names, and stacks its target there as a new entry. A notification can do neither.
-- The replay and the copied steps name the screen that a Return or an Unwind didn't find in the history.
-- An arrow from any screen is one tap, of any kind, whatever is on top, even a dialog or its own target. Its From screen says only where it's drawn, and deleting that screen deletes it. The phone lists it after the screen's own arrows, and the check tries it after them, which settles a tie between two sequences.
-- A replay puts such a tap's number on the arrow, and on the screen where it was tapped. If the same arrow was tapped there several times, the screen shows the latest, as a label does.
-- An arrow that's made an Unwind names its From screen at first, so from there it acts as a Stack until another is chosen. If the screen that it names is deleted, it becomes a Stack, and the page says how many did.
-- The first repair for a reopened confirmation makes the arrow that completed it unwind to the screen left by the last arrow to start it anew before that. For an arrow from any screen, that's the screen that was on top in the reported taps. If several of the taps completed it, that's the last of them, as it is for clearing the history. For a second payment that doesn't show its confirmation, it's the payment before.
-- Unwinding or clearing the history is tried before it's offered, for confirmations and private screens alike. The reported taps are made up to and including the changed one. The rest are then made in order, with any number of Backs and openings of the app added or left out, however far past the depth that goes. If the problem's last tap can still cause that problem, the repair isn't offered, so a problem may have none. If the arrow is tapped more than once, the changed tap is its first.
-- Any other repair is offered if the reported taps no longer end at the problem.
-- A repair vouches only for that route. A different route to the same screen may still show in the next check, as when clearing the history stops Back from showing a private screen, and opening the app shows it instead.
-- A notification can be tapped at any moment, and any number of times, unless it's withdrawn.
-- Each screen is reported once for each kind of fault, so another route to it shows only once the shortest is mended. Reopened confirmations are listed first, and are never folded. A private screen whose taps pass through an earlier fault is folded under that.
-- A map gets no green shield while it has a blind spot, such as private screens with no arrow that signs out.
-- An arrow that completes a confirmation or signs out is a blind spot, unless some sequence within the checked depth taps it and then presses Back. That's left out if the screen that it leaves is listed as never reached, or if the check covers taps of any length. An arrow from any screen that the customer never got to tap is always a blind spot, since no screen need be missing to show it.
-- Problems are reported only within the chosen depth, and the shield says nothing of longer sequences. A map can have it though a second Back, or a longer way to the same arrow, would show a problem beyond that depth.
-- The depth goes up to 24 taps. A map that branches too much is checked to fewer, and the page says how many, under "Check stopped short" if it found no problem. One of 38 screens with four notifications gets to 12, and one of 242 with twenty gets to 6, with or without Returns and Unwinds. Those can give the check up to about twice the work on such maps, so one that only just got to its depth may stop a tap sooner. An arrow from any screen branches about as much as drawing it on every screen would. The map of 38 still gets to 12 with a timeout that replaces or clears, but to 10 or 11 with an arrow from any screen that stacks. The page can stall for up to about a second at a time while they do.
-- An arrow can complete a one-time screen or start it anew, but not both, and can do neither to anything else. A file that says otherwise is refused. If the browser already holds such a map, it keeps just the effects that the editor showed.
-- Switching off "One-time" doesn't ask first. If arrows lose an effect by it, the page says how many, and that Undo brings them back.
-- A file that has a field the page doesn't know, at any level, is refused, and the message names the field. In the map that the browser keeps, such a field is ignored.
-- In a file, an Unwind has `"move": "unwind"` and a screen's id in `unwinds_to`. A file is refused if that's missing or isn't on the map, if another kind of arrow has it, or if a notification returns or unwinds.
-- In a file, an arrow from any screen has `"from_any_screen": "while_signed_in"`. Other arrows leave that out, so a map with none is written as it always was.
-- On the phone, each arrow's label shows whole on its own button. A list of them that doesn't fit scrolls inside the phone, and a replay scrolls it to the next tap.
-- A screen's name shows whole on its card. One of over six lines makes the card taller, which can cover the ends of its arrows.
+- Back always removes exactly the top entry. Back from the last entry closes the app, and the session and what's completed outlast that.
+- A **Stack** or a **Dialog** adds an entry, a **Replace** takes the place of the top one, and **Clear history** takes the place of them all. A dialog is an entry like any other, so replacing it leaves the screen beneath.
+- A **Return** uncovers the nearest entry of its target, which is the topmost one. An **Unwind** goes back to the nearest entry of a screen that it names, and stacks its target there as a new entry. Both remove only the entries above, and keep the rest in order. With no such entry, they act as a Replace and a Stack, and the replay and the copied steps name the screen that wasn't found.
+- An ordinary arrow can be tapped when its From screen is on top. One that's marked **From any screen while signed in**, such as a timeout, can be tapped exactly when the app is open and the customer is signed in. It acts on whatever is on top, even a dialog or its own target, and its From screen says only where it's drawn. The phone lists it after the screen's own arrows. The check tries it after them too, which settles a tie between two sequences.
+- A notification can be tapped at any moment, and any number of times, unless it's withdrawn while its confirmation stands completed. It can't return or unwind. If it needs a sign-in and there's none, it opens the app afresh, or can't be tapped if the app has no screen to open at.
+
+### What counts as a fault
+
+Only the top entry counts as shown, so a screen behind a dialog is judged when Back uncovers it. An entry that a Return uncovers is judged in the same way.
+
+- **A private screen is exposed** if it shows while the customer is signed out. The customer begins signed out unless the map says otherwise, and only a marked arrow signs in or out. Signing in again makes old private entries acceptable, since there's only one customer.
+- **A confirmation is reopened** if it shows after an arrow has completed it. It stays completed until an arrow starts it anew, so going forward or a notification can reopen it too. Its old entries stay completed even then. The tap that first completes it may open a new entry of it, as with a receipt. But a Return to its old entry reopens it, even if that very tap completes it or starts it anew.
+- **A confirmation is paid twice** if a tap completes it while it stands completed, wherever that's tapped and wherever it leads. That reads: “Enter code” completes “Confirm” a second time. The phone raises the alarm on that tap alone. If the tap also shows the confirmation, it reads and is repaired as reopening it.
+
+### The list of problems
+
+- Every fault within the checked depth is listed, with a shortest sequence of taps that reproduces it, however far down the stack an arrow reaches.
+- A screen is listed once for being exposed, and once for being reopened or paid twice, whichever takes fewer taps. So another route to it shows only once the shortest is mended.
+- Confirmations come first, and each is a problem of its own. A private screen whose taps pass through an earlier fault is folded under that.
+- You choose the depth, up to 24 taps. A map that branches too much is checked to fewer, and the page says how many, under "Check stopped short" if it found no problem.
+
+### The green shield
+
+A map gets the shield when it has been checked to the chosen depth, and has no problem and no blind spot.
+
+- It's a blind spot if the app has no screen to open at, no screen is private or one-time, there are private screens and no arrow signs out, no arrow completes a confirmation, or a screen is never reached.
+- An arrow that completes a confirmation or signs out is a blind spot until some checked sequence taps it and then presses Back. It isn't listed if the screen that it leaves is listed as never reached, or if the check covers taps of any length. But an arrow from any screen that the customer never got to tap is always listed.
+
+### Repairs
+
+- A repair can make the arrow that last signed out, or last completed the confirmation, clear the history. For paying twice, that's the arrow of the payment before.
+- For a confirmation, the first repair makes that same arrow unwind to where the payment began. That's the screen that was on top when it was last started anew before that.
+- Those two are offered only if the problem's last tap can no longer cause it. To try one, the reported taps are made up to and including the first tap of the changed arrow. The rest are then made in order, with any number of Backs and openings of the app added or left out, however far past the depth that goes. So a problem may have no repair.
+- The other repairs have an arrow start the confirmation anew, withdraw a notification or make it need a sign-in. They're offered if the reported taps no longer end at the problem.
+
+### Editing and drawing
+
+- An arrow can complete a one-time screen or start it anew, but not both, and can do neither to anything else. Switching off "One-time" takes those effects away without asking first.
+- An Unwind always names a screen that's on the map. At first that's its From screen, so from there it acts as a Stack. If the screen that it names is deleted, it becomes a Stack.
+- If arrows lose an effect or become Stacks in those ways, the page says how many, and that Undo brings them back.
+- Deleting a screen deletes the arrows to and from it, including an arrow from any screen that's drawn there.
+- A replay numbers its taps on the map. A tap from any screen is numbered on its arrow, and on the screen where it was made. Where the same tap is made several times, the latest number shows.
+- A screen's name shows whole on its card, and an arrow's label shows whole on its own button in the phone. A list of buttons that doesn't fit scrolls, and a replay scrolls it to the next tap.
+
+### Files and the kept map
+
+- A file opens with every mark that it holds, or is refused with a reason and changes nothing. It's refused if it breaks a rule above, or has a field that the page doesn't know, at any level. The message names that field.
+- In a file, an Unwind has `"move": "unwind"` and a screen's id in `unwinds_to`, which no other arrow may have. An arrow from any screen has `"from_any_screen": "while_signed_in"`, and other arrows leave that out.
+- The browser keeps one map, which its tabs share. If another tab has saved a map that this one hasn't seen, a change is refused and that map is shown, except after a failed save (see Known limits).
+- If the map can't be saved, the browser asks before you leave. If the kept map can't be read, the page says so, and offers its text.
+- In the kept map, an unknown field is ignored, and an arrow with an effect that isn't allowed keeps just the effects that the editor showed.
 
 ## What's proved
 
-These hold for every map, given that the code returns, and doesn't panic or run out of memory. A *fault* is a private screen that shows while signed out, or a confirmation that's reopened, by being shown after completion or by being completed a second time.
+These hold for every map, given that the code returns, and doesn't panic or run out of memory. The files are in site/src/rules.
 
-**The phone**
-
-- Back removes exactly the top entry, and leaves the session and what's completed as they were. It's possible whenever the stack isn't empty. (`phone_laws.stet`)
-- An arrow from any screen can be tapped exactly when the app is open and the customer is signed in, and then does just what the same arrow would if it were drawn from the screen on top. (`phone_laws.stet`)
-- Any other arrow can be tapped exactly when its source is on top. (`phone_laws.stet`)
-- Every arrow leaves its target on top. A Stack or a dialog removes no entry, a Replace removes the top one, and clearing the history removes them all. The entries that remain keep their screens and their order. Only a marked arrow signs in or out. A confirmation stays completed until it's started anew. (`phone_laws.stet`)
-- A Return or an Unwind removes just the entries above the nearest entry of its screen. A Return leaves that old entry on top, still a dialog if it was one, and an Unwind puts one new entry on it. With no such entry they do just what a Replace and a Stack would, and only then is the screen counted as not in the history. (`phone_laws.stet`)
-- The app begins closed. It can be opened exactly when it's closed and has a first screen for that session, which is then its only entry. (`phone_laws.stet`)
-- A notification can be tapped at any moment unless it's withdrawn, and opens its screen in the way that it's marked. If it needs a sign-in and there's none, it opens the app afresh, or can't be tapped if there's no first screen. (`phone_laws.stet`)
-- Each step of a replay has the stack and the session that its taps lead to. A replay stops early only at a tap that can't be made. (`journey.stet`)
-
-**What counts as a fault** (`fault_laws.stet`)
-
-- A private screen on top is at fault exactly when the latest tap to sign in or out signed out, or there was none and the customer began signed out.
-- A confirmation on top is at fault exactly when a tap completed it, and it wasn't started anew between then and the opening of this entry. The one exception is a receipt: the tap that first completes it may open a new entry of it.
-- A confirmation is also at fault, whatever is on top, when the latest tap completed it, an earlier tap did too, and none between them started it anew. It's at fault in no other way. So a first payment is never a fault, unless it's a Return to the confirmation's old entry. Nor is going forward to one that was started anew, or paying that once.
-
-**From the map to the list of problems**
-
-- Every sequence that's listed can be tapped, and ends at its fault. If any sequence within the depth that was reached ends at a fault, that fault is listed, in as few taps or fewer, as a problem or folded under one. That's so however far down the stack an arrow reaches. A reopened confirmation, which includes one that's paid twice, is always a problem of its own. When the check says "of any length", all this holds with no limit on depth. (`report_laws.stet`, resting on `search.stet`, `sight_laws.stet` and `reach.stet`)
-- A map never gets the green shield if it has a fault within the chosen depth, a private screen and no arrow that signs out, or a confirmation that no arrow completes. (`report_laws.stet`, `report.stet`)
-- If a map gets the shield, then for each arrow that completes a confirmation or signs out, at least one checked sequence taps it and then presses Back. That's one way to the arrow, and not every way. An arrow from any screen may have been tried on just one screen. (`report_laws.stet`)
-- A fault is folded under a problem exactly when it's a private screen whose taps pass through an earlier fault. (`findings.stet`)
-- An edit that starts no new check, such as renaming or moving a screen, changes no fault and no sequence of taps. So the list stays true. (`skeleton_laws.stet`)
-- A search keeps its map, and comes to an end. The depth that it has checked never goes down. It settles for fewer taps only when its own count of the work ahead is over a limit. That count, and how many fewer it settles for, aren't proved. (`report.stet`)
-
-**Repairs** (`repair_laws.stet`, resting on `detours.stet`)
-
-- Once an offered repair has made an arrow unwind or clear the history, no sequence of any length ends at that fault if it has the reported taps up to and including that arrow, ends with the same tap, and otherwise differs only in Backs and openings of the app. That a repair which does mend is offered is only tested.
-
-**The map** (`flow.stet`, `reading.stet`, `recovery.stet`)
-
-- Every arrow leads from and to screens that are on the map. It can complete or start anew only a one-time screen on the map, and never does both to the same one. Every Unwind names a screen that's on the map, and no other arrow names one. That holds after any edit, and for any file that opens. An edit never refuses an arrow that keeps to those rules.
-- Adding a screen or an arrow never panics or overwrites another, wherever a file has put the counter of ids.
-- Changing or deleting a screen leaves the other screens as they were, and removes no arrow but a deleted screen's own. Any other arrow that unwound to a deleted screen becomes a Stack, and each keeps its label, its ends, its change of session and its effects on other screens. Deleting an arrow leaves the screens and the other arrows as they were.
-- A map's JSON reads back as the same map, from a file or from the browser.
-- A file is accepted only as the map that its text means, with no field skipped.
+- **The phone** allows just the taps that "Taps and the history" says, and each changes the stack as it says. A replay shows the stack and the session that its taps lead to, and stops early only at a tap that can't be made. (`phone_laws.stet`, `journey.stet`)
+- **An alarm** is raised exactly when "What counts as a fault" says, and is of the right one of those three kinds. (`fault_laws.stet`)
+- **The list** misses no fault within the checked depth, and no shorter sequence reproduces one that it lists. When it says "of any length", that holds with no limit on depth. Each listed sequence can be tapped, and raises the alarm that it's listed with. Just the faults that the rule says are folded. An edit that starts no new check, such as renaming or moving a screen, changes no fault and no sequence. (`report_laws.stet`, `findings.stet`, `skeleton_laws.stet`)
+- **The shield** is never given to a map that has a fault within the chosen depth, a private screen and no arrow that signs out, or a confirmation that no arrow completes. Nor is it given before Back has been tried after each arrow that completes a confirmation or signs out. (`report_laws.stet`, `report.stet`)
+- **A search** comes to an end, and the depth that it has checked never goes down. It settles for fewer taps only when its own count of the work ahead is over a limit. (`report.stet`)
+- **An offered repair that unwinds or clears** can't be undone by any number of Backs and openings after the changed tap, in the sense that "Repairs" gives. (`repair_laws.stet`)
+- **A map's arrows** always join screens that are on it, and have only the effects and the Unwind's screen that are allowed, after any edit and in any file that opens. No edit refuses such an arrow. Adding a screen or an arrow never panics or overwrites another. Changing or deleting a screen leaves the other screens as they were, and removes no arrow but a deleted screen's own. The other arrows change only in what they had to do with a deleted screen, and deleting an arrow changes no screen and no other arrow. (`flow.stet`)
+- **A map's JSON** reads back as the same map, from a file or from the browser. A file is accepted only as the map that its text means, with no field skipped. (`flow.stet`, `reading.stet`, `recovery.stet`)
 
 ## What's only tested
 
-The proofs stop at `rules/`. That the page hands the search the current map and depth, starts it again after an edit, and draws the report that comes back is only tested. The search is proved to end as `finished_search`, which is the page's loop without its pauses. The page's own loop takes the same proved steps, and is tested. No proof says how long a search takes, or how deep it gets on a map that branches a lot.
+- All that's outside rules/ is only tested. That includes handing the search the current map, starting it again after an edit, saving, Undo, and all that the page draws and handles. The page's loop takes the proved steps of the search, with pauses between them. No test kills a browser, so one checks only that the map is saved in the area that outlasts that.
+- So are the order of the problems and of the phone's arrows, which problem a fault is folded under, just which blind spots are listed, that a sound map does get the shield, and the wording, which includes naming a screen that wasn't in the history.
+- So are which repairs are offered, that working them out comes to an end, the reason that a file is refused, mending a kept map, and what else an edit does.
+- The count of the work ahead isn't proved, and nor is how deep a search gets. Tests hold the depth on some large maps, and speed was measured by hand.
 
-Also only tested are the order of the problems, which one a fault is folded under, just which arrows are listed as blind spots, the other blind spots, that a sound map does get the shield, which repairs are offered and that working them out comes to an end, the order of the phone's arrows, the numbers on the map, the wording, that the replay and the copied steps name a missing screen, the count of arrows that a deletion changed, the reason that a file is refused and that nothing then changes, what else the edits do, mending a kept map, saving, undo, and all that the page draws and handles. No test kills a browser, so one checks only that the map is saved in the area that outlasts that. The phone, the search and the arrows that Back never followed are also compared with a separate brute-force model on random maps, with and without arrows from any screen. On the same maps, the repairs are compared with trying each by brute force. Rules 10 and 12 aren't proved. Tests hold the answers and depth of such maps, and their speed was measured by hand.
+On random maps, the phone, the search and the arrows that are blind spots are also compared with a separate slow model, and the repairs with trying each by brute force. Two things are checked as the page runs: a map against its rules as it's read, and each repair before it's offered.
 
-Two things are checked at run time. A map is checked against its rules as it's read from a file or the browser. Each repair is tried before it's offered. For one that starts a confirmation anew or changes a notification, all that's checked is that the reported taps no longer *end* at that fault. After any repair, the next check shows another route only if that's within the depth.
+## Known limits
 
-## The code
+These limit what the check tells you.
 
-In site/src, `rules/` has the model and the search, with no vars or views. Its `_laws` files hold only claims and their proofs. `state/` has the page's state. `map/`, `device/` and `panel/` draw the three panes.
+- The shield says nothing of sequences longer than the depth. Back may have been tried after an arrow by just one route, and after an arrow from any screen on just one screen.
+- A repair vouches only for its own route. Another route to the same screen shows in the next check only if it's within the depth.
+- A private screen that's folded under a problem may have a cause of its own, which shows only once that problem is mended.
+- A map of 38 screens with four notifications gets to 12 taps, and one of 242 with twenty gets to 6. Returns and Unwinds can about double the work. An arrow from any screen costs about as much as drawing it on every screen, so one that stacks brings the map of 38 down to 10 or 11 taps.
+- Those maps stall the page for up to about a second at a time. Very large ones, such as 242 screens at 24 taps or 1,002 at 12, have stalled it for 3 to 5 seconds.
 
-It uses Stet's look, panes, gestures, undo, icons, file button, tabs, menus, dialogs, toasts, tooltips and shortcuts. Of extra/zoomable it uses only the buttons, since that frame is for a picture with edges and a map has none. The problems are cards that hold repairs and other findings, and not rows, so they don't use extra/data_table.
+These are known faults of the page. Stet's pages are experimental, and this one has been tried only in Chromium.
+
+- An arrow can be wholly hidden under another, as when five lead from a screen to itself. It then can't be seen or clicked.
+- A name of over six lines makes its card taller, which can cover the ends of its arrows.
+- "Show all" can leave an arrow's label out of view.
+- A pinch with one finger on a label moves the screen under the other finger, and doesn't zoom.
+- Delete removes the picked screen, even if another was dragged since.
+- After a failed save and then another tab's save, a tab stops saving. It keeps showing its own map, so download that before you leave.
+- An open tab drops fields that a newer version of the page saved.
+- A map with only a signed-in first screen is told that it has no screen to open at.
+- A map with a very long name may not download. One of 160 Ukrainian characters gave no file.
+
+## Working on the code
+
+    stet test       # runs the tests, many of them in Chromium
+    stet prove      # proves the claims
+    stet release    # writes the site to site/dist
+
+In site/src, `rules/` has the model and the search, with no vars or views. Read `flow.stet`, `faults.stet` and `phone.stet` first, and then the top of `search.stet`. The `_laws` files hold only claims and their proofs. `state/` has the page's state, and `map/`, `device/` and `panel/` draw the three panes.
+
+Tests find screens, arrows and taps by name, through `rules/naming.tests`. They run a search through `rules/checking.tests`, and drive the page through `driving.tests`. The spec functions, the slow model and the brute-force trial of repairs look like copies of the code. Keep them separate from it, or one slip would change both.
+
+The page uses Stet's look, panes, gestures, undo, icons, file button, tabs, menus, dialogs, toasts, tooltips and shortcuts. Of extra/zoomable it uses only the buttons, since that frame is for a picture with edges and a map has none. The problems are cards that hold repairs and other findings, and not rows, so they don't use extra/data_table.

@@ -1,7 +1,19 @@
-import test_tabs { css }
-import ./driving { open_page }
+import test_tabs { css, wait }
+import ./driving { alarms, open_page, stack_of }
 
 with test_tabs
+
+test "the example in README.md runs as shown" {
+  tab = open_page()
+  expect tab.texts(css(".map-name")) == ["Everyday banking"] and tab.is_visible("3 problems")
+  tab.click(css(".finding", showing: "Back reopens “Confirm transfer” after completion"))
+  wait(8s)
+  expect tab.is_visible("Tap 7 of 7") and alarms(tab) == ["Completed confirmation reopened"]
+  tab.click("Make “Enter code” on “SMS code” unwind to “Home”")
+  wait(8s)
+  expect tab.is_visible("Tap 7 of 7") and stack_of(tab) == ["Home"] and alarms(tab) == []
+  expect tab.is_visible("2 problems")
+}
 
 test "the help explains Back, and lists the keys" {
   tab = open_page()
